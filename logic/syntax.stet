@@ -1,0 +1,57 @@
+// Formulas of first-order logic, over the user's own predicates, functions and sorts.
+
+import ./printer
+
+// With arguments, a term applies a function. Without, it's a variable if an enclosing quantifier
+// binds its name, and otherwise a constant.
+pub data Term { name: Text, arguments: List<Term> = [] }
+
+pub table Quantifier | keyword: Str {
+  for_all            | "forall"
+  exists             | "exists"
+}
+
+pub type Connective = all | any
+
+// One quantifier with its variable. The sort names the domain that the variable ranges over, and
+// variables that are given no sort share the one whose name is empty.
+pub data Binder { quantifier: Quantifier, name: Text, sort: Text = "" }
+
+// A junction of no parts is a truth value: all of nothing is true, and any of nothing is false.
+// Junctions and prefixes are lists so that thousands of rules or values don't make a deep tree.
+pub type Formula =
+  | atom(Text, List<Term>)
+  | negation(Formula)
+  | junction(Connective, List<Formula>)
+  | implies(Formula, Formula)
+  | iff(Formula, Formula)
+  | quantified(List<Binder>, Formula)
+
+pub Term is Shown {
+  fn text(self) -> Text {
+    var out = ""
+    printer.write_term(edit out, self)
+    out
+  }
+}
+
+pub Formula is Shown {
+  fn text(self) -> Text {
+    var out = ""
+    printer.write_formula(edit out, self)
+    out
+  }
+}
+
+// Equality is the predicate with this name. No rewrite treats it specially.
+pub const equality = "="
+
+// Puts a prefix in front of a formula, and merges it with the one that the formula may have.
+pub fn quantify(take prefix: List<Binder>, take body: Formula) -> Formula {
+  if prefix.is_empty() { return body }
+
+  match take body {
+    :quantified(inner, rest) => :quantified(prefix + inner, rest)
+    other => :quantified(prefix, other)
+  }
+}
