@@ -3,6 +3,8 @@
 
 pub module
 
+import scan
+import ./logic/parser
 import ./logic/syntax
 
 pub type Formula = syntax.Formula
@@ -10,6 +12,11 @@ pub type Term = syntax.Term
 pub type Binder = syntax.Binder
 pub type Quantifier = syntax.Quantifier
 pub type Connective = syntax.Connective
+pub type ParseError = scan.ParseError
+
+// Reads a formula such as "forall o: Order. exists a: Person. approves(a, o)". A name that no
+// quantifier binds is a constant.
+pub fn parse(text: Str) -> Formula fails ParseError { parser.parse(text) }
 
 // Builds a variable, a constant, or with arguments the application of a function.
 pub fn term(name: Str, take arguments: List<Term> = []) -> Term { Term { name, arguments } }

@@ -1,0 +1,154 @@
+// Reads formulas from text. README.md gives the grammar.
+
+import scan { ParseError, Scanner }
+import ./printer { is_keyword, name_bytes }
+import ./syntax { Binder, Formula, Quantifier, Term, equality, quantify }
+
+// Reading is recursive, so this keeps hostile text from overflowing the stack.
+const max_nesting = 1000
+
+// How tightly an operator holds its operands, loosest first.
+type Level = iff | implies | any | all | unary
+
+pub fn parse(text: Str) -> Formula fails ParseError {
+  var input = scan.new(text, scan.Comments { line: "#" })
+  formula = read_formula(edit input, :iff) catch TooDeep(_) {
+    fail input.error("nested more than {max_nesting} levels deep")
+  }
+
+  input.expect_end()
+  formula
+}
+
+// Reads as much as it can without passing an operator that's looser than `level`.
+fn read_formula(edit input: Scanner, level: Level) -> Formula {
+  max_depth max_nesting
+
+  var left = read_operand(edit input)
+  if Int(level) <= Int(Level.all) and eat_keyword(edit input, "and") {
+    left = :junction(:all, read_parts(edit input, left, "and", :unary))
+  }
+
+  if Int(level) <= Int(Level.any) and eat_keyword(edit input, "or") {
+    left = :junction(:any, read_parts(edit input, left, "or", :all))
+  }
+
+  if Int(level) <= Int(Level.implies) and input.eat_token("->") {
+    left = :implies(left, read_formula(edit input, :implies))
+  }
+
+  if level == :iff and input.eat_token("<->") { left = :iff(left, read_formula(edit input, :iff)) }
+  left
+}
+
+// Reads the rest of a junction, whose first part and first keyword have been read.
+fn read_parts(
+  edit input: Scanner,
+  take first: Formula,
+  keyword: Str,
+  level: Level,
+) -> List<Formula> {
+  var parts: List<Formula> = [first]
+  loop {
+    parts.push(read_formula(edit input, level))
+    if not eat_keyword(edit input, keyword) { return parts }
+  }
+}
+
+fn read_operand(edit input: Scanner) -> Formula {
+  if eat_keyword(edit input, "true") { return :junction(:all, []) }
+  if eat_keyword(edit input, "false") { return :junction(:any, []) }
+  if eat_keyword(edit input, "not") { return :negation(read_formula(edit input, :unary)) }
+
+  if input.eat_token("(") {
+    inner = read_formula(edit input, :iff)
+    input.expect_token(")")
+    return inner
+  }
+
+  prefix = read_prefix(edit input)
+  if not prefix.is_empty() { return quantify(prefix, read_formula(edit input, :iff)) }
+
+  left = read_term(edit input, "a formula")
+  if input.eat_token("=") {
+    return :atom(equality, [left, read_term(edit input, "a term")])
+  }
+
+  if input.eat_token("!=") {
+    return :negation(:atom(equality, [left, read_term(edit input, "a term")]))
+  }
+
+  :atom(left.name, left.arguments)
+}
+
+fn read_prefix(edit input: Scanner) -> List<Binder> {
+  var prefix = List<Binder>()
+  while read_quantifier(edit input) is some(quantifier) {
+    loop {
+      var names: List<Text> = [read_name(edit input, "a variable")]
+      while input.eat_token(",") { names.push(read_name(edit input, "a variable")) }
+      sort: Text = if input.eat_token(":") { read_name(edit input, "a sort") } else { "" }
+      for name in take names { prefix.push(Binder { quantifier, name, sort }) }
+      if not input.eat_token(",") { break }
+    }
+
+    input.expect_token(".")
+  }
+
+  prefix
+}
+
+fn read_quantifier(edit input: Scanner) -> Quantifier? {
+  for quantifier in Quantifier.all {
+    if eat_keyword(edit input, quantifier.keyword) { return quantifier }
+  }
+
+  none
+}
+
+fn read_term(edit input: Scanner, wanted: Str) -> Term {
+  max_depth max_nesting
+
+  name = read_name(edit input, wanted)
+  var arguments = List<Term>()
+  if input.eat_token("(") {
+    arguments.push(read_term(edit input, "a term"))
+    while input.eat_token(",") { arguments.push(read_term(edit input, "a term")) }
+    input.expect_token(")")
+  }
+
+  Term { name, arguments }
+}
+
+fn read_name(edit input: Scanner, wanted: Str) -> Text {
+  _ = input.skip_to_token()
+  start = input.offset()
+  if input.eat("\"") { return read_quoted(edit input, start) }
+
+  word = input.eat_while(name_bytes)
+  if word.is_empty() or is_keyword(word) { fail input.error_at(start, "expected {wanted}") }
+  word
+}
+
+const quote_or_backslash = ascii_set(`"\`)
+
+// Reads the rest of a name whose opening quote is at `start`.
+fn read_quoted(edit input: Scanner, start: Size) -> Text {
+  var name = ""
+  loop {
+    name.add(input.eat_until_one_of(quote_or_backslash))
+    if input.eat(`"`) { return name }
+
+    if input.eat(`\"`) {
+      name.add(`"`)
+    } else if input.eat(`\\`) {
+      name.add(`\`)
+    } else if input.is_at_end() {
+      fail input.error_at(start, "this quote is never closed")
+    } else {
+      fail input.error("expected a quote or a backslash after this backslash")
+    }
+  }
+}
+
+fn eat_keyword(edit input: Scanner, keyword: Str) -> Bool { input.eat_keyword(keyword, name_bytes) }

@@ -1,0 +1,85 @@
+import quantifiers { Formula, ParseError, Term, all_of, any_of, atom, exists, for_all, parse, term }
+import ./samples
+
+fn reprinted(text: Str) -> Text { "{parse(text)}" }
+
+fn complaint(text: Str) -> Text {
+  _ = parse(text) catch e { return "{e.line}:{e.column} {e.message}" }
+  "none"
+}
+
+test "a rule is read" {
+  approves = atom("approves", [term("a"), term("o")])
+  expect parse("forall o: Order.  # Every one.\n exists a: Person. approves(a, o)")
+    == for_all("o", "Order", exists("a", "Person", approves))
+}
+
+test "not binds tightest, then and, or, -> and <->" {
+  expect reprinted("not a and b or c -> d <-> e") == "((not a and b) or c -> d) <-> e"
+  expect reprinted("a <-> b -> c or d and not e") == "a <-> (b -> c or (d and not e))"
+  expect reprinted("a -> b -> c") == "a -> (b -> c)"
+  expect parse("a or b or true") == any_of([atom("a"), atom("b"), all_of([])])
+}
+
+test "a quantifier reaches as far right as it can" {
+  expect reprinted("a and forall x. p(x) or b -> c") == "a and (forall x. p(x) or b -> c)"
+  expect reprinted("not exists x. p(x) and b") == "not (exists x. p(x) and b)"
+}
+
+test "a sort covers the names since the last sort" {
+  expect reprinted("forall x, y: S, z: T, w. p") == "forall x: S, y: S, z: T, w. p"
+}
+
+test "a name may begin with a keyword" {
+  expect parse("notified or order") == any_of([atom("notified"), atom("order")])
+}
+
+test "a mistake is reported with its place" {
+  expect complaint("") == "1:1 expected a formula"
+  expect complaint("p and\n  or q") == "2:3 expected a formula"
+  expect complaint("forall . p") == "1:8 expected a variable"
+  expect complaint("forall x: . p") == "1:11 expected a sort"
+  expect complaint("p(x,)") == "1:5 expected a term"
+  expect complaint(`p("Ann)`) == "1:3 this quote is never closed"
+  expect complaint(`"a\n"`) == "1:3 expected a quote or a backslash after this backslash"
+  expect parse(each("forall x p", "(p", "p q", "p(x", "a = b = c")) fails ParseError { .. }
+}
+
+test "deep nesting is refused, and doesn't overflow the stack" {
+  opening = each("(", "not ", "f(", "a -> ", "a <-> ", "a and forall x. ")
+  expect complaint(opening.repeat(100_000)).ends_with("nested more than 1000 levels deep")
+}
+
+test "nesting up to the limit is read" {
+  expect parse("(".repeat(999) + "p" + ")".repeat(999)) == atom("p")
+}
+
+test "any names read back as they were printed" (predicate: Text, sort: Text, argument: Term) {
+  formula = exists(argument.name, sort, atom(predicate, [argument, argument]))
+  expect parse("{formula}") == formula
+}
+
+// Text has no way to write a junction of one part, or to tell how a prefix is split.
+fn as_text_has_it(formula: Formula) -> Formula {
+  match formula {
+    :atom(_, _) => formula
+    :negation(inner) => :negation(as_text_has_it(inner))
+    :junction(_, [only]) => as_text_has_it(only)
+    :junction(connective, parts) => :junction(connective, parts.map(as_text_has_it))
+    :implies(left, right) => :implies(as_text_has_it(left), as_text_has_it(right))
+    :iff(left, right) => :iff(as_text_has_it(left), as_text_has_it(right))
+    :quantified([], body) => as_text_has_it(body)
+    :quantified(prefix, body) => match as_text_has_it(body) {
+      :quantified(inner, rest) => :quantified(prefix + inner, rest)
+      other => :quantified(prefix, other)
+    }
+  }
+}
+
+test "a formula reads back as it was printed" (seed: u64) {
+  for formula in samples.formulas(seed, 20, 5) {
+    expect parse("{formula}") == as_text_has_it(formula)
+  }
+}
+
+test "any text is read or refused" (text: Text) { _ = complaint(text) }

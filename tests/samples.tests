@@ -1,0 +1,66 @@
+// Random formulas. They draw on very few names, some of which the package itself would pick, so
+// that shadowing and clashes are the rule.
+
+import quantifiers { Binder, Formula, Term, all_of, any_of, atom, equal, term }
+import random { Rng }
+
+pub const names: List<Text> = ["x", "y", "z", "x_2", "sk_y"]
+pub const sorts: List<Text> = ["", "S"]
+
+// Returns formulas from one to `depth` levels deep.
+pub fn formulas(seed: u64, count: Int, depth: Int) -> List<Formula> {
+  var rng = random.new(seed), all = List<Formula>()
+  for at in 0..count { all.push(random_formula(edit rng, 1 + at % depth)) }
+  all
+}
+
+fn random_formula(edit rng: Rng, depth: Int) -> Formula {
+  if depth == 0 { return random_atom(edit rng) }
+
+  below = depth - 1
+  match rng.below(12) {
+    0 => random_atom(edit rng)
+    1 => :negation(random_formula(edit rng, below))
+    2 | 3 => all_of(random_parts(edit rng, below))
+    4 | 5 => any_of(random_parts(edit rng, below))
+    6 => :implies(random_formula(edit rng, below), random_formula(edit rng, below))
+    7 => :iff(random_formula(edit rng, below), random_formula(edit rng, below / 2))
+    else => :quantified(random_prefix(edit rng), random_formula(edit rng, below))
+  }
+}
+
+fn random_parts(edit rng: Rng, depth: Int) -> List<Formula> {
+  var parts = List<Formula>()
+  for _ in 0..[0, 1, 2, 2, 2, 2, 3, 3][rng.below(8)] { parts.push(random_formula(edit rng, depth)) }
+  parts
+}
+
+fn random_prefix(edit rng: Rng) -> List<Binder> {
+  var prefix = List<Binder>()
+  for _ in 0..[0, 1, 1, 1, 1, 2, 2, 3][rng.below(8)] {
+    prefix.push(Binder {
+      quantifier: if rng.below(2) == 0 { :for_all } else { :exists },
+      name: random_name(edit rng),
+      sort: sorts[rng.below(sorts.size)],
+    })
+  }
+
+  prefix
+}
+
+fn random_atom(edit rng: Rng) -> Formula {
+  match rng.below(10) {
+    0 => atom(random_name(edit rng))
+    1 => equal(random_term(edit rng), random_term(edit rng))
+    2..=4 => atom("p", [random_term(edit rng)])
+    else => atom("r", [random_term(edit rng), random_term(edit rng)])
+  }
+}
+
+fn random_term(edit rng: Rng) -> Term {
+  name = random_name(edit rng)
+  if rng.below(8) == 0 { term(name, [random_term(edit rng)]) } else { term(name) }
+}
+
+// The first two names come up most, so that most quantifiers bind something.
+fn random_name(edit rng: Rng) -> Text { names[[0, 0, 0, 1, 1, 1, 2, 2, 3, 4][rng.below(10)]] }
