@@ -55,3 +55,26 @@ pub fn quantify(take prefix: List<Binder>, take body: Formula) -> Formula {
     other => :quantified(prefix, other)
   }
 }
+
+// Joins parts, and splices in those that are junctions of the same kind. One part stands alone.
+pub fn join(connective: Connective, take parts: List<Formula>) -> Formula {
+  var flat = List<Formula>()
+  for part in take parts {
+    match take part {
+      :junction(inner, members) if inner == connective => flat.append(members)
+      other => flat.push(other)
+    }
+  }
+
+  if flat.size == 1 { flat.remove(0) } else { :junction(connective, flat) }
+}
+
+pub fn Formula.has_quantifier(self) -> Bool {
+  match self {
+    :atom(_, _) => false
+    :negation(inner) => inner.has_quantifier()
+    :junction(_, parts) => parts.any(part => part.has_quantifier())
+    :implies(left, right) | :iff(left, right) => left.has_quantifier() or right.has_quantifier()
+    :quantified(prefix, body) => not prefix.is_empty() or body.has_quantifier()
+  }
+}

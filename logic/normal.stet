@@ -1,0 +1,45 @@
+// Negation normal form, which has no implications, and negates only atoms. In it, a quantifier
+// means what it says wherever it stands, except inside an iff.
+
+import ./syntax { Binder, Connective, Formula, join, quantify }
+
+// What to do with an iff that holds a quantifier. That quantifier acts as both a for-all and a
+// there-exists, so to pull it out or replace it, the iff has to be split into two implications.
+// That doubles its size, so any other iff is always kept.
+pub type Iffs = keep | split
+
+pub fn normalize(formula: Formula, iffs: Iffs) -> Formula { with_sign(formula, true, iffs) }
+
+// Returns the normal form of a formula, or of its negation if `sign` is false.
+fn with_sign(formula: Formula, sign: Bool, iffs: Iffs) -> Formula {
+  match formula {
+    :atom(_, _) => if sign { formula } else { :negation(formula) }
+    :negation(inner) => with_sign(inner, not sign, iffs)
+    :junction(connective, parts) => {
+      join(signed(connective, sign), parts.map(part => with_sign(part, sign, iffs)))
+    }
+    :implies(left, right) => {
+      join(signed(:any, sign), [with_sign(left, not sign, iffs), with_sign(right, sign, iffs)])
+    }
+    :iff(left, right) if iffs == :split and formula.has_quantifier() => {
+      forward = join(:any, [with_sign(left, false, iffs), with_sign(right, sign, iffs)])
+      backward = join(:any, [with_sign(left, true, iffs), with_sign(right, not sign, iffs)])
+      join(:all, [forward, backward])
+    }
+    :iff(left, right) => :iff(with_sign(left, true, iffs), with_sign(right, sign, iffs))
+    :quantified(prefix, body) => {
+      quantify(if sign { copy prefix } else { prefix.map(dual) }, with_sign(body, sign, iffs))
+    }
+  }
+}
+
+table signed(connective: Connective, sign: Bool) -> Connective {
+  :all | true  => :all
+  :any | true  => :any
+  :all | false => :any
+  :any | false => :all
+}
+
+fn dual(binder: Binder) -> Binder {
+  Binder { ..binder, quantifier: if binder.quantifier == :for_all { :exists } else { :for_all } }
+}

@@ -1,0 +1,99 @@
+// What formulas mean, worked out by brute force in small worlds. It calls none of the package's
+// functions.
+
+import quantifiers { Binder, Formula, Term }
+
+// The sort "S" has the elements from 10 up, and any other those from 0 up. The seed decides every
+// predicate, function and constant.
+pub data World { seed: u64, plain_size: Int, sorted_size: Int }
+
+// The values of the variables in scope, innermost last.
+type Scope = List<(Text, Int)>
+
+// Returns worlds whose domains have one to three elements.
+pub fn worlds(seed: u64) -> List<World> {
+  sizes: List<(Int, Int)> = [(1, 2), (2, 1), (2, 2), (2, 2), (2, 2), (3, 2)]
+  List.filled_by(sizes.size, at => {
+    World { seed: seed +% u64(at), plain_size: sizes[at].0, sorted_size: sizes[at].1 }
+  })
+}
+
+pub fn World.domain(self, sort: Str) -> List<Int> {
+  if sort == "S" {
+    List.filled_by(@sorted_size, at => 10 + at)
+  } else {
+    List.filled_by(@plain_size, at => at)
+  }
+}
+
+// Returns a number below `limit` that depends on the seed, the name and each argument.
+fn World.roll(self, name: Str, arguments: [Int], limit: Int) -> Int {
+  var state = @seed
+  for byte in name.bytes { state = scramble(state +% u64(byte)) }
+  for argument in arguments { state = scramble(state +% u64(argument + 256)) }
+  Int(scramble(state) % u64(limit))
+}
+
+fn scramble(state: u64) -> u64 {
+  product = (state +% 1) *% 0x9e37_79b9_7f4a_7c15
+  product ^ (product >> 29)
+}
+
+fn World.value(self, term: Term, scope: Scope) -> Int {
+  if term.arguments.is_empty() and scope.last_where(entry => entry.0 == term.name) is some(entry) {
+    return entry.1
+  }
+
+  arguments = term.arguments.map(argument => @value(argument, scope))
+  at = @roll(term.name, arguments, @plain_size + @sorted_size)
+  if at < @plain_size { at } else { 10 + at - @plain_size }
+}
+
+pub fn World.satisfies(self, formula: Formula, scope: Scope = []) -> Bool {
+  match formula {
+    :atom(name, terms) => {
+      arguments = terms.map(term => @value(term, scope))
+      if name == "=" { arguments[0] == arguments[1] } else { @roll(name, arguments, 2) == 0 }
+    }
+    :negation(inner) => not @satisfies(inner, scope)
+    :junction(:all, parts) => parts.all(part => @satisfies(part, scope))
+    :junction(:any, parts) => parts.any(part => @satisfies(part, scope))
+    :implies(left, right) => not @satisfies(left, scope) or @satisfies(right, scope)
+    :iff(left, right) => @satisfies(left, scope) == @satisfies(right, scope)
+    :quantified(prefix, body) => @satisfies_under(prefix, body, scope)
+  }
+}
+
+fn World.satisfies_under(self, prefix: [Binder], body: Formula, scope: Scope) -> Bool {
+  first = prefix.first() else return @satisfies(body, scope)
+  for element in @domain(first.sort) {
+    var inner = copy scope
+    inner.push((first.name, element))
+    answer = @satisfies_under(prefix[1..], body, inner)
+    if answer == (first.quantifier == :exists) { return answer }
+  }
+
+  first.quantifier == :for_all
+}
+
+// Lists a formula and everything inside it.
+pub fn subformulas(formula: Formula) -> List<Formula> {
+  var all: List<Formula> = [formula]
+  match formula {
+    :atom(_, _) => {}
+    :negation(inner) | :quantified(_, inner) => all.append(subformulas(inner))
+    :junction(_, parts) => all.append(parts.flat_map(subformulas))
+    :implies(left, right) | :iff(left, right) => all.append(subformulas(left) + subformulas(right))
+  }
+
+  all
+}
+
+pub fn binders(formula: Formula) -> List<Binder> {
+  var all = List<Binder>()
+  for each in subformulas(formula) {
+    if each is :quantified(prefix, _) { all.extend(prefix) }
+  }
+
+  all
+}
