@@ -4,6 +4,9 @@
 pub module
 
 import scan
+import ./logic/names { Supply }
+import ./logic/occurrences
+import ./logic/outward
 import ./logic/parser
 import ./logic/syntax
 
@@ -13,6 +16,39 @@ pub type Binder = syntax.Binder
 pub type Quantifier = syntax.Quantifier
 pub type Connective = syntax.Connective
 pub type ParseError = scan.ParseError
+pub type Introduced = names.Introduced
+pub type Role = names.Role
+pub type Parameter = names.Parameter
+
+// How a result relates to its input.
+pub type Guarantee =
+  // They're true in just the same cases, as long as no domain is empty.
+  | equivalent
+
+pub data Rewrite { formula: Formula, guarantee: Guarantee, introduced: List<Introduced> }
+
+// Pulls every quantifier to the front, and renames variables until no two are alike. The prefix
+// begins with the there-exists that can come first, and then alternates as seldom as it can.
+// No name that's introduced is in the formula or in `reserved`.
+pub fn prenex(formula: Formula, reserved: [Text] = []) -> Rewrite {
+  var supply = supply_for([formula], reserved)
+  pulled = outward.pull_out(formula, edit supply)
+  Rewrite { formula: pulled, guarantee: :equivalent, introduced: supply.take_table() }
+}
+
+// Lists each name of a predicate, a function, a constant, a variable or a sort in a formula. Pass
+// these as `reserved` when you rewrite another formula that will be used beside it.
+pub fn names_in(formula: Formula) -> List<Text> {
+  var found = Set<Text>()
+  occurrences.add_names(edit found, formula)
+  found.keys()
+}
+
+fn supply_for(formulas: [Formula], reserved: [Text]) -> Supply {
+  var taken = Set.of(reserved)
+  for formula in formulas { occurrences.add_names(edit taken, formula) }
+  Supply(taken)
+}
 
 // Reads a formula such as "forall o: Order. exists a: Person. approves(a, o)". A name that no
 // quantifier binds is a constant.

@@ -1,7 +1,7 @@
 // What formulas mean, worked out by brute force in small worlds. It calls none of the package's
 // functions.
 
-import quantifiers { Binder, Formula, Term }
+import quantifiers { Binder, Formula, Rewrite, Term }
 
 // The sort "S" has the elements from 10 up, and any other those from 0 up. The seed decides every
 // predicate, function and constant.
@@ -96,4 +96,39 @@ pub fn binders(formula: Formula) -> List<Binder> {
   }
 
   all
+}
+
+// Lists each name of a predicate, a function, a constant or a variable.
+pub fn names(formula: Formula) -> Set<Text> {
+  var all = Set.of(binders(formula).map(binder => binder.name))
+  for each in subformulas(formula) {
+    :atom(predicate, arguments) = each else continue
+    all.add(predicate)
+    for term in arguments.flat_map(subterms) { all.add(term.name) }
+  }
+
+  all
+}
+
+pub fn subterms(term: Term) -> List<Term> {
+  var all: List<Term> = [term]
+  all.append(term.arguments.flat_map(subterms))
+  all
+}
+
+// Says whether a name stands alone as a term somewhere that the formula doesn't bind it.
+pub fn is_free(name: Str, formula: Formula) -> Bool {
+  match formula {
+    :atom(_, arguments) => arguments.flat_map(subterms).has(Term { name })
+    :negation(inner) => is_free(name, inner)
+    :junction(_, parts) => parts.any(part => is_free(name, part))
+    :implies(left, right) | :iff(left, right) => is_free(name, left) or is_free(name, right)
+    :quantified(prefix, body) => prefix.all(binder => binder.name != name) and is_free(name, body)
+  }
+}
+
+// Says whether a table lists just the names that a rewrite added to `known`, and each only once.
+pub fn is_table_right(rewrite: Rewrite, known: Set<Text>) -> Bool {
+  listed = rewrite.introduced.map(row => row.name)
+  Set.of(listed).size == listed.size and Set.of(listed) == names(rewrite.formula).difference(known)
 }

@@ -1,0 +1,68 @@
+// Finds the names in a formula. A name is free where it stands alone as a term, and no quantifier
+// inside the formula binds it. So constants are free too.
+
+import ./syntax { Formula, Term }
+
+// Adds every name of a predicate, a function, a constant, a variable or a sort.
+pub fn add_names(edit names: Set<Text>, formula: Formula) {
+  match formula {
+    :atom(predicate, arguments) => {
+      names.add(predicate)
+      for argument in arguments { add_term_names(edit names, argument) }
+    }
+    :negation(inner) => add_names(edit names, inner)
+    :junction(_, parts) => {
+      for part in parts { add_names(edit names, part) }
+    }
+    :implies(left, right) | :iff(left, right) => {
+      add_names(edit names, left)
+      add_names(edit names, right)
+    }
+    :quantified(prefix, body) => {
+      for binder in prefix {
+        names.add(binder.name)
+        if not binder.sort.is_empty() { names.add(binder.sort) }
+      }
+
+      add_names(edit names, body)
+    }
+  }
+}
+
+fn add_term_names(edit names: Set<Text>, term: Term) {
+  names.add(term.name)
+  for argument in term.arguments { add_term_names(edit names, argument) }
+}
+
+pub fn free_names(formula: Formula) -> Set<Text> {
+  var names = Set<Text>()
+  add_free_names(edit names, formula)
+  names
+}
+
+fn add_free_names(edit names: Set<Text>, formula: Formula) {
+  match formula {
+    :atom(_, arguments) => {
+      for argument in arguments { add_leaves(edit names, argument) }
+    }
+    :negation(inner) => add_free_names(edit names, inner)
+    :junction(_, parts) => {
+      for part in parts { add_free_names(edit names, part) }
+    }
+    :implies(left, right) | :iff(left, right) => {
+      add_free_names(edit names, left)
+      add_free_names(edit names, right)
+    }
+    :quantified(prefix, body) => {
+      var inner = free_names(body)
+      for binder in prefix { _ = inner.swap_remove(binder.name) }
+      names.add_all(inner)
+    }
+  }
+}
+
+// Adds the variables and constants of a term.
+pub fn add_leaves(edit names: Set<Text>, term: Term) {
+  if term.arguments.is_empty() { names.add(term.name) }
+  for argument in term.arguments { add_leaves(edit names, argument) }
+}

@@ -1,0 +1,49 @@
+// Replaces variables with terms.
+
+import ./names { Supply }
+import ./syntax { Binder, Formula, Term }
+
+// What each variable in scope is to become. A name that's absent stays as it is.
+pub type Scope = Map<Text, Term>
+
+pub fn substitute_term(term: Term, scope: Scope) -> Term {
+  if term.arguments.is_empty() { return scope.get(term.name) else term }
+
+  Term { name: term.name, arguments: term.arguments.map(each => substitute_term(each, scope)) }
+}
+
+// The formula mustn't have a quantifier, which could capture a name.
+pub fn substitute(formula: Formula, scope: Scope) -> Formula {
+  match formula {
+    :atom(predicate, arguments) => {
+      :atom(predicate, arguments.map(each => substitute_term(each, scope)))
+    }
+    :negation(inner) => :negation(substitute(inner, scope))
+    :junction(connective, parts) =>
+      :junction(connective, parts.map(part => substitute(part, scope)))
+    :implies(left, right) => :implies(substitute(left, scope), substitute(right, scope))
+    :iff(left, right) => :iff(substitute(left, scope), substitute(right, scope))
+    :quantified(prefix, body) => {
+      if not prefix.is_empty() { panic("the normal form left a quantifier where none can be") }
+      substitute(body, scope)
+    }
+  }
+}
+
+// Gives a binder a name that isn't in `seen`, which starts as the formula's constants and gains
+// each variable in turn. A variable that's unlike all of those can't capture any, wherever it goes.
+pub fn rename_apart(
+  binder: Binder,
+  edit scope: Scope,
+  edit seen: Set<Text>,
+  edit supply: Supply,
+) -> Binder {
+  var name = copy binder.name
+  if seen.has(name) {
+    name = supply.introduce(binder.name, binder.sort, :renamed)
+    scope[binder.name] = Term { name }
+  }
+
+  seen.add(name)
+  Binder { ..binder, name }
+}
