@@ -4,6 +4,7 @@
 pub module
 
 import scan
+import ./logic/inward
 import ./logic/names { Supply }
 import ./logic/occurrences
 import ./logic/outward
@@ -34,6 +35,12 @@ pub fn prenex(formula: Formula, reserved: [Text] = []) -> Rewrite {
   var supply = supply_for([formula], reserved)
   pulled = outward.pull_out(formula, edit supply)
   Rewrite { formula: pulled, guarantee: :equivalent, introduced: supply.take_table() }
+}
+
+// Pushes every quantifier as far in as it goes, and drops those that bind nothing. None enters an
+// iff, which would mean copying both its sides. No name is ever introduced.
+pub fn miniscope(formula: Formula) -> Rewrite {
+  Rewrite { formula: inward.push_in(formula), guarantee: :equivalent, introduced: [] }
 }
 
 // Lists each name of a predicate, a function, a constant, a variable or a sort in a formula. Pass

@@ -66,3 +66,18 @@ pub fn add_leaves(edit names: Set<Text>, term: Term) {
   if term.arguments.is_empty() { names.add(term.name) }
   for argument in term.arguments { add_leaves(edit names, argument) }
 }
+
+pub fn is_free(name: Str, formula: Formula) -> Bool {
+  match formula {
+    :atom(_, arguments) => arguments.any(argument => is_leaf(name, argument))
+    :negation(inner) => is_free(name, inner)
+    :junction(_, parts) => parts.any(part => is_free(name, part))
+    :implies(left, right) | :iff(left, right) => is_free(name, left) or is_free(name, right)
+    :quantified(prefix, body) => prefix.all(binder => binder.name != name) and is_free(name, body)
+  }
+}
+
+fn is_leaf(name: Str, term: Term) -> Bool {
+  if term.arguments.is_empty() { return term.name == name }
+  term.arguments.any(argument => is_leaf(name, argument))
+}

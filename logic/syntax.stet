@@ -6,9 +6,10 @@ import ./printer
 // binds its name, and otherwise a constant.
 pub data Term { name: Text, arguments: List<Term> = [] }
 
-pub table Quantifier | keyword: Str {
-  for_all            | "forall"
-  exists             | "exists"
+// A quantifier is a junction over its domain, and distributes over junctions of that kind.
+pub table Quantifier | keyword: Str | connective: Connective {
+  for_all            | "forall"     | :all
+  exists             | "exists"     | :any
 }
 
 pub type Connective = all | any
