@@ -10,6 +10,7 @@ import ./logic/occurrences
 import ./logic/outward
 import ./logic/parser
 import ./logic/syntax
+import ./logic/witnesses
 
 pub type Formula = syntax.Formula
 pub type Term = syntax.Term
@@ -25,6 +26,9 @@ pub type Parameter = names.Parameter
 pub type Guarantee =
   // They're true in just the same cases, as long as no domain is empty.
   | equivalent
+  // Either both can be satisfied or neither can, as long as no domain is empty. The result implies
+  // the input, but not the reverse, so it mustn't be negated or used as a query.
+  | equisatisfiable
 
 pub data Rewrite { formula: Formula, guarantee: Guarantee, introduced: List<Introduced> }
 
@@ -41,6 +45,34 @@ pub fn prenex(formula: Formula, reserved: [Text] = []) -> Rewrite {
 // iff, which would mean copying both its sides. No name is ever introduced.
 pub fn miniscope(formula: Formula) -> Rewrite {
   Rewrite { formula: inward.push_in(formula), guarantee: :equivalent, introduced: [] }
+}
+
+// Replaces each there-exists with a fresh function of the enclosing for-all variables that it
+// depends on. No name that's introduced is in the formula or in `reserved`.
+//
+// Two calls may pick the same name, so for rules that will be used together, call `skolemize_all`.
+pub fn skolemize(formula: Formula, reserved: [Text] = []) -> Rewrite {
+  var supply = supply_for([formula], reserved)
+  skolemize_with(formula, edit supply)
+}
+
+// Returns a result for each formula. No two share a witness, and no witness has a name that any of
+// the formulas uses, so the results can be satisfied together exactly when the formulas can.
+pub fn skolemize_all(formulas: [Formula], reserved: [Text] = []) -> List<Rewrite> {
+  var supply = supply_for(formulas, reserved), rewrites = List<Rewrite>()
+  for formula in formulas { rewrites.push(skolemize_with(formula, edit supply)) }
+  rewrites
+}
+
+fn skolemize_with(formula: Formula, edit supply: Supply) -> Rewrite {
+  replaced = witnesses.replace_exists(formula, edit supply)
+  introduced = supply.take_table()
+  has_witness = introduced.any(row => row.role is :witness(_))
+  Rewrite {
+    formula: replaced,
+    guarantee: if has_witness { :equisatisfiable } else { :equivalent },
+    introduced,
+  }
 }
 
 // Lists each name of a predicate, a function, a constant, a variable or a sort in a formula. Pass

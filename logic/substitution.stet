@@ -42,6 +42,8 @@ pub fn rename_apart(
   if seen.has(name) {
     name = supply.introduce(binder.name, binder.sort, :renamed)
     scope[binder.name] = Term { name }
+  } else {
+    _ = scope.swap_remove(binder.name)  // It may shadow a variable that has a witness.
   }
 
   seen.add(name)

@@ -4,8 +4,19 @@
 import quantifiers { Binder, Formula, Rewrite, Term }
 
 // The sort "S" has the elements from 10 up, and any other those from 0 up. The seed decides every
-// predicate, function and constant.
-pub data World { seed: u64, plain_size: Int, sorted_size: Int }
+// predicate, function and constant, apart from the open ones, whose values a search has to choose.
+pub data World {
+  seed: u64,
+  plain_size: Int,
+  sorted_size: Int,
+  open_sorts: Map<Text, Text> = Map(),
+  chosen: Map<Call, Int> = Map(),
+}
+
+pub data Call { function: Text, arguments: List<Int> }
+
+// An open function was called where it has no value yet.
+pub data Unchosen { call: Call }
 
 // The values of the variables in scope, innermost last.
 type Scope = List<(Text, Int)>
@@ -45,6 +56,11 @@ fn World.value(self, term: Term, scope: Scope) -> Int {
   }
 
   arguments = term.arguments.map(argument => @value(argument, scope))
+  if @open_sorts.has(term.name) {
+    call = Call { function: term.name, arguments }
+    return @chosen.get(call) else fail Unchosen { call }
+  }
+
   at = @roll(term.name, arguments, @plain_size + @sorted_size)
   if at < @plain_size { at } else { 10 + at - @plain_size }
 }
@@ -74,6 +90,17 @@ fn World.satisfies_under(self, prefix: [Binder], body: Formula, scope: Scope) ->
   }
 
   first.quantifier == :for_all
+}
+
+// Says whether some choice of values for the open functions makes a formula true.
+pub fn World.can_satisfy(self, formula: Formula) -> Bool {
+  @satisfies(formula) catch Unchosen(unchosen) {
+    @domain(@open_sorts[unchosen.call.function]).any(element => {
+      var next = copy self
+      next.chosen[unchosen.call] = element
+      next.can_satisfy(formula)
+    })
+  }
 }
 
 // Lists a formula and everything inside it.
