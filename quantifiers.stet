@@ -4,6 +4,7 @@
 pub module
 
 import scan
+import ./logic/expansion
 import ./logic/inward
 import ./logic/names { Supply }
 import ./logic/occurrences
@@ -21,6 +22,7 @@ pub type ParseError = scan.ParseError
 pub type Introduced = names.Introduced
 pub type Role = names.Role
 pub type Parameter = names.Parameter
+pub type Domains = expansion.Domains
 
 // How a result relates to its input.
 pub type Guarantee =
@@ -29,6 +31,9 @@ pub type Guarantee =
   // Either both can be satisfied or neither can, as long as no domain is empty. The result implies
   // the input, but not the reverse, so it mustn't be negated or used as a query.
   | equisatisfiable
+  // They're true in just the same cases, as long as the values that were listed for each sort are
+  // exactly its members.
+  | equivalent_over_listed_values
 
 pub data Rewrite { formula: Formula, guarantee: Guarantee, introduced: List<Introduced> }
 
@@ -75,12 +80,55 @@ fn skolemize_with(formula: Formula, edit supply: Supply) -> Rewrite {
   }
 }
 
+// `expand` was given no values for a sort that the formula quantifies over.
+pub data UnlistedSort { sort: Text }
+
+UnlistedSort is Shown {
+  fn text(self) -> Text {
+    if @sort.is_empty() {
+      return `no values are listed under "", for the variables with no sort`
+    }
+
+    "no values are listed for the sort {@sort}"
+  }
+}
+
+// Removes every quantifier, by spelling it out over the values of its sort. Variables that have no
+// sort take the values under "". An empty list makes a for-all true, and a there-exists false.
+pub fn expand(formula: Formula, domains: Domains) -> Rewrite fails UnlistedSort {
+  for sort in sorts_in(formula) {
+    if not domains.has(sort) { fail UnlistedSort { sort } }
+  }
+
+  expand_listed(formula, domains)
+}
+
+// Expands the quantifiers whose sort is listed, and keeps the others. One that's kept is renamed
+// if a value has its name, to one that isn't in the formula, `domains` or `reserved`.
+pub fn expand_listed(formula: Formula, domains: Domains, reserved: [Text] = []) -> Rewrite {
+  listing = expansion.Listing(domains)
+  var supply = supply_for([formula], reserved + listing.values.keys())
+  expanded = listing.expand(formula, Map(), edit supply)
+  is_changed = sorts_in(formula).any(sort => domains.has(sort))
+  Rewrite {
+    formula: expanded,
+    guarantee: if is_changed { :equivalent_over_listed_values } else { :equivalent },
+    introduced: supply.take_table(),
+  }
+}
+
 // Lists each name of a predicate, a function, a constant, a variable or a sort in a formula. Pass
 // these as `reserved` when you rewrite another formula that will be used beside it.
 pub fn names_in(formula: Formula) -> List<Text> {
   var found = Set<Text>()
   occurrences.add_names(edit found, formula)
   found.keys()
+}
+
+fn sorts_in(formula: Formula) -> Set<Text> {
+  var sorts = Set<Text>()
+  expansion.add_sorts(edit sorts, formula)
+  sorts
 }
 
 fn supply_for(formulas: [Formula], reserved: [Text]) -> Supply {

@@ -30,6 +30,15 @@ pub fn substitute(formula: Formula, scope: Scope) -> Formula {
   }
 }
 
+// Enters a quantifier that stays, whose variable shadows any outer one of the same name.
+pub fn rebind(edit scope: Scope, variable: Str, new_name: Str) {
+  if new_name == variable {
+    _ = scope.swap_remove(variable)
+  } else {
+    scope[variable] = Term { name: new_name }
+  }
+}
+
 // Gives a binder a name that isn't in `seen`, which starts as the formula's constants and gains
 // each variable in turn. A variable that's unlike all of those can't capture any, wherever it goes.
 pub fn rename_apart(
@@ -39,13 +48,8 @@ pub fn rename_apart(
   edit supply: Supply,
 ) -> Binder {
   var name = copy binder.name
-  if seen.has(name) {
-    name = supply.introduce(binder.name, binder.sort, :renamed)
-    scope[binder.name] = Term { name }
-  } else {
-    _ = scope.swap_remove(binder.name)  // It may shadow a variable that has a witness.
-  }
-
+  if seen.has(name) { name = supply.introduce(binder.name, binder.sort, :renamed) }
+  rebind(edit scope, binder.name, name)
   seen.add(name)
   Binder { ..binder, name }
 }

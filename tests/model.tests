@@ -4,11 +4,13 @@
 import quantifiers { Binder, Formula, Rewrite, Term }
 
 // The sort "S" has the elements from 10 up, and any other those from 0 up. The seed decides every
-// predicate, function and constant, apart from the open ones, whose values a search has to choose.
+// predicate, function and constant, apart from those in `constants` and the open ones, whose values
+// a search has to choose.
 pub data World {
   seed: u64,
   plain_size: Int,
   sorted_size: Int,
+  constants: Map<Text, Int> = Map(),
   open_sorts: Map<Text, Text> = Map(),
   chosen: Map<Call, Int> = Map(),
 }
@@ -60,6 +62,8 @@ fn World.value(self, term: Term, scope: Scope) -> Int {
     call = Call { function: term.name, arguments }
     return @chosen.get(call) else fail Unchosen { call }
   }
+
+  if arguments.is_empty() and @constants.get(term.name) is some(element) { return element }
 
   at = @roll(term.name, arguments, @plain_size + @sorted_size)
   if at < @plain_size { at } else { 10 + at - @plain_size }
