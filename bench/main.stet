@@ -1,0 +1,45 @@
+// Times each rewrite on large formulas. The argument is the number of rules.
+
+import quantifiers { Domains, Formula, all_of, parse }
+
+fn main() -> u8 {
+  if Env.args() is [argument] and argument.to_int() is some(count) and count >= 20 {
+    time_rewrites(count)
+    return 0
+  }
+
+  Log.line("give the number of rules, which is at least 20")
+  2
+}
+
+fn time_rewrites(count: Int) {
+  text = List.filled_by(count, at => rule(at)).join(" and ")
+  rules = timed("parse", () => parse(text))
+  pulled = timed("prenex", () => quantifiers.prenex(rules).formula)
+  _ = timed("miniscope", () => quantifiers.miniscope(rules).formula)
+  _ = timed("skolemize", () => quantifiers.skolemize(rules).formula)
+  _ = timed(
+    "expand_listed of the prenex form",
+    () => quantifiers.expand_listed(pulled, Map()).formula,
+  )
+
+  values = List.filled_by(count.isqrt() * 3, at => "v{at}")
+  domains: Domains = Map.of_pairs([("Order", values), ("Person", values)])
+  _ = timed("expand", () => quantifiers.expand(parse(rule(0)), domains).formula)
+
+  // This one takes quadratic time.
+  few = quantifiers.prenex(parse(List.filled_by(count / 20, at => rule(at)).join(" and "))).formula
+  _ = timed("miniscope of the prenex form of a twentieth", () => quantifiers.miniscope(few).formula)
+}
+
+fn rule(number: Int) -> Text {
+  "(forall o: Order. exists a: Person. kind_{number}(o) -> approves(a, o) and not placed(a, o))"
+}
+
+fn timed<E>(title: Str, work: fn() -> Formula fails E) -> Formula fails E {
+  start = Clock.monotonic()
+  formula = work()
+  elapsed = Clock.monotonic() - start
+  Console.print("{title}: {elapsed.ms()} ms, {"{formula}".size.with_commas()} bytes as text")
+  formula
+}

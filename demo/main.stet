@@ -1,0 +1,40 @@
+// Shows each rewrite of a rule about orders, or of the formula that's given as an argument.
+
+import quantifiers { Domains, Introduced, Rewrite }
+
+const sample = "forall o: Order. exists a: Person. large(o) -> approves(a, o) and not placed(a, o)"
+
+fn main() {
+  text: Text = if Env.args() is [argument] { "{argument}" } else { sample }
+  Console.print(report(text))
+}
+
+fn report(text: Str) -> Text {
+  rule = quantifiers.parse(text)
+  domains: Domains = Map.of_pairs([("Order", ["o1", "o2"]), ("Person", ["ann", "bo"])])
+  sections: List<Text> = [
+    "The rule\n  {rule}",
+    describe("Pulled out", quantifiers.prenex(rule)),
+    describe("Pushed in", quantifiers.miniscope(rule)),
+    describe("With witnesses", quantifiers.skolemize(rule)),
+    describe("Over two orders and two people", quantifiers.expand_listed(rule, domains)),
+  ]
+
+  sections.join("\n\n")
+}
+
+fn describe(title: Str, rewrite: Rewrite) -> Text {
+  var text = "{title} ({rewrite.guarantee.name.replace("_", " ")})\n  {rewrite.formula}"
+  for row in rewrite.introduced { text.add("\n  where {explain(row)}") }
+  text
+}
+
+fn explain(row: Introduced) -> Text {
+  match row.role {
+    :renamed => "{row.name} is a new name for {row.variable}"
+    :witness([]) => "{row.name} is a constant that stands for {row.variable}"
+    :witness(parameters) => {
+      "{row.name} picks {row.variable}, given {parameters.map(each => each.name).join(", ")}"
+    }
+  }
+}

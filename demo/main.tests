@@ -1,0 +1,21 @@
+test "the report has each rewrite, with its guarantee and its names" {
+  expect report("(exists x: Person. p(x)) and forall x: Order. exists y. r(x, y)") == """
+    The rule
+      (exists x: Person. p(x)) and (forall x: Order. exists y. r(x, y))
+
+    Pulled out (equivalent)
+      exists x: Person. forall x_2: Order. exists y. p(x) and r(x_2, y)
+      where x_2 is a new name for x
+
+    Pushed in (equivalent)
+      (exists x: Person. p(x)) and (forall x: Order. exists y. r(x, y))
+
+    With witnesses (equisatisfiable)
+      p(sk_x) and (forall x: Order. r(x, sk_y(x)))
+      where sk_x is a constant that stands for x
+      where sk_y picks y, given x
+
+    Over two orders and two people (equivalent over listed values)
+      (p(ann) or p(bo)) and (exists y. r(o1, y)) and (exists y. r(o2, y))
+    """
+}

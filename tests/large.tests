@@ -1,0 +1,34 @@
+import quantifiers { Domains, all_of, expand, expand_listed, miniscope, parse, prenex }
+import quantifiers { skolemize, skolemize_all }
+
+test "ten thousand rules that share their variables' names" {
+  rules = List.filled(10_000, parse("forall x. exists y. r(x, y)"))
+  pulled = prenex(all_of(rules))
+  expect pulled.formula is :quantified(prefix, :junction(:all, parts))
+    and prefix.size == 20_000
+    and parts.size == 10_000
+  expect pulled.introduced.size == 19_998
+  expect expand_listed(pulled.formula, Map()).formula == pulled.formula
+  expect miniscope(all_of(rules)).formula == all_of(rules)
+  expect "{skolemize_all(rules)[9999].formula}" == "forall x. r(x, sk_y_10000(x))"
+}
+
+test "a hundred thousand values make a flat junction" {
+  domains: Domains = Map.of_pairs([("", List.filled_by(100_000, at => "v{at}"))])
+  expanded = expand(parse("forall x. p(x) and q(x)"), domains).formula
+  expect expanded is :junction(:all, parts) and parts.size == 200_000
+}
+
+test "a formula that's nested as deep as text can be goes through each rewrite" {
+  formula = parse("forall x. p(x) -> exists y. r(x, y) and ".repeat(249) + "true")
+  expect prenex(formula).introduced.size == 2 * 248
+  expect skolemize(formula).introduced.count(row => row.role is :witness(_)) == 249
+  expect "{miniscope(formula).formula}".count("exists") == 249
+  expect not "{expand(formula, Map.of_pairs([("", ["a"])])).formula}".contains("forall")
+}
+
+test "a chain of iffs with no quantifier inside isn't split" {
+  formula = parse("forall x. " + "p(x) <-> ".repeat(500) + "q")
+  expect prenex(formula).formula == formula and skolemize(formula).formula == formula
+  expect miniscope(formula).formula == formula
+}
