@@ -1,6 +1,8 @@
 // Negation normal form, which has no implications, and negates only atoms. In it, a quantifier
 // means what it says wherever it stands, except inside an iff.
 
+import /proofs/prefixes
+import ./meaning { always_agree }
 import ./syntax { Binder, Connective, Formula, join, quantify }
 
 // What to do with an iff that holds a quantifier. That quantifier acts as both a for-all and a
@@ -8,10 +10,16 @@ import ./syntax { Binder, Connective, Formula, join, quantify }
 // That doubles its size, so any other iff is always kept.
 pub type Iffs = keep | split
 
-pub fn normalize(formula: Formula, iffs: Iffs) -> Formula { with_sign(formula, true, iffs) }
+pub fn normalize(formula: Formula, iffs: Iffs) -> Formula {
+  claim always_agree(result, formula)
+
+  with_sign(formula, true, iffs)
+}
 
 // Returns the normal form of a formula, or of its negation if `sign` is false.
 fn with_sign(formula: Formula, sign: Bool, iffs: Iffs) -> Formula {
+  claim always_agree(result, if sign { formula } else { :negation(formula) })
+
   match formula {
     :atom(_, _) => if sign { formula } else { :negation(formula) }
     :negation(inner) => with_sign(inner, not sign, iffs)
@@ -28,7 +36,15 @@ fn with_sign(formula: Formula, sign: Bool, iffs: Iffs) -> Formula {
     }
     :iff(left, right) => :iff(with_sign(left, true, iffs), with_sign(right, sign, iffs))
     :quantified(prefix, body) => {
-      quantify(if sign { copy prefix } else { prefix.map(dual) }, with_sign(body, sign, iffs))
+      inner = with_sign(body, sign, iffs)
+      if sign {
+        proof prefixes.same_body(prefix, inner, body)
+        return quantify(copy prefix, inner)
+      }
+
+      flipped = prefix.map(dual)
+      proof prefixes.opposite_body(flipped, inner, prefix, body)
+      quantify(flipped, inner)
     }
   }
 }

@@ -1,6 +1,8 @@
 // Formulas of first-order logic, over the user's own predicates, functions and sorts.
 
+import ./meaning { always_agree }
 import ./printer
+import /proofs/prefixes
 
 // With arguments, a term applies a function. Without, it's a variable if an enclosing quantifier
 // binds its name, and otherwise a constant.
@@ -49,8 +51,11 @@ pub const equality = "="
 
 // Puts a prefix in front of a formula, and merges it with the one that the formula may have.
 pub fn quantify(take prefix: List<Binder>, take body: Formula) -> Formula {
+  claim always_agree(result, :quantified(old prefix, old body))
+
   if prefix.is_empty() { return body }
 
+  proof if body is :quantified(inner, rest) { prefixes.merging(prefix, inner, rest) }
   match take body {
     :quantified(inner, rest) => :quantified(prefix + inner, rest)
     other => :quantified(prefix, other)
@@ -59,6 +64,8 @@ pub fn quantify(take prefix: List<Binder>, take body: Formula) -> Formula {
 
 // Joins parts, and splices in those that are junctions of the same kind. One part stands alone.
 pub fn join(connective: Connective, take parts: List<Formula>) -> Formula {
+  claim always_agree(result, :junction(connective, old parts))
+
   var flat = List<Formula>()
   for part in take parts {
     match take part {

@@ -1,0 +1,57 @@
+// What a formula means. The claims are stated in these terms, and none of this is ever run.
+
+import ./syntax { Binder, Formula, Term }
+
+// Any choice of domains, functions and predicates, over elements that are numbered.
+pub spec data World {
+  is_member: fn(Text, Int) -> Bool,
+  function: fn(Text, [Int]) -> Int,
+  predicate: fn(Text, [Int]) -> Bool,
+}
+
+// The element that each constant, and each variable in scope, stands for.
+pub type Values = SpecMap<Text, Int>
+
+pub spec fn value_of(name: Text, values: Values) -> Int { values.get(name) else 0 }
+
+pub spec fn evaluate(term: Term, world: World, values: Values) -> Int {
+  if term.arguments.is_empty() { return value_of(term.name, values) }
+  world.function(term.name, term.arguments.map(each => evaluate(each, world, values)))
+}
+
+pub spec fn holds(formula: Formula, world: World, values: Values) -> Bool {
+  match formula {
+    :atom(name, arguments) =>
+      world.predicate(name, arguments.map(each => evaluate(each, world, values)))
+    :negation(inner) => not holds(inner, world, values)
+    :junction(:all, parts) => every part in parts { holds(part, world, values) }
+    :junction(:any, parts) => any part in parts { holds(part, world, values) }
+    :implies(left, right) => not holds(left, world, values) or holds(right, world, values)
+    :iff(left, right) => holds(left, world, values) == holds(right, world, values)
+    :quantified(prefix, body) => holds_under(prefix, body, world, values)
+  }
+}
+
+pub spec fn holds_under(prefix: [Binder], body: Formula, world: World, values: Values) -> Bool {
+  first = prefix.first() else return holds(body, world, values)
+  match first.quantifier {
+    :for_all => every element: Int {
+      if world.is_member(first.sort, element) {
+        holds_under(prefix[1..], body, world, values.with_entry(first.name, element))
+      }
+    }
+    :exists => any element: Int {
+      world.is_member(first.sort, element)
+        and holds_under(prefix[1..], body, world, values.with_entry(first.name, element))
+    }
+  }
+}
+
+// True in just the same cases, even where a domain is empty.
+pub spec fn always_agree(a: Formula, b: Formula) -> Bool {
+  every world: World { agree_in(world, a, b) }
+}
+
+pub spec fn agree_in(world: World, a: Formula, b: Formula) -> Bool {
+  every values: Values { holds(a, world, values) == holds(b, world, values) }
+}

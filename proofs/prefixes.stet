@@ -1,0 +1,113 @@
+// Lemmas about prefixes of quantifiers.
+
+import /logic/meaning { Values, World, agree_in, always_agree, holds, holds_under }
+import /logic/syntax { Binder, Formula }
+
+// A prefix can be cut anywhere.
+pub proof fn cutting(
+  outer: [Binder],
+  inner: List<Binder>,
+  body: Formula,
+  world: World,
+  values: Values,
+) {
+  claim holds_under(outer + inner, body, world, values)
+    == holds_under(outer, :quantified(inner, body), world, values)
+
+  if outer.first() is some(first) {
+    prove (outer + inner)[1..] == outer[1..] + inner
+    prove every element: Int {
+      next = values.with_entry(first.name, element)
+      holds_under(outer[1..] + inner, body, world, next)
+        == holds_under(outer[1..], :quantified(inner, body), world, next)
+    } by {
+      cutting(outer[1..], inner, body, world, values.with_entry(first.name, element))
+    }
+  }
+}
+
+pub proof fn merging(outer: List<Binder>, inner: List<Binder>, body: Formula) {
+  claim every world: World {
+    every values: Values {
+      holds_under(outer + inner, body, world, values)
+        == holds_under(outer, :quantified(inner, body), world, values)
+    }
+  } by {
+    cutting(outer, inner, body, world, values)
+  }
+}
+
+pub proof fn same_body_at(prefix: [Binder], a: Formula, b: Formula, world: World, values: Values) {
+  require agree_in(world, a, b)
+  claim holds_under(prefix, a, world, values) == holds_under(prefix, b, world, values)
+
+  if prefix.first() is some(first) {
+    prove every element: Int {
+      next = values.with_entry(first.name, element)
+      holds_under(prefix[1..], a, world, next) == holds_under(prefix[1..], b, world, next)
+    } by {
+      same_body_at(prefix[1..], a, b, world, values.with_entry(first.name, element))
+    }
+  }
+}
+
+pub proof fn same_body(prefix: List<Binder>, a: Formula, b: Formula) {
+  require always_agree(a, b)
+  claim always_agree(:quantified(prefix, a), :quantified(prefix, b))
+
+  prove every world: World {
+    every values: Values {
+      holds_under(prefix, a, world, values) == holds_under(prefix, b, world, values)
+    }
+  } by {
+    same_body_at(prefix, a, b, world, values)
+  }
+}
+
+pub spec fn are_duals(a: [Binder], b: [Binder]) -> Bool {
+  a.size == b.size and every at in 0..a.size {
+    a[at].name == b[at].name and a[at].sort == b[at].sort and a[at].quantifier != b[at].quantifier
+  }
+}
+
+proof fn opposite_body_at(
+  flipped: [Binder],
+  a: Formula,
+  prefix: [Binder],
+  b: Formula,
+  world: World,
+  values: Values,
+) {
+  require are_duals(flipped, prefix), agree_in(world, a, :negation(b))
+  claim holds_under(flipped, a, world, values) != holds_under(prefix, b, world, values)
+
+  if prefix.first() is some(first) {
+    prove every element: Int {
+      next = values.with_entry(first.name, element)
+      holds_under(flipped[1..], a, world, next) != holds_under(prefix[1..], b, world, next)
+    } by {
+      opposite_body_at(
+        flipped[1..],
+        a,
+        prefix[1..],
+        b,
+        world,
+        values.with_entry(first.name, element),
+      )
+    }
+  }
+}
+
+// De Morgan's law for quantifiers.
+pub proof fn opposite_body(flipped: List<Binder>, a: Formula, prefix: List<Binder>, b: Formula) {
+  require are_duals(flipped, prefix), always_agree(a, :negation(b))
+  claim always_agree(:quantified(flipped, a), :negation(:quantified(prefix, b)))
+
+  prove every world: World {
+    every values: Values {
+      holds_under(flipped, a, world, values) != holds_under(prefix, b, world, values)
+    }
+  } by {
+    opposite_body_at(flipped, a, prefix, b, world, values)
+  }
+}
