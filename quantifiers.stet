@@ -6,6 +6,7 @@ pub module
 import scan
 import ./logic/expansion
 import ./logic/inward
+import ./logic/meaning { are_equivalent }
 import ./logic/names { Supply }
 import ./logic/occurrences
 import ./logic/outward
@@ -49,6 +50,8 @@ pub fn prenex(formula: Formula, reserved: [Text] = []) -> Rewrite {
 // Pushes every quantifier as far in as it goes, and drops those that bind nothing. None enters an
 // iff, which would mean copying both its sides. No name is ever introduced.
 pub fn miniscope(formula: Formula) -> Rewrite {
+  claim are_equivalent(result.formula, formula)
+
   Rewrite { formula: inward.push_in(formula), guarantee: :equivalent, introduced: [] }
 }
 

@@ -1,19 +1,36 @@
 // Pushes quantifiers inward. A scope only ever shrinks, so nothing can be captured.
 
+import /proofs/narrowing
+import /proofs/prefixes
+import ./meaning { are_equivalent, is_free_in }
 import ./normal { normalize }
 import ./occurrences { is_free }
 import ./syntax { Binder, Connective, Formula, join, quantify }
 
-pub fn push_in(formula: Formula) -> Formula { narrow(normalize(formula, :keep)) }
+pub fn push_in(formula: Formula) -> Formula {
+  claim are_equivalent(result, formula)
+
+  narrow(normalize(formula, :keep))
+}
 
 // Pushes in each quantifier of a normal form, innermost first.
 fn narrow(formula: Formula) -> Formula {
+  claim are_equivalent(result, formula)
+
   match formula {
     :junction(connective, parts) => join(connective, parts.map(narrow))
     :iff(left, right) => :iff(narrow(left), narrow(right))
     :quantified(prefix, body) => {
       var narrowed = narrow(body)
-      for binder in reverse prefix { narrowed = push(binder, narrowed) }
+      for at, binder in reverse prefix {
+        invariant are_equivalent(narrowed, :quantified(prefix[at..], body))
+
+        proof narrowing.equivalent_body([binder], narrowed, :quantified(prefix[at + 1..], body))
+        proof prefixes.merging([binder], prefix[at + 1..], body)
+        prove prefix[at..] == [binder] + prefix[at + 1..]
+        narrowed = push(binder, narrowed)
+      }
+
       narrowed
     }
     :atom(_, _) | :negation(_) | :implies(_, _) => formula
@@ -22,19 +39,35 @@ fn narrow(formula: Formula) -> Formula {
 
 // Quantifies a formula whose own quantifiers are already as far in as they go.
 fn push(binder: Binder, take formula: Formula) -> Formula {
-  if not is_free(binder.name, formula) { return formula }
+  claim are_equivalent(result, :quantified([binder], old formula))
+
+  if not is_free(binder.name, formula) {
+    proof narrowing.dropping(binder, formula)
+    return formula
+  }
 
   match take formula {
     :junction(connective, parts) if connective == binder.quantifier.connective => {
       var pushed = List<Formula>()
-      for part in take parts { pushed.push(push(binder, part)) }
+      spec all = parts
+      for done, part in take parts {
+        invariant pushed.size == done
+        invariant every at in 0..done { are_equivalent(pushed[at], :quantified([binder], all[at])) }
+
+        pushed.push(push(binder, part))
+      }
+
+      proof narrowing.distributing(binder, all, pushed)
       :junction(connective, pushed)
     }
     :junction(connective, parts) if has_bystander(binder, parts) => {
       push_past_bystanders(binder, connective, parts)
     }
     :quantified(prefix, body) if is_worth_passing(binder, prefix, body) => {
-      :quantified(prefix, push(binder, body))
+      spec original = body
+      pushed = push(binder, body)
+      proof narrowing.passing(binder, prefix, original, pushed)
+      :quantified(prefix, pushed)
     }
     other => quantify([binder], other)
   }
@@ -58,8 +91,16 @@ fn push_past_bystanders(
   connective: Connective,
   take parts: List<Formula>,
 ) -> Formula {
+  claim are_equivalent(result, :quantified([binder], :junction(connective, old parts)))
+
+  spec all = parts
   var users = List<Formula>(), before = List<Formula>(), after = List<Formula>()
-  for part in take parts {
+  for done, part in take parts {
+    invariant every each in all[..done] { users.has(each) or before.has(each) or after.has(each) }
+    invariant every each in users { all.has(each) }
+    invariant every each in before { all.has(each) and not is_free_in(binder.name, each) }
+    invariant every each in after { all.has(each) and not is_free_in(binder.name, each) }
+
     if is_free(binder.name, part) {
       users.push(part)
     } else if users.is_empty() {
@@ -69,6 +110,14 @@ fn push_past_bystanders(
     }
   }
 
-  before.push(push(binder, join(connective, users)))
-  :junction(connective, before + after)
+  spec grouped = users
+  spec leading = before
+  spec trailing = after
+  scope = join(connective, users)
+  proof prefixes.same_body([binder], scope, :junction(connective, grouped))
+  gathered = push(binder, scope)
+  spec middle = gathered
+  rebuilt = before + [gathered] + after
+  proof narrowing.gathering(binder, connective, all, leading, grouped, trailing, middle, rebuilt)
+  :junction(connective, rebuilt)
 }

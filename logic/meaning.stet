@@ -55,3 +55,35 @@ pub spec fn always_agree(a: Formula, b: Formula) -> Bool {
 pub spec fn agree_in(world: World, a: Formula, b: Formula) -> Bool {
   every values: Values { holds(a, world, values) == holds(b, world, values) }
 }
+
+pub spec fn has_no_empty_domain(world: World) -> Bool {
+  every sort: Text {
+    any element: Int { world.is_member(sort, element) }
+  }
+}
+
+// True in just the same cases, as long as no domain is empty.
+pub spec fn are_equivalent(a: Formula, b: Formula) -> Bool {
+  every world: World {
+    if has_no_empty_domain(world) { agree_in(world, a, b) }
+  }
+}
+
+pub spec fn is_in_term(name: Text, term: Term) -> Bool {
+  if term.arguments.is_empty() { return term.name == name }
+  any argument in term.arguments { is_in_term(name, argument) }
+}
+
+pub spec fn binds(prefix: [Binder], name: Text) -> Bool {
+  any binder in prefix { binder.name == name }
+}
+
+pub spec fn is_free_in(name: Text, formula: Formula) -> Bool {
+  match formula {
+    :atom(_, arguments) => any argument in arguments { is_in_term(name, argument) }
+    :negation(inner) => is_free_in(name, inner)
+    :junction(_, parts) => any part in parts { is_free_in(name, part) }
+    :implies(left, right) | :iff(left, right) => is_free_in(name, left) or is_free_in(name, right)
+    :quantified(prefix, body) => not binds(prefix, name) and is_free_in(name, body)
+  }
+}

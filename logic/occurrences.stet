@@ -1,6 +1,7 @@
 // Finds the names in a formula. A name is free where it stands alone as a term, and no quantifier
 // inside the formula binds it. So constants are free too.
 
+import ./meaning { is_free_in, is_in_term }
 import ./syntax { Formula, Term }
 
 // Adds every name of a predicate, a function, a constant, a variable or a sort.
@@ -68,6 +69,8 @@ pub fn add_leaves(edit names: Set<Text>, term: Term) {
 }
 
 pub fn is_free(name: Str, formula: Formula) -> Bool {
+  claim result == is_free_in(name, formula)
+
   match formula {
     :atom(_, arguments) => arguments.any(argument => is_leaf(name, argument))
     :negation(inner) => is_free(name, inner)
@@ -78,6 +81,8 @@ pub fn is_free(name: Str, formula: Formula) -> Bool {
 }
 
 fn is_leaf(name: Str, term: Term) -> Bool {
+  claim result == is_in_term(name, term)
+
   if term.arguments.is_empty() { return term.name == name }
   term.arguments.any(argument => is_leaf(name, argument))
 }

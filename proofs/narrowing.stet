@@ -1,0 +1,331 @@
+// The laws by which one quantifier moves inward.
+
+import /logic/meaning { Values, World, agree_in, are_equivalent, binds, has_no_empty_domain }
+import /logic/meaning { holds, holds_under, is_free_in }
+import /logic/syntax { Binder, Connective, Formula }
+import ./free_names { ignores, same_truth_under }
+import ./prefixes { cutting, same_body_at }
+
+// What a single quantifier means.
+pub proof fn one_binder(binder: Binder, body: Formula, world: World, values: Values) {
+  claim holds(:quantified([binder], body), world, values) == match binder.quantifier {
+    :for_all => every element: Int {
+      if world.is_member(binder.sort, element) {
+        holds(body, world, values.with_entry(binder.name, element))
+      }
+    }
+    :exists => any element: Int {
+      world.is_member(binder.sort, element)
+        and holds(body, world, values.with_entry(binder.name, element))
+    }
+  }
+
+  prove every element: Int {
+    holds_under([binder][1..], body, world, values.with_entry(binder.name, element))
+      == holds(body, world, values.with_entry(binder.name, element))
+  }
+}
+
+pub proof fn dropping(binder: Binder, body: Formula) {
+  require not is_free_in(binder.name, body)
+  claim are_equivalent(body, :quantified([binder], body))
+
+  prove every world: World {
+    every values: Values {
+      if has_no_empty_domain(world) {
+        holds(body, world, values) == holds(:quantified([binder], body), world, values)
+      }
+    }
+  } by {
+    ignores(body, binder.name, world, values)
+    one_binder(binder, body, world, values)
+  }
+}
+
+pub proof fn distributing(binder: Binder, parts: List<Formula>, pushed: List<Formula>) {
+  require pushed.size == parts.size
+  require every at in 0..parts.size { are_equivalent(pushed[at], :quantified([binder], parts[at])) }
+
+  spec connective = binder.quantifier.connective
+  claim are_equivalent(
+    :junction(connective, pushed),
+    :quantified([binder], :junction(connective, parts)),
+  )
+
+  prove every world: World {
+    every values: Values {
+      if has_no_empty_domain(world) {
+        holds(:junction(connective, pushed), world, values)
+          == holds(:quantified([binder], :junction(connective, parts)), world, values)
+      }
+    }
+  } by {
+    if has_no_empty_domain(world) { distributing_at(binder, parts, pushed, world, values) }
+  }
+}
+
+proof fn distributing_at(
+  binder: Binder,
+  parts: List<Formula>,
+  pushed: List<Formula>,
+  world: World,
+  values: Values,
+) {
+  require pushed.size == parts.size
+  require every at in 0..parts.size {
+    holds(pushed[at], world, values) == holds(:quantified([binder], parts[at]), world, values)
+  }
+
+  spec connective = binder.quantifier.connective
+  claim holds(:junction(connective, pushed), world, values)
+    == holds(:quantified([binder], :junction(connective, parts)), world, values)
+
+  one_binder(binder, :junction(connective, parts), world, values)
+  if binder.quantifier == :for_all {
+    prove every at in 0..parts.size {
+      holds(pushed[at], world, values) == every element: Int {
+        if world.is_member(binder.sort, element) {
+          holds(parts[at], world, values.with_entry(binder.name, element))
+        }
+      }
+    } by {
+      one_binder(binder, parts[at], world, values)
+    }
+  } else {
+    prove every at in 0..parts.size {
+      holds(pushed[at], world, values) == any element: Int {
+        world.is_member(binder.sort, element)
+          and holds(parts[at], world, values.with_entry(binder.name, element))
+      }
+    } by {
+      one_binder(binder, parts[at], world, values)
+    }
+  }
+}
+
+pub spec fn combine(connective: Connective, a: Bool, b: Bool) -> Bool {
+  if connective == :all { a and b } else { a or b }
+}
+
+// Says that `whole` is true just when the junction of `a` and `b` is.
+pub spec fn splits(
+  whole: Formula,
+  connective: Connective,
+  a: Formula,
+  b: Formula,
+  world: World,
+) -> Bool {
+  every values: Values {
+    holds(whole, world, values)
+      == combine(connective, holds(a, world, values), holds(b, world, values))
+  }
+}
+
+// A quantifier can leave out a side that doesn't use its variable.
+pub proof fn leaving_out(
+  binder: Binder,
+  whole: Formula,
+  connective: Connective,
+  user: Formula,
+  bystander: Formula,
+  world: World,
+  values: Values,
+) {
+  require has_no_empty_domain(world), splits(whole, connective, user, bystander, world)
+  require not is_free_in(binder.name, bystander)
+  claim holds(:quantified([binder], whole), world, values) == combine(
+    connective,
+    holds(:quantified([binder], user), world, values),
+    holds(bystander, world, values),
+  )
+
+  ignores(bystander, binder.name, world, values)
+  one_binder(binder, whole, world, values)
+  one_binder(binder, user, world, values)
+  prove any element: Int { world.is_member(binder.sort, element) }
+  prove every element: Int {
+    holds(whole, world, values.with_entry(binder.name, element)) == combine(
+      connective,
+      holds(user, world, values.with_entry(binder.name, element)),
+      holds(bystander, world, values),
+    )
+  }
+}
+
+pub proof fn gathering(
+  binder: Binder,
+  connective: Connective,
+  parts: List<Formula>,
+  before: List<Formula>,
+  users: List<Formula>,
+  after: List<Formula>,
+  gathered: Formula,
+  outcome: List<Formula>,
+) {
+  require every part in parts { users.has(part) or before.has(part) or after.has(part) }
+  require every part in users { parts.has(part) }
+  require every part in before { parts.has(part) and not is_free_in(binder.name, part) }
+  require every part in after { parts.has(part) and not is_free_in(binder.name, part) }
+  require are_equivalent(gathered, :quantified([binder], :junction(connective, users)))
+  require outcome == before + [gathered] + after
+  claim are_equivalent(
+    :junction(connective, outcome),
+    :quantified([binder], :junction(connective, parts)),
+  )
+
+  bystander: Formula = :junction(connective, before + after)
+  prove not is_free_in(binder.name, bystander)
+  prove every world: World {
+    splits(:junction(connective, parts), connective, :junction(connective, users), bystander, world)
+  }
+
+  prove every world: World {
+    splits(:junction(connective, outcome), connective, gathered, bystander, world)
+  }
+
+  prove every world: World {
+    every values: Values {
+      if has_no_empty_domain(world) {
+        holds(:junction(connective, outcome), world, values)
+          == holds(:quantified([binder], :junction(connective, parts)), world, values)
+      }
+    }
+  } by {
+    if has_no_empty_domain(world) {
+      leaving_out(
+        binder,
+        :junction(connective, parts),
+        connective,
+        :junction(connective, users),
+        bystander,
+        world,
+        values,
+      )
+    }
+  }
+}
+
+// A quantifier can pass others of its kind.
+proof fn passing_at(binder: Binder, prefix: [Binder], body: Formula, world: World, values: Values) {
+  require every inner in prefix {
+    inner.quantifier == binder.quantifier and inner.name != binder.name
+  }
+
+  claim holds_under(prefix, :quantified([binder], body), world, values) == match binder.quantifier {
+    :for_all => every element: Int {
+      if world.is_member(binder.sort, element) {
+        holds_under(prefix, body, world, values.with_entry(binder.name, element))
+      }
+    }
+    :exists => any element: Int {
+      world.is_member(binder.sort, element)
+        and holds_under(prefix, body, world, values.with_entry(binder.name, element))
+    }
+  }
+
+  if prefix.first() is some(first) {
+    rest = prefix[1..]
+    prove every mine: Int {
+      every theirs: Int {
+        holds_under(
+          rest,
+          body,
+          world,
+          values.with_entry(binder.name, mine).with_entry(first.name, theirs),
+        )
+          == holds_under(
+            rest,
+            body,
+            world,
+            values.with_entry(first.name, theirs).with_entry(binder.name, mine),
+          )
+      }
+    } by {
+      same_truth_under(
+        rest,
+        body,
+        world,
+        values.with_entry(binder.name, mine).with_entry(first.name, theirs),
+        values.with_entry(first.name, theirs).with_entry(binder.name, mine),
+      )
+    }
+
+    if binder.quantifier == :for_all {
+      prove every theirs: Int {
+        holds_under(rest, :quantified([binder], body), world, values.with_entry(first.name, theirs))
+          == every mine: Int {
+            if world.is_member(binder.sort, mine) {
+              holds_under(
+                rest,
+                body,
+                world,
+                values.with_entry(first.name, theirs).with_entry(binder.name, mine),
+              )
+            }
+          }
+      } by {
+        passing_at(binder, rest, body, world, values.with_entry(first.name, theirs))
+      }
+    } else {
+      prove every theirs: Int {
+        holds_under(rest, :quantified([binder], body), world, values.with_entry(first.name, theirs))
+          == any mine: Int {
+            world.is_member(binder.sort, mine)
+              and holds_under(
+                rest,
+                body,
+                world,
+                values.with_entry(first.name, theirs).with_entry(binder.name, mine),
+              )
+          }
+      } by {
+        passing_at(binder, rest, body, world, values.with_entry(first.name, theirs))
+      }
+    }
+  } else {
+    one_binder(binder, body, world, values)
+  }
+}
+
+pub proof fn passing(binder: Binder, prefix: List<Binder>, body: Formula, pushed: Formula) {
+  require every inner in prefix {
+    inner.quantifier == binder.quantifier and inner.name != binder.name
+  }
+
+  require are_equivalent(pushed, :quantified([binder], body))
+  claim are_equivalent(
+    :quantified(prefix, pushed),
+    :quantified([binder], :quantified(prefix, body)),
+  )
+
+  prove every world: World {
+    every values: Values {
+      if has_no_empty_domain(world) {
+        holds_under(prefix, pushed, world, values)
+          == holds(:quantified([binder], :quantified(prefix, body)), world, values)
+      }
+    }
+  } by {
+    if has_no_empty_domain(world) {
+      same_body_at(prefix, pushed, :quantified([binder], body), world, values)
+    }
+
+    passing_at(binder, prefix, body, world, values)
+    one_binder(binder, :quantified(prefix, body), world, values)
+  }
+}
+
+pub proof fn equivalent_body(prefix: List<Binder>, a: Formula, b: Formula) {
+  require are_equivalent(a, b)
+  claim are_equivalent(:quantified(prefix, a), :quantified(prefix, b))
+
+  prove every world: World {
+    every values: Values {
+      if has_no_empty_domain(world) {
+        holds_under(prefix, a, world, values) == holds_under(prefix, b, world, values)
+      }
+    }
+  } by {
+    if has_no_empty_domain(world) { same_body_at(prefix, a, b, world, values) }
+  }
+}
