@@ -6,8 +6,8 @@ pub module
 import scan
 import ./logic/expansion
 import ./logic/inward
-import ./logic/meaning { are_equivalent }
-import ./logic/names { Supply }
+import ./logic/meaning { are_equivalent, mentions }
+import ./logic/names { Supply, has_no_repeats }
 import ./logic/occurrences
 import ./logic/outward
 import ./logic/parser
@@ -38,13 +38,22 @@ pub type Guarantee =
 
 pub data Rewrite { formula: Formula, guarantee: Guarantee, introduced: List<Introduced> }
 
+// Says that the names in a table are all different, and none is reserved or in any of the formulas.
+pub spec fn are_fresh(table: [Introduced], formulas: [Formula], reserved: [Text]) -> Bool {
+  has_no_repeats(table) and every row in table {
+    not reserved.has(row.name) and every formula in formulas { not mentions(formula, row.name) }
+  }
+}
+
 // Pulls every quantifier to the front, and renames variables until no two are alike. The prefix
 // begins with the there-exists that can come first, and then alternates as seldom as it can.
 // No name that's introduced is in the formula or in `reserved`.
 pub fn prenex(formula: Formula, reserved: [Text] = []) -> Rewrite {
+  claim are_fresh(result.introduced, [formula], reserved)
+
   var supply = supply_for([formula], reserved)
   pulled = outward.pull_out(formula, edit supply)
-  Rewrite { formula: pulled, guarantee: :equivalent, introduced: supply.take_table() }
+  Rewrite { formula: pulled, guarantee: :equivalent, introduced: supply.introduced }
 }
 
 // Pushes every quantifier as far in as it goes, and drops those that bind nothing. None enters an
@@ -60,6 +69,8 @@ pub fn miniscope(formula: Formula) -> Rewrite {
 //
 // Two calls may pick the same name, so for rules that will be used together, call `skolemize_all`.
 pub fn skolemize(formula: Formula, reserved: [Text] = []) -> Rewrite {
+  claim are_fresh(result.introduced, [formula], reserved)
+
   var supply = supply_for([formula], reserved)
   skolemize_with(formula, edit supply)
 }
@@ -67,14 +78,26 @@ pub fn skolemize(formula: Formula, reserved: [Text] = []) -> Rewrite {
 // Returns a result for each formula. No two share a witness, and no witness has a name that any of
 // the formulas uses, so the results can be satisfied together exactly when the formulas can.
 pub fn skolemize_all(formulas: [Formula], reserved: [Text] = []) -> List<Rewrite> {
+  claim result.size == formulas.size
+  claim are_fresh(result.flat_map(rewrite => rewrite.introduced), formulas, reserved)
+
   var supply = supply_for(formulas, reserved), rewrites = List<Rewrite>()
-  for formula in formulas { rewrites.push(skolemize_with(formula, edit supply)) }
+  for formula in formulas {
+    invariant rewrites.flat_map(rewrite => rewrite.introduced) == supply.introduced
+
+    rewrites.push(skolemize_with(formula, edit supply))
+  }
+
   rewrites
 }
 
 fn skolemize_with(formula: Formula, edit supply: Supply) -> Rewrite {
+  claim supply.follows(old supply)
+    and supply.introduced == old supply.introduced + result.introduced
+
+  start = supply.introduced.size
   replaced = witnesses.replace_exists(formula, edit supply)
-  introduced = supply.take_table()
+  introduced = copy supply.introduced[start..]
   has_witness = introduced.any(row => row.role is :witness(_))
   Rewrite {
     formula: replaced,
@@ -109,14 +132,20 @@ pub fn expand(formula: Formula, domains: Domains) -> Rewrite fails UnlistedSort 
 // Expands the quantifiers whose sort is listed, and keeps the others. One that's kept is renamed
 // if a value has its name, to one that isn't in the formula, `domains` or `reserved`.
 pub fn expand_listed(formula: Formula, domains: Domains, reserved: [Text] = []) -> Rewrite {
+  claim are_fresh(result.introduced, [formula], reserved)
+  claim every row in result.introduced {
+    every _, values in domains { not values.has(row.name) }
+  }
+
   listing = expansion.Listing(domains)
   var supply = supply_for([formula], reserved + listing.values.keys())
+  prove every name in listing.values { supply.avoided.has(name) }
   expanded = listing.expand(formula, Map(), edit supply)
   is_changed = sorts_in(formula).any(sort => domains.has(sort))
   Rewrite {
     formula: expanded,
     guarantee: if is_changed { :equivalent_over_listed_values } else { :equivalent },
-    introduced: supply.take_table(),
+    introduced: supply.introduced,
   }
 }
 
@@ -135,6 +164,14 @@ fn sorts_in(formula: Formula) -> Set<Text> {
 }
 
 fn supply_for(formulas: [Formula], reserved: [Text]) -> Supply {
+  claim result.introduced.is_empty()
+  claim every name in reserved { result.avoided.has(name) }
+  claim every name: Text {
+    every formula in formulas {
+      if mentions(formula, name) { result.avoided.has(name) }
+    }
+  }
+
   var taken = Set.of(reserved)
   for formula in formulas { occurrences.add_names(edit taken, formula) }
   Supply(taken)

@@ -7,8 +7,10 @@ import ./syntax { Binder, Formula, Term, join, quantify }
 // The names of the constants that make up each sort.
 pub type Domains = Map<Text, List<Text>>
 
-// `values` has every name in `domains`.
-pub data Listing { domains: read Domains, values: Set<Text> }
+pub type Listing { pub readonly domains: read Domains, pub readonly values: Set<Text> }
+  claim every _, listed in @domains {
+    every value in listed { @values.has(value) }
+  }
 
 pub fn Listing.new(domains: Domains) -> Listing {
   var values = Set<Text>()
@@ -18,6 +20,8 @@ pub fn Listing.new(domains: Domains) -> Listing {
 
 // Expands the quantifiers whose sort is listed, and keeps the others.
 pub fn Listing.expand(self, formula: Formula, scope: Scope, edit supply: Supply) -> Formula {
+  claim supply.follows(old supply)
+
   match formula {
     :atom(_, _) => substitute(formula, scope)
     :negation(inner) => :negation(@expand(inner, scope, edit supply))
@@ -41,6 +45,8 @@ fn Listing.expand_prefix(
   scope: Scope,
   edit supply: Supply,
 ) -> Formula {
+  claim supply.follows(old supply)
+
   first = prefix.first() else return @expand(body, scope, edit supply)
   var inner_scope = copy scope
   if @domains.get(first.sort) is some(values) {

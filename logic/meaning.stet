@@ -87,3 +87,26 @@ pub spec fn is_free_in(name: Text, formula: Formula) -> Bool {
     :quantified(prefix, body) => not binds(prefix, name) and is_free_in(name, body)
   }
 }
+
+pub spec fn term_mentions(term: Term, name: Text) -> Bool {
+  term.name == name or any argument in term.arguments { term_mentions(argument, name) }
+}
+
+// Says whether a formula has a predicate, a function, a constant, a variable or a sort of this
+// name.
+pub spec fn mentions(formula: Formula, name: Text) -> Bool {
+  match formula {
+    :atom(predicate, arguments) => predicate == name
+      or any argument in arguments { term_mentions(argument, name) }
+    :negation(inner) => mentions(inner, name)
+    :junction(_, parts) => any part in parts { mentions(part, name) }
+    :implies(left, right) | :iff(left, right) => mentions(left, name) or mentions(right, name)
+    :quantified(prefix, body) => is_declared(prefix, name) or mentions(body, name)
+  }
+}
+
+pub spec fn is_declared(prefix: [Binder], name: Text) -> Bool {
+  any binder in prefix {
+    binder.name == name or (binder.sort == name and not name.is_empty())
+  }
+}

@@ -10,34 +10,47 @@ pub type Role = renamed | witness(List<Parameter>)
 pub data Parameter { name: Text, sort: Text }
 
 pub type Supply {
-  pub readonly taken: Set<Text>,
+  pub readonly avoided: Set<Text>,
+  pub readonly issued: Set<Text> = Set(),
   pub readonly introduced: List<Introduced> = [],
 
   // Searches resume from here, or the thousandth x would try a thousand names.
   last_suffix: Map<Text, Int> = Map(),
 }
+  claim every name in @issued { not @avoided.has(name) }
+  claim every row in @introduced { @issued.has(row.name) }
+  claim has_no_repeats(@introduced)
 
-pub fn Supply.new(take taken: Set<Text>) -> Supply { Supply { taken } }
+pub spec fn has_no_repeats(table: [Introduced]) -> Bool {
+  every later in 0..table.size {
+    every earlier in 0..later { table[earlier].name != table[later].name }
+  }
+}
+
+// Says that a supply has done nothing but issue names since it was `earlier`.
+pub spec fn Supply.follows(self, earlier: Supply) -> Bool {
+  identical(@avoided, earlier.avoided)
+    and earlier.introduced.is_prefix_of(@introduced)
+    and every name in earlier.issued { @issued.has(name) }
+}
+
+pub fn Supply.new(take avoided: Set<Text>) -> Supply { Supply { avoided } }
 
 // Returns a name such as x_2 for a variable, or sk_x for its witness, and adds it to the table.
 pub fn Supply.introduce(edit self, variable: Str, sort: Str, take role: Role) -> Text {
-  claim not (old @taken).has(result) and @taken.has(result)
-  claim every name in old @taken { @taken.has(name) }
+  claim @follows(old self) and @issued.has(result) and not (old @issued).has(result)
   claim @introduced
     == old @introduced + [Introduced { name: result, variable, sort, role: old role }]
 
   stem: Text = if role is :renamed { variable } else { "sk_{variable}" }
   var name = copy stem, suffix = @last_suffix.get(stem) else 1
-  while @taken.has(name) {
+  while @avoided.has(name) or @issued.has(name) {
     suffix += 1
     name = "{stem}_{suffix}"
   }
 
   @last_suffix[stem] = suffix
-  @taken.add(name)
+  @issued.add(name)
   @introduced.push(Introduced { name, variable, sort, role })
   name
 }
-
-// Returns the table so far, and starts an empty one. Its names stay taken.
-pub fn Supply.take_table(edit self) -> List<Introduced> { replace(edit @introduced, []) }

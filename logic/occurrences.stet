@@ -1,11 +1,15 @@
 // Finds the names in a formula. A name is free where it stands alone as a term, and no quantifier
 // inside the formula binds it. So constants are free too.
 
-import ./meaning { is_free_in, is_in_term }
+import ./meaning { is_declared, is_free_in, is_in_term, mentions, term_mentions }
 import ./syntax { Formula, Term }
 
 // Adds every name of a predicate, a function, a constant, a variable or a sort.
 pub fn add_names(edit names: Set<Text>, formula: Formula) {
+  claim every name: Text {
+    names.has(name) == ((old names).has(name) or mentions(formula, name))
+  }
+
   match formula {
     :atom(predicate, arguments) => {
       names.add(predicate)
@@ -20,7 +24,11 @@ pub fn add_names(edit names: Set<Text>, formula: Formula) {
       add_names(edit names, right)
     }
     :quantified(prefix, body) => {
-      for binder in prefix {
+      for done, binder in prefix {
+        invariant every name: Text {
+          names.has(name) == ((old names).has(name) or is_declared(prefix[..done], name))
+        }
+
         names.add(binder.name)
         if not binder.sort.is_empty() { names.add(binder.sort) }
       }
@@ -31,6 +39,10 @@ pub fn add_names(edit names: Set<Text>, formula: Formula) {
 }
 
 fn add_term_names(edit names: Set<Text>, term: Term) {
+  claim every name: Text {
+    names.has(name) == ((old names).has(name) or term_mentions(term, name))
+  }
+
   names.add(term.name)
   for argument in term.arguments { add_term_names(edit names, argument) }
 }

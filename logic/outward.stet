@@ -10,6 +10,8 @@ import ./syntax { Binder, Formula, Quantifier, join, quantify }
 data Pulled { prefix: List<Binder>, matrices: List<Formula> }
 
 pub fn pull_out(formula: Formula, edit supply: Supply) -> Formula {
+  claim supply.follows(old supply)
+
   normal = normalize(formula, :split)
   var seen = free_names(normal)
   (prefix, matrix) = pull(normal, :exists, Scope(), edit seen, edit supply)
@@ -24,6 +26,8 @@ fn pull(
   edit seen: Set<Text>,
   edit supply: Supply,
 ) -> (List<Binder>, Formula) {
+  claim supply.follows(old supply)
+
   match formula {
     :junction(connective, parts) => {
       Pulled { prefix, matrices } = pull_parts(parts, enclosing, scope, edit seen, edit supply)
@@ -51,6 +55,8 @@ fn pull_parts(
   edit seen: Set<Text>,
   edit supply: Supply,
 ) -> Pulled {
+  claim supply.follows(old supply)
+
   if parts.is_empty() { return Pulled { prefix: [], matrices: [] } }
   if parts is [only] {
     (prefix, matrix) = pull(only, enclosing, scope, edit seen, edit supply)

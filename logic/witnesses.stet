@@ -7,6 +7,8 @@ import ./substitution { Scope, rename_apart, substitute, substitute_term }
 import ./syntax { Binder, Formula, Term, join, quantify }
 
 pub fn replace_exists(formula: Formula, edit supply: Supply) -> Formula {
+  claim supply.follows(old supply)
+
   normal = normalize(formula, :split)
   var seen = free_names(normal)
   replace_within(normal, [], Scope(), edit seen, edit supply)
@@ -21,6 +23,8 @@ fn replace_within(
   edit seen: Set<Text>,
   edit supply: Supply,
 ) -> Formula {
+  claim supply.follows(old supply)
+
   match formula {
     :junction(connective, parts) => {
       var replaced = List<Formula>()
