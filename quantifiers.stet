@@ -6,7 +6,7 @@ pub module
 import scan
 import ./logic/expansion
 import ./logic/inward
-import ./logic/meaning { are_equivalent, mentions }
+import ./logic/meaning { are_equivalent, has_binder, is_prenex, is_universal, mentions }
 import ./logic/names { Supply, has_no_repeats }
 import ./logic/occurrences
 import ./logic/outward
@@ -49,6 +49,7 @@ pub spec fn are_fresh(table: [Introduced], formulas: [Formula], reserved: [Text]
 // begins with the there-exists that can come first, and then alternates as seldom as it can.
 // No name that's introduced is in the formula or in `reserved`.
 pub fn prenex(formula: Formula, reserved: [Text] = []) -> Rewrite {
+  claim is_prenex(result.formula)
   claim are_fresh(result.introduced, [formula], reserved)
 
   var supply = supply_for([formula], reserved)
@@ -69,6 +70,7 @@ pub fn miniscope(formula: Formula) -> Rewrite {
 //
 // Two calls may pick the same name, so for rules that will be used together, call `skolemize_all`.
 pub fn skolemize(formula: Formula, reserved: [Text] = []) -> Rewrite {
+  claim is_universal(result.formula)
   claim are_fresh(result.introduced, [formula], reserved)
 
   var supply = supply_for([formula], reserved)
@@ -78,7 +80,7 @@ pub fn skolemize(formula: Formula, reserved: [Text] = []) -> Rewrite {
 // Returns a result for each formula. No two share a witness, and no witness has a name that any of
 // the formulas uses, so the results can be satisfied together exactly when the formulas can.
 pub fn skolemize_all(formulas: [Formula], reserved: [Text] = []) -> List<Rewrite> {
-  claim result.size == formulas.size
+  claim result.size == formulas.size and every rewrite in result { is_universal(rewrite.formula) }
   claim are_fresh(result.flat_map(rewrite => rewrite.introduced), formulas, reserved)
 
   var supply = supply_for(formulas, reserved), rewrites = List<Rewrite>()
@@ -92,6 +94,7 @@ pub fn skolemize_all(formulas: [Formula], reserved: [Text] = []) -> List<Rewrite
 }
 
 fn skolemize_with(formula: Formula, edit supply: Supply) -> Rewrite {
+  claim is_universal(result.formula)
   claim supply.follows(old supply)
     and supply.introduced == old supply.introduced + result.introduced
 
@@ -132,6 +135,10 @@ pub fn expand(formula: Formula, domains: Domains) -> Rewrite fails UnlistedSort 
 // Expands the quantifiers whose sort is listed, and keeps the others. One that's kept is renamed
 // if a value has its name, to one that isn't in the formula, `domains` or `reserved`.
 pub fn expand_listed(formula: Formula, domains: Domains, reserved: [Text] = []) -> Rewrite {
+  claim every binder: Binder {
+    if has_binder(result.formula, binder) { not domains.has(binder.sort) }
+  }
+
   claim are_fresh(result.introduced, [formula], reserved)
   claim every row in result.introduced {
     every _, values in domains { not values.has(row.name) }

@@ -1,5 +1,6 @@
 // Replaces quantifiers with junctions over listed values. The rest of a formula keeps its shape.
 
+import ./meaning { has_binder }
 import ./names { Supply }
 import ./substitution { Scope, rebind, substitute }
 import ./syntax { Binder, Formula, Term, join, quantify }
@@ -18,9 +19,15 @@ pub fn Listing.new(domains: Domains) -> Listing {
   Listing { domains, values }
 }
 
+pub spec fn Listing.is_done(self, formula: Formula) -> Bool {
+  every binder: Binder {
+    if has_binder(formula, binder) { not @domains.has(binder.sort) }
+  }
+}
+
 // Expands the quantifiers whose sort is listed, and keeps the others.
 pub fn Listing.expand(self, formula: Formula, scope: Scope, edit supply: Supply) -> Formula {
-  claim supply.follows(old supply)
+  claim @is_done(result) and supply.follows(old supply)
 
   match formula {
     :atom(_, _) => substitute(formula, scope)
@@ -45,7 +52,7 @@ fn Listing.expand_prefix(
   scope: Scope,
   edit supply: Supply,
 ) -> Formula {
-  claim supply.follows(old supply)
+  claim @is_done(result) and supply.follows(old supply)
 
   first = prefix.first() else return @expand(body, scope, edit supply)
   var inner_scope = copy scope

@@ -110,3 +110,49 @@ pub spec fn is_declared(prefix: [Binder], name: Text) -> Bool {
     binder.name == name or (binder.sort == name and not name.is_empty())
   }
 }
+
+pub spec fn has_binder(formula: Formula, binder: Binder) -> Bool {
+  match formula {
+    :atom(_, _) => false
+    :negation(inner) => has_binder(inner, binder)
+    :junction(_, parts) => any part in parts { has_binder(part, binder) }
+    :implies(left, right) | :iff(left, right) =>
+      has_binder(left, binder) or has_binder(right, binder)
+    :quantified(prefix, body) => prefix.has(binder) or has_binder(body, binder)
+  }
+}
+
+pub spec fn is_quantifier_free(formula: Formula) -> Bool {
+  claim if result {
+    every binder: Binder { not has_binder(formula, binder) }
+  }
+
+  match formula {
+    :atom(_, _) => true
+    :negation(inner) => is_quantifier_free(inner)
+    :junction(_, parts) => every part in parts { is_quantifier_free(part) }
+    :implies(left, right) | :iff(left, right) =>
+      is_quantifier_free(left) and is_quantifier_free(right)
+    :quantified(prefix, body) => prefix.is_empty() and is_quantifier_free(body)
+  }
+}
+
+pub spec fn is_prenex(formula: Formula) -> Bool {
+  is_quantifier_free(if formula is :quantified(_, matrix) { matrix } else { formula })
+}
+
+// Says that no quantifier is under a negation, an implication or an iff, so each means what it
+// says.
+pub spec fn has_plain_quantifiers(formula: Formula) -> Bool {
+  match formula {
+    :junction(_, parts) => every part in parts { has_plain_quantifiers(part) }
+    :quantified(_, body) => has_plain_quantifiers(body)
+    :atom(_, _) | :negation(_) | :implies(_, _) | :iff(_, _) => is_quantifier_free(formula)
+  }
+}
+
+pub spec fn is_universal(formula: Formula) -> Bool {
+  has_plain_quantifiers(formula) and every binder: Binder {
+    if has_binder(formula, binder) { binder.quantifier == :for_all }
+  }
+}

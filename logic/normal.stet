@@ -2,7 +2,7 @@
 // means what it says wherever it stands, except inside an iff.
 
 import /proofs/prefixes
-import ./meaning { always_agree }
+import ./meaning { always_agree, has_plain_quantifiers, is_quantifier_free }
 import ./syntax { Binder, Connective, Formula, join, quantify }
 
 // What to do with an iff that holds a quantifier. That quantifier acts as both a for-all and a
@@ -12,19 +12,34 @@ pub type Iffs = keep | split
 
 pub fn normalize(formula: Formula, iffs: Iffs) -> Formula {
   claim always_agree(result, formula)
+  claim if iffs == :split { has_plain_quantifiers(result) }
 
   with_sign(formula, true, iffs)
 }
 
+spec fn is_normal_form(normal: Formula, formula: Formula, sign: Bool, iffs: Iffs) -> Bool {
+  always_agree(normal, if sign { formula } else { :negation(formula) })
+    and (iffs == :keep or has_plain_quantifiers(normal))
+    and (is_quantifier_free(normal) or not is_quantifier_free(formula))
+}
+
 // Returns the normal form of a formula, or of its negation if `sign` is false.
 fn with_sign(formula: Formula, sign: Bool, iffs: Iffs) -> Formula {
-  claim always_agree(result, if sign { formula } else { :negation(formula) })
+  claim is_normal_form(result, formula, sign, iffs)
 
   match formula {
     :atom(_, _) => if sign { formula } else { :negation(formula) }
     :negation(inner) => with_sign(inner, not sign, iffs)
     :junction(connective, parts) => {
-      join(signed(connective, sign), parts.map(part => with_sign(part, sign, iffs)))
+      var normal = List<Formula>()
+      for done, part in parts {
+        invariant normal.size == done
+          and every at in 0..done { is_normal_form(normal[at], parts[at], sign, iffs) }
+
+        normal.push(with_sign(part, sign, iffs))
+      }
+
+      join(signed(connective, sign), normal)
     }
     :implies(left, right) => {
       join(signed(:any, sign), [with_sign(left, not sign, iffs), with_sign(right, sign, iffs)])

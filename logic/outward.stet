@@ -1,38 +1,38 @@
 // Pulls quantifiers to the front.
 
+import ./meaning { has_plain_quantifiers, is_prenex, is_quantifier_free }
 import ./names { Supply }
 import ./normal { normalize }
 import ./occurrences { free_names }
 import ./substitution { Scope, rename_apart, substitute }
-import ./syntax { Binder, Formula, Quantifier, join, quantify }
-
-// The quantifiers that came out of some formulas, and what's left of each of those.
-data Pulled { prefix: List<Binder>, matrices: List<Formula> }
+import ./syntax { Binder, Connective, Formula, Quantifier, join, quantify }
 
 pub fn pull_out(formula: Formula, edit supply: Supply) -> Formula {
-  claim supply.follows(old supply)
+  claim supply.follows(old supply) and is_prenex(result)
 
   normal = normalize(formula, :split)
   var seen = free_names(normal)
-  (prefix, matrix) = pull(normal, :exists, Scope(), edit seen, edit supply)
+  Pulled { prefix, matrix } = pull(normal, :exists, Scope(), edit seen, edit supply)
   quantify(prefix, matrix)
 }
 
-// Returns a normal form's prefix and matrix. `enclosing` is the kind of quantifier just outside it.
+// The quantifiers that came out of a formula, and what's left of it.
+data Pulled { prefix: List<Binder>, matrix: Formula }
+
+// `enclosing` is the kind of quantifier just outside the formula.
 fn pull(
   formula: Formula,
   enclosing: Quantifier,
   scope: Scope,
   edit seen: Set<Text>,
   edit supply: Supply,
-) -> (List<Binder>, Formula) {
-  claim supply.follows(old supply)
+) -> Pulled {
+  proved require has_plain_quantifiers(formula)
+  claim supply.follows(old supply) and is_quantifier_free(result.matrix)
 
   match formula {
-    :junction(connective, parts) => {
-      Pulled { prefix, matrices } = pull_parts(parts, enclosing, scope, edit seen, edit supply)
-      (prefix, join(connective, matrices))
-    }
+    :junction(connective, parts) =>
+      pull_parts(connective, parts, enclosing, scope, edit seen, edit supply)
     :quantified(prefix, body) => {
       var inner_scope = copy scope, outer = List<Binder>()
       for binder in prefix {
@@ -40,35 +40,40 @@ fn pull(
       }
 
       innermost = prefix.last()?.quantifier else enclosing
-      (inner, matrix) = pull(body, innermost, inner_scope, edit seen, edit supply)
-      (outer + inner, matrix)
+      inner = pull(body, innermost, inner_scope, edit seen, edit supply)
+      Pulled { prefix: outer + inner.prefix, matrix: inner.matrix }
     }
-    :atom(_, _) | :negation(_) | :implies(_, _) | :iff(_, _) => ([], substitute(formula, scope))
+    :atom(_, _) | :negation(_) | :implies(_, _) | :iff(_, _) => Pulled {
+      prefix: [],
+      matrix: substitute(formula, scope),
+    }
   }
 }
 
 // Works by halves, since merging each part's prefix into one long one would take quadratic time.
 fn pull_parts(
+  connective: Connective,
   parts: [Formula],
   enclosing: Quantifier,
   scope: Scope,
   edit seen: Set<Text>,
   edit supply: Supply,
 ) -> Pulled {
-  claim supply.follows(old supply)
+  proved require every part in parts { has_plain_quantifiers(part) }
+  claim supply.follows(old supply) and is_quantifier_free(result.matrix)
 
-  if parts.is_empty() { return Pulled { prefix: [], matrices: [] } }
-  if parts is [only] {
-    (prefix, matrix) = pull(only, enclosing, scope, edit seen, edit supply)
-    return Pulled { prefix, matrices: [matrix] }
+  if parts.is_empty() {
+    return Pulled { prefix: [], matrix: :junction(connective, []) }
   }
 
+  if parts is [only] { return pull(only, enclosing, scope, edit seen, edit supply) }
+
   middle = parts.size / 2
-  left = pull_parts(parts[..middle], enclosing, scope, edit seen, edit supply)
-  right = pull_parts(parts[middle..], enclosing, scope, edit seen, edit supply)
+  left = pull_parts(connective, parts[..middle], enclosing, scope, edit seen, edit supply)
+  right = pull_parts(connective, parts[middle..], enclosing, scope, edit seen, edit supply)
   Pulled {
     prefix: interleave(left.prefix, right.prefix, enclosing),
-    matrices: left.matrices + right.matrices,
+    matrix: join(connective, [left.matrix, right.matrix]),
   }
 }
 

@@ -1,5 +1,6 @@
 // Replaces variables with terms.
 
+import ./meaning { has_plain_quantifiers, is_quantifier_free }
 import ./names { Supply }
 import ./syntax { Binder, Formula, Term }
 
@@ -12,8 +13,10 @@ pub fn substitute_term(term: Term, scope: Scope) -> Term {
   Term { name: term.name, arguments: term.arguments.map(each => substitute_term(each, scope)) }
 }
 
-// The formula mustn't have a quantifier, which could capture a name.
 pub fn substitute(formula: Formula, scope: Scope) -> Formula {
+  proved require is_quantifier_free(formula)  // A quantifier could capture a name.
+  claim is_quantifier_free(result) and has_plain_quantifiers(result)
+
   match formula {
     :atom(predicate, arguments) => {
       :atom(predicate, arguments.map(each => substitute_term(each, scope)))
@@ -23,10 +26,7 @@ pub fn substitute(formula: Formula, scope: Scope) -> Formula {
       :junction(connective, parts.map(part => substitute(part, scope)))
     :implies(left, right) => :implies(substitute(left, scope), substitute(right, scope))
     :iff(left, right) => :iff(substitute(left, scope), substitute(right, scope))
-    :quantified(prefix, body) => {
-      if not prefix.is_empty() { panic("the normal form left a quantifier where none can be") }
-      substitute(body, scope)
-    }
+    :quantified(_, body) => substitute(body, scope)  // The prefix is empty.
   }
 }
 

@@ -1,6 +1,6 @@
 // Formulas of first-order logic, over the user's own predicates, functions and sorts.
 
-import ./meaning { always_agree }
+import ./meaning { always_agree, has_binder, has_plain_quantifiers, is_prenex, is_quantifier_free }
 import ./printer
 import /proofs/prefixes
 
@@ -52,6 +52,13 @@ pub const equality = "="
 // Puts a prefix in front of a formula, and merges it with the one that the formula may have.
 pub fn quantify(take prefix: List<Binder>, take body: Formula) -> Formula {
   claim always_agree(result, :quantified(old prefix, old body))
+  claim every binder: Binder {
+    has_binder(result, binder) == has_binder(:quantified(old prefix, old body), binder)
+  }
+
+  claim if has_plain_quantifiers(old body) { has_plain_quantifiers(result) }
+  claim if is_quantifier_free(old body) { is_prenex(result) }
+  claim if (old prefix).is_empty() { result == old body }
 
   if prefix.is_empty() { return body }
 
@@ -65,9 +72,18 @@ pub fn quantify(take prefix: List<Binder>, take body: Formula) -> Formula {
 // Joins parts, and splices in those that are junctions of the same kind. One part stands alone.
 pub fn join(connective: Connective, take parts: List<Formula>) -> Formula {
   claim always_agree(result, :junction(connective, old parts))
+  claim if every part in old parts { has_plain_quantifiers(part) } { has_plain_quantifiers(result) }
+  claim if every part in old parts { is_quantifier_free(part) } { is_quantifier_free(result) }
+  claim every binder: Binder {
+    if has_binder(result, binder) {
+      any part in old parts { has_binder(part, binder) }
+    }
+  }
 
   var flat = List<Formula>()
-  for part in take parts {
+  for done, part in take parts {
+    invariant always_agree(:junction(connective, flat), :junction(connective, (old parts)[..done]))
+
     match take part {
       :junction(inner, members) if inner == connective => flat.append(members)
       other => flat.push(other)
@@ -78,6 +94,8 @@ pub fn join(connective: Connective, take parts: List<Formula>) -> Formula {
 }
 
 pub fn Formula.has_quantifier(self) -> Bool {
+  claim result or is_quantifier_free(self)
+
   match self {
     :atom(_, _) => false
     :negation(inner) => inner.has_quantifier()

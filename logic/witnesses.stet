@@ -1,5 +1,6 @@
 // Replaces each there-exists with a fresh function, which is called Skolemization.
 
+import ./meaning { has_plain_quantifiers, is_universal }
 import ./names { Parameter, Supply }
 import ./normal { normalize }
 import ./occurrences { add_leaves, free_names }
@@ -7,7 +8,7 @@ import ./substitution { Scope, rename_apart, substitute, substitute_term }
 import ./syntax { Binder, Formula, Term, join, quantify }
 
 pub fn replace_exists(formula: Formula, edit supply: Supply) -> Formula {
-  claim supply.follows(old supply)
+  claim is_universal(result) and supply.follows(old supply)
 
   normal = normalize(formula, :split)
   var seen = free_names(normal)
@@ -23,7 +24,8 @@ fn replace_within(
   edit seen: Set<Text>,
   edit supply: Supply,
 ) -> Formula {
-  claim supply.follows(old supply)
+  proved require has_plain_quantifiers(formula)
+  claim is_universal(result) and supply.follows(old supply)
 
   match formula {
     :junction(connective, parts) => {
