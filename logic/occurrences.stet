@@ -1,7 +1,7 @@
 // Finds the names in a formula. A name is free where it stands alone as a term, and no quantifier
 // inside the formula binds it. So constants are free too.
 
-import ./meaning { is_declared, is_free_in, is_in_term, mentions, term_mentions }
+import ./meaning { binds, is_declared, is_free_in, is_in_term, mentions, term_mentions }
 import ./syntax { Formula, Term }
 
 // Adds every name of a predicate, a function, a constant, a variable or a sort.
@@ -48,12 +48,18 @@ fn add_term_names(edit names: Set<Text>, term: Term) {
 }
 
 pub fn free_names(formula: Formula) -> Set<Text> {
+  claim every name: Text { result.has(name) == is_free_in(name, formula) }
+
   var names = Set<Text>()
   add_free_names(edit names, formula)
   names
 }
 
 fn add_free_names(edit names: Set<Text>, formula: Formula) {
+  claim every name: Text {
+    names.has(name) == ((old names).has(name) or is_free_in(name, formula))
+  }
+
   match formula {
     :atom(_, arguments) => {
       for argument in arguments { add_leaves(edit names, argument) }
@@ -68,7 +74,14 @@ fn add_free_names(edit names: Set<Text>, formula: Formula) {
     }
     :quantified(prefix, body) => {
       var inner = free_names(body)
-      for binder in prefix { _ = inner.swap_remove(binder.name) }
+      for done, binder in prefix {
+        invariant every name: Text {
+          inner.has(name) == (is_free_in(name, body) and not binds(prefix[..done], name))
+        }
+
+        _ = inner.swap_remove(binder.name)
+      }
+
       names.add_all(inner)
     }
   }
@@ -76,6 +89,10 @@ fn add_free_names(edit names: Set<Text>, formula: Formula) {
 
 // Adds the variables and constants of a term.
 pub fn add_leaves(edit names: Set<Text>, term: Term) {
+  claim every name: Text {
+    names.has(name) == ((old names).has(name) or is_in_term(name, term))
+  }
+
   if term.arguments.is_empty() { names.add(term.name) }
   for argument in term.arguments { add_leaves(edit names, argument) }
 }

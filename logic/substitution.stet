@@ -1,5 +1,7 @@
 // Replaces variables with terms.
 
+import /proofs/filling { is_filled_in, is_term_filled_in }
+import /proofs/instances { is_rebound }
 import ./meaning { has_plain_quantifiers, is_quantifier_free }
 import ./names { Supply }
 import ./syntax { Binder, Formula, Term }
@@ -8,6 +10,8 @@ import ./syntax { Binder, Formula, Term }
 pub type Scope = Map<Text, Term>
 
 pub fn substitute_term(term: Term, scope: Scope) -> Term {
+  claim is_term_filled_in(result, term, scope)
+
   if term.arguments.is_empty() { return scope.get(term.name) else term }
 
   Term { name: term.name, arguments: term.arguments.map(each => substitute_term(each, scope)) }
@@ -16,6 +20,7 @@ pub fn substitute_term(term: Term, scope: Scope) -> Term {
 pub fn substitute(formula: Formula, scope: Scope) -> Formula {
   proved require is_quantifier_free(formula)  // A quantifier could capture a name.
   claim is_quantifier_free(result) and has_plain_quantifiers(result)
+  claim is_filled_in(result, formula, scope)
 
   match formula {
     :atom(predicate, arguments) => {
@@ -32,6 +37,8 @@ pub fn substitute(formula: Formula, scope: Scope) -> Formula {
 
 // Enters a quantifier that stays, whose variable shadows any outer one of the same name.
 pub fn rebind(edit scope: Scope, variable: Str, new_name: Str) {
+  claim is_rebound(scope, old scope, variable, new_name)
+
   if new_name == variable {
     _ = scope.swap_remove(variable)
   } else {
@@ -47,8 +54,15 @@ pub fn rename_apart(
   edit seen: Set<Text>,
   edit supply: Supply,
 ) -> Binder {
+  claim result == Binder { ..binder, name: result.name }
+    and is_rebound(scope, old scope, binder.name, result.name)
+  claim not (old seen).has(result.name) and supply.follows(old supply)
+  claim every name: Text {
+    seen.has(name) == ((old seen).has(name) or name == result.name)
+  }
+
   var name = copy binder.name
-  if seen.has(name) { name = supply.introduce(binder.name, binder.sort, :renamed) }
+  while seen.has(name) { name = supply.introduce(binder.name, binder.sort, :renamed) }
   rebind(edit scope, binder.name, name)
   seen.add(name)
   Binder { ..binder, name }

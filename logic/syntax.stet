@@ -1,6 +1,8 @@
 // Formulas of first-order logic, over the user's own predicates, functions and sorts.
 
-import ./meaning { always_agree, has_binder, has_plain_quantifiers, is_prenex, is_quantifier_free }
+import ./meaning {
+  always_agree, has_binder, has_plain_quantifiers, is_free_in, is_prenex, is_quantifier_free,
+}
 import ./printer
 import /proofs/prefixes
 
@@ -72,6 +74,12 @@ pub fn quantify(take prefix: List<Binder>, take body: Formula) -> Formula {
 // Joins parts, and splices in those that are junctions of the same kind. One part stands alone.
 pub fn join(connective: Connective, take parts: List<Formula>) -> Formula {
   claim always_agree(result, :junction(connective, old parts))
+  claim every name: Text {
+    if is_free_in(name, result) {
+      any part in old parts { is_free_in(name, part) }
+    }
+  }
+
   claim if every part in old parts { has_plain_quantifiers(part) } { has_plain_quantifiers(result) }
   claim if every part in old parts { is_quantifier_free(part) } { is_quantifier_free(result) }
   claim every binder: Binder {

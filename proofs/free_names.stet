@@ -4,7 +4,7 @@ import /logic/meaning { Values, World, binds, evaluate, holds, holds_under }
 import /logic/meaning { is_free_in, is_in_term, value_of }
 import /logic/syntax { Binder, Formula, Term }
 
-proof fn same_term(term: Term, world: World, a: Values, b: Values) {
+pub proof fn same_term(term: Term, world: World, a: Values, b: Values) {
   require every name: Text {
     if is_in_term(name, term) { value_of(name, a) == value_of(name, b) }
   }
