@@ -49,7 +49,7 @@ pub spec fn are_fresh(table: [Introduced], formulas: [Formula], reserved: [Text]
 // begins with the there-exists that can come first, and then alternates as seldom as it can.
 // No name that's introduced is in the formula or in `reserved`.
 pub fn prenex(formula: Formula, reserved: [Text] = []) -> Rewrite {
-  claim is_prenex(result.formula)
+  claim are_equivalent(result.formula, formula) and is_prenex(result.formula)
   claim are_fresh(result.introduced, [formula], reserved)
 
   var supply = supply_for([formula], reserved)

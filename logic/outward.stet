@@ -1,6 +1,8 @@
 // Pulls quantifiers to the front.
 
-import ./meaning { has_plain_quantifiers, is_prenex, is_quantifier_free }
+import /proofs/instances { completes }
+import /proofs/pulling { covers, has_gained, is_interleaving, is_junction_of, is_pulled }
+import ./meaning { are_equivalent, has_plain_quantifiers, is_prenex, is_quantifier_free }
 import ./names { Supply }
 import ./normal { normalize }
 import ./occurrences { free_names }
@@ -8,16 +10,22 @@ import ./substitution { Scope, rename_apart, substitute }
 import ./syntax { Binder, Connective, Formula, Quantifier, join, quantify }
 
 pub fn pull_out(formula: Formula, edit supply: Supply) -> Formula {
-  claim supply.follows(old supply) and is_prenex(result)
+  claim are_equivalent(result, formula) and is_prenex(result) and supply.follows(old supply)
 
   normal = normalize(formula, :split)
+  scope = Scope()
   var seen = free_names(normal)
-  Pulled { prefix, matrix } = pull(normal, :exists, Scope(), edit seen, edit supply)
+  Pulled { prefix, matrix } = pull(normal, :exists, scope, edit seen, edit supply)
+  proof pulling.at_the_top(prefix, matrix, normal, scope)
   quantify(prefix, matrix)
 }
 
 // The quantifiers that came out of a formula, and what's left of it.
 data Pulled { prefix: List<Binder>, matrix: Formula }
+
+spec fn Pulled.is_from(self, formula: Formula, scope: Scope) -> Bool {
+  is_pulled(@prefix, @matrix, formula, scope) and is_quantifier_free(@matrix)
+}
 
 // `enclosing` is the kind of quantifier just outside the formula.
 fn pull(
@@ -27,27 +35,83 @@ fn pull(
   edit seen: Set<Text>,
   edit supply: Supply,
 ) -> Pulled {
-  proved require has_plain_quantifiers(formula)
-  claim supply.follows(old supply) and is_quantifier_free(result.matrix)
+  proved require has_plain_quantifiers(formula), covers(seen, formula, scope)
+  claim result.is_from(formula, scope)
+  claim has_gained(seen, old seen, result.prefix) and supply.follows(old supply)
 
   match formula {
     :junction(connective, parts) =>
       pull_parts(connective, parts, enclosing, scope, edit seen, edit supply)
-    :quantified(prefix, body) => {
-      var inner_scope = copy scope, outer = List<Binder>()
-      for binder in prefix {
-        outer.push(rename_apart(binder, edit inner_scope, edit seen, edit supply))
-      }
-
-      innermost = prefix.last()?.quantifier else enclosing
-      inner = pull(body, innermost, inner_scope, edit seen, edit supply)
-      Pulled { prefix: outer + inner.prefix, matrix: inner.matrix }
-    }
-    :atom(_, _) | :negation(_) | :implies(_, _) | :iff(_, _) => Pulled {
-      prefix: [],
-      matrix: substitute(formula, scope),
+    :quantified(prefix, body) => pull_prefix(prefix, body, enclosing, scope, edit seen, edit supply)
+    :atom(_, _) | :negation(_) | :implies(_, _) | :iff(_, _) => {
+      matrix = substitute(formula, scope)
+      proof pulling.nothing_to_pull([], matrix, formula, scope)
+      Pulled { prefix: [], matrix }
     }
   }
+}
+
+fn pull_prefix(
+  prefix: [Binder],
+  body: Formula,
+  enclosing: Quantifier,
+  scope: Scope,
+  edit seen: Set<Text>,
+  edit supply: Supply,
+) -> Pulled {
+  spec whole = Formula.quantified(prefix, body)
+  proved require has_plain_quantifiers(body), covers(seen, whole, scope)
+  claim result.is_from(whole, scope)
+  claim has_gained(seen, old seen, result.prefix) and supply.follows(old supply)
+
+  var inner_scope = copy scope, outer = List<Binder>()
+  proof instances.starting(outer, whole, scope)
+  for done, binder in prefix {
+    invariant completes(outer, :quantified(prefix[done..], body), inner_scope, whole, scope)
+    invariant has_gained(seen, old seen, outer)
+
+    spec (earlier, earlier_scope) = (outer, inner_scope)
+    proof pulling.still_covered(
+      seen,
+      old seen,
+      outer,
+      :quantified(prefix[done..], body),
+      inner_scope,
+      whole,
+      scope,
+    )
+    outer.push(rename_apart(binder, edit inner_scope, edit seen, edit supply))
+    proof instances.one_more(
+      earlier,
+      outer,
+      outer[earlier.size],
+      prefix[done..],
+      body,
+      earlier_scope,
+      inner_scope,
+      whole,
+      scope,
+    )
+    prove prefix[done..][1..] == prefix[done + 1..]
+  }
+
+  proof pulling.still_covered(
+    seen,
+    old seen,
+    outer,
+    :quantified([], body),
+    inner_scope,
+    whole,
+    scope,
+  )
+  innermost = prefix.last()?.quantifier else enclosing
+  inner = pull(body, innermost, inner_scope, edit seen, edit supply)
+  spec (done, pulled) = (outer, inner)
+  stacked = outer + inner.prefix
+  proof pulling.stacking(
+    done, pulled.prefix, stacked, pulled.matrix, body, inner_scope, whole, scope,
+  )
+  Pulled { prefix: stacked, matrix: inner.matrix }
 }
 
 // Works by halves, since merging each part's prefix into one long one would take quadratic time.
@@ -59,42 +123,67 @@ fn pull_parts(
   edit seen: Set<Text>,
   edit supply: Supply,
 ) -> Pulled {
-  proved require every part in parts { has_plain_quantifiers(part) }
-  claim supply.follows(old supply) and is_quantifier_free(result.matrix)
+  spec whole = Formula.junction(connective, parts)
+  proved require has_plain_quantifiers(whole), covers(seen, whole, scope)
+  claim result.is_from(whole, scope)
+  claim has_gained(seen, old seen, result.prefix) and supply.follows(old supply)
 
   if parts.is_empty() {
+    proof pulling.nothing_to_pull([], :junction(connective, []), whole, scope)
     return Pulled { prefix: [], matrix: :junction(connective, []) }
   }
 
-  if parts is [only] { return pull(only, enclosing, scope, edit seen, edit supply) }
+  if parts is [only] {
+    pulled = pull(only, enclosing, scope, edit seen, edit supply)
+    proof pulling.only_part(pulled.prefix, pulled.matrix, connective, parts, scope)
+    return pulled
+  }
 
   middle = parts.size / 2
+  proof pulling.halving(connective, parts, middle, seen, scope)
   left = pull_parts(connective, parts[..middle], enclosing, scope, edit seen, edit supply)
   right = pull_parts(connective, parts[middle..], enclosing, scope, edit seen, edit supply)
-  Pulled {
-    prefix: interleave(left.prefix, right.prefix, enclosing),
-    matrix: join(connective, [left.matrix, right.matrix]),
-  }
+  spec (a, b) = (left, right)
+  prefix = interleave(left.prefix, right.prefix, enclosing)
+  matrix = join(connective, [left.matrix, right.matrix])
+  prove is_junction_of(matrix, connective, a.matrix, b.matrix)
+  proof pulling.joining(
+    connective,
+    whole,
+    :junction(connective, parts[..middle]),
+    :junction(connective, parts[middle..]),
+    scope,
+    a.prefix,
+    a.matrix,
+    b.prefix,
+    b.matrix,
+    prefix,
+    matrix,
+  )
+  Pulled { prefix, matrix }
 }
 
 // Merges two prefixes, and keeps the order of each. It stays with one kind of quantifier for as
 // long as it can, beginning with `first`, so that the kinds alternate as seldom as possible.
 fn interleave(left: [Binder], right: [Binder], first: Quantifier) -> List<Binder> {
+  claim is_interleaving(result, left, right)
+
   var merged = List<Binder>(), kind = first, left_done = 0, right_done = 0
-  while left_done < left.size and right_done < right.size {
-    next_left = left[left_done]
-    next_right = right[right_done]
-    if next_left.quantifier != kind and next_right.quantifier == kind {
-      merged.push(next_right)
+  while left_done < left.size or right_done < right.size {
+    invariant 0 <= left_done <= left.size and 0 <= right_done <= right.size
+    invariant is_interleaving(merged, left[..left_done], right[..right_done])
+
+    is_right_next = left_done == left.size
+      or (left[left_done].quantifier != kind and right.get(right_done)?.quantifier == kind)
+    if is_right_next {
+      merged.push(right[right_done])
       right_done += 1
     } else {
-      kind = next_left.quantifier
-      merged.push(next_left)
+      kind = left[left_done].quantifier
+      merged.push(left[left_done])
       left_done += 1
     }
   }
 
-  merged.extend(left[left_done..])
-  merged.extend(right[right_done..])
   merged
 }

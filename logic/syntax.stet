@@ -75,9 +75,7 @@ pub fn quantify(take prefix: List<Binder>, take body: Formula) -> Formula {
 pub fn join(connective: Connective, take parts: List<Formula>) -> Formula {
   claim always_agree(result, :junction(connective, old parts))
   claim every name: Text {
-    if is_free_in(name, result) {
-      any part in old parts { is_free_in(name, part) }
-    }
+    is_free_in(name, result) == is_free_in(name, :junction(connective, old parts))
   }
 
   claim if every part in old parts { has_plain_quantifiers(part) } { has_plain_quantifiers(result) }

@@ -221,3 +221,10 @@ pub proof fn one_more(
 
   unfold completes(more, rest, next, whole, outer)
 }
+
+pub proof fn starting(done: List<Binder>, whole: Formula, scope: Scope) {
+  require done.is_empty()
+  claim completes(done, whole, scope, whole, scope)
+
+  unfold completes(done, whole, scope, whole, scope)
+}
