@@ -6,7 +6,8 @@ pub module
 import scan
 import ./logic/expansion
 import ./logic/inward
-import ./logic/meaning { are_equivalent, has_binder, is_prenex, is_universal, mentions }
+import ./logic/meaning { agree_over, are_equivalent, is_all_listed, is_none_listed, is_prenex }
+import ./logic/meaning { is_quantifier_free, is_universal, mentions }
 import ./logic/names { Supply, has_no_repeats }
 import ./logic/occurrences
 import ./logic/outward
@@ -125,8 +126,17 @@ UnlistedSort is Shown {
 // Removes every quantifier, by spelling it out over the values of its sort. Variables that have no
 // sort take the values under "". An empty list makes a for-all true, and a there-exists false.
 pub fn expand(formula: Formula, domains: Domains) -> Rewrite fails UnlistedSort {
-  for sort in sorts_in(formula) {
-    if not domains.has(sort) { fail UnlistedSort { sort } }
+  claim succeeds == is_all_listed(formula, domains)
+  claim if succeeds {
+    agree_over(domains, result.formula, formula) and is_quantifier_free(result.formula)
+  }
+
+  claim if succeeds and result.guarantee != :equivalent_over_listed_values {
+    result.formula == formula
+  }
+
+  if occurrences.first_binder(formula, binder => not domains.has(binder.sort)) is some(unlisted) {
+    fail UnlistedSort { sort: unlisted.sort }
   }
 
   expand_listed(formula, domains)
@@ -135,23 +145,25 @@ pub fn expand(formula: Formula, domains: Domains) -> Rewrite fails UnlistedSort 
 // Expands the quantifiers whose sort is listed, and keeps the others. One that's kept is renamed
 // if a value has its name, to one that isn't in the formula, `domains` or `reserved`.
 pub fn expand_listed(formula: Formula, domains: Domains, reserved: [Text] = []) -> Rewrite {
-  claim every binder: Binder {
-    if has_binder(result.formula, binder) { not domains.has(binder.sort) }
-  }
-
+  claim agree_over(domains, result.formula, formula) and is_none_listed(result.formula, domains)
+  claim if is_all_listed(formula, domains) { is_quantifier_free(result.formula) }
+  claim if result.guarantee != :equivalent_over_listed_values { result.formula == formula }
   claim are_fresh(result.introduced, [formula], reserved)
   claim every row in result.introduced {
     every _, values in domains { not values.has(row.name) }
   }
 
+  if occurrences.first_binder(formula, binder => domains.has(binder.sort)) is none {
+    return Rewrite { formula, guarantee: :equivalent, introduced: [] }
+  }
+
   listing = expansion.Listing(domains)
   var supply = supply_for([formula], reserved + listing.values.keys())
   prove every name in listing.values { supply.avoided.has(name) }
-  expanded = listing.expand(formula, Map(), edit supply)
-  is_changed = sorts_in(formula).any(sort => domains.has(sort))
+  expanded = listing.expand(formula, edit supply)
   Rewrite {
     formula: expanded,
-    guarantee: if is_changed { :equivalent_over_listed_values } else { :equivalent },
+    guarantee: :equivalent_over_listed_values,
     introduced: supply.introduced,
   }
 }
@@ -162,12 +174,6 @@ pub fn names_in(formula: Formula) -> List<Text> {
   var found = Set<Text>()
   occurrences.add_names(edit found, formula)
   found.keys()
-}
-
-fn sorts_in(formula: Formula) -> Set<Text> {
-  var sorts = Set<Text>()
-  expansion.add_sorts(edit sorts, formula)
-  sorts
 }
 
 fn supply_for(formulas: [Formula], reserved: [Text]) -> Supply {

@@ -15,13 +15,11 @@ fn main() -> u8 {
 fn time_rewrites(count: Int) {
   text = List.filled_by(count, at => rule(at)).join(" and ")
   rules = timed("parse", () => parse(text))
-  pulled = timed("prenex", () => quantifiers.prenex(rules).formula)
+  _ = timed("prenex", () => quantifiers.prenex(rules).formula)
   _ = timed("miniscope", () => quantifiers.miniscope(rules).formula)
   _ = timed("skolemize", () => quantifiers.skolemize(rules).formula)
-  _ = timed(
-    "expand_listed of the prenex form",
-    () => quantifiers.expand_listed(pulled, Map()).formula,
-  )
+  people: Domains = Map.of_pairs([("Person", ["ann", "bo"])])
+  _ = timed("expand_listed", () => quantifiers.expand_listed(rules, people).formula)
 
   values = List.filled_by(count.isqrt() * 3, at => "v{at}")
   domains: Domains = Map.of_pairs([("Order", values), ("Person", values)])

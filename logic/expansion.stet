@@ -1,9 +1,13 @@
 // Replaces quantifiers with junctions over listed values. The rest of a formula keeps its shape.
 
-import ./meaning { has_binder }
+import /proofs/expanding { completes, is_case, is_expansion, is_ready }
+import /proofs/filling
+import /proofs/instances { is_rebound }
+import ./meaning { agree_over, has_binder, is_all_listed, is_none_listed, is_quantifier_free }
+import ./meaning { mentions }
 import ./names { Supply }
 import ./substitution { Scope, rebind, substitute }
-import ./syntax { Binder, Formula, Term, join, quantify }
+import ./syntax { Binder, Connective, Formula, Term, join, quantify }
 
 // The names of the constants that make up each sort.
 pub type Domains = Map<Text, List<Text>>
@@ -19,30 +23,72 @@ pub fn Listing.new(domains: Domains) -> Listing {
   Listing { domains, values }
 }
 
-pub spec fn Listing.is_done(self, formula: Formula) -> Bool {
-  every binder: Binder {
-    if has_binder(formula, binder) { not @domains.has(binder.sort) }
-  }
+// Says that `expanded` means what the formula does, and that no listed quantifier is left in it.
+spec fn Listing.yields(self, formula: Formula, scope: Scope, expanded: Formula) -> Bool {
+  is_expansion(expanded, formula, scope, @domains) and @finishes(formula, expanded)
+}
+
+pub spec fn Listing.finishes(self, formula: Formula, expanded: Formula) -> Bool {
+  is_none_listed(expanded, @domains)
+    and (is_quantifier_free(expanded) or not is_all_listed(formula, @domains))
 }
 
 // Expands the quantifiers whose sort is listed, and keeps the others.
-pub fn Listing.expand(self, formula: Formula, scope: Scope, edit supply: Supply) -> Formula {
-  claim @is_done(result) and supply.follows(old supply)
+pub fn Listing.expand(self, formula: Formula, edit supply: Supply) -> Formula {
+  proved require every name: Text {
+    if mentions(formula, name) or @values.has(name) { supply.avoided.has(name) }
+  }
+
+  claim agree_over(@domains, result, formula) and @finishes(formula, result)
+  claim supply.follows(old supply)
+
+  scope = Scope()
+  expanded = @expand_within(formula, scope, edit supply)
+  proof expanding.at_the_top(expanded, formula, scope, @domains)
+  expanded
+}
+
+fn Listing.expand_within(self, formula: Formula, scope: Scope, edit supply: Supply) -> Formula {
+  proved require is_ready(formula, scope, self, supply)
+  claim @yields(formula, scope, result) and supply.follows(old supply)
 
   match formula {
-    :atom(_, _) => substitute(formula, scope)
-    :negation(inner) => :negation(@expand(inner, scope, edit supply))
-    :junction(connective, parts) => {
-      var expanded = List<Formula>()
-      for part in parts { expanded.push(@expand(part, scope, edit supply)) }
-      join(connective, expanded)
+    :atom(_, _) => {
+      filled = substitute(formula, scope)
+      proof filling.gives_an_instance(filled, formula, scope)
+      filled
     }
+    :negation(inner) => :negation(@expand_within(inner, scope, edit supply))
+    :junction(connective, parts) => @expand_parts(connective, parts, scope, edit supply)
     :implies(left, right) => {
-      :implies(@expand(left, scope, edit supply), @expand(right, scope, edit supply))
+      :implies(@expand_within(left, scope, edit supply), @expand_within(right, scope, edit supply))
     }
-    :iff(left, right) => :iff(@expand(left, scope, edit supply), @expand(right, scope, edit supply))
+    :iff(left, right) =>
+      :iff(@expand_within(left, scope, edit supply), @expand_within(right, scope, edit supply))
     :quantified(prefix, body) => @expand_prefix(prefix, body, scope, edit supply)
   }
+}
+
+fn Listing.expand_parts(
+  self,
+  connective: Connective,
+  parts: [Formula],
+  scope: Scope,
+  edit supply: Supply,
+) -> Formula {
+  proved require is_ready(:junction(connective, parts), scope, self, supply)
+  claim @yields(:junction(connective, parts), scope, result) and supply.follows(old supply)
+
+  var expanded = List<Formula>()
+  for done, part in parts {
+    invariant expanded.size == done and supply.follows(old supply)
+    invariant every at in 0..done { @yields(parts[at], scope, expanded[at]) }
+
+    expanded.push(@expand_within(part, scope, edit supply))
+  }
+
+  proof expanding.of_parts(connective, expanded, parts, scope, @domains)
+  join(connective, expanded)
 }
 
 fn Listing.expand_prefix(
@@ -52,49 +98,90 @@ fn Listing.expand_prefix(
   scope: Scope,
   edit supply: Supply,
 ) -> Formula {
-  claim @is_done(result) and supply.follows(old supply)
+  proved require is_ready(:quantified(prefix, body), scope, self, supply)
+  claim @yields(:quantified(prefix, body), scope, result) and supply.follows(old supply)
 
-  first = prefix.first() else return @expand(body, scope, edit supply)
-  var inner_scope = copy scope
-  if @domains.get(first.sort) is some(values) {
-    var instances = List<Formula>()
-    for value in values {
-      inner_scope[first.name] = Term { name: value }
-      instances.push(@expand_prefix(prefix[1..], body, inner_scope, edit supply))
+  first = prefix.first() else return @expand_within(body, scope, edit supply)
+  values = @domains.get(first.sort) else return @keep_unlisted(prefix, body, scope, edit supply)
+  var inner_scope = copy scope, instances = List<Formula>()
+  for done, value in values {
+    invariant instances.size == done and supply.follows(old supply)
+    invariant every other: Text {
+      other == first.name or inner_scope.get(other) == scope.get(other)
     }
 
-    return join(first.quantifier.connective, instances)
+    invariant every at in 0..done {
+      is_case(instances[at], values[at], prefix, body, scope, @domains)
+    }
+
+    invariant every instance in instances { @finishes(:quantified(prefix, body), instance) }
+
+    inner_scope[first.name] = Term { name: value }
+    prove is_rebound(inner_scope, scope, first.name, value)
+    instance = @expand_prefix(prefix[1..], body, inner_scope, edit supply)
+    proof expanding.one_case(instance, value, prefix, body, scope, inner_scope, @domains)
+    instances.push(instance)
   }
 
-  // Those that are kept are taken in one step, since a prenex form may have thousands.
-  count = prefix.find_where(binder => @domains.has(binder.sort)) else prefix.size
-  var kept = List<Binder>()
-  for binder in prefix[..count] {
+  proof expanding.all_cases(instances, values, prefix, body, scope, @domains)
+  join(first.quantifier.connective, instances)
+}
+
+// Keeps all the quantifiers before the first listed one. It's a loop, since a prenex form may have
+// more of them than the stack has room for.
+fn Listing.keep_unlisted(
+  self,
+  prefix: [Binder],
+  body: Formula,
+  scope: Scope,
+  edit supply: Supply,
+) -> Formula {
+  spec whole = Formula.quantified(prefix, body)
+  proved require is_ready(whole, scope, self, supply),
+    not prefix.is_empty(),
+    not @domains.has(prefix[0].sort)
+  claim @yields(whole, scope, result) and supply.follows(old supply)
+
+  var inner_scope = copy scope, kept = List<Binder>()
+  while prefix.get(kept.size) is some(binder) and not @domains.has(binder.sort) {
+    invariant kept.size <= prefix.size and supply.follows(old supply)
+    invariant every each in kept { not @domains.has(each.sort) }
+    invariant is_ready(:quantified(prefix[kept.size..], body), inner_scope, self, supply)
+    invariant completes(
+      kept,
+      :quantified(prefix[kept.size..], body),
+      inner_scope,
+      whole,
+      scope,
+      @domains,
+    )
+
+    spec (done, rest, earlier_scope, earlier_supply) =
+      (kept, prefix[kept.size..], inner_scope, supply)
+
     // It would capture a value of the same name.
     var name = copy binder.name
     if @values.has(name) { name = supply.introduce(binder.name, binder.sort, :renamed) }
+    proof expanding.captures_nothing(name, rest, body, earlier_scope, self, earlier_supply)
     rebind(edit inner_scope, binder.name, name)
     kept.push(Binder { ..binder, name })
+    proof expanding.one_more(
+      done,
+      kept,
+      kept[done.size],
+      rest,
+      body,
+      earlier_scope,
+      inner_scope,
+      whole,
+      scope,
+      self,
+    )
+    prove rest[1..] == prefix[kept.size..]
   }
 
-  quantify(kept, @expand_prefix(prefix[count..], body, inner_scope, edit supply))
-}
-
-// Adds the sorts that a formula quantifies over.
-pub fn add_sorts(edit sorts: Set<Text>, formula: Formula) {
-  match formula {
-    :atom(_, _) => {}
-    :negation(inner) => add_sorts(edit sorts, inner)
-    :junction(_, parts) => {
-      for part in parts { add_sorts(edit sorts, part) }
-    }
-    :implies(left, right) | :iff(left, right) => {
-      add_sorts(edit sorts, left)
-      add_sorts(edit sorts, right)
-    }
-    :quantified(prefix, body) => {
-      for binder in prefix { sorts.add(binder.sort) }
-      add_sorts(edit sorts, body)
-    }
-  }
+  inner = @expand_prefix(prefix[kept.size..], body, inner_scope, edit supply)
+  prove is_expansion(:quantified(kept, inner), whole, scope, @domains)
+    and has_binder(whole, prefix[0])
+  quantify(kept, inner)
 }

@@ -123,9 +123,7 @@ pub spec fn has_binder(formula: Formula, binder: Binder) -> Bool {
 }
 
 pub spec fn is_quantifier_free(formula: Formula) -> Bool {
-  claim if result {
-    every binder: Binder { not has_binder(formula, binder) }
-  }
+  claim result == every binder: Binder { not has_binder(formula, binder) }
 
   match formula {
     :atom(_, _) => true
@@ -154,5 +152,37 @@ pub spec fn has_plain_quantifiers(formula: Formula) -> Bool {
 pub spec fn is_universal(formula: Formula) -> Bool {
   has_plain_quantifiers(formula) and every binder: Binder {
     if has_binder(formula, binder) { binder.quantifier == :for_all }
+  }
+}
+
+// Says that the constants which are listed for a sort stand for all its members, and nothing else.
+pub spec fn are_complete(domains: Map<Text, List<Text>>, world: World, values: Values) -> Bool {
+  every sort, listed in domains {
+    every element: Int {
+      world.is_member(sort, element) == any name in listed { value_of(name, values) == element }
+    }
+  }
+}
+
+// True in just the same cases, as long as the lists are complete.
+pub spec fn agree_over(domains: Map<Text, List<Text>>, a: Formula, b: Formula) -> Bool {
+  every world: World {
+    every values: Values {
+      if are_complete(domains, world, values) { holds(a, world, values) == holds(b, world, values) }
+    }
+  }
+}
+
+// Says whether each quantifier's sort has a list.
+pub spec fn is_all_listed(formula: Formula, domains: Map<Text, List<Text>>) -> Bool {
+  every binder: Binder {
+    if has_binder(formula, binder) { domains.has(binder.sort) }
+  }
+}
+
+// Says whether no quantifier's sort has a list.
+pub spec fn is_none_listed(formula: Formula, domains: Map<Text, List<Text>>) -> Bool {
+  every binder: Binder {
+    if has_binder(formula, binder) { not domains.has(binder.sort) }
   }
 }

@@ -1,8 +1,8 @@
 // Finds the names in a formula. A name is free where it stands alone as a term, and no quantifier
 // inside the formula binds it. So constants are free too.
 
-import ./meaning { binds, is_declared, is_free_in, is_in_term, mentions, term_mentions }
-import ./syntax { Formula, Term }
+import ./meaning { binds, has_binder, is_declared, is_free_in, is_in_term, mentions, term_mentions }
+import ./syntax { Binder, Formula, Term }
 
 // Adds every name of a predicate, a function, a constant, a variable or a sort.
 pub fn add_names(edit names: Set<Text>, formula: Formula) {
@@ -114,4 +114,29 @@ fn is_leaf(name: Str, term: Term) -> Bool {
 
   if term.arguments.is_empty() { return term.name == name }
   term.arguments.any(argument => is_leaf(name, argument))
+}
+
+// Returns the first quantifier that passes a test.
+pub fn first_binder(formula: Formula, matches: pure fn(Binder) -> Bool) -> Binder? {
+  claim if result is some(found) { has_binder(formula, found) and matches(found) }
+  claim if result is none {
+    every binder: Binder {
+      if has_binder(formula, binder) { not matches(binder) }
+    }
+  }
+
+  match formula {
+    :atom(_, _) => none
+    :negation(inner) => first_binder(inner, matches)
+    :junction(_, parts) => {
+      for part in parts {
+        if first_binder(part, matches) is some(found) { return found }
+      }
+
+      none
+    }
+    :implies(left, right) | :iff(left, right) =>
+      first_binder(left, matches) else first_binder(right, matches)
+    :quantified(prefix, body) => prefix.first_where(matches) else first_binder(body, matches)
+  }
 }

@@ -1,4 +1,4 @@
-import quantifiers { Domains, Introduced, UnlistedSort, expand, expand_listed, parse }
+import quantifiers { Domains, Introduced, Rewrite, UnlistedSort, expand, expand_listed, parse }
 import ./model { World }
 import ./samples
 
@@ -34,7 +34,9 @@ test "a sort with no list is refused, unless the caller asks to keep it" {
 }
 
 test "with nothing to expand, the result is equivalent outright" {
-  expect expand_listed(parse("forall t: Time. p(t)"), office()).guarantee == :equivalent
+  formula = parse("forall o1: Time. p(o1)")
+  expect expand_listed(formula, office())
+    == Rewrite { formula, guarantee: :equivalent, introduced: [] }
 }
 
 test "a quantifier that's kept doesn't capture a value from further out" {

@@ -1,5 +1,5 @@
 import quantifiers { Domains, all_of, expand, expand_listed, miniscope, parse, prenex }
-import quantifiers { skolemize, skolemize_all }
+import quantifiers { for_all, skolemize, skolemize_all }
 
 test "ten thousand rules that share their variables' names" {
   rules = List.filled(10_000, parse("forall x. exists y. r(x, y)"))
@@ -8,7 +8,8 @@ test "ten thousand rules that share their variables' names" {
     and prefix.size == 20_000
     and parts.size == 10_000
   expect pulled.introduced.size == 19_998
-  expect expand_listed(pulled.formula, Map()).formula == pulled.formula
+  once: Domains = Map.of_pairs([("Unit", ["only"])])
+  expect expand_listed(for_all("u", "Unit", pulled.formula), once).formula == pulled.formula
   expect miniscope(all_of(rules)).formula == all_of(rules)
   expect "{skolemize_all(rules)[9999].formula}" == "forall x. r(x, sk_y_10000(x))"
 }

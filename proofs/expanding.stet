@@ -1,0 +1,376 @@
+// The laws by which a quantifier becomes a junction over its values.
+
+import /logic/expansion { Domains, Listing }
+import /logic/meaning { Values, World, agree_over, always_agree, are_complete, holds, is_free_in }
+import /logic/meaning { is_in_term, mentions, term_mentions, value_of }
+import /logic/names { Supply }
+import /logic/substitution { Scope }
+import /logic/syntax { Binder, Connective, Formula, Term }
+import ./instances { avoids, correspond, entering, image, is_rebound, peeling }
+import ./narrowing { one_binder }
+import ./prefixes { cutting }
+
+// Says that `expanded` means what the formula does once its free names are filled in, as long as
+// the lists are complete.
+pub spec fn is_expansion(
+  expanded: Formula,
+  formula: Formula,
+  scope: Scope,
+  domains: Domains,
+) -> Bool {
+  every world: World {
+    every before: Values {
+      every after: Values {
+        if are_complete(domains, world, after)
+            and correspond(formula, scope, world, before, after) {
+          holds(expanded, world, after) == holds(formula, world, before)
+        }
+      }
+    }
+  }
+}
+
+// Says that no name that's issued is a value or one of the formula's, and that each variable
+// becomes a value or an issued name, if it changes at all.
+pub spec fn is_ready(formula: Formula, scope: Scope, listing: Listing, supply: Supply) -> Bool {
+  (every name: Text {
+    if mentions(formula, name) or listing.values.has(name) { supply.avoided.has(name) }
+  })
+    and every name: Text {
+      term = image(name, scope)
+      term.arguments.is_empty()
+        and (term.name == name or listing.values.has(term.name) or supply.issued.has(term.name))
+    }
+}
+
+proof fn leaf_is_mentioned(name: Text, term: Term) {
+  claim if is_in_term(name, term) { term_mentions(term, name) }
+
+  prove every each in term.arguments {
+    if is_in_term(name, each) { term_mentions(each, name) }
+  } by {
+    leaf_is_mentioned(name, each)
+  }
+}
+
+proof fn free_is_mentioned(name: Text, formula: Formula) {
+  claim if is_free_in(name, formula) { mentions(formula, name) }
+
+  if formula is :atom(_, terms) {
+    prove every each in terms {
+      if is_in_term(name, each) { term_mentions(each, name) }
+    } by {
+      leaf_is_mentioned(name, each)
+    }
+  }
+
+  if formula is :negation(inner) | :quantified(_, inner) { free_is_mentioned(name, inner) }
+  if formula is :junction(_, parts) {
+    prove every part in parts {
+      if is_free_in(name, part) { mentions(part, name) }
+    } by {
+      free_is_mentioned(name, part)
+    }
+  }
+
+  if formula is :implies(left, right) | :iff(left, right) {
+    free_is_mentioned(name, left)
+    free_is_mentioned(name, right)
+  }
+}
+
+// A name that's safe for a variable that's kept: its own if that's no value, or else a new one.
+pub proof fn captures_nothing(
+  name: Text,
+  prefix: List<Binder>,
+  body: Formula,
+  scope: Scope,
+  listing: Listing,
+  supply: Supply,
+) {
+  require not prefix.is_empty(), is_ready(:quantified(prefix, body), scope, listing, supply)
+  require (name == prefix[0].name and not listing.values.has(name))
+    or not (supply.avoided.has(name) or supply.issued.has(name))
+  claim avoids(name, :quantified(prefix, body), scope) and not listing.values.has(name)
+
+  free_is_mentioned(name, :quantified(prefix, body))
+  prove mentions(:quantified(prefix, body), prefix[0].name)
+  prove not is_free_in(name, :quantified(prefix, body)) and not supply.issued.has(name)
+}
+
+pub proof fn of_parts(
+  connective: Connective,
+  expanded: List<Formula>,
+  parts: List<Formula>,
+  scope: Scope,
+  domains: Domains,
+) {
+  require expanded.size == parts.size
+  require every at in 0..parts.size { is_expansion(expanded[at], parts[at], scope, domains) }
+  claim is_expansion(:junction(connective, expanded), :junction(connective, parts), scope, domains)
+
+  prove every world: World {
+    every before: Values {
+      every after: Values {
+        if are_complete(domains, world, after)
+            and correspond(:junction(connective, parts), scope, world, before, after) {
+          holds(:junction(connective, expanded), world, after)
+            == holds(:junction(connective, parts), world, before)
+        }
+      }
+    }
+  } by {
+    if are_complete(domains, world, after)
+        and correspond(:junction(connective, parts), scope, world, before, after) {
+      prove every at in 0..parts.size { correspond(parts[at], scope, world, before, after) }
+      prove every at in 0..parts.size {
+        holds(expanded[at], world, after) == holds(parts[at], world, before)
+      }
+    }
+  }
+}
+
+// Says that `instance` is what follows a prefix's first binder, with its variable set to `value`.
+pub spec fn is_case(
+  instance: Formula,
+  value: Text,
+  prefix: List<Binder>,
+  body: Formula,
+  scope: Scope,
+  domains: Domains,
+) -> Bool {
+  opaque
+  not prefix.is_empty() and every world: World {
+    every before: Values {
+      every after: Values {
+        if are_complete(domains, world, after)
+            and correspond(:quantified(prefix, body), scope, world, before, after) {
+          holds(instance, world, after) == holds(
+            :quantified(prefix[1..], body),
+            world,
+            before.with_entry(prefix[0].name, value_of(value, after)),
+          )
+        }
+      }
+    }
+  }
+}
+
+pub proof fn one_case(
+  instance: Formula,
+  value: Text,
+  prefix: List<Binder>,
+  body: Formula,
+  scope: Scope,
+  inner: Scope,
+  domains: Domains,
+) {
+  require not prefix.is_empty(), is_rebound(inner, scope, prefix[0].name, value)
+  require is_expansion(instance, :quantified(prefix[1..], body), inner, domains)
+  claim is_case(instance, value, prefix, body, scope, domains)
+
+  peeling(prefix, body)
+  prove every name: Text {
+    if name != prefix[0].name and is_free_in(name, :quantified(prefix[1..], body)) {
+      is_free_in(name, :quantified(prefix, body))
+    }
+  }
+
+  prove every world: World {
+    every before: Values {
+      every after: Values {
+        if correspond(:quantified(prefix, body), scope, world, before, after) {
+          correspond(
+            :quantified(prefix[1..], body),
+            inner,
+            world,
+            before.with_entry(prefix[0].name, value_of(value, after)),
+            after,
+          )
+        }
+      }
+    }
+  }
+
+  unfold is_case(instance, value, prefix, body, scope, domains)
+}
+
+pub proof fn all_cases(
+  instances: List<Formula>,
+  listed: List<Text>,
+  prefix: List<Binder>,
+  body: Formula,
+  scope: Scope,
+  domains: Domains,
+) {
+  require not prefix.is_empty(),
+    domains.get(prefix[0].sort) == listed,
+    instances.size == listed.size
+  require every at in 0..listed.size {
+    is_case(instances[at], listed[at], prefix, body, scope, domains)
+  }
+
+  spec junction = Formula.junction(prefix[0].quantifier.connective, instances)
+  claim is_expansion(junction, :quantified(prefix, body), scope, domains)
+
+  first = prefix[0]
+  rest = Formula.quantified(prefix[1..], body)
+  peeling(prefix, body)
+  prove every world: World {
+    every before: Values {
+      every after: Values {
+        if are_complete(domains, world, after)
+            and correspond(:quantified(prefix, body), scope, world, before, after) {
+          holds(junction, world, after) == holds(:quantified(prefix, body), world, before)
+        }
+      }
+    }
+  } by {
+    if are_complete(domains, world, after)
+        and correspond(:quantified(prefix, body), scope, world, before, after) {
+      prove every at in 0..listed.size {
+        holds(instances[at], world, after)
+          == holds(rest, world, before.with_entry(first.name, value_of(listed[at], after)))
+      } by {
+        unfold is_case(instances[at], listed[at], prefix, body, scope, domains)
+      }
+
+      prove every element: Int {
+        world.is_member(first.sort, element)
+          == any name in listed { value_of(name, after) == element }
+      }
+
+      prove every at in 0..listed.size { world.is_member(first.sort, value_of(listed[at], after)) }
+      one_binder(first, rest, world, before)
+    }
+  }
+}
+
+proof fn keeping(
+  binder: Binder,
+  kept: Binder,
+  body: Formula,
+  expanded: Formula,
+  outer: Scope,
+  inner: Scope,
+  listing: Listing,
+) {
+  require kept.quantifier == binder.quantifier,
+    kept.sort == binder.sort,
+    not listing.values.has(kept.name)
+  require is_rebound(inner, outer, binder.name, kept.name),
+    avoids(kept.name, :quantified([binder], body), outer)
+  require is_expansion(expanded, body, inner, listing.domains)
+  claim is_expansion(
+    :quantified([kept], expanded),
+    :quantified([binder], body),
+    outer,
+    listing.domains,
+  )
+
+  prove every world: World {
+    every before: Values {
+      every after: Values {
+        if are_complete(listing.domains, world, after)
+            and correspond(:quantified([binder], body), outer, world, before, after) {
+          holds(:quantified([kept], expanded), world, after)
+            == holds(:quantified([binder], body), world, before)
+        }
+      }
+    }
+  } by {
+    if are_complete(listing.domains, world, after)
+        and correspond(:quantified([binder], body), outer, world, before, after) {
+      entering(binder, kept.name, body, outer, inner, world, before, after)
+      prove every element: Int {
+        are_complete(listing.domains, world, after.with_entry(kept.name, element))
+      }
+
+      prove every element: Int {
+        holds(expanded, world, after.with_entry(kept.name, element))
+          == holds(body, world, before.with_entry(binder.name, element))
+      }
+
+      one_binder(binder, body, world, before)
+      one_binder(kept, expanded, world, after)
+    }
+  }
+}
+
+// Says that putting `kept` in front turns an expansion of `rest` into an expansion of `whole`.
+pub spec fn completes(
+  kept: List<Binder>,
+  rest: Formula,
+  inner: Scope,
+  whole: Formula,
+  outer: Scope,
+  domains: Domains,
+) -> Bool {
+  every expanded: Formula {
+    if is_expansion(expanded, rest, inner, domains) {
+      is_expansion(:quantified(kept, expanded), whole, outer, domains)
+    }
+  }
+}
+
+pub proof fn one_more(
+  done: List<Binder>,
+  more: List<Binder>,
+  kept: Binder,
+  prefix: List<Binder>,
+  body: Formula,
+  scope: Scope,
+  next: Scope,
+  whole: Formula,
+  outer: Scope,
+  listing: Listing,
+) {
+  require not prefix.is_empty(), more == done + [kept], not listing.values.has(kept.name)
+  require kept.quantifier == prefix[0].quantifier, kept.sort == prefix[0].sort
+  require is_rebound(next, scope, prefix[0].name, kept.name),
+    avoids(kept.name, :quantified(prefix, body), scope)
+  require completes(done, :quantified(prefix, body), scope, whole, outer, listing.domains)
+  claim completes(more, :quantified(prefix[1..], body), next, whole, outer, listing.domains)
+
+  rest = Formula.quantified(prefix[1..], body)
+  peeling(prefix, body)
+  prove every expanded: Formula {
+    if is_expansion(expanded, rest, next, listing.domains) {
+      is_expansion(:quantified(more, expanded), whole, outer, listing.domains)
+    }
+  } by {
+    if is_expansion(expanded, rest, next, listing.domains) {
+      keeping(prefix[0], kept, rest, expanded, scope, next, listing)
+      prove is_expansion(
+        :quantified([kept], expanded),
+        :quantified(prefix, body),
+        scope,
+        listing.domains,
+      )
+      prove is_expansion(
+        :quantified(done, :quantified([kept], expanded)),
+        whole,
+        outer,
+        listing.domains,
+      )
+      prove every world: World {
+        every values: Values {
+          holds(:quantified(more, expanded), world, values)
+            == holds(:quantified(done, :quantified([kept], expanded)), world, values)
+        }
+      } by {
+        cutting(done, [kept], expanded, world, values)
+      }
+    }
+  }
+}
+
+// With nothing to fill in, an expansion agrees with its formula wherever the lists are complete.
+pub proof fn at_the_top(expanded: Formula, formula: Formula, scope: Scope, domains: Domains) {
+  require scope.is_empty(), is_expansion(expanded, formula, scope, domains)
+  claim agree_over(domains, expanded, formula)
+
+  prove every world: World {
+    every values: Values { correspond(formula, scope, world, values, values) }
+  }
+}
