@@ -1,7 +1,7 @@
 // Random formulas. They draw on very few names, some of which the package itself would pick, so
 // that shadowing and clashes are the rule.
 
-import quantifiers { Binder, Formula, Term, all_of, any_of, atom, equal, term }
+import quantifiers { Binder, Formula, Term, all_of, any_of, atom, equal, exists, for_all, term }
 import random { Rng }
 
 pub const names: List<Text> = ["x", "y", "z", "x_2", "sk_y"]
@@ -64,3 +64,35 @@ fn random_term(edit rng: Rng) -> Term {
 
 // The first two names come up most, so that most quantifiers bind something.
 fn random_name(edit rng: Rng) -> Text { names[[0, 0, 0, 1, 1, 1, 2, 2, 3, 4][rng.below(10)]] }
+
+// Returns formulas in which each variable is tied to outer ones, as in "forall x. exists y. y = x".
+// Their truth turns on what each there-exists may depend on, which in `formulas` it seldom does.
+pub fn chains(seed: u64, count: Int) -> List<Formula> {
+  var rng = random.new(seed), all = List<Formula>()
+  for at in 0..count {
+    all.push(random_chain(edit rng, sorts[at % sorts.size], [], 2 + at % 3))
+  }
+
+  all
+}
+
+fn random_chain(edit rng: Rng, sort: Str, outer: [Text], length: Int) -> Formula {
+  name = names[rng.below(names.size)]
+  is_for_all = outer.is_empty() or rng.below(3) == 0
+  var parts = List<Formula>()
+  if rng.choice(outer) is some(other) { parts.push(random_tie(edit rng, term(name), term(other))) }
+  if length > 1 {
+    parts.push(random_chain(edit rng, sort, outer + [name], length - 1))
+  }
+
+  if is_for_all { for_all(name, sort, any_of(parts)) } else { exists(name, sort, all_of(parts)) }
+}
+
+fn random_tie(edit rng: Rng, take a: Term, take b: Term) -> Formula {
+  match rng.below(4) {
+    0 => equal(a, b)
+    1 => :negation(equal(a, b))
+    2 => :iff(atom("p", [a]), atom("p", [b]))
+    else => atom("r", [a, b])
+  }
+}

@@ -45,6 +45,10 @@ test "a for-all that shadows a there-exists keeps its own variable" {
   expect replaced("exists y. p(y) and forall y. q(y)") == "p(sk_y) and (forall y. q(y))"
 }
 
+test "a for-all is renamed apart from the constants, so a solver can drop its quantifier" {
+  expect replaced("p(x) and forall x. q(x)") == "p(x) and (forall x_2. q(x_2))"
+}
+
 test "a witness avoids the formula's names and the reserved ones" {
   rewrite = skolemize(parse("exists y. sk_y(y, sk_y_2(y))"), reserved: ["sk_y_3"])
   expect "{rewrite.formula}" == "sk_y(sk_y_4, sk_y_2(sk_y_4))"
@@ -75,7 +79,7 @@ fn is_searchable(table: [Introduced]) -> Bool {
 }
 
 test "witnesses can be found in just the worlds where the formula is true" (seed: u64) {
-  for formula in samples.formulas(seed, 20, 4) {
+  for formula in samples.formulas(seed, 20, 4) + samples.chains(seed, 20) {
     rewrite = skolemize(formula)
     if not is_searchable(rewrite.introduced) { continue }
 
@@ -135,7 +139,7 @@ fn check_witnesses(formula: Formula, table: [Introduced], enclosing: [Parameter]
 }
 
 test "witnesses are fresh, are in the table, and take only enclosing variables" (seed: u64) {
-  for formula in samples.formulas(seed, 20, 5) {
+  for formula in samples.formulas(seed, 20, 5) + samples.chains(seed, 20) {
     rewrite = skolemize(formula)
     check_witnesses(rewrite.formula, rewrite.introduced, [])
     expect model.is_table_right(rewrite, model.names(formula))
