@@ -48,6 +48,7 @@ pub fn Listing.expand(self, formula: Formula, edit supply: Supply) -> Formula {
   expanded
 }
 
+// allow(may-not-terminate): Each cycle of calls reaches a subformula or a shorter prefix.
 fn Listing.expand_within(self, formula: Formula, scope: Scope, edit supply: Supply) -> Formula {
   proved require is_ready(formula, scope, self, supply)
   claim @yields(formula, scope, result) and supply.follows(old supply)

@@ -38,6 +38,7 @@ fn narrow(formula: Formula) -> Formula {
 }
 
 // Quantifies a formula whose own quantifiers are already as far in as they go.
+// allow(may-not-terminate): Each call is on a smaller formula, since a bystander is left out.
 fn push(binder: Binder, take formula: Formula) -> Formula {
   claim are_equivalent(result, :quantified([binder], old formula))
 

@@ -33,6 +33,9 @@ fn write_call(edit out: Text, name: Str, arguments: [Term]) {
 }
 
 pub fn write_formula(edit out: Text, formula: Formula) {
+  claim terminates
+
+  // allow(deep-input): It goes only as deep as the formula, and `parse` limits that.
   match formula {
     :atom(name, [left, right]) if name == equality => write_infix(edit out, left, " = ", right)
     :atom(name, arguments) => write_call(edit out, name, arguments)
