@@ -2,11 +2,31 @@
 
 import ./syntax { Binder, Formula, Term }
 
-// Any choice of domains, functions and predicates, over elements that are numbered.
+// Any choice of domains, functions and predicates, over elements that are numbered by an Int. The
+// lists can be of any size. A sort that isn't in `domains` has `other_domain`.
 pub spec data World {
-  is_member: fn(Text, Int) -> Bool,
-  function: fn(Text, [Int]) -> Int,
-  predicate: fn(Text, [Int]) -> Bool,
+  domains: SpecMap<Text, List<Int>>,
+  other_domain: List<Int>,
+  results: List<Result>,
+  facts: List<Call>,
+}
+
+pub spec data Call { name: Text, arguments: List<Int> }
+pub spec data Result { call: Call, element: Int }
+
+pub spec fn World.is_member(self, sort: Text, element: Int) -> Bool {
+  opaque
+  (@domains.get(sort) else @other_domain).has(element)
+}
+
+pub spec fn World.function(self, name: Text, arguments: [Int]) -> Int {
+  opaque
+  @results.first_where(row => row.call == Call { name, arguments })?.element else 0
+}
+
+pub spec fn World.predicate(self, name: Text, arguments: [Int]) -> Bool {
+  opaque
+  @facts.has(Call { name, arguments })
 }
 
 // The element that each constant, and each variable in scope, stands for.

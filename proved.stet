@@ -1,0 +1,34 @@
+// Shows that the definitions in logic/meaning.stet aren't empty. If no world met their conditions,
+// any two formulas would count as equivalent, and the package's claims would say nothing.
+
+import ./logic/meaning { Values, World, agree_over, are_complete, are_equivalent }
+import ./logic/meaning { has_no_empty_domain, holds }
+import ./logic/syntax { Formula }
+
+// A world whose every domain is just the element 0.
+spec fn one_point() -> World {
+  World { domains: SpecMap(), other_domain: [0], results: [], facts: [] }
+}
+
+pub proof fn nothing_is_equivalent_to_its_negation(formula: Formula) {
+  claim not are_equivalent(formula, :negation(formula))
+
+  prove every sort: Text { one_point().is_member(sort, 0) }
+  prove has_no_empty_domain(one_point())
+  prove holds(formula, one_point(), Values()) != holds(:negation(formula), one_point(), Values())
+}
+
+pub proof fn nor_does_it_agree_with_it_over_lists(
+  formula: Formula,
+  domains: Map<Text, List<Text>>,
+) {
+  require every _, listed in domains { not listed.is_empty() }
+  claim not agree_over(domains, formula, :negation(formula))
+
+  prove every sort: Text {
+    every element: Int { one_point().is_member(sort, element) == (element == 0) }
+  }
+
+  prove are_complete(domains, one_point(), Values())
+  prove holds(formula, one_point(), Values()) != holds(:negation(formula), one_point(), Values())
+}
