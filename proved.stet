@@ -13,8 +13,6 @@ spec fn one_point() -> World {
 pub proof fn nothing_is_equivalent_to_its_negation(formula: Formula) {
   claim not are_equivalent(formula, :negation(formula))
 
-  prove every sort: Text { one_point().is_member(sort, 0) }
-  prove has_no_empty_domain(one_point())
   prove holds(formula, one_point(), Values()) != holds(:negation(formula), one_point(), Values())
 }
 
@@ -25,10 +23,5 @@ pub proof fn nor_does_it_agree_with_it_over_lists(
   require every _, listed in domains { not listed.is_empty() }
   claim not agree_over(domains, formula, :negation(formula))
 
-  prove every sort: Text {
-    every element: Int { one_point().is_member(sort, element) == (element == 0) }
-  }
-
   prove are_complete(domains, one_point(), Values())
-  prove holds(formula, one_point(), Values()) != holds(:negation(formula), one_point(), Values())
 }

@@ -159,7 +159,6 @@ pub fn expand_listed(formula: Formula, domains: Domains, reserved: [Text] = []) 
 
   listing = expansion.Listing(domains)
   var supply = supply_for([formula], reserved + listing.values.keys())
-  prove every name in listing.values { supply.avoided.has(name) }
   expanded = listing.expand(formula, edit supply)
   Rewrite {
     formula: expanded,

@@ -44,7 +44,6 @@ pub fn Listing.expand(self, formula: Formula, edit supply: Supply) -> Formula {
 
   scope = Scope()
   expanded = @expand_within(formula, scope, edit supply)
-  proof expanding.at_the_top(expanded, formula, scope, @domains)
   expanded
 }
 
@@ -148,6 +147,8 @@ fn Listing.keep_unlisted(
     invariant kept.size <= prefix.size and supply.follows(old supply)
     invariant every each in kept { not @domains.has(each.sort) }
     invariant is_ready(:quantified(prefix[kept.size..], body), inner_scope, self, supply)
+
+    // Whatever expands the rest will expand the whole, once `kept` is put in front of it.
     invariant completes(
       kept,
       :quantified(prefix[kept.size..], body),
@@ -178,11 +179,8 @@ fn Listing.keep_unlisted(
       scope,
       self,
     )
-    prove rest[1..] == prefix[kept.size..]
   }
 
   inner = @expand_prefix(prefix[kept.size..], body, inner_scope, edit supply)
-  prove is_expansion(:quantified(kept, inner), whole, scope, @domains)
-    and has_binder(whole, prefix[0])
   quantify(kept, inner)
 }

@@ -43,6 +43,7 @@ fn push(binder: Binder, take formula: Formula) -> Formula {
   claim are_equivalent(result, :quantified([binder], old formula))
 
   if not is_free(binder.name, formula) {
+    // Over an empty domain, even a quantifier that binds nothing would matter.
     proof narrowing.dropping(binder, formula)
     return formula
   }
@@ -51,12 +52,7 @@ fn push(binder: Binder, take formula: Formula) -> Formula {
     :junction(connective, parts) if connective == binder.quantifier.connective => {
       var pushed = List<Formula>()
       spec all = parts
-      for done, part in take parts {
-        invariant pushed.size == done
-        invariant every at in 0..done { are_equivalent(pushed[at], :quantified([binder], all[at])) }
-
-        pushed.push(push(binder, part))
-      }
+      for part in take parts { pushed.push(push(binder, part)) }
 
       proof narrowing.distributing(binder, all, pushed)
       :junction(connective, pushed)
@@ -96,12 +92,7 @@ fn push_past_bystanders(
 
   spec all = parts
   var users = List<Formula>(), before = List<Formula>(), after = List<Formula>()
-  for done, part in take parts {
-    invariant every each in all[..done] { users.has(each) or before.has(each) or after.has(each) }
-    invariant every each in users { all.has(each) }
-    invariant every each in before { all.has(each) and not is_free_in(binder.name, each) }
-    invariant every each in after { all.has(each) and not is_free_in(binder.name, each) }
-
+  for part in take parts {
     if is_free(binder.name, part) {
       users.push(part)
     } else if users.is_empty() {

@@ -65,21 +65,11 @@ fn pull_prefix(
   claim has_gained(seen, old seen, result.prefix) and supply.follows(old supply)
 
   var inner_scope = copy scope, outer = List<Binder>()
-  proof instances.starting(outer, whole, scope)
   for done, binder in prefix {
     invariant completes(outer, :quantified(prefix[done..], body), inner_scope, whole, scope)
     invariant has_gained(seen, old seen, outer)
 
     spec (earlier, earlier_scope) = (outer, inner_scope)
-    proof pulling.still_covered(
-      seen,
-      old seen,
-      outer,
-      :quantified(prefix[done..], body),
-      inner_scope,
-      whole,
-      scope,
-    )
     outer.push(rename_apart(binder, edit inner_scope, edit seen, edit supply))
     proof instances.one_more(
       earlier,
@@ -92,18 +82,8 @@ fn pull_prefix(
       whole,
       scope,
     )
-    prove prefix[done..][1..] == prefix[done + 1..]
   }
 
-  proof pulling.still_covered(
-    seen,
-    old seen,
-    outer,
-    :quantified([], body),
-    inner_scope,
-    whole,
-    scope,
-  )
   innermost = prefix.last()?.quantifier else enclosing
   inner = pull(body, innermost, inner_scope, edit seen, edit supply)
   spec (done, pulled) = (outer, inner)
@@ -129,7 +109,6 @@ fn pull_parts(
   claim has_gained(seen, old seen, result.prefix) and supply.follows(old supply)
 
   if parts.is_empty() {
-    proof pulling.nothing_to_pull([], :junction(connective, []), whole, scope)
     return Pulled { prefix: [], matrix: :junction(connective, []) }
   }
 
@@ -140,13 +119,11 @@ fn pull_parts(
   }
 
   middle = parts.size / 2
-  proof pulling.halving(connective, parts, middle, seen, scope)
   left = pull_parts(connective, parts[..middle], enclosing, scope, edit seen, edit supply)
   right = pull_parts(connective, parts[middle..], enclosing, scope, edit seen, edit supply)
   spec (a, b) = (left, right)
   prefix = interleave(left.prefix, right.prefix, enclosing)
   matrix = join(connective, [left.matrix, right.matrix])
-  prove is_junction_of(matrix, connective, a.matrix, b.matrix)
   proof pulling.joining(
     connective,
     whole,

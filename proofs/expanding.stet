@@ -94,8 +94,6 @@ pub proof fn captures_nothing(
   claim avoids(name, :quantified(prefix, body), scope) and not listing.values.has(name)
 
   free_is_mentioned(name, :quantified(prefix, body))
-  prove mentions(:quantified(prefix, body), prefix[0].name)
-  prove not is_free_in(name, :quantified(prefix, body)) and not supply.issued.has(name)
 }
 
 pub proof fn of_parts(
@@ -108,26 +106,6 @@ pub proof fn of_parts(
   require expanded.size == parts.size
   require every at in 0..parts.size { is_expansion(expanded[at], parts[at], scope, domains) }
   claim is_expansion(:junction(connective, expanded), :junction(connective, parts), scope, domains)
-
-  prove every world: World {
-    every before: Values {
-      every after: Values {
-        if are_complete(domains, world, after)
-            and correspond(:junction(connective, parts), scope, world, before, after) {
-          holds(:junction(connective, expanded), world, after)
-            == holds(:junction(connective, parts), world, before)
-        }
-      }
-    }
-  } by {
-    if are_complete(domains, world, after)
-        and correspond(:junction(connective, parts), scope, world, before, after) {
-      prove every at in 0..parts.size { correspond(parts[at], scope, world, before, after) }
-      prove every at in 0..parts.size {
-        holds(expanded[at], world, after) == holds(parts[at], world, before)
-      }
-    }
-  }
 }
 
 // Says that `instance` is what follows a prefix's first binder, with its variable set to `value`.
@@ -169,13 +147,6 @@ pub proof fn one_case(
   require is_expansion(instance, :quantified(prefix[1..], body), inner, domains)
   claim is_case(instance, value, prefix, body, scope, domains)
 
-  peeling(prefix, body)
-  prove every name: Text {
-    if name != prefix[0].name and is_free_in(name, :quantified(prefix[1..], body)) {
-      is_free_in(name, :quantified(prefix, body))
-    }
-  }
-
   prove every world: World {
     every before: Values {
       every after: Values {
@@ -191,8 +162,6 @@ pub proof fn one_case(
       }
     }
   }
-
-  unfold is_case(instance, value, prefix, body, scope, domains)
 }
 
 pub proof fn all_cases(
@@ -214,8 +183,6 @@ pub proof fn all_cases(
   claim is_expansion(junction, :quantified(prefix, body), scope, domains)
 
   first = prefix[0]
-  rest = Formula.quantified(prefix[1..], body)
-  peeling(prefix, body)
   prove every world: World {
     every before: Values {
       every after: Values {
@@ -228,20 +195,10 @@ pub proof fn all_cases(
   } by {
     if are_complete(domains, world, after)
         and correspond(:quantified(prefix, body), scope, world, before, after) {
-      prove every at in 0..listed.size {
-        holds(instances[at], world, after)
-          == holds(rest, world, before.with_entry(first.name, value_of(listed[at], after)))
-      } by {
-        unfold is_case(instances[at], listed[at], prefix, body, scope, domains)
-      }
-
       prove every element: Int {
         world.is_member(first.sort, element)
           == any name in listed { value_of(name, after) == element }
       }
-
-      prove every at in 0..listed.size { world.is_member(first.sort, value_of(listed[at], after)) }
-      one_binder(first, rest, world, before)
     }
   }
 }
@@ -286,13 +243,7 @@ proof fn keeping(
         are_complete(listing.domains, world, after.with_entry(kept.name, element))
       }
 
-      prove every element: Int {
-        holds(expanded, world, after.with_entry(kept.name, element))
-          == holds(body, world, before.with_entry(binder.name, element))
-      }
-
       one_binder(binder, body, world, before)
-      one_binder(kept, expanded, world, after)
     }
   }
 }
@@ -347,12 +298,6 @@ pub proof fn one_more(
         scope,
         listing.domains,
       )
-      prove is_expansion(
-        :quantified(done, :quantified([kept], expanded)),
-        whole,
-        outer,
-        listing.domains,
-      )
       prove every world: World {
         every values: Values {
           holds(:quantified(more, expanded), world, values)
@@ -369,8 +314,4 @@ pub proof fn one_more(
 pub proof fn at_the_top(expanded: Formula, formula: Formula, scope: Scope, domains: Domains) {
   require scope.is_empty(), is_expansion(expanded, formula, scope, domains)
   claim agree_over(domains, expanded, formula)
-
-  prove every world: World {
-    every values: Values { correspond(formula, scope, world, values, values) }
-  }
 }

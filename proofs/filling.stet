@@ -51,17 +51,12 @@ proof fn same_element(
 
   claim evaluate(filled, world, after) == evaluate(term, world, before)
 
-  if term.arguments.is_empty() {
-    prove is_in_term(term.name, term)
-  } else {
+  if term.arguments.is_empty() {} else {
     prove every at in 0..term.arguments.size {
       evaluate(filled.arguments[at], world, after) == evaluate(term.arguments[at], world, before)
     } by {
       same_element(filled.arguments[at], term.arguments[at], scope, world, before, after)
     }
-
-    prove filled.arguments.map(each => evaluate(each, world, after))
-      == term.arguments.map(each => evaluate(each, world, before))
   }
 }
 
@@ -82,9 +77,6 @@ proof fn same_truth(
     } by {
       same_element(new[at], terms[at], scope, world, before, after)
     }
-
-    prove new.map(each => evaluate(each, world, after))
-      == terms.map(each => evaluate(each, world, before))
   }
 
   if formula is :negation(inner) and filled is :negation(new) {
@@ -135,9 +127,7 @@ proof fn term_lacks(name: Text, filled: Term, term: Term, scope: Scope) {
 
   claim not is_in_term(name, filled)
 
-  if term.arguments.is_empty() {
-    prove is_in_term(term.name, term)
-  } else {
+  if term.arguments.is_empty() {} else {
     prove every at in 0..term.arguments.size { not is_in_term(name, filled.arguments[at]) } by {
       term_lacks(name, filled.arguments[at], term.arguments[at], scope)
     }

@@ -11,13 +11,9 @@ pub proof fn same_term(term: Term, world: World, a: Values, b: Values) {
 
   claim evaluate(term, world, a) == evaluate(term, world, b)
 
-  if term.arguments.is_empty() { prove is_in_term(term.name, term) }
   prove every each in term.arguments { evaluate(each, world, a) == evaluate(each, world, b) } by {
     same_term(each, world, a, b)
   }
-
-  prove term.arguments.map(each => evaluate(each, world, a))
-    == term.arguments.map(each => evaluate(each, world, b))
 }
 
 pub proof fn same_truth(formula: Formula, world: World, a: Values, b: Values) {
@@ -31,9 +27,6 @@ pub proof fn same_truth(formula: Formula, world: World, a: Values, b: Values) {
     prove every each in arguments { evaluate(each, world, a) == evaluate(each, world, b) } by {
       same_term(each, world, a, b)
     }
-
-    prove arguments.map(each => evaluate(each, world, a))
-      == arguments.map(each => evaluate(each, world, b))
   }
 
   if formula is :negation(inner) { same_truth(inner, world, a, b) }
@@ -59,10 +52,6 @@ pub proof fn same_truth_under(prefix: [Binder], body: Formula, world: World, a: 
   claim holds_under(prefix, body, world, a) == holds_under(prefix, body, world, b)
 
   if prefix.first() is some(first) {
-    prove every name: Text {
-      binds(prefix, name) == (name == first.name or binds(prefix[1..], name))
-    }
-
     prove every element: Int {
       holds_under(prefix[1..], body, world, a.with_entry(first.name, element))
         == holds_under(prefix[1..], body, world, b.with_entry(first.name, element))

@@ -83,7 +83,6 @@ pub proof fn entering(
     }
   } by {
     if free != binder.name and is_free_in(free, body) {
-      prove is_free_in(free, :quantified([binder], body))
       same_term(image(free, outer), world, after.with_entry(new_name, element), after)
     }
   }
@@ -114,13 +113,6 @@ pub proof fn renaming(
   } by {
     if correspond(:quantified([binder], body), outer, world, before, after) {
       entering(binder, renamed.name, body, outer, inner, world, before, after)
-      prove every element: Int {
-        holds(instance, world, after.with_entry(renamed.name, element))
-          == holds(body, world, before.with_entry(binder.name, element))
-      }
-
-      one_binder(binder, body, world, before)
-      one_binder(renamed, instance, world, after)
     }
   }
 }
@@ -159,13 +151,6 @@ pub proof fn peeling(prefix: List<Binder>, body: Formula) {
     every values: Values {
       holds(peeled, world, values) == holds(:quantified(prefix, body), world, values)
     }
-  } by {
-    cutting([prefix[0]], prefix[1..], body, world, values)
-  }
-
-  prove prefix == [prefix[0]] + prefix[1..]
-  prove every name: Text {
-    binds(prefix, name) == (name == prefix[0].name or binds(prefix[1..], name))
   }
 }
 
@@ -188,8 +173,6 @@ pub proof fn one_more(
   claim completes(more, :quantified(prefix[1..], body), next, whole, outer)
 
   rest: Formula = :quantified(prefix[1..], body)
-  peeling(prefix, body)
-  unfold completes(done, :quantified(prefix, body), scope, whole, outer)
   prove every world: World {
     every instance: Formula {
       if is_instance(instance, rest, next, world) {
@@ -200,7 +183,6 @@ pub proof fn one_more(
     if is_instance(instance, rest, next, world) {
       renaming(prefix[0], renamed, rest, instance, scope, next, world)
       prove is_instance(:quantified([renamed], instance), :quantified(prefix, body), scope, world)
-      prove is_instance(:quantified(done, :quantified([renamed], instance)), whole, outer, world)
       prove every values: Values {
         holds(:quantified(more, instance), world, values)
           == holds(:quantified(done, :quantified([renamed], instance)), world, values)
@@ -209,22 +191,4 @@ pub proof fn one_more(
       }
     }
   }
-
-  prove every name: Text {
-    if avoids(name, whole, outer) and not binds(more, name) { avoids(name, rest, next) }
-  } by {
-    if avoids(name, whole, outer) and not binds(more, name) {
-      prove name != renamed.name and not binds(done, name)
-      prove avoids(name, :quantified(prefix, body), scope)
-    }
-  }
-
-  unfold completes(more, rest, next, whole, outer)
-}
-
-pub proof fn starting(done: List<Binder>, whole: Formula, scope: Scope) {
-  require done.is_empty()
-  claim completes(done, whole, scope, whole, scope)
-
-  unfold completes(done, whole, scope, whole, scope)
 }

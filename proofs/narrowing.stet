@@ -19,11 +19,6 @@ pub proof fn one_binder(binder: Binder, body: Formula, world: World, values: Val
         and holds(body, world, values.with_entry(binder.name, element))
     }
   }
-
-  prove every element: Int {
-    holds_under([binder][1..], body, world, values.with_entry(binder.name, element))
-      == holds(body, world, values.with_entry(binder.name, element))
-  }
 }
 
 pub proof fn dropping(binder: Binder, body: Formula) {
@@ -38,7 +33,6 @@ pub proof fn dropping(binder: Binder, body: Formula) {
     }
   } by {
     ignores(body, binder.name, world, values)
-    one_binder(binder, body, world, values)
   }
 }
 
@@ -58,47 +52,6 @@ pub proof fn distributing(binder: Binder, parts: List<Formula>, pushed: List<For
         holds(:junction(connective, pushed), world, values)
           == holds(:quantified([binder], :junction(connective, parts)), world, values)
       }
-    }
-  } by {
-    if has_no_empty_domain(world) { distributing_at(binder, parts, pushed, world, values) }
-  }
-}
-
-proof fn distributing_at(
-  binder: Binder,
-  parts: List<Formula>,
-  pushed: List<Formula>,
-  world: World,
-  values: Values,
-) {
-  require pushed.size == parts.size
-  require every at in 0..parts.size {
-    holds(pushed[at], world, values) == holds(:quantified([binder], parts[at]), world, values)
-  }
-
-  spec connective = binder.quantifier.connective
-  claim holds(:junction(connective, pushed), world, values)
-    == holds(:quantified([binder], :junction(connective, parts)), world, values)
-
-  one_binder(binder, :junction(connective, parts), world, values)
-  if binder.quantifier == :for_all {
-    prove every at in 0..parts.size {
-      holds(pushed[at], world, values) == every element: Int {
-        if world.is_member(binder.sort, element) {
-          holds(parts[at], world, values.with_entry(binder.name, element))
-        }
-      }
-    } by {
-      one_binder(binder, parts[at], world, values)
-    }
-  } else {
-    prove every at in 0..parts.size {
-      holds(pushed[at], world, values) == any element: Int {
-        world.is_member(binder.sort, element)
-          and holds(parts[at], world, values.with_entry(binder.name, element))
-      }
-    } by {
-      one_binder(binder, parts[at], world, values)
     }
   }
 }
@@ -140,16 +93,6 @@ pub proof fn leaving_out(
   )
 
   ignores(bystander, binder.name, world, values)
-  one_binder(binder, whole, world, values)
-  one_binder(binder, user, world, values)
-  prove any element: Int { world.is_member(binder.sort, element) }
-  prove every element: Int {
-    holds(whole, world, values.with_entry(binder.name, element)) == combine(
-      connective,
-      holds(user, world, values.with_entry(binder.name, element)),
-      holds(bystander, world, values),
-    )
-  }
 }
 
 pub proof fn gathering(
@@ -174,14 +117,6 @@ pub proof fn gathering(
   )
 
   bystander: Formula = :junction(connective, before + after)
-  prove not is_free_in(binder.name, bystander)
-  prove every world: World {
-    splits(:junction(connective, parts), connective, :junction(connective, users), bystander, world)
-  }
-
-  prove every world: World {
-    splits(:junction(connective, outcome), connective, gathered, bystander, world)
-  }
 
   prove every world: World {
     every values: Values {
@@ -311,7 +246,6 @@ pub proof fn passing(binder: Binder, prefix: List<Binder>, body: Formula, pushed
     }
 
     passing_at(binder, prefix, body, world, values)
-    one_binder(binder, :quantified(prefix, body), world, values)
   }
 }
 

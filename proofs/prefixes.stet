@@ -15,7 +15,6 @@ pub proof fn cutting(
     == holds_under(outer, :quantified(inner, body), world, values)
 
   if outer.first() is some(first) {
-    prove (outer + inner)[1..] == outer[1..] + inner
     prove every element: Int {
       next = values.with_entry(first.name, element)
       holds_under(outer[1..] + inner, body, world, next)

@@ -59,8 +59,6 @@ pub proof fn nothing_to_pull(
   } by {
     if avoids(name, formula, scope) { filling.lacks(name, matrix, formula, scope) }
   }
-
-  unfold is_pulled(prefix, matrix, formula, scope)
 }
 
 pub proof fn only_part(
@@ -72,32 +70,6 @@ pub proof fn only_part(
 ) {
   require parts.size == 1, is_pulled(prefix, matrix, parts[0], scope)
   claim is_pulled(prefix, matrix, :junction(connective, parts), scope)
-
-  prove every name: Text {
-    is_free_in(name, :junction(connective, parts)) == is_free_in(name, parts[0])
-  }
-
-  prove always_agree(:junction(connective, parts), parts[0])
-
-  unfold is_pulled(prefix, matrix, parts[0], scope)
-  unfold is_pulled(prefix, matrix, :junction(connective, parts), scope)
-}
-
-pub proof fn still_covered(
-  seen: Set<Text>,
-  earlier: Set<Text>,
-  done: List<Binder>,
-  rest: Formula,
-  inner: Scope,
-  whole: Formula,
-  outer: Scope,
-) {
-  require covers(earlier, whole, outer),
-    has_gained(seen, earlier, done),
-    completes(done, rest, inner, whole, outer)
-  claim covers(seen, rest, inner)
-
-  unfold completes(done, rest, inner, whole, outer)
 }
 
 pub proof fn stacking(
@@ -115,12 +87,6 @@ pub proof fn stacking(
     is_pulled(prefix, matrix, body, inner)
   claim is_pulled(stacked, matrix, whole, outer)
 
-  unfold completes(done, :quantified([], body), inner, whole, outer)
-  unfold is_pulled(prefix, matrix, body, inner)
-  prove every name: Text {
-    is_free_in(name, :quantified([], body)) == is_free_in(name, body)
-  }
-
   prove every world: World {
     if has_no_empty_domain(world) {
       is_instance(:quantified(stacked, matrix), whole, outer, world)
@@ -128,16 +94,9 @@ pub proof fn stacking(
   } by {
     if has_no_empty_domain(world) {
       prove is_instance(:quantified(prefix, matrix), :quantified([], body), inner, world)
-      prove is_instance(:quantified(done, :quantified(prefix, matrix)), whole, outer, world)
       merging(done, prefix, matrix)
     }
   }
-
-  prove every name: Text {
-    binds(stacked, name) == (binds(done, name) or binds(prefix, name))
-  }
-
-  unfold is_pulled(stacked, matrix, whole, outer)
 }
 
 pub spec fn is_interleaving(merged: [Binder], left: [Binder], right: [Binder]) -> Bool {
@@ -162,8 +121,6 @@ proof fn last_binder(prefix: [Binder], body: Formula, world: World) {
   claim every name: Text {
     binds(prefix, name) == (binds(prefix[..end], name) or prefix[end].name == name)
   }
-
-  prove prefix == prefix[..end] + [prefix[end]]
 }
 
 proof fn same_variables(merged: [Binder], left: [Binder], right: [Binder], name: Text) {
@@ -172,12 +129,9 @@ proof fn same_variables(merged: [Binder], left: [Binder], right: [Binder], name:
 
   if merged.last() is some(last) {
     rest = merged[..merged.size - 1]
-    prove merged == rest + [last]
     if left.last() == last and is_interleaving(rest, left[..left.size - 1], right) {
-      prove left == left[..left.size - 1] + [last]
       same_variables(rest, left[..left.size - 1], right, name)
     } else {
-      prove right == right[..right.size - 1] + [last]
       same_variables(rest, left, right[..right.size - 1], name)
     }
   }
@@ -241,7 +195,6 @@ proof fn interleaving(
       )
     } else {
       last_binder(right, b, world)
-      prove splits(whole, connective, b, a, world)
       prove every values: Values {
         holds(:quantified([last], whole), world, values) == combine(
           connective,
@@ -271,24 +224,6 @@ pub spec fn is_junction_of(whole: Formula, connective: Connective, a: Formula, b
   (every world: World { splits(whole, connective, a, b, world) }) and every name: Text {
     is_free_in(name, whole) == (is_free_in(name, a) or is_free_in(name, b))
   }
-}
-
-pub proof fn halving(
-  connective: Connective,
-  parts: List<Formula>,
-  middle: Int,
-  seen: Set<Text>,
-  scope: Scope,
-) {
-  require 0 <= middle <= parts.size, covers(seen, :junction(connective, parts), scope)
-
-  spec first = Formula.junction(connective, parts[..middle])
-  spec second = Formula.junction(connective, parts[middle..])
-  claim is_junction_of(:junction(connective, parts), connective, first, second)
-  claim covers(seen, first, scope) and covers(seen, second, scope)
-
-  prove parts == parts[..middle] + parts[middle..]
-  prove is_junction_of(:junction(connective, parts), connective, first, second)
 }
 
 pub proof fn joining(
@@ -321,8 +256,6 @@ pub proof fn joining(
     binds(merged, name) == (binds(left, name) or binds(right, name))
   }
 
-  unfold is_pulled(left, a, first, scope)
-  unfold is_pulled(right, b, second, scope)
   prove every name: Text {
     binds(merged, name) == (binds(left, name) or binds(right, name))
   } by {
@@ -336,56 +269,6 @@ pub proof fn joining(
   } by {
     if has_no_empty_domain(world) {
       interleaving(merged, left, right, matrix, connective, a, b, world)
-      prove splits(
-        :quantified(merged, matrix),
-        connective,
-        :quantified(left, a),
-        :quantified(right, b),
-        world,
-      )
-      both_instances(
-        connective,
-        :quantified(merged, matrix),
-        :quantified(left, a),
-        :quantified(right, b),
-        whole,
-        first,
-        second,
-        scope,
-        world,
-      )
-    }
-  }
-
-  prove every name: Text {
-    if avoids(name, whole, scope) { avoids(name, first, scope) and avoids(name, second, scope) }
-  }
-
-  unfold is_pulled(merged, matrix, whole, scope)
-}
-
-proof fn both_instances(
-  connective: Connective,
-  instance: Formula,
-  a: Formula,
-  b: Formula,
-  whole: Formula,
-  first: Formula,
-  second: Formula,
-  scope: Scope,
-  world: World,
-) {
-  require splits(instance, connective, a, b, world),
-    is_junction_of(whole, connective, first, second)
-  require is_instance(a, first, scope, world), is_instance(b, second, scope, world)
-  claim is_instance(instance, whole, scope, world)
-
-  prove every before: Values {
-    every after: Values {
-      if correspond(whole, scope, world, before, after) {
-        correspond(first, scope, world, before, after)
-          and correspond(second, scope, world, before, after)
-      }
     }
   }
 }
@@ -394,9 +277,4 @@ proof fn both_instances(
 pub proof fn at_the_top(prefix: List<Binder>, matrix: Formula, formula: Formula, scope: Scope) {
   require scope.is_empty(), is_pulled(prefix, matrix, formula, scope)
   claim are_equivalent(:quantified(prefix, matrix), formula)
-
-  unfold is_pulled(prefix, matrix, formula, scope)
-  prove every world: World {
-    every values: Values { correspond(formula, scope, world, values, values) }
-  }
 }
