@@ -1,8 +1,8 @@
 // Replaces quantifiers with junctions over listed values. The rest of a formula keeps its shape.
 
-import /proofs/expanding { completes, is_case, is_expansion, is_ready }
-import /proofs/filling
-import /proofs/instances { is_rebound }
+import ../proofs/expanding { completes, is_case, is_expansion, is_ready }
+import ../proofs/filling
+import ../proofs/instances { is_rebound }
 import ./meaning { agree_over, has_binder, is_all_listed, is_none_listed, is_quantifier_free }
 import ./meaning { mentions }
 import ./names { Supply }

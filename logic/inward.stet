@@ -1,7 +1,7 @@
 // Pushes quantifiers inward. A scope only ever shrinks, so nothing can be captured.
 
-import /proofs/narrowing
-import /proofs/prefixes
+import ../proofs/narrowing
+import ../proofs/prefixes
 import ./meaning { are_equivalent, is_free_in }
 import ./normal { normalize }
 import ./occurrences { is_free }

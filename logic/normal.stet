@@ -1,7 +1,7 @@
 // Negation normal form, which has no implications, and negates only atoms. In it, a quantifier
 // means what it says wherever it stands, except inside an iff.
 
-import /proofs/prefixes
+import ../proofs/prefixes
 import ./meaning { always_agree, has_plain_quantifiers, is_quantifier_free }
 import ./syntax { Binder, Connective, Formula, join, quantify }
 

@@ -1,7 +1,7 @@
 // Pulls quantifiers to the front.
 
-import /proofs/instances { completes }
-import /proofs/pulling { covers, has_gained, is_interleaving, is_junction_of, is_pulled }
+import ../proofs/instances { completes }
+import ../proofs/pulling { covers, has_gained, is_interleaving, is_junction_of, is_pulled }
 import ./meaning { are_equivalent, has_plain_quantifiers, is_prenex, is_quantifier_free }
 import ./names { Supply }
 import ./normal { normalize }

@@ -1,7 +1,7 @@
 // Replaces variables with terms.
 
-import /proofs/filling { is_filled_in, is_term_filled_in }
-import /proofs/instances { is_rebound }
+import ../proofs/filling { is_filled_in, is_term_filled_in }
+import ../proofs/instances { is_rebound }
 import ./meaning { has_plain_quantifiers, is_quantifier_free }
 import ./names { Supply }
 import ./syntax { Binder, Formula, Term }

@@ -4,7 +4,7 @@ import ./meaning {
   always_agree, has_binder, has_plain_quantifiers, is_free_in, is_prenex, is_quantifier_free,
 }
 import ./printer
-import /proofs/prefixes
+import ../proofs/prefixes
 
 // With arguments, a term applies a function. Without, it's a variable if an enclosing quantifier
 // binds its name, and otherwise a constant.

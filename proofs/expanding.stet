@@ -1,11 +1,11 @@
 // The laws by which a quantifier becomes a junction over its values.
 
-import /logic/expansion { Domains, Listing }
-import /logic/meaning { Values, World, agree_over, always_agree, are_complete, holds, is_free_in }
-import /logic/meaning { is_in_term, mentions, term_mentions, value_of }
-import /logic/names { Supply }
-import /logic/substitution { Scope }
-import /logic/syntax { Binder, Connective, Formula, Term }
+import ../logic/expansion { Domains, Listing }
+import ../logic/meaning { Values, World, agree_over, always_agree, are_complete, holds, is_free_in }
+import ../logic/meaning { is_in_term, mentions, term_mentions, value_of }
+import ../logic/names { Supply }
+import ../logic/substitution { Scope }
+import ../logic/syntax { Binder, Connective, Formula, Term }
 import ./instances { avoids, correspond, entering, image, is_rebound, peeling }
 import ./narrowing { one_binder }
 import ./prefixes { cutting }

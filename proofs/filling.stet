@@ -1,8 +1,8 @@
 // Filling in the names of a formula that has no quantifiers gives an instance of it.
 
-import /logic/meaning { Values, World, evaluate, holds, is_free_in, is_in_term, value_of }
-import /logic/substitution { Scope }
-import /logic/syntax { Formula, Term }
+import ../logic/meaning { Values, World, evaluate, holds, is_free_in, is_in_term, value_of }
+import ../logic/substitution { Scope }
+import ../logic/syntax { Formula, Term }
 import ./instances { avoids, correspond, image, is_instance }
 
 pub spec fn is_term_filled_in(filled: Term, term: Term, scope: Scope) -> Bool {

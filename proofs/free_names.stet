@@ -1,8 +1,8 @@
 // A formula's truth depends only on the values of its free names.
 
-import /logic/meaning { Values, World, binds, evaluate, holds, holds_under }
-import /logic/meaning { is_free_in, is_in_term, value_of }
-import /logic/syntax { Binder, Formula, Term }
+import ../logic/meaning { Values, World, binds, evaluate, holds, holds_under }
+import ../logic/meaning { is_free_in, is_in_term, value_of }
+import ../logic/syntax { Binder, Formula, Term }
 
 pub proof fn same_term(term: Term, world: World, a: Values, b: Values) {
   require every name: Text {

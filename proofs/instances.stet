@@ -1,8 +1,8 @@
 // What it means to fill in a formula's variables without capturing any.
 
-import /logic/meaning { Values, World, binds, evaluate, holds, is_free_in, is_in_term, value_of }
-import /logic/substitution { Scope }
-import /logic/syntax { Binder, Formula, Term }
+import ../logic/meaning { Values, World, binds, evaluate, holds, is_free_in, is_in_term, value_of }
+import ../logic/substitution { Scope }
+import ../logic/syntax { Binder, Formula, Term }
 import ./free_names { same_term }
 import ./narrowing { one_binder }
 import ./prefixes { cutting }

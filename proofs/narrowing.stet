@@ -1,8 +1,8 @@
 // The laws by which one quantifier moves inward.
 
-import /logic/meaning { Values, World, agree_in, are_equivalent, binds, has_no_empty_domain }
-import /logic/meaning { holds, holds_under, is_free_in }
-import /logic/syntax { Binder, Connective, Formula }
+import ../logic/meaning { Values, World, agree_in, are_equivalent, binds, has_no_empty_domain }
+import ../logic/meaning { holds, holds_under, is_free_in }
+import ../logic/syntax { Binder, Connective, Formula }
 import ./free_names { ignores, same_truth_under }
 import ./prefixes { cutting, same_body_at }
 

@@ -1,7 +1,7 @@
 // Lemmas about prefixes of quantifiers.
 
-import /logic/meaning { Values, World, agree_in, always_agree, holds, holds_under }
-import /logic/syntax { Binder, Formula }
+import ../logic/meaning { Values, World, agree_in, always_agree, holds, holds_under }
+import ../logic/syntax { Binder, Formula }
 
 // A prefix can be cut anywhere.
 pub proof fn cutting(

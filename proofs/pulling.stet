@@ -1,9 +1,11 @@
 // The laws by which prefixes move outward.
 
-import /logic/meaning { Values, World, binds, has_no_empty_domain, holds, holds_under, is_free_in }
-import /logic/meaning { always_agree, are_equivalent }
-import /logic/substitution { Scope }
-import /logic/syntax { Binder, Connective, Formula }
+import ../logic/meaning {
+  Values, World, binds, has_no_empty_domain, holds, holds_under, is_free_in,
+}
+import ../logic/meaning { always_agree, are_equivalent }
+import ../logic/substitution { Scope }
+import ../logic/syntax { Binder, Connective, Formula }
 import ./filling { is_filled_in }
 import ./filling
 import ./instances { avoids, completes, correspond, is_instance }

@@ -1,5 +1,5 @@
 import quantifiers { parse }
-import /logic/normal { Iffs, normalize }
+import ../logic/normal { Iffs, normalize }
 import ./model
 import ./samples
 
