@@ -13,3 +13,13 @@
 5. An expansion is true exactly when my formula is, if the listed values are all that there are.
 6. A result never says that it's equivalent when it isn't.
 7. The job is finished: no quantifier is left behind the prefix, none could go further in, no there-exists is left beside the witnesses, and none is left over a listed sort.
+
+## Other rules that a user would notice
+- A renamed `x` becomes `x_2`, `x_3` and so on. Its witness is `sk_x`, or `sk_x_2` if that's taken. The first variable of each name keeps it, unless a constant has it.
+- `prenex` puts first the there-exists that no for-all encloses, even if starting with a for-all would save an alternation.
+- `prenex` keeps a quantifier that binds nothing. `miniscope` and `skolemize` drop it, and it gets no witness.
+- `skolemize` leaves each for-all where it stands, and renames it if another variable or a constant has its name.
+- A witness's arguments are in the order of their quantifiers, outermost first.
+- An expansion follows the order of the list, and repeats a value that's listed twice. It simplifies nothing: `ann = bo` stays, since two names may stand for one element.
+- `=` is a predicate like any other. Nothing checks the sorts or the number of a predicate's arguments.
+- `expand_listed` renames a variable that it keeps if any listed value has its name, and each copy of that quantifier gets its own row in the table.
