@@ -18,7 +18,14 @@ fn narrow(formula: Formula) -> Formula {
   claim are_equivalent(result, formula)
 
   match formula {
-    :junction(connective, parts) => join(connective, parts.map(narrow))
+    :junction(connective, parts) => {
+      narrowed = parts.map(narrow)
+
+      // These steps keep the search for this proof short.
+      prove every at in 0..parts.size { are_equivalent(narrowed[at], parts[at]) }
+      prove are_equivalent(:junction(connective, narrowed), formula)
+      join(connective, narrowed)
+    }
     :iff(left, right) => :iff(narrow(left), narrow(right))
     :quantified(prefix, body) => {
       var narrowed = narrow(body)
