@@ -191,7 +191,12 @@ fn supply_for(formulas: [Formula], reserved: [Text]) -> Supply {
 
 // Reads a formula such as "forall o: Order. exists a: Person. approves(a, o)". A name that no
 // quantifier binds is a constant.
-pub fn parse(text: Str) -> Formula fails ParseError { parser.parse(text) }
+//
+// `max_nesting` keeps hostile text from overflowing the stack. A rewrite's result may be nested
+// deeper than its input was, so to read back text that you printed, pass that text's size.
+pub fn parse(text: Str, max_nesting: Size = 1000) -> Formula fails ParseError {
+  parser.parse(text, max_nesting)
+}
 
 // Builds a variable, a constant, or with arguments the application of a function.
 pub fn term(name: Str, take arguments: List<Term> = []) -> Term { Term { name, arguments } }

@@ -4,40 +4,47 @@ import scan { ParseError, Scanner }
 import ./printer { is_keyword, name_bytes }
 import ./syntax { Binder, Formula, Quantifier, Term, equality, quantify }
 
-// Reading is recursive, so this keeps hostile text from overflowing the stack.
-const max_nesting = 1000
+// Reading is recursive, so a limit keeps hostile text from overflowing the stack.
+data Nesting { limit: Size, depth: Size = 0 }
+
+fn Nesting.deeper(self, input: Scanner) -> Nesting {
+  if @depth >= @limit {
+    fail input.error("over max_nesting: nested more than {@limit} levels deep")
+  }
+
+  Nesting { limit: @limit, depth: @depth + 1 }
+}
 
 // How tightly an operator holds its operands, loosest first.
 type Level = iff | implies | any | all | unary
 
-pub fn parse(text: Str) -> Formula fails ParseError {
+pub fn parse(text: Str, max_nesting: Size) -> Formula fails ParseError {
   var input = scan.new(text, scan.Comments { line: "#" })
-  formula = read_formula(edit input, :iff) catch TooDeep(_) {
-    fail input.error("nested more than {max_nesting} levels deep")
-  }
-
+  formula = read_formula(edit input, :iff, Nesting { limit: max_nesting })
   input.expect_end()
   formula
 }
 
 // Reads as much as it can without passing an operator that's looser than `level`.
-fn read_formula(edit input: Scanner, level: Level) -> Formula {
-  max_depth max_nesting
-
-  var left = read_operand(edit input)
+fn read_formula(edit input: Scanner, level: Level, outer: Nesting) -> Formula {
+  nesting = outer.deeper(input)
+  var left = read_operand(edit input, nesting)
   if Int(level) <= Int(Level.all) and eat_keyword(edit input, "and") {
-    left = :junction(:all, read_parts(edit input, left, "and", :unary))
+    left = :junction(:all, read_parts(edit input, left, "and", :unary, nesting))
   }
 
   if Int(level) <= Int(Level.any) and eat_keyword(edit input, "or") {
-    left = :junction(:any, read_parts(edit input, left, "or", :all))
+    left = :junction(:any, read_parts(edit input, left, "or", :all, nesting))
   }
 
   if Int(level) <= Int(Level.implies) and input.eat_token("->") {
-    left = :implies(left, read_formula(edit input, :implies))
+    left = :implies(left, read_formula(edit input, :implies, nesting))
   }
 
-  if level == :iff and input.eat_token("<->") { left = :iff(left, read_formula(edit input, :iff)) }
+  if level == :iff and input.eat_token("<->") {
+    left = :iff(left, read_formula(edit input, :iff, nesting))
+  }
+
   left
 }
 
@@ -47,35 +54,43 @@ fn read_parts(
   take first: Formula,
   keyword: Str,
   level: Level,
+  nesting: Nesting,
 ) -> List<Formula> {
   var parts: List<Formula> = [first]
   loop {
-    parts.push(read_formula(edit input, level))
+    parts.push(read_formula(edit input, level, nesting))
     if not eat_keyword(edit input, keyword) { return parts }
   }
 }
 
-fn read_operand(edit input: Scanner) -> Formula {
+fn read_operand(edit input: Scanner, nesting: Nesting) -> Formula {
   if eat_keyword(edit input, "true") { return :junction(:all, []) }
   if eat_keyword(edit input, "false") { return :junction(:any, []) }
-  if eat_keyword(edit input, "not") { return :negation(read_formula(edit input, :unary)) }
+  if eat_keyword(edit input, "not") { return :negation(read_formula(edit input, :unary, nesting)) }
 
   if input.eat_token("(") {
-    inner = read_formula(edit input, :iff)
+    inner = read_formula(edit input, :iff, nesting)
     input.expect_token(")")
     return inner
   }
 
   prefix = read_prefix(edit input)
-  if not prefix.is_empty() { return quantify(prefix, read_formula(edit input, :iff)) }
+  if not prefix.is_empty() {
+    return quantify(prefix, read_formula(edit input, :iff, nesting))
+  }
 
-  left = read_term(edit input, "a formula")
+  // Terms hold no formulas, so their levels are counted apart.
+  read_atom(edit input, Nesting { limit: nesting.limit })
+}
+
+fn read_atom(edit input: Scanner, nesting: Nesting) -> Formula {
+  left = read_term(edit input, "a formula", nesting)
   if input.eat_token("=") {
-    return :atom(equality, [left, read_term(edit input, "a term")])
+    return :atom(equality, [left, read_term(edit input, "a term", nesting)])
   }
 
   if input.eat_token("!=") {
-    return :negation(:atom(equality, [left, read_term(edit input, "a term")]))
+    return :negation(:atom(equality, [left, read_term(edit input, "a term", nesting)]))
   }
 
   :atom(left.name, left.arguments)
@@ -106,14 +121,13 @@ fn read_quantifier(edit input: Scanner) -> Quantifier? {
   none
 }
 
-fn read_term(edit input: Scanner, wanted: Str) -> Term {
-  max_depth max_nesting
-
+fn read_term(edit input: Scanner, wanted: Str, outer: Nesting) -> Term {
+  nesting = outer.deeper(input)
   name = read_name(edit input, wanted)
   var arguments = List<Term>()
   if input.eat_token("(") {
-    arguments.push(read_term(edit input, "a term"))
-    while input.eat_token(",") { arguments.push(read_term(edit input, "a term")) }
+    arguments.push(read_term(edit input, "a term", nesting))
+    while input.eat_token(",") { arguments.push(read_term(edit input, "a term", nesting)) }
     input.expect_token(")")
   }
 

@@ -1,4 +1,5 @@
 import quantifiers { Formula, ParseError, Term, all_of, any_of, atom, exists, for_all, parse, term }
+import quantifiers { miniscope }
 import ./samples
 
 fn reprinted(text: Str) -> Text { "{parse(text)}" }
@@ -54,6 +55,34 @@ test "nesting up to the limit is read" {
   expect parse("(".repeat(999) + "p" + ")".repeat(999)) == atom("p")
 }
 
+test "the caller can choose the limit, for formulas and for terms" {
+  text = each("((p))", "not not p", "a -> b -> c", "a or b and c", "p(f(x))", "x = f(g(y))")
+  expect parse(text, max_nesting: 3) == parse(text)
+  expect parse(text, max_nesting: 2) fails ParseError {
+    message: "over max_nesting: nested more than 2 levels deep",
+    ..,
+  }
+}
+
+// A flat text, whose quantifiers end up one inside another when they're pushed in.
+fn chain_of_links(count: Int) -> Text {
+  variables = List.filled_by(count, at => "x{at}").join(", ")
+  "forall {variables}. " + List.filled_by(count - 1, at => "r(x{at}, x{at + 1})").join(" or ")
+}
+
+test "a result that's deeper than its input reads back, with its size as the limit" {
+  pushed = miniscope(parse(chain_of_links(2000))).formula
+  text = "{pushed}"
+  expect parse(text) fails ParseError { .. }
+  expect parse(text, max_nesting: text.size) == pushed
+}
+
+test "so does a formula that's printed with more parentheses than it was read with" {
+  formula = parse(each("a -> ", "a <-> ").repeat(999) + "a")
+  text = "{formula}"
+  expect parse(text, max_nesting: text.size) == formula
+}
+
 test "any names read back as they were printed" (predicate: Text, sort: Text, argument: Term) {
   formula = exists(argument.name, sort, atom(predicate, [argument, argument]))
   expect parse("{formula}") == formula
@@ -78,7 +107,9 @@ fn as_text_has_it(formula: Formula) -> Formula {
 
 test "a formula reads back as it was printed" (seed: u64) {
   for formula in samples.formulas(seed, 20, 5) {
-    expect parse("{formula}") == as_text_has_it(formula)
+    text = "{formula}"
+    expect parse(text) == as_text_has_it(formula)
+    expect parse(text, max_nesting: text.size) == parse(text)
   }
 }
 
