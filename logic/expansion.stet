@@ -102,7 +102,9 @@ fn Listing.expand_prefix(
   claim @yields(:quantified(prefix, body), scope, result) and supply.follows(old supply)
 
   first = prefix.first() else return @expand_within(body, scope, edit supply)
-  values = @domains.get(first.sort) else return @keep_unlisted(prefix, body, scope, edit supply)
+  if @is_unbranching(first) { return @expand_unbranching(prefix, body, scope, edit supply) }
+
+  values = @domains[first.sort]
   var inner_scope = copy scope, instances = List<Formula>()
   for done, value in values {
     invariant instances.size == done and supply.follows(old supply)
@@ -127,9 +129,15 @@ fn Listing.expand_prefix(
   join(first.quantifier.connective, instances)
 }
 
-// Keeps all the quantifiers before the first listed one. It's a loop, since a prenex form may have
-// more of them than the stack has room for.
-fn Listing.keep_unlisted(
+// Says whether a quantifier leaves just one copy of its body, since it's kept or has one value.
+fn Listing.is_unbranching(self, binder: Binder) -> Bool {
+  values = @domains.get(binder.sort) else return true
+  values.size == 1
+}
+
+// Takes all the quantifiers before the first that branches. It's a loop, since a prefix may have
+// thousands of them, and a call for each would keep its own copy of the scope.
+fn Listing.expand_unbranching(
   self,
   prefix: [Binder],
   body: Formula,
@@ -137,50 +145,58 @@ fn Listing.keep_unlisted(
   edit supply: Supply,
 ) -> Formula {
   spec whole = Formula.quantified(prefix, body)
-  proved require is_ready(whole, scope, self, supply),
-    not prefix.is_empty(),
-    not @domains.has(prefix[0].sort)
+  proved require is_ready(whole, scope, self, supply)
   claim @yields(whole, scope, result) and supply.follows(old supply)
 
-  var inner_scope = copy scope, kept = List<Binder>()
-  while prefix.get(kept.size) is some(binder) and not @domains.has(binder.sort) {
-    invariant kept.size <= prefix.size and supply.follows(old supply)
+  var inner_scope = copy scope, kept = List<Binder>(), done = 0
+  while prefix.get(done) is some(binder) and @is_unbranching(binder) {
+    invariant 0 <= done <= prefix.size and supply.follows(old supply)
     invariant every each in kept { not @domains.has(each.sort) }
-    invariant is_ready(:quantified(prefix[kept.size..], body), inner_scope, self, supply)
+    invariant kept.is_empty() or not is_all_listed(whole, @domains)
+    invariant is_ready(:quantified(prefix[done..], body), inner_scope, self, supply)
 
     // Whatever expands the rest will expand the whole, once `kept` is put in front of it.
     invariant completes(
       kept,
-      :quantified(prefix[kept.size..], body),
+      :quantified(prefix[done..], body),
       inner_scope,
       whole,
       scope,
       @domains,
     )
 
-    spec (done, rest, earlier_scope, earlier_supply) =
-      (kept, prefix[kept.size..], inner_scope, supply)
+    spec (earlier, rest, earlier_scope, earlier_supply) =
+      (kept, prefix[done..], inner_scope, supply)
 
-    // It would capture a value of the same name.
-    var name = copy binder.name
-    if @values.has(name) { name = supply.introduce(binder.name, binder.sort, :renamed) }
-    proof expanding.captures_nothing(name, rest, body, earlier_scope, self, earlier_supply)
-    rebind(edit inner_scope, binder.name, name)
-    kept.push(Binder { ..binder, name })
-    proof expanding.one_more(
-      done,
-      kept,
-      kept[done.size],
-      rest,
-      body,
-      earlier_scope,
-      inner_scope,
-      whole,
-      scope,
-      self,
-    )
+    if @domains.get(binder.sort) is some(values) {
+      rebind(edit inner_scope, binder.name, values[0])
+      proof expanding.only_value(
+        kept, values, rest, body, earlier_scope, inner_scope, whole, scope, @domains,
+      )
+    } else {
+      // It would capture a value of the same name.
+      var name = copy binder.name
+      if @values.has(name) { name = supply.introduce(binder.name, binder.sort, :renamed) }
+      proof expanding.captures_nothing(name, rest, body, earlier_scope, self, earlier_supply)
+      rebind(edit inner_scope, binder.name, name)
+      kept.push(Binder { ..binder, name })
+      proof expanding.one_more(
+        earlier,
+        kept,
+        kept[earlier.size],
+        rest,
+        body,
+        earlier_scope,
+        inner_scope,
+        whole,
+        scope,
+        self,
+      )
+    }
+
+    done += 1
   }
 
-  inner = @expand_prefix(prefix[kept.size..], body, inner_scope, edit supply)
+  inner = @expand_prefix(prefix[done..], body, inner_scope, edit supply)
   quantify(kept, inner)
 }

@@ -310,6 +310,33 @@ pub proof fn one_more(
   }
 }
 
+// A quantifier over one value leaves nothing behind but that value in the scope.
+pub proof fn only_value(
+  kept: List<Binder>,
+  listed: List<Text>,
+  prefix: List<Binder>,
+  body: Formula,
+  scope: Scope,
+  next: Scope,
+  whole: Formula,
+  outer: Scope,
+  domains: Domains,
+) {
+  require not prefix.is_empty(), domains.get(prefix[0].sort) == listed, listed.size == 1
+  require is_rebound(next, scope, prefix[0].name, listed[0])
+  require completes(kept, :quantified(prefix, body), scope, whole, outer, domains)
+  claim completes(kept, :quantified(prefix[1..], body), next, whole, outer, domains)
+
+  prove every expanded: Formula {
+    if is_expansion(expanded, :quantified(prefix[1..], body), next, domains) {
+      is_expansion(expanded, :quantified(prefix, body), scope, domains)
+    }
+  } by {
+    one_case(expanded, listed[0], prefix, body, scope, next, domains)
+    all_cases([expanded], listed, prefix, body, scope, domains)
+  }
+}
+
 // With nothing to fill in, an expansion agrees with its formula wherever the lists are complete.
 pub proof fn at_the_top(expanded: Formula, formula: Formula, scope: Scope, domains: Domains) {
   require scope.is_empty(), is_expansion(expanded, formula, scope, domains)

@@ -20,6 +20,13 @@ test "the rest of the formula keeps its shape" {
     == "a <-> not ((p(o1) -> q(f(o1))) and (p(o2) -> q(f(o2))))"
 }
 
+test "over one value, a variable just becomes it, and still shadows or is shadowed" {
+  one: Domains = Map.of_pairs([("One", ["a"]), ("Two", ["b", "c"])])
+  formula = parse("forall x: One, a: T, y: One, y: T, z: Two, x: T, w: One. r(x, y, z, w, a)")
+  expect "{expand_listed(formula, one).formula}"
+    == "forall a_2: T, y: T. (forall x: T. r(x, y, b, a, a_2)) and (forall x: T. r(x, y, c, a, a_2))"
+}
+
 test "over no values, a for-all is true and a there-exists is false" {
   expect expanded("forall r: Robot. p(r)") == "true"
   expect expanded("exists r: Robot. true") == "false"

@@ -20,6 +20,21 @@ test "a hundred thousand values make a flat junction" {
   expect expanded is :junction(:all, parts) and parts.size == 200_000
 }
 
+fn variables(count: Int, declare: fn(Int) -> Text) -> Text {
+  List.filled_by(count, at => declare(at)).join(", ")
+}
+
+test "twenty thousand variables that have one value each" {
+  formula = parse("forall {variables(20_000, at => "x{at}")}. r(x0, x19999)")
+  expect "{expand(formula, Map.of_pairs([("", ["a"])])).formula}" == "r(a, a)"
+}
+
+test "the same, with a variable that's kept after each" {
+  formula = parse("forall {variables(20_000, at => "x{at}: One, y{at}: Many")}. r(x0, y19999)")
+  expect expand_listed(formula, Map.of_pairs([("One", ["a"])])).formula
+    == parse("forall {variables(20_000, at => "y{at}: Many")}. r(a, y19999)")
+}
+
 test "a formula that's nested as deep as text can be goes through each rewrite" {
   formula = parse("forall x. p(x) -> exists y. r(x, y) and ".repeat(249) + "true")
   expect prenex(formula).introduced.size == 2 * 248
