@@ -7,6 +7,8 @@ import ./syntax { Binder, Formula, Quantifier, Term, equality, quantify }
 // Reading is recursive, so a limit keeps hostile text from overflowing the stack.
 data Nesting { limit: Size, depth: Size = 0 }
 
+fn Nesting.room(self) -> Int { max(@limit - @depth, 0) }
+
 fn Nesting.deeper(self, input: Scanner) -> Nesting {
   if @depth >= @limit {
     fail input.error("over max_nesting: nested more than {@limit} levels deep")
@@ -19,6 +21,8 @@ fn Nesting.deeper(self, input: Scanner) -> Nesting {
 type Level = iff | implies | any | all | unary
 
 pub fn parse(text: Str, max_nesting: Size) -> Formula fails ParseError {
+  claim terminates
+
   var input = scan.new(text, scan.Comments { line: "#" })
   formula = read_formula(edit input, :iff, Nesting { limit: max_nesting })
   input.expect_end()
@@ -26,7 +30,12 @@ pub fn parse(text: Str, max_nesting: Size) -> Formula fails ParseError {
 }
 
 // Reads as much as it can without passing an operator that's looser than `level`.
+// allow(deep-input): `Nesting` limits the depth.
 fn read_formula(edit input: Scanner, level: Level, outer: Nesting) -> Formula {
+  claim terminates
+  claim input.remaining() <= (old input).remaining()
+  decreases (outer.room(), 0)
+
   nesting = outer.deeper(input)
   var left = read_operand(edit input, nesting)
   if Int(level) <= Int(Level.all) and eat_keyword(edit input, "and") {
@@ -56,14 +65,23 @@ fn read_parts(
   level: Level,
   nesting: Nesting,
 ) -> List<Formula> {
+  claim input.remaining() <= (old input).remaining()
+  require not keyword.is_empty()
+  decreases (nesting.room(), 1)
+
   var parts: List<Formula> = [first]
   loop {
+    decreases input.remaining()
+
     parts.push(read_formula(edit input, level, nesting))
     if not eat_keyword(edit input, keyword) { return parts }
   }
 }
 
 fn read_operand(edit input: Scanner, nesting: Nesting) -> Formula {
+  claim input.remaining() <= (old input).remaining()
+  decreases (nesting.room(), 1)
+
   if eat_keyword(edit input, "true") { return :junction(:all, []) }
   if eat_keyword(edit input, "false") { return :junction(:any, []) }
   if eat_keyword(edit input, "not") { return :negation(read_formula(edit input, :unary, nesting)) }
@@ -97,11 +115,22 @@ fn read_atom(edit input: Scanner, nesting: Nesting) -> Formula {
 }
 
 fn read_prefix(edit input: Scanner) -> List<Binder> {
+  claim input.remaining() <= (old input).remaining()
+
   var prefix = List<Binder>()
   while read_quantifier(edit input) is some(quantifier) {
+    decreases input.remaining()
+
     loop {
+      decreases input.remaining()
+
       var names: List<Text> = [read_name(edit input, "a variable")]
-      while input.eat_token(",") { names.push(read_name(edit input, "a variable")) }
+      while input.eat_token(",") {
+        decreases input.remaining()
+
+        names.push(read_name(edit input, "a variable"))
+      }
+
       sort: Text = if input.eat_token(":") { read_name(edit input, "a sort") } else { "" }
       for name in take names { prefix.push(Binder { quantifier, name, sort }) }
       if not input.eat_token(",") { break }
@@ -114,6 +143,9 @@ fn read_prefix(edit input: Scanner) -> List<Binder> {
 }
 
 fn read_quantifier(edit input: Scanner) -> Quantifier? {
+  claim input.remaining() <= (old input).remaining()
+  claim if result is not none { input.remaining() < (old input).remaining() }
+
   for quantifier in Quantifier.all {
     if eat_keyword(edit input, quantifier.keyword) { return quantifier }
   }
@@ -121,7 +153,12 @@ fn read_quantifier(edit input: Scanner) -> Quantifier? {
   none
 }
 
+// allow(deep-input): `Nesting` limits the depth.
 fn read_term(edit input: Scanner, wanted: Str, outer: Nesting) -> Term {
+  claim terminates
+  claim input.remaining() <= (old input).remaining()
+  decreases outer.room()
+
   nesting = outer.deeper(input)
   name = read_name(edit input, wanted)
   var arguments = List<Term>()
@@ -135,6 +172,8 @@ fn read_term(edit input: Scanner, wanted: Str, outer: Nesting) -> Term {
 }
 
 fn read_name(edit input: Scanner, wanted: Str) -> Text {
+  claim input.remaining() <= (old input).remaining()
+
   _ = input.skip_to_token()
   start = input.offset()
   if input.eat("\"") { return read_quoted(edit input, start) }
