@@ -40,6 +40,12 @@ test "a sort with no list is refused, unless the caller asks to keep it" {
     == "(exists t: Time. due(o1, t)) and (exists t: Time. due(o2, t))"
 }
 
+test "the refusal names the sort" {
+  expect "{UnlistedSort { sort: "Time" }}" == "no values are listed for the sort Time"
+  expect "{UnlistedSort { sort: "" }}"
+    == `no values are listed under "", for the variables with no sort`
+}
+
 test "with nothing to expand, the result is equivalent outright" {
   formula = parse("forall o1: Time. p(o1)")
   expect expand_listed(formula, office())
@@ -93,6 +99,7 @@ test "an expansion is true in just the same worlds, even with an empty sort" (se
           rewrite,
           model.names(formula).union(Set.of(world.constants.keys())),
         )
+        expect model.are_rows_traceable(rewrite, formula)
         if rewrite.guarantee == :equivalent {
           expect plain.satisfies(rewrite.formula) == plain.satisfies(formula)
         }

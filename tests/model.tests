@@ -158,6 +158,17 @@ pub fn is_free(name: Str, formula: Formula) -> Bool {
   }
 }
 
+// Says whether each row comes from a quantifier of the input, and each renamed variable is bound in
+// the result with that quantifier's sort.
+pub fn are_rows_traceable(rewrite: Rewrite, input: Formula) -> Bool {
+  (before, after) = (binders(input), binders(rewrite.formula))
+  rewrite.introduced.all(row => {
+    before.any(binder => binder.name == row.variable and binder.sort == row.sort)
+      and after.filter(binder => binder.name == row.name).map(binder => binder.sort)
+        == if row.role is :renamed { [row.sort] } else { List<Text>() }
+  })
+}
+
 // Says whether a table lists just the names that a rewrite added to `known`, and each only once.
 pub fn is_table_right(rewrite: Rewrite, known: Set<Text>) -> Bool {
   listed = rewrite.introduced.map(row => row.name)

@@ -93,6 +93,7 @@ test "the prefix is complete and tidy, and captures nothing" (seed: u64) {
     expect Set.of(prefix.map(binder => binder.name)).size == prefix.size
     expect alternations(rewrite.formula, :exists, true) == alternations(formula, :exists, true)
     expect model.is_table_right(rewrite, model.names(formula))
+    expect model.are_rows_traceable(rewrite, formula)
     for name in model.names(rewrite.formula).union(model.names(formula)) {
       expect model.is_free(name, rewrite.formula) == model.is_free(name, formula)
     }

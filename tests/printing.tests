@@ -28,3 +28,7 @@ test "a name that isn't a plain word is quoted" {
   odd = atom("not", [term("Ann Lee"), term(""), term(`a"\`), term("42")])
   expect "{odd}" == `"not"("Ann Lee", "", "a\"\\", 42)`
 }
+
+test "a term is printed by itself as it is in a formula" {
+  expect "{term("boss_of", [term("Ann Lee"), term("x")])}" == `boss_of("Ann Lee", x)`
+}

@@ -25,6 +25,26 @@ test "a witness depends on what an outer witness does" {
     == "forall x. r(x, sk_y(x)) and r(sk_y(x), sk_z(x))"
 }
 
+test "a witness can depend on a fourth variable" {
+  expect replaced("forall a, b, c, d. p(a, b, c) or exists y. y = d and r(a, b, c)")
+    == "forall a, b, c, d. p(a, b, c) or (sk_y(a, b, c, d) = d and r(a, b, c))"
+}
+
+// The samples have too few names to give a witness more than a few arguments.
+test "a witness takes just the variables that it uses, however many" (mask: u64) {
+  all = List.filled_by(64, at => "x{at}")
+  var used = List<Text>()
+  for at, name in all {
+    if ((mask >> at) & 1) == 1 or at == 63 { used.push(name) }
+  }
+
+  (declared, listed, backward) = (all.join(", "), used.join(", "), used.reversed().join(", "))
+  expect replaced(
+    "forall {declared}. p({declared}) or exists y. r(y, {backward}) and exists z. r(y, z)"
+  )
+    == "forall {declared}. p({declared}) or (r(sk_y({listed}), {backward}) and r(sk_y({listed}), sk_z({listed})))"
+}
+
 test "pushing in first makes witnesses smaller" {
   formula = parse("forall x, z. exists y. r(x, y) and p(z)")
   expect "{skolemize(formula).formula}" == "forall x, z. r(x, sk_y(x, z)) and p(z)"
@@ -143,6 +163,7 @@ test "witnesses are fresh, are in the table, and take only enclosing variables" 
     rewrite = skolemize(formula)
     check_witnesses(rewrite.formula, rewrite.introduced, [])
     expect model.is_table_right(rewrite, model.names(formula))
+    expect model.are_rows_traceable(rewrite, formula)
     for name in model.names(formula) {
       expect model.is_free(name, rewrite.formula) == model.is_free(name, formula)
     }
