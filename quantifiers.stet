@@ -7,8 +7,8 @@ import scan
 import ./logic/expansion
 import ./logic/inward
 import ./logic/meaning { agree_over, are_equivalent, is_all_listed, is_none_listed, is_prenex }
-import ./logic/meaning { is_quantifier_free, is_universal, mentions }
-import ./logic/names { Supply, has_no_repeats }
+import ./logic/meaning { adds_no_name, is_quantifier_free, is_universal, mentions }
+import ./logic/names { Supply, has_no_repeats, lists }
 import ./logic/occurrences
 import ./logic/outward
 import ./logic/parser
@@ -46,12 +46,21 @@ pub spec fn are_fresh(table: [Introduced], formulas: [Formula], reserved: [Text]
   }
 }
 
+// Says that each name in a result is either in the formula that it came from, or in its table.
+pub spec fn is_table_complete(rewrite: Rewrite, formula: Formula) -> Bool {
+  every name: Text {
+    if mentions(rewrite.formula, name) {
+      mentions(formula, name) or lists(rewrite.introduced, name)
+    }
+  }
+}
+
 // Pulls every quantifier to the front, and renames variables until no two are alike. The prefix
 // begins with the there-exists that can come first, and then alternates as seldom as it can.
 // No name that's introduced is in the formula or in `reserved`.
 pub fn prenex(formula: Formula, reserved: [Text] = []) -> Rewrite {
   claim are_equivalent(result.formula, formula) and is_prenex(result.formula)
-  claim are_fresh(result.introduced, [formula], reserved)
+  claim are_fresh(result.introduced, [formula], reserved) and is_table_complete(result, formula)
 
   var supply = supply_for([formula], reserved)
   pulled = outward.pull_out(formula, edit supply)
@@ -62,6 +71,7 @@ pub fn prenex(formula: Formula, reserved: [Text] = []) -> Rewrite {
 // iff, which would mean copying both its sides. No name is ever introduced.
 pub fn miniscope(formula: Formula) -> Rewrite {
   claim are_equivalent(result.formula, formula)
+  claim result.introduced.is_empty() and adds_no_name(result.formula, formula)
 
   Rewrite { formula: inward.push_in(formula), guarantee: :equivalent, introduced: [] }
 }

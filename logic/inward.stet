@@ -2,13 +2,13 @@
 
 import ../proofs/narrowing
 import ../proofs/prefixes
-import ./meaning { are_equivalent, is_free_in }
+import ./meaning { adds_no_name, are_equivalent, is_free_in }
 import ./normal { normalize }
 import ./occurrences { is_free }
 import ./syntax { Binder, Connective, Formula, join, quantify }
 
 pub fn push_in(formula: Formula) -> Formula {
-  claim are_equivalent(result, formula)
+  claim are_equivalent(result, formula) and adds_no_name(result, formula)
 
   narrow(normalize(formula, :keep))
 }
@@ -16,6 +16,7 @@ pub fn push_in(formula: Formula) -> Formula {
 // Pushes in each quantifier of a normal form, innermost first.
 fn narrow(formula: Formula) -> Formula {
   claim are_equivalent(result, formula)
+  claim adds_no_name(result, formula)
 
   match formula {
     :junction(connective, parts) => {
@@ -31,6 +32,7 @@ fn narrow(formula: Formula) -> Formula {
       var narrowed = narrow(body)
       for at, binder in reverse prefix {
         invariant are_equivalent(narrowed, :quantified(prefix[at..], body))
+        invariant adds_no_name(narrowed, formula)
 
         proof narrowing.equivalent_body([binder], narrowed, :quantified(prefix[at + 1..], body))
         proof prefixes.merging([binder], prefix[at + 1..], body)
@@ -48,6 +50,7 @@ fn narrow(formula: Formula) -> Formula {
 // allow(may-not-terminate): Each call is on a smaller formula, since a bystander is left out.
 fn push(binder: Binder, take formula: Formula) -> Formula {
   claim are_equivalent(result, :quantified([binder], old formula))
+  claim adds_no_name(result, :quantified([binder], old formula))
 
   if not is_free(binder.name, formula) {
     // Over an empty domain, even a quantifier that binds nothing would matter.
@@ -96,6 +99,7 @@ fn push_past_bystanders(
   take parts: List<Formula>,
 ) -> Formula {
   claim are_equivalent(result, :quantified([binder], :junction(connective, old parts)))
+  claim adds_no_name(result, :quantified([binder], :junction(connective, old parts)))
 
   spec all = parts
   var users = List<Formula>(), before = List<Formula>(), after = List<Formula>()

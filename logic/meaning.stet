@@ -125,6 +125,13 @@ pub spec fn mentions(formula: Formula, name: Text) -> Bool {
   }
 }
 
+// Says that a rewritten formula has no name that the original lacks.
+pub spec fn adds_no_name(rewritten: Formula, formula: Formula) -> Bool {
+  every name: Text {
+    if mentions(rewritten, name) { mentions(formula, name) }
+  }
+}
+
 pub spec fn is_declared(prefix: [Binder], name: Text) -> Bool {
   any binder in prefix {
     binder.name == name or (binder.sort == name and not name.is_empty())

@@ -19,7 +19,12 @@ pub type Supply {
 }
   claim every name in @issued { not @avoided.has(name) }
   claim every row in @introduced { @issued.has(row.name) }
+  claim every name in @issued { lists(@introduced, name) }
   claim has_no_repeats(@introduced)
+
+pub spec fn lists(table: [Introduced], name: Text) -> Bool {
+  any row in table { row.name == name }
+}
 
 pub spec fn has_no_repeats(table: [Introduced]) -> Bool {
   every later in 0..table.size {

@@ -1,5 +1,6 @@
 // Pulls quantifiers to the front.
 
+import ../proofs/accounting { is_accounted_for, is_scope_accounted_for }
 import ../proofs/instances { completes }
 import ../proofs/pulling { covers, has_gained, is_interleaving, is_junction_of, is_pulled }
 import ./meaning { are_equivalent, has_plain_quantifiers, is_prenex, is_quantifier_free }
@@ -11,6 +12,7 @@ import ./syntax { Binder, Connective, Formula, Quantifier, join, quantify }
 
 pub fn pull_out(formula: Formula, edit supply: Supply) -> Formula {
   claim are_equivalent(result, formula) and is_prenex(result) and supply.follows(old supply)
+  claim is_accounted_for(result, formula, Scope(), old supply, supply)
 
   normal = normalize(formula, :split)
   scope = Scope()
@@ -22,6 +24,8 @@ pub fn pull_out(formula: Formula, edit supply: Supply) -> Formula {
 
 // The quantifiers that came out of a formula, and what's left of it.
 data Pulled { prefix: List<Binder>, matrix: Formula }
+
+spec fn Pulled.formula(self) -> Formula { :quantified(@prefix, @matrix) }
 
 spec fn Pulled.is_from(self, formula: Formula, scope: Scope) -> Bool {
   is_pulled(@prefix, @matrix, formula, scope) and is_quantifier_free(@matrix)
@@ -37,6 +41,7 @@ fn pull(
 ) -> Pulled {
   proved require has_plain_quantifiers(formula), covers(seen, formula, scope)
   claim result.is_from(formula, scope)
+  claim is_accounted_for(result.formula(), formula, scope, old supply, supply)
   claim has_gained(seen, old seen, result.prefix) and supply.follows(old supply)
 
   match formula {
@@ -62,12 +67,15 @@ fn pull_prefix(
   spec whole = Formula.quantified(prefix, body)
   proved require has_plain_quantifiers(body), covers(seen, whole, scope)
   claim result.is_from(whole, scope)
+  claim is_accounted_for(result.formula(), whole, scope, old supply, supply)
   claim has_gained(seen, old seen, result.prefix) and supply.follows(old supply)
 
   var inner_scope = copy scope, outer = List<Binder>()
   for done, binder in prefix {
     invariant completes(outer, :quantified(prefix[done..], body), inner_scope, whole, scope)
-    invariant has_gained(seen, old seen, outer)
+    invariant has_gained(seen, old seen, outer) and supply.follows(old supply)
+    invariant is_accounted_for(:quantified(outer, body), whole, scope, old supply, supply)
+    invariant is_scope_accounted_for(inner_scope, whole, scope, old supply, supply)
 
     spec (earlier, earlier_scope) = (outer, inner_scope)
     outer.push(rename_apart(binder, edit inner_scope, edit seen, edit supply))
@@ -106,6 +114,7 @@ fn pull_parts(
   spec whole = Formula.junction(connective, parts)
   proved require has_plain_quantifiers(whole), covers(seen, whole, scope)
   claim result.is_from(whole, scope)
+  claim is_accounted_for(result.formula(), whole, scope, old supply, supply)
   claim has_gained(seen, old seen, result.prefix) and supply.follows(old supply)
 
   if parts.is_empty() {
@@ -144,6 +153,7 @@ fn pull_parts(
 // long as it can, beginning with `first`, so that the kinds alternate as seldom as possible.
 fn interleave(left: [Binder], right: [Binder], first: Quantifier) -> List<Binder> {
   claim is_interleaving(result, left, right)
+  claim every binder in result { left.has(binder) or right.has(binder) }
 
   var merged = List<Binder>(), kind = first, left_done = 0, right_done = 0
   while left_done < left.size or right_done < right.size {

@@ -1,8 +1,9 @@
 // Replaces variables with terms.
 
+import ../proofs/accounting { is_at_hand, is_in_scope, is_new }
 import ../proofs/filling { is_filled_in, is_term_filled_in }
 import ../proofs/instances { is_rebound }
-import ./meaning { has_plain_quantifiers, is_quantifier_free }
+import ./meaning { has_plain_quantifiers, is_quantifier_free, mentions, term_mentions }
 import ./names { Supply }
 import ./syntax { Binder, Formula, Term }
 
@@ -11,6 +12,9 @@ pub type Scope = Map<Text, Term>
 
 pub fn substitute_term(term: Term, scope: Scope) -> Term {
   claim is_term_filled_in(result, term, scope)
+  claim every name: Text {
+    if term_mentions(result, name) { term_mentions(term, name) or is_in_scope(name, scope) }
+  }
 
   if term.arguments.is_empty() { return scope.get(term.name) else term }
 
@@ -21,6 +25,9 @@ pub fn substitute(formula: Formula, scope: Scope) -> Formula {
   proved require is_quantifier_free(formula)  // A quantifier could capture a name.
   claim is_quantifier_free(result) and has_plain_quantifiers(result)
   claim is_filled_in(result, formula, scope)
+  claim every name: Text {
+    if mentions(result, name) { is_at_hand(name, formula, scope) }
+  }
 
   match formula {
     :atom(predicate, arguments) => {
@@ -38,6 +45,9 @@ pub fn substitute(formula: Formula, scope: Scope) -> Formula {
 // Enters a quantifier that stays, whose variable shadows any outer one of the same name.
 pub fn rebind(edit scope: Scope, variable: Str, new_name: Str) {
   claim is_rebound(scope, old scope, variable, new_name)
+  claim every name: Text {
+    if is_in_scope(name, scope) { is_in_scope(name, old scope) or name == new_name }
+  }
 
   if new_name == variable {
     _ = scope.swap_remove(variable)
@@ -57,6 +67,11 @@ pub fn rename_apart(
   claim result == Binder { ..binder, name: result.name }
     and is_rebound(scope, old scope, binder.name, result.name)
   claim not (old seen).has(result.name) and supply.follows(old supply)
+  claim result.name == binder.name or is_new(result.name, old supply, supply)
+  claim every name: Text {
+    if is_in_scope(name, scope) { is_in_scope(name, old scope) or name == result.name }
+  }
+
   claim every name: Text {
     seen.has(name) == ((old seen).has(name) or name == result.name)
   }

@@ -3,6 +3,7 @@
 import ./meaning {
   always_agree, has_binder, has_plain_quantifiers, is_free_in, is_prenex, is_quantifier_free,
 }
+import ./meaning { adds_no_name }
 import ./printer
 import ../proofs/prefixes
 
@@ -58,6 +59,7 @@ pub fn quantify(take prefix: List<Binder>, take body: Formula) -> Formula {
     has_binder(result, binder) == has_binder(:quantified(old prefix, old body), binder)
   }
 
+  claim adds_no_name(result, :quantified(old prefix, old body))
   claim if has_plain_quantifiers(old body) { has_plain_quantifiers(result) }
   claim if is_quantifier_free(old body) { is_prenex(result) }
   claim if (old prefix).is_empty() { result == old body }
@@ -78,6 +80,7 @@ pub fn join(connective: Connective, take parts: List<Formula>) -> Formula {
     is_free_in(name, result) == is_free_in(name, :junction(connective, old parts))
   }
 
+  claim adds_no_name(result, :junction(connective, old parts))
   claim if every part in old parts { has_plain_quantifiers(part) } { has_plain_quantifiers(result) }
   claim if every part in old parts { is_quantifier_free(part) } { is_quantifier_free(result) }
   claim every binder: Binder {

@@ -1,0 +1,53 @@
+// Where each name in a result comes from.
+
+import ../logic/meaning { mentions, term_mentions }
+import ../logic/names { Supply }
+import ../logic/substitution { Scope }
+import ../logic/syntax { Formula }
+import ./instances { image }
+
+// Says that filling in some other variable would bring in `name`.
+pub spec fn is_in_scope(name: Text, scope: Scope) -> Bool {
+  any variable: Text {
+    variable != name and term_mentions(image(variable, scope), name)
+  }
+}
+
+pub spec fn is_at_hand(name: Text, formula: Formula, scope: Scope) -> Bool {
+  mentions(formula, name) or is_in_scope(name, scope)
+}
+
+// Says that a name was issued since the supply was `earlier`.
+pub spec fn is_new(name: Text, earlier: Supply, supply: Supply) -> Bool {
+  supply.issued.has(name) and not earlier.issued.has(name)
+}
+
+// Says that each name in `rewritten` is from the formula or its scope, or else is new.
+pub spec fn is_accounted_for(
+  rewritten: Formula,
+  formula: Formula,
+  scope: Scope,
+  earlier: Supply,
+  supply: Supply,
+) -> Bool {
+  every name: Text {
+    if mentions(rewritten, name) {
+      is_at_hand(name, formula, scope) or is_new(name, earlier, supply)
+    }
+  }
+}
+
+// Says that each name in the scope `inner` is from the formula or its own scope, or else is new.
+pub spec fn is_scope_accounted_for(
+  inner: Scope,
+  formula: Formula,
+  scope: Scope,
+  earlier: Supply,
+  supply: Supply,
+) -> Bool {
+  every name: Text {
+    if is_in_scope(name, inner) {
+      is_at_hand(name, formula, scope) or is_new(name, earlier, supply)
+    }
+  }
+}
