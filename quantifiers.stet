@@ -7,7 +7,7 @@ import scan
 import ./logic/expansion
 import ./logic/inward
 import ./logic/meaning { agree_over, are_equivalent, is_all_listed, is_none_listed, is_prenex }
-import ./logic/meaning { adds_no_name, is_quantifier_free, is_universal, mentions }
+import ./logic/meaning { adds_no_name, is_quantifier_free, is_universal, is_value, mentions }
 import ./logic/names { Supply, has_no_repeats, lists }
 import ./logic/occurrences
 import ./logic/outward
@@ -55,6 +55,19 @@ pub spec fn is_table_complete(rewrite: Rewrite, formula: Formula) -> Bool {
   }
 }
 
+// The same for an expansion, whose names may also be listed values.
+pub spec fn is_table_complete_but_for_values(
+  rewrite: Rewrite,
+  formula: Formula,
+  domains: Domains,
+) -> Bool {
+  every name: Text {
+    if mentions(rewrite.formula, name) {
+      mentions(formula, name) or lists(rewrite.introduced, name) or is_value(name, domains)
+    }
+  }
+}
+
 // Pulls every quantifier to the front, and renames variables until no two are alike. The prefix
 // begins with the there-exists that can come first, and then alternates as seldom as it can.
 // No name that's introduced is in the formula or in `reserved`.
@@ -82,7 +95,7 @@ pub fn miniscope(formula: Formula) -> Rewrite {
 // Two calls may pick the same name, so for rules that will be used together, call `skolemize_all`.
 pub fn skolemize(formula: Formula, reserved: [Text] = []) -> Rewrite {
   claim is_universal(result.formula)
-  claim are_fresh(result.introduced, [formula], reserved)
+  claim are_fresh(result.introduced, [formula], reserved) and is_table_complete(result, formula)
 
   var supply = supply_for([formula], reserved)
   skolemize_with(formula, edit supply)
@@ -93,6 +106,7 @@ pub fn skolemize(formula: Formula, reserved: [Text] = []) -> Rewrite {
 pub fn skolemize_all(formulas: [Formula], reserved: [Text] = []) -> List<Rewrite> {
   claim result.size == formulas.size and every rewrite in result { is_universal(rewrite.formula) }
   claim are_fresh(result.flat_map(rewrite => rewrite.introduced), formulas, reserved)
+  claim every at, rewrite in result { is_table_complete(rewrite, formulas[at]) }
 
   var supply = supply_for(formulas, reserved), rewrites = List<Rewrite>()
   for formula in formulas {
@@ -105,7 +119,7 @@ pub fn skolemize_all(formulas: [Formula], reserved: [Text] = []) -> List<Rewrite
 }
 
 fn skolemize_with(formula: Formula, edit supply: Supply) -> Rewrite {
-  claim is_universal(result.formula)
+  claim is_universal(result.formula) and is_table_complete(result, formula)
   claim supply.follows(old supply)
     and supply.introduced == old supply.introduced + result.introduced
 
@@ -141,6 +155,7 @@ pub fn expand(formula: Formula, domains: Domains) -> Rewrite fails UnlistedSort 
     agree_over(domains, result.formula, formula) and is_quantifier_free(result.formula)
   }
 
+  claim if succeeds { is_table_complete_but_for_values(result, formula, domains) }
   claim if succeeds and result.guarantee != :equivalent_over_listed_values {
     result.formula == formula
   }
@@ -159,6 +174,7 @@ pub fn expand_listed(formula: Formula, domains: Domains, reserved: [Text] = []) 
   claim if is_all_listed(formula, domains) { is_quantifier_free(result.formula) }
   claim if result.guarantee != :equivalent_over_listed_values { result.formula == formula }
   claim are_fresh(result.introduced, [formula], reserved)
+  claim is_table_complete_but_for_values(result, formula, domains)
   claim every row in result.introduced {
     every _, values in domains { not values.has(row.name) }
   }

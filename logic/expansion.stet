@@ -1,10 +1,11 @@
 // Replaces quantifiers with junctions over listed values. The rest of a formula keeps its shape.
 
+import ../proofs/accounting { is_at_hand, is_in_scope, is_new }
 import ../proofs/expanding { completes, is_case, is_expansion, is_ready }
 import ../proofs/filling
 import ../proofs/instances { is_rebound }
 import ./meaning { agree_over, has_binder, is_all_listed, is_none_listed, is_quantifier_free }
-import ./meaning { mentions }
+import ./meaning { is_value, mentions }
 import ./names { Supply }
 import ./substitution { Scope, rebind, substitute }
 import ./syntax { Binder, Connective, Formula, Term, join, quantify }
@@ -33,6 +34,22 @@ pub spec fn Listing.finishes(self, formula: Formula, expanded: Formula) -> Bool 
     and (is_quantifier_free(expanded) or not is_all_listed(formula, @domains))
 }
 
+// Says that each name in `expanded` is from the formula or its scope, or is new, or is a value.
+pub spec fn Listing.accounts_for(
+  self,
+  expanded: Formula,
+  formula: Formula,
+  scope: Scope,
+  earlier: Supply,
+  supply: Supply,
+) -> Bool {
+  every name: Text {
+    if mentions(expanded, name) {
+      is_at_hand(name, formula, scope) or is_new(name, earlier, supply) or is_value(name, @domains)
+    }
+  }
+}
+
 // Expands the quantifiers whose sort is listed, and keeps the others.
 pub fn Listing.expand(self, formula: Formula, edit supply: Supply) -> Formula {
   proved require every name: Text {
@@ -41,6 +58,7 @@ pub fn Listing.expand(self, formula: Formula, edit supply: Supply) -> Formula {
 
   claim agree_over(@domains, result, formula) and @finishes(formula, result)
   claim supply.follows(old supply)
+  claim @accounts_for(result, formula, Scope(), old supply, supply)
 
   scope = Scope()
   expanded = @expand_within(formula, scope, edit supply)
@@ -51,6 +69,7 @@ pub fn Listing.expand(self, formula: Formula, edit supply: Supply) -> Formula {
 fn Listing.expand_within(self, formula: Formula, scope: Scope, edit supply: Supply) -> Formula {
   proved require is_ready(formula, scope, self, supply)
   claim @yields(formula, scope, result) and supply.follows(old supply)
+  claim @accounts_for(result, formula, scope, old supply, supply)
 
   match formula {
     :atom(_, _) => {
@@ -78,11 +97,15 @@ fn Listing.expand_parts(
 ) -> Formula {
   proved require is_ready(:junction(connective, parts), scope, self, supply)
   claim @yields(:junction(connective, parts), scope, result) and supply.follows(old supply)
+  claim @accounts_for(result, :junction(connective, parts), scope, old supply, supply)
 
   var expanded = List<Formula>()
   for done, part in parts {
     invariant expanded.size == done and supply.follows(old supply)
     invariant every at in 0..done { @yields(parts[at], scope, expanded[at]) }
+    invariant every each in expanded {
+      @accounts_for(each, :junction(connective, parts), scope, old supply, supply)
+    }
 
     expanded.push(@expand_within(part, scope, edit supply))
   }
@@ -100,6 +123,7 @@ fn Listing.expand_prefix(
 ) -> Formula {
   proved require is_ready(:quantified(prefix, body), scope, self, supply)
   claim @yields(:quantified(prefix, body), scope, result) and supply.follows(old supply)
+  claim @accounts_for(result, :quantified(prefix, body), scope, old supply, supply)
 
   first = prefix.first() else return @expand_within(body, scope, edit supply)
   if @is_unbranching(first) { return @expand_unbranching(prefix, body, scope, edit supply) }
@@ -117,6 +141,9 @@ fn Listing.expand_prefix(
     }
 
     invariant every instance in instances { @finishes(:quantified(prefix, body), instance) }
+    invariant every instance in instances {
+      @accounts_for(instance, :quantified(prefix, body), scope, old supply, supply)
+    }
 
     inner_scope[first.name] = Term { name: value }
     prove is_rebound(inner_scope, scope, first.name, value)
@@ -147,6 +174,7 @@ fn Listing.expand_unbranching(
   spec whole = Formula.quantified(prefix, body)
   proved require is_ready(whole, scope, self, supply)
   claim @yields(whole, scope, result) and supply.follows(old supply)
+  claim @accounts_for(result, whole, scope, old supply, supply)
 
   var inner_scope = copy scope, kept = List<Binder>(), done = 0
   while prefix.get(done) is some(binder) and @is_unbranching(binder) {
@@ -154,6 +182,14 @@ fn Listing.expand_unbranching(
     invariant every each in kept { not @domains.has(each.sort) }
     invariant kept.is_empty() or not is_all_listed(whole, @domains)
     invariant is_ready(:quantified(prefix[done..], body), inner_scope, self, supply)
+    invariant @accounts_for(:quantified(kept, body), whole, scope, old supply, supply)
+    invariant every name: Text {
+      if is_in_scope(name, inner_scope) {
+        is_at_hand(name, whole, scope)
+          or is_new(name, old supply, supply)
+          or is_value(name, @domains)
+      }
+    }
 
     // Whatever expands the rest will expand the whole, once `kept` is put in front of it.
     invariant completes(

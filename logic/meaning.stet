@@ -200,6 +200,10 @@ pub spec fn agree_over(domains: Map<Text, List<Text>>, a: Formula, b: Formula) -
   }
 }
 
+pub spec fn is_value(name: Text, domains: Map<Text, List<Text>>) -> Bool {
+  any _, listed in domains { listed.has(name) }
+}
+
 // Says whether each quantifier's sort has a list.
 pub spec fn is_all_listed(formula: Formula, domains: Map<Text, List<Text>>) -> Bool {
   every binder: Binder {

@@ -9,6 +9,10 @@ pub type Role = renamed | witness(List<Parameter>)
 
 pub data Parameter { name: Text, sort: Text }
 
+pub spec fn has_parameter(parameters: [Parameter], name: Text) -> Bool {
+  any parameter in parameters { parameter.name == name }
+}
+
 pub type Supply {
   pub readonly avoided: Set<Text>,
   pub readonly issued: Set<Text> = Set(),

@@ -1,10 +1,11 @@
 // Where each name in a result comes from.
 
-import ../logic/meaning { mentions, term_mentions }
+import ../logic/meaning { is_in_term, mentions, term_mentions }
 import ../logic/names { Supply }
 import ../logic/substitution { Scope }
 import ../logic/syntax { Formula }
-import ./instances { image }
+import ./free_names { free_is_mentioned, leaf_is_mentioned }
+import ./instances { avoids, image }
 
 // Says that filling in some other variable would bring in `name`.
 pub spec fn is_in_scope(name: Text, scope: Scope) -> Bool {
@@ -49,5 +50,17 @@ pub spec fn is_scope_accounted_for(
     if is_in_scope(name, inner) {
       is_at_hand(name, formula, scope) or is_new(name, earlier, supply)
     }
+  }
+}
+
+pub proof fn used_is_at_hand(name: Text, formula: Formula, scope: Scope) {
+  require not avoids(name, formula, scope)
+  claim is_at_hand(name, formula, scope)
+
+  free_is_mentioned(name, formula)
+  prove every free: Text {
+    if is_in_term(name, image(free, scope)) { term_mentions(image(free, scope), name) }
+  } by {
+    leaf_is_mentioned(name, image(free, scope))
   }
 }

@@ -1,11 +1,12 @@
 // The laws by which a quantifier becomes a junction over its values.
 
 import ../logic/expansion { Domains, Listing }
-import ../logic/meaning { Values, World, agree_over, always_agree, are_complete, holds, is_free_in }
-import ../logic/meaning { is_in_term, mentions, term_mentions, value_of }
+import ../logic/meaning { Values, World, agree_over, always_agree, are_complete, holds }
+import ../logic/meaning { mentions, value_of }
 import ../logic/names { Supply }
 import ../logic/substitution { Scope }
 import ../logic/syntax { Binder, Connective, Formula, Term }
+import ./free_names { free_is_mentioned }
 import ./instances { avoids, correspond, entering, image, is_rebound, peeling }
 import ./narrowing { one_binder }
 import ./prefixes { cutting }
@@ -41,42 +42,6 @@ pub spec fn is_ready(formula: Formula, scope: Scope, listing: Listing, supply: S
       term.arguments.is_empty()
         and (term.name == name or listing.values.has(term.name) or supply.issued.has(term.name))
     }
-}
-
-proof fn leaf_is_mentioned(name: Text, term: Term) {
-  claim if is_in_term(name, term) { term_mentions(term, name) }
-
-  prove every each in term.arguments {
-    if is_in_term(name, each) { term_mentions(each, name) }
-  } by {
-    leaf_is_mentioned(name, each)
-  }
-}
-
-proof fn free_is_mentioned(name: Text, formula: Formula) {
-  claim if is_free_in(name, formula) { mentions(formula, name) }
-
-  if formula is :atom(_, terms) {
-    prove every each in terms {
-      if is_in_term(name, each) { term_mentions(each, name) }
-    } by {
-      leaf_is_mentioned(name, each)
-    }
-  }
-
-  if formula is :negation(inner) | :quantified(_, inner) { free_is_mentioned(name, inner) }
-  if formula is :junction(_, parts) {
-    prove every part in parts {
-      if is_free_in(name, part) { mentions(part, name) }
-    } by {
-      free_is_mentioned(name, part)
-    }
-  }
-
-  if formula is :implies(left, right) | :iff(left, right) {
-    free_is_mentioned(name, left)
-    free_is_mentioned(name, right)
-  }
 }
 
 // A name that's safe for a variable that's kept: its own if that's no value, or else a new one.

@@ -1,7 +1,7 @@
 // A formula's truth depends only on the values of its free names.
 
 import ../logic/meaning { Values, World, binds, evaluate, holds, holds_under }
-import ../logic/meaning { is_free_in, is_in_term, value_of }
+import ../logic/meaning { is_free_in, is_in_term, mentions, term_mentions, value_of }
 import ../logic/syntax { Binder, Formula, Term }
 
 pub proof fn same_term(term: Term, world: World, a: Values, b: Values) {
@@ -76,5 +76,41 @@ pub proof fn ignores(formula: Formula, name: Text, world: World, values: Values)
     holds(formula, world, values.with_entry(name, element)) == holds(formula, world, values)
   } by {
     same_truth(formula, world, values.with_entry(name, element), values)
+  }
+}
+
+pub proof fn leaf_is_mentioned(name: Text, term: Term) {
+  claim if is_in_term(name, term) { term_mentions(term, name) }
+
+  prove every each in term.arguments {
+    if is_in_term(name, each) { term_mentions(each, name) }
+  } by {
+    leaf_is_mentioned(name, each)
+  }
+}
+
+pub proof fn free_is_mentioned(name: Text, formula: Formula) {
+  claim if is_free_in(name, formula) { mentions(formula, name) }
+
+  if formula is :atom(_, terms) {
+    prove every each in terms {
+      if is_in_term(name, each) { term_mentions(each, name) }
+    } by {
+      leaf_is_mentioned(name, each)
+    }
+  }
+
+  if formula is :negation(inner) | :quantified(_, inner) { free_is_mentioned(name, inner) }
+  if formula is :junction(_, parts) {
+    prove every part in parts {
+      if is_free_in(name, part) { mentions(part, name) }
+    } by {
+      free_is_mentioned(name, part)
+    }
+  }
+
+  if formula is :implies(left, right) | :iff(left, right) {
+    free_is_mentioned(name, left)
+    free_is_mentioned(name, right)
   }
 }
