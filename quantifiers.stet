@@ -13,7 +13,9 @@ import ./logic/occurrences
 import ./logic/outward
 import ./logic/parser
 import ./logic/syntax
+import ./logic/witness_meaning { takes_only_enclosing }
 import ./logic/witnesses
+import ./proofs/arguments
 
 pub type Formula = syntax.Formula
 pub type Term = syntax.Term
@@ -94,7 +96,7 @@ pub fn miniscope(formula: Formula) -> Rewrite {
 //
 // Two calls may pick the same name, so for rules that will be used together, call `skolemize_all`.
 pub fn skolemize(formula: Formula, reserved: [Text] = []) -> Rewrite {
-  claim is_universal(result.formula)
+  claim is_universal(result.formula) and takes_only_enclosing(result.formula, result.introduced)
   claim are_fresh(result.introduced, [formula], reserved) and is_table_complete(result, formula)
 
   var supply = supply_for([formula], reserved)
@@ -106,6 +108,7 @@ pub fn skolemize(formula: Formula, reserved: [Text] = []) -> Rewrite {
 pub fn skolemize_all(formulas: [Formula], reserved: [Text] = []) -> List<Rewrite> {
   claim result.size == formulas.size and every rewrite in result { is_universal(rewrite.formula) }
   claim are_fresh(result.flat_map(rewrite => rewrite.introduced), formulas, reserved)
+  claim every rewrite in result { takes_only_enclosing(rewrite.formula, rewrite.introduced) }
   claim every at, rewrite in result { is_table_complete(rewrite, formulas[at]) }
 
   var supply = supply_for(formulas, reserved), rewrites = List<Rewrite>()
@@ -119,13 +122,19 @@ pub fn skolemize_all(formulas: [Formula], reserved: [Text] = []) -> List<Rewrite
 }
 
 fn skolemize_with(formula: Formula, edit supply: Supply) -> Rewrite {
+  proved require every name: Text {
+    if mentions(formula, name) { supply.avoided.has(name) }
+  }
+
   claim is_universal(result.formula) and is_table_complete(result, formula)
+  claim takes_only_enclosing(result.formula, result.introduced)
   claim supply.follows(old supply)
     and supply.introduced == old supply.introduced + result.introduced
 
   start = supply.introduced.size
   replaced = witnesses.replace_exists(formula, edit supply)
   introduced = copy supply.introduced[start..]
+  proof arguments.at_the_top(replaced, introduced, old supply, supply)
   has_witness = introduced.any(row => row.role is :witness(_))
   Rewrite {
     formula: replaced,

@@ -138,6 +138,49 @@ pub spec fn is_declared(prefix: [Binder], name: Text) -> Bool {
   }
 }
 
+pub spec fn is_subterm(part: Term, term: Term) -> Bool {
+  claim if result { term_mentions(term, part.name) }
+
+  part == term or any argument in term.arguments { is_subterm(part, argument) }
+}
+
+pub spec fn has_term(formula: Formula, term: Term) -> Bool {
+  claim if result { mentions(formula, term.name) }
+
+  match formula {
+    :atom(_, arguments) => any argument in arguments { is_subterm(term, argument) }
+    :negation(inner) | :quantified(_, inner) => has_term(inner, term)
+    :junction(_, parts) => any part in parts { has_term(part, term) }
+    :implies(left, right) | :iff(left, right) => has_term(left, term) or has_term(right, term)
+  }
+}
+
+// Says whether a name is in some term that `binder` doesn't enclose.
+pub spec fn is_outside(name: Text, formula: Formula, binder: Binder) -> Bool {
+  claim if result { mentions(formula, name) }
+
+  match formula {
+    :atom(_, arguments) => any argument in arguments { term_mentions(argument, name) }
+    :negation(inner) => is_outside(name, inner, binder)
+    :junction(_, parts) => any part in parts { is_outside(name, part, binder) }
+    :implies(left, right) | :iff(left, right) =>
+      is_outside(name, left, binder) or is_outside(name, right, binder)
+    :quantified(prefix, body) => not prefix.has(binder) and is_outside(name, body, binder)
+  }
+}
+
+// Says that `a` has no term that `b` lacks, and none that has left a quantifier.
+pub spec fn has_terms_of(a: Formula, b: Formula) -> Bool {
+  (every term: Term {
+    if has_term(a, term) { has_term(b, term) }
+  })
+    and every name: Text {
+      every binder: Binder {
+        if is_outside(name, a, binder) { is_outside(name, b, binder) }
+      }
+    }
+}
+
 pub spec fn has_binder(formula: Formula, binder: Binder) -> Bool {
   match formula {
     :atom(_, _) => false

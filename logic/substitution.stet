@@ -1,9 +1,12 @@
 // Replaces variables with terms.
 
 import ../proofs/accounting { is_at_hand, is_in_scope, is_new }
+import ../proofs/arguments { is_proper, is_term_in_scope }
 import ../proofs/filling { is_filled_in, is_term_filled_in }
 import ../proofs/instances { is_rebound }
-import ./meaning { has_plain_quantifiers, is_quantifier_free, mentions, term_mentions }
+import ./meaning {
+  has_plain_quantifiers, has_term, is_quantifier_free, is_subterm, mentions, term_mentions,
+}
 import ./names { Supply }
 import ./syntax { Binder, Formula, Term }
 
@@ -14,6 +17,12 @@ pub fn substitute_term(term: Term, scope: Scope) -> Term {
   claim is_term_filled_in(result, term, scope)
   claim every name: Text {
     if term_mentions(result, name) { term_mentions(term, name) or is_in_scope(name, scope) }
+  }
+
+  claim every part: Term {
+    if is_subterm(part, result) {
+      term_mentions(term, part.name) or is_term_in_scope(part, scope)
+    }
   }
 
   if term.arguments.is_empty() { return scope.get(term.name) else term }
@@ -27,6 +36,12 @@ pub fn substitute(formula: Formula, scope: Scope) -> Formula {
   claim is_filled_in(result, formula, scope)
   claim every name: Text {
     if mentions(result, name) { is_at_hand(name, formula, scope) }
+  }
+
+  claim every term: Term {
+    if has_term(result, term) {
+      mentions(formula, term.name) or is_term_in_scope(term, scope)
+    }
   }
 
   match formula {
@@ -71,6 +86,14 @@ pub fn rename_apart(
   claim every name: Text {
     if is_in_scope(name, scope) { is_in_scope(name, old scope) or name == result.name }
   }
+
+  claim every term: Term {
+    if is_term_in_scope(term, scope) {
+      is_term_in_scope(term, old scope) or term == Term { name: result.name }
+    }
+  }
+
+  claim every row in supply.introduced { (old supply).introduced.has(row) or row.role is :renamed }
 
   claim every name: Text {
     seen.has(name) == ((old seen).has(name) or name == result.name)

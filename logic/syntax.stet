@@ -3,7 +3,7 @@
 import ./meaning {
   always_agree, has_binder, has_plain_quantifiers, is_free_in, is_prenex, is_quantifier_free,
 }
-import ./meaning { adds_no_name }
+import ./meaning { adds_no_name, has_terms_of }
 import ./printer
 import ../proofs/prefixes
 
@@ -60,6 +60,7 @@ pub fn quantify(take prefix: List<Binder>, take body: Formula) -> Formula {
   }
 
   claim adds_no_name(result, :quantified(old prefix, old body))
+  claim has_terms_of(result, :quantified(old prefix, old body))
   claim if has_plain_quantifiers(old body) { has_plain_quantifiers(result) }
   claim if is_quantifier_free(old body) { is_prenex(result) }
   claim if (old prefix).is_empty() { result == old body }
@@ -81,6 +82,7 @@ pub fn join(connective: Connective, take parts: List<Formula>) -> Formula {
   }
 
   claim adds_no_name(result, :junction(connective, old parts))
+  claim has_terms_of(result, :junction(connective, old parts))
   claim if every part in old parts { has_plain_quantifiers(part) } { has_plain_quantifiers(result) }
   claim if every part in old parts { is_quantifier_free(part) } { is_quantifier_free(result) }
   claim every binder: Binder {

@@ -4,17 +4,26 @@ import ../proofs/accounting {
   is_accounted_for, is_at_hand, is_in_scope, is_new, is_scope_accounted_for,
 }
 import ../proofs/accounting
+import ../proofs/arguments {
+  are_proper, has_proper_terms, is_enclosed, is_proper, is_ready, is_term_in_scope,
+}
 import ../proofs/instances { avoids }
-import ./meaning { has_plain_quantifiers, is_universal }
+import ./meaning { has_plain_quantifiers, is_universal, mentions }
 import ./names { Parameter, Supply, has_parameter }
 import ./normal { normalize }
 import ./occurrences { add_leaves, free_names }
 import ./substitution { Scope, rename_apart, substitute, substitute_term }
 import ./syntax { Binder, Connective, Formula, Term, join, quantify }
+import ./witness_meaning { for_all_of, parameters_of }
 
 pub fn replace_exists(formula: Formula, edit supply: Supply) -> Formula {
+  proved require every name: Text {
+    if mentions(formula, name) { supply.avoided.has(name) }
+  }
+
   claim is_universal(result) and supply.follows(old supply)
   claim is_accounted_for(result, formula, Scope(), old supply, supply)
+  claim has_proper_terms(result, supply) and is_enclosed(result, [], old supply, supply)
 
   normal = normalize(formula, :split)
   var seen = free_names(normal)
@@ -31,8 +40,10 @@ fn replace_within(
   edit supply: Supply,
 ) -> Formula {
   proved require has_plain_quantifiers(formula)
+  proved require is_ready(formula, scope, supply), are_proper(enclosing, supply)
   claim is_universal(result) and supply.follows(old supply)
   claim is_accounted_for(result, formula, scope, old supply, supply)
+  claim has_proper_terms(result, supply) and is_enclosed(result, enclosing, old supply, supply)
 
   match formula {
     :junction(connective, parts) =>
@@ -59,15 +70,21 @@ fn replace_parts(
 ) -> Formula {
   spec whole = Formula.junction(connective, parts)
   proved require has_plain_quantifiers(whole)
+  proved require is_ready(whole, scope, supply), are_proper(enclosing, supply)
   claim is_universal(result) and supply.follows(old supply)
   claim is_accounted_for(result, whole, scope, old supply, supply)
+  claim has_proper_terms(result, supply) and is_enclosed(result, enclosing, old supply, supply)
 
   var replaced = List<Formula>()
   for part in parts {
     invariant supply.follows(old supply) and every each in replaced { is_universal(each) }
     invariant every each in replaced { is_accounted_for(each, whole, scope, old supply, supply) }
+    invariant every each in replaced { has_proper_terms(each, supply) }
+    invariant every each in replaced { is_enclosed(each, enclosing, old supply, supply) }
 
+    spec earlier = supply
     replaced.push(replace_within(part, enclosing, scope, edit seen, edit supply))
+    proof arguments.old_rows(earlier, supply)
   }
 
   join(connective, replaced)
@@ -83,9 +100,11 @@ fn replace_prefix(
 ) -> Formula {
   spec whole = Formula.quantified(prefix, body)
   proved require has_plain_quantifiers(body)
+  proved require is_ready(whole, scope, supply), are_proper(enclosing, supply)
   proved require every each in enclosing { is_at_hand(each.name, whole, scope) }
   claim is_universal(result) and supply.follows(old supply)
   claim is_accounted_for(result, whole, scope, old supply, supply)
+  claim has_proper_terms(result, supply) and is_enclosed(result, enclosing, old supply, supply)
 
   var parameters = copy enclosing, inner_scope = copy scope, kept = List<Binder>()
   for binder in prefix {
@@ -94,6 +113,12 @@ fn replace_prefix(
     invariant is_scope_accounted_for(inner_scope, whole, scope, old supply, supply)
     invariant every each in parameters {
       is_at_hand(each.name, whole, scope) or is_new(each.name, old supply, supply)
+    }
+
+    invariant is_ready(whole, inner_scope, supply) and are_proper(parameters, supply)
+    invariant every each in parameters { enclosing.has(each) or kept.has(for_all_of(each)) }
+    invariant every row in supply.introduced {
+      (old supply).issued.has(row.name) or every each in parameters_of(row) { parameters.has(each) }
     }
 
     match binder.quantifier {
@@ -106,7 +131,10 @@ fn replace_prefix(
     }
   }
 
-  quantify(kept, replace_within(body, parameters, inner_scope, edit seen, edit supply))
+  spec earlier = supply
+  inner = replace_within(body, parameters, inner_scope, edit seen, edit supply)
+  proof arguments.old_rows(earlier, supply)
+  quantify(kept, inner)
 }
 
 // Picks the enclosing variables that a formula uses, itself or through an outer witness.
@@ -134,7 +162,18 @@ fn used_binders(prefix: [Binder], body: Formula) -> List<Binder> {
 }
 
 fn give_witness(binder: Binder, parameters: [Parameter], edit scope: Scope, edit supply: Supply) {
+  proved require are_proper(parameters, supply)
   claim supply.follows(old supply)
+  claim every row in supply.introduced {
+    (old supply).introduced.has(row) or parameters_of(row) == parameters
+  }
+
+  claim every term: Term {
+    if is_term_in_scope(term, scope) {
+      is_term_in_scope(term, old scope) or is_proper(term, supply)
+    }
+  }
+
   claim every name: Text {
     if is_in_scope(name, scope) {
       is_in_scope(name, old scope)
