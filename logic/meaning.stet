@@ -14,9 +14,11 @@ pub spec data World {
 pub spec data Call { name: Text, arguments: List<Int> }
 pub spec data Result { call: Call, element: Int }
 
+pub spec fn World.domain(self, sort: Text) -> [Int] { @domains.get(sort) else @other_domain }
+
 pub spec fn World.is_member(self, sort: Text, element: Int) -> Bool {
   opaque
-  (@domains.get(sort) else @other_domain).has(element)
+  @domain(sort).has(element)
 }
 
 pub spec fn World.function(self, name: Text, arguments: [Int]) -> Int {

@@ -1,7 +1,7 @@
 // What a table of witnesses means. The claims of `skolemize` are stated in these terms, and none of
 // this is ever run.
 
-import ./meaning { has_term, is_outside }
+import ./meaning { Call, Values, World, has_term, holds, is_outside, value_of }
 import ./names { Introduced, Parameter }
 import ./syntax { Binder, Formula, Term }
 
@@ -32,5 +32,57 @@ pub spec fn takes_only_enclosing(formula: Formula, table: [Introduced]) -> Bool 
       and every parameter in parameters_of(row) {
         not is_outside(row.name, formula, for_all_of(parameter))
       }
+  }
+}
+
+// A meaning for every name. A witness that takes no arguments is a constant, so it's in `values`.
+pub spec data Model { world: World, values: Values }
+
+pub spec fn Model.satisfies(self, formula: Formula) -> Bool { holds(formula, @world, @values) }
+
+pub spec fn Model.answer(self, call: Call) -> Int {
+  if call.arguments.is_empty() { return value_of(call.name, @values) }
+  @world.function(call.name, call.arguments)
+}
+
+// Says that a quantifier over the sort reaches an element. It reaches those that fit in an Int.
+pub spec fn is_element(element: Int, sort: Text, world: World) -> Bool {
+  Int.min_value() <= element <= Int.max_value() and world.is_member(sort, element)
+}
+
+// Says that a call is of a row's witness, and each of its arguments is of the sort that's listed.
+pub spec fn is_call_of(call: Call, row: Introduced, world: World) -> Bool {
+  row.role is :witness(_)
+    and call.name == row.name
+    and call.arguments.size == parameters_of(row).size
+    and every at, parameter in parameters_of(row) {
+      is_element(call.arguments[at], parameter.sort, world)
+    }
+}
+
+// Says that each witness gives an element of the sort in its row.
+pub spec fn Model.keeps_sorts(self, table: [Introduced]) -> Bool {
+  every row in table {
+    every call: Call {
+      if is_call_of(call, row, @world) { is_element(@answer(call), row.sort, @world) }
+    }
+  }
+}
+
+pub spec fn is_witness(name: Text, table: [Introduced]) -> Bool {
+  any row in table { row.name == name and row.role is :witness(_) }
+}
+
+// Says that two models have the same domains and predicates.
+pub spec fn Model.has_ground_of(self, other: Model) -> Bool {
+  identical(@world.domains, other.world.domains)
+    and @world.other_domain == other.world.other_domain
+    and @world.facts == other.world.facts
+}
+
+// Says that two models give everything the same meaning, but for a table's witnesses.
+pub spec fn Model.differs_only_in(self, table: [Introduced], other: Model) -> Bool {
+  @has_ground_of(other) and every call: Call {
+    is_witness(call.name, table) or @answer(call) == other.answer(call)
   }
 }
