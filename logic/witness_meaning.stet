@@ -1,7 +1,7 @@
 // What a table of witnesses means. The claims of `skolemize` are stated in these terms, and none of
 // this is ever run.
 
-import ./meaning { Call, Values, World, has_term, holds, is_outside, value_of }
+import ./meaning { Call, Values, World, has_no_empty_domain, has_term, holds, is_outside, value_of }
 import ./names { Introduced, Parameter }
 import ./syntax { Binder, Formula, Term }
 
@@ -84,5 +84,31 @@ pub spec fn Model.has_ground_of(self, other: Model) -> Bool {
 pub spec fn Model.differs_only_in(self, table: [Introduced], other: Model) -> Bool {
   @has_ground_of(other) and every call: Call {
     is_witness(call.name, table) or @answer(call) == other.answer(call)
+  }
+}
+
+// Says that the formula is true wherever its Skolem form is, whatever elements of their sorts the
+// witnesses give, as long as no domain is empty.
+pub spec fn implies_with(table: [Introduced], skolemized: Formula, formula: Formula) -> Bool {
+  every model: Model {
+    if has_no_empty_domain(model.world)
+        and model.keeps_sorts(table)
+        and model.satisfies(skolemized) {
+      model.satisfies(formula)
+    }
+  }
+}
+
+// Says that wherever the formula is true and no domain is empty, its Skolem form can be made true
+// by choosing the witnesses, and changing nothing else.
+pub spec fn can_be_witnessed(table: [Introduced], skolemized: Formula, formula: Formula) -> Bool {
+  every model: Model {
+    if has_no_empty_domain(model.world) and model.satisfies(formula) {
+      any other: Model {
+        other.differs_only_in(table, model)
+          and other.keeps_sorts(table)
+          and other.satisfies(skolemized)
+      }
+    }
   }
 }
