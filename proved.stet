@@ -4,7 +4,6 @@
 import ./logic/meaning { Values, World, agree_over, are_complete, are_equivalent }
 import ./logic/meaning { has_no_empty_domain, holds }
 import ./logic/syntax { Formula }
-import ./proofs/witnessing
 
 // A world whose every domain is just the element 0.
 spec fn one_point() -> World {

@@ -13,9 +13,8 @@ import ./logic/occurrences
 import ./logic/outward
 import ./logic/parser
 import ./logic/syntax
-import ./logic/witness_meaning { takes_only_enclosing }
+import ./logic/witness_meaning { is_skolem_form, takes_only_enclosing }
 import ./logic/witnesses
-import ./proofs/arguments
 
 pub type Formula = syntax.Formula
 pub type Term = syntax.Term
@@ -70,6 +69,16 @@ pub spec fn is_table_complete_but_for_values(
   }
 }
 
+// Says that a Skolem form is called equisatisfiable if it has a witness, and that otherwise it's
+// called equivalent, and is.
+pub spec fn is_labeled_rightly(rewrite: Rewrite, formula: Formula) -> Bool {
+  if any row in rewrite.introduced { row.role is :witness(_) } {
+    rewrite.guarantee == :equisatisfiable
+  } else {
+    rewrite.guarantee == :equivalent and are_equivalent(rewrite.formula, formula)
+  }
+}
+
 // Pulls every quantifier to the front, and renames variables until no two are alike. The prefix
 // begins with the there-exists that can come first, and then alternates as seldom as it can.
 // No name that's introduced is in the formula or in `reserved`.
@@ -96,6 +105,8 @@ pub fn miniscope(formula: Formula) -> Rewrite {
 //
 // Two calls may pick the same name, so for rules that will be used together, call `skolemize_all`.
 pub fn skolemize(formula: Formula, reserved: [Text] = []) -> Rewrite {
+  claim is_skolem_form(result.formula, result.introduced, formula)
+    and is_labeled_rightly(result, formula)
   claim is_universal(result.formula) and takes_only_enclosing(result.formula, result.introduced)
   claim are_fresh(result.introduced, [formula], reserved) and is_table_complete(result, formula)
 
@@ -109,6 +120,7 @@ pub fn skolemize_all(formulas: [Formula], reserved: [Text] = []) -> List<Rewrite
   claim result.size == formulas.size and every rewrite in result { is_universal(rewrite.formula) }
   claim are_fresh(result.flat_map(rewrite => rewrite.introduced), formulas, reserved)
   claim every rewrite in result { takes_only_enclosing(rewrite.formula, rewrite.introduced) }
+  claim every at, rewrite in result { is_labeled_rightly(rewrite, formulas[at]) }
   claim every at, rewrite in result { is_table_complete(rewrite, formulas[at]) }
 
   var supply = supply_for(formulas, reserved), rewrites = List<Rewrite>()
@@ -128,13 +140,14 @@ fn skolemize_with(formula: Formula, edit supply: Supply) -> Rewrite {
 
   claim is_universal(result.formula) and is_table_complete(result, formula)
   claim takes_only_enclosing(result.formula, result.introduced)
+  claim is_skolem_form(result.formula, result.introduced, formula)
+    and is_labeled_rightly(result, formula)
   claim supply.follows(old supply)
     and supply.introduced == old supply.introduced + result.introduced
 
   start = supply.introduced.size
   replaced = witnesses.replace_exists(formula, edit supply)
   introduced = copy supply.introduced[start..]
-  proof arguments.at_the_top(replaced, introduced, old supply, supply)
   has_witness = introduced.any(row => row.role is :witness(_))
   Rewrite {
     formula: replaced,

@@ -43,6 +43,10 @@ pub spec fn Supply.follows(self, earlier: Supply) -> Bool {
     and every name in earlier.issued { @issued.has(name) }
 }
 
+pub spec fn Supply.rows_since(self, earlier: Supply) -> [Introduced] {
+  @introduced[min(earlier.introduced.size, @introduced.size)..]
+}
+
 pub fn Supply.new(take avoided: Set<Text>) -> Supply { Supply { avoided } }
 
 // Returns a name such as x_2 for a variable, or sk_x for its witness, and adds it to the table.

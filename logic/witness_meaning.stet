@@ -112,3 +112,8 @@ pub spec fn can_be_witnessed(table: [Introduced], skolemized: Formula, formula: 
     }
   }
 }
+
+// Together, those say that either both can be satisfied or neither can.
+pub spec fn is_skolem_form(skolemized: Formula, table: [Introduced], formula: Formula) -> Bool {
+  implies_with(table, skolemized, formula) and can_be_witnessed(table, skolemized, formula)
+}

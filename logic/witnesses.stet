@@ -7,14 +7,22 @@ import ../proofs/accounting
 import ../proofs/arguments {
   are_proper, has_proper_terms, is_enclosed, is_proper, is_ready, is_term_in_scope,
 }
-import ../proofs/instances { avoids }
-import ./meaning { has_plain_quantifiers, is_universal, mentions }
-import ./names { Parameter, Supply, has_parameter }
+import ../proofs/choosing { Choice }
+import ../proofs/instances { avoids, image }
+import ../proofs/narrowing
+import ../proofs/replacing { is_witness_for, place_of, stands_for, stands_for_part }
+import ../proofs/witnessing { Ledger, completes, is_covered }
+import ./meaning {
+  are_equivalent, binds, has_plain_quantifiers, is_free_in, is_universal, mentions,
+}
+import ./names { Introduced, Parameter, Supply, has_parameter }
 import ./normal { normalize }
 import ./occurrences { add_leaves, free_names }
 import ./substitution { Scope, rename_apart, substitute, substitute_term }
 import ./syntax { Binder, Connective, Formula, Term, join, quantify }
-import ./witness_meaning { for_all_of, parameters_of }
+import ./witness_meaning {
+  for_all_of, is_skolem_form, is_term_of, parameters_of, takes_only_enclosing,
+}
 
 pub fn replace_exists(formula: Formula, edit supply: Supply) -> Formula {
   proved require every name: Text {
@@ -23,40 +31,69 @@ pub fn replace_exists(formula: Formula, edit supply: Supply) -> Formula {
 
   claim is_universal(result) and supply.follows(old supply)
   claim is_accounted_for(result, formula, Scope(), old supply, supply)
-  claim has_proper_terms(result, supply) and is_enclosed(result, [], old supply, supply)
+  claim takes_only_enclosing(result, supply.rows_since(old supply))
+  claim is_skolem_form(result, supply.rows_since(old supply), formula)
+  claim if every row in supply.rows_since(old supply) { row.role is :renamed } {
+    are_equivalent(result, formula)
+  }
 
   normal = normalize(formula, :split)
+  scope = Scope()
   var seen = free_names(normal)
-  replace_within(normal, [], Scope(), edit seen, edit supply)
+  var ledger: ProofOnly<Ledger> = proof_only(Ledger { opening: supply })
+  replaced = replace_within(normal, [], scope, edit seen, edit supply, edit ledger)
+
+  spec table = supply.rows_since(old supply)
+  proof arguments.at_the_top(replaced, table, old supply, supply)
+  proof witnessing.at_the_top(replaced, table, place_of(normal, [], scope, old supply), ledger)
+  replaced
 }
 
 // `enclosing` has the for-all variables that a witness here may take, outermost first. They're
-// renamed apart, so that no inner for-all can capture a witness's argument.
+// renamed apart, so that no inner for-all can capture a witness's argument. `ledger` is only
+// there for the proof, and records what each witness stands for.
 fn replace_within(
   formula: Formula,
   enclosing: [Parameter],
   scope: Scope,
   edit seen: Set<Text>,
   edit supply: Supply,
+  edit ledger: ProofOnly<Ledger>,
 ) -> Formula {
   proved require has_plain_quantifiers(formula)
   proved require is_ready(formula, scope, supply), are_proper(enclosing, supply)
+  proved require is_covered(place_of(formula, enclosing, scope, supply), seen),
+    ledger.is_current(supply)
   claim is_universal(result) and supply.follows(old supply)
   claim is_accounted_for(result, formula, scope, old supply, supply)
   claim has_proper_terms(result, supply) and is_enclosed(result, enclosing, old supply, supply)
+  claim stands_for(result, place_of(formula, enclosing, scope, old supply), ledger.choices)
+  claim ledger.follows(old ledger) and ledger.is_current(supply) and seen.has_all(old seen)
 
   match formula {
     :junction(connective, parts) =>
-      replace_parts(connective, parts, enclosing, scope, edit seen, edit supply)
+      replace_parts(connective, parts, enclosing, scope, edit seen, edit supply, edit ledger)
     :quantified(prefix, body) => {
       parameters = depended_on(formula, enclosing, scope)
       prove every each in parameters { is_at_hand(each.name, formula, scope) } by {
         accounting.used_is_at_hand(each.name, formula, scope)
       }
 
-      replace_prefix(used_binders(prefix, body), body, parameters, scope, edit seen, edit supply)
+      used = used_binders(prefix, body)
+      replaced = replace_prefix(used, body, parameters, scope, edit seen, edit supply, edit ledger)
+      proof replacing.trimming(
+        replaced,
+        place_of(:quantified(used, body), parameters, scope, old supply),
+        place_of(formula, enclosing, scope, old supply),
+        ledger.choices,
+      )
+      replaced
     }
-    :atom(_, _) | :negation(_) | :implies(_, _) | :iff(_, _) => substitute(formula, scope)
+    :atom(_, _) | :negation(_) | :implies(_, _) | :iff(_, _) => {
+      filled = substitute(formula, scope)
+      proof replacing.nothing_to_replace(filled, place_of(formula, enclosing, scope, supply))
+      filled
+    }
   }
 }
 
@@ -67,27 +104,41 @@ fn replace_parts(
   scope: Scope,
   edit seen: Set<Text>,
   edit supply: Supply,
+  edit ledger: ProofOnly<Ledger>,
 ) -> Formula {
   spec whole = Formula.junction(connective, parts)
   proved require has_plain_quantifiers(whole)
   proved require is_ready(whole, scope, supply), are_proper(enclosing, supply)
+  proved require is_covered(place_of(whole, enclosing, scope, supply), seen),
+    ledger.is_current(supply)
   claim is_universal(result) and supply.follows(old supply)
   claim is_accounted_for(result, whole, scope, old supply, supply)
   claim has_proper_terms(result, supply) and is_enclosed(result, enclosing, old supply, supply)
+  claim stands_for(result, place_of(whole, enclosing, scope, old supply), ledger.choices)
+  claim ledger.follows(old ledger) and ledger.is_current(supply) and seen.has_all(old seen)
 
+  spec start = place_of(whole, enclosing, scope, supply)
   var replaced = List<Formula>()
-  for part in parts {
+  for done, part in parts {
     invariant supply.follows(old supply) and every each in replaced { is_universal(each) }
     invariant every each in replaced { is_accounted_for(each, whole, scope, old supply, supply) }
     invariant every each in replaced { has_proper_terms(each, supply) }
     invariant every each in replaced { is_enclosed(each, enclosing, old supply, supply) }
+    invariant ledger.follows(old ledger) and ledger.is_current(supply) and seen.has_all(old seen)
+    invariant replaced.size == done and every at in 0..done {
+      stands_for_part(replaced[at], parts[at], start, ledger.choices)
+    }
 
     spec earlier = supply
-    replaced.push(replace_within(part, enclosing, scope, edit seen, edit supply))
+    replaced.push(replace_within(part, enclosing, scope, edit seen, edit supply, edit ledger))
     proof arguments.old_rows(earlier, supply)
+    proof replacing.one_part(replaced[done], place_of(part, enclosing, scope, earlier), start)
   }
 
-  join(connective, replaced)
+  spec all = replaced
+  joined = join(connective, replaced)
+  proof replacing.joining(joined, connective, all, parts, start, ledger.choices)
+  joined
 }
 
 fn replace_prefix(
@@ -97,17 +148,28 @@ fn replace_prefix(
   scope: Scope,
   edit seen: Set<Text>,
   edit supply: Supply,
+  edit ledger: ProofOnly<Ledger>,
 ) -> Formula {
   spec whole = Formula.quantified(prefix, body)
   proved require has_plain_quantifiers(body)
   proved require is_ready(whole, scope, supply), are_proper(enclosing, supply)
   proved require every each in enclosing { is_at_hand(each.name, whole, scope) }
+  proved require is_covered(place_of(whole, enclosing, scope, supply), seen),
+    ledger.is_current(supply)
   claim is_universal(result) and supply.follows(old supply)
   claim is_accounted_for(result, whole, scope, old supply, supply)
   claim has_proper_terms(result, supply) and is_enclosed(result, enclosing, old supply, supply)
+  claim stands_for(result, place_of(whole, enclosing, scope, old supply), ledger.choices)
+  claim ledger.follows(old ledger) and ledger.is_current(supply) and seen.has_all(old seen)
 
   var parameters = copy enclosing, inner_scope = copy scope, kept = List<Binder>()
-  for binder in prefix {
+  spec start = place_of(whole, enclosing, scope, supply)
+  proof witnessing.starting(kept, start, ledger.choices)
+  for done, binder in prefix {
+    spec rest = place_of(:quantified(prefix[done..], body), parameters, inner_scope, supply)
+
+    invariant completes(kept, rest, start, ledger.choices) and is_covered(rest, seen)
+    invariant ledger.follows(old ledger) and ledger.is_current(supply) and seen.has_all(old seen)
     invariant supply.follows(old supply) and every each in kept { each.quantifier == :for_all }
     invariant is_accounted_for(:quantified(kept, body), whole, scope, old supply, supply)
     invariant is_scope_accounted_for(inner_scope, whole, scope, old supply, supply)
@@ -121,20 +183,47 @@ fn replace_prefix(
       (old supply).issued.has(row.name) or every each in parameters_of(row) { parameters.has(each) }
     }
 
+    spec (here, was_kept, tail) = (rest, kept, Formula.quantified(prefix[done + 1..], body))
     match binder.quantifier {
       :for_all => {
         renamed = rename_apart(binder, edit inner_scope, edit seen, edit supply)
         parameters.push(Parameter { name: renamed.name, sort: renamed.sort })
         kept.push(renamed)
+
+        spec next = place_of(tail, parameters, inner_scope, supply)
+        proof witnessing.one_more_for_all(
+          was_kept,
+          kept,
+          binder,
+          kept[was_kept.size],
+          next,
+          here,
+          start,
+          ledger.choices,
+        )
       }
-      :exists => give_witness(binder, parameters, edit inner_scope, edit supply)
+      :exists => {
+        give_witness(binder, parameters, edit inner_scope, edit supply)
+
+        spec row = supply.introduced[here.supply.introduced.size]
+        spec choice = Choice { row, body: tail, scope: here.scope }
+        spec next = place_of(tail, parameters, inner_scope, supply)
+        proof witnessing.one_more_witness(kept, choice, next, here, start, ledger.choices)
+        proof witnessing.recording(ledger, choice, here.supply, supply)
+        ledger = proof_only(ledger.and_then(choice))
+      }
     }
   }
 
-  spec earlier = supply
-  inner = replace_within(body, parameters, inner_scope, edit seen, edit supply)
-  proof arguments.old_rows(earlier, supply)
-  quantify(kept, inner)
+  spec (last, last_ledger) =
+    (place_of(:quantified(prefix[prefix.size..], body), parameters, inner_scope, supply), ledger)
+  inner = replace_within(body, parameters, inner_scope, edit seen, edit supply, edit ledger)
+  proof arguments.old_rows(last.supply, supply)
+  proof witnessing.finishing(kept, inner, body, last, start, last_ledger, ledger)
+  spec unmerged = Formula.quantified(kept, inner)
+  merged = quantify(kept, inner)
+  proof replacing.same_meaning(merged, unmerged, start)
+  merged
 }
 
 // Picks the enclosing variables that a formula uses, itself or through an outer witness.
@@ -151,10 +240,23 @@ fn depended_on(formula: Formula, enclosing: [Parameter], scope: Scope) -> List<P
 // Leaves out the binders whose variable the body doesn't use, or that a later one shadows.
 fn used_binders(prefix: [Binder], body: Formula) -> List<Binder> {
   claim every binder in result { prefix.has(binder) }
+  claim are_equivalent(:quantified(result, body), :quantified(prefix, body))
+  claim every name: Text {
+    is_free_in(name, :quantified(result, body)) == is_free_in(name, :quantified(prefix, body))
+  }
 
   var unbound = free_names(body), used = List<Binder>()
-  for binder in reverse prefix {
+  for at, binder in reverse prefix {
+    invariant every each in used { prefix.has(each) }
+    invariant are_equivalent(:quantified(used.reversed(), body), :quantified(prefix[at..], body))
+    invariant every name: Text {
+      unbound.has(name) == is_free_in(name, :quantified(prefix[at..], body))
+        and unbound.has(name) == is_free_in(name, :quantified(used.reversed(), body))
+    }
+
+    spec inner = used.reversed()
     if unbound.swap_remove(binder.name) { used.push(binder) }
+    proof narrowing.keeping_if_used(used.reversed(), inner, prefix[at..], body)
   }
 
   used.reverse()
@@ -163,10 +265,14 @@ fn used_binders(prefix: [Binder], body: Formula) -> List<Binder> {
 
 fn give_witness(binder: Binder, parameters: [Parameter], edit scope: Scope, edit supply: Supply) {
   proved require are_proper(parameters, supply)
-  claim supply.follows(old supply)
-  claim every row in supply.introduced {
-    (old supply).introduced.has(row) or parameters_of(row) == parameters
-  }
+  claim supply.follows(old supply) and supply.introduced.size == (old supply).introduced.size + 1
+  claim is_witness_for(
+    binder,
+    supply.introduced[supply.introduced.size - 1],
+    parameters,
+    scope,
+    old scope,
+  )
 
   claim every term: Term {
     if is_term_in_scope(term, scope) {

@@ -263,3 +263,31 @@ pub proof fn equivalent_body(prefix: List<Binder>, a: Formula, b: Formula) {
     if has_no_empty_domain(world) { same_body_at(prefix, a, b, world, values) }
   }
 }
+
+// A prefix's first binder only has to be kept if what follows it uses its variable.
+pub proof fn keeping_if_used(
+  kept: List<Binder>,
+  inner: List<Binder>,
+  prefix: List<Binder>,
+  body: Formula,
+) {
+  require not prefix.is_empty(),
+    are_equivalent(:quantified(inner, body), :quantified(prefix[1..], body))
+  require kept
+    == if is_free_in(prefix[0].name, :quantified(inner, body)) {
+      [prefix[0]] + inner
+    } else {
+      inner
+    }
+
+  claim are_equivalent(:quantified(kept, body), :quantified(prefix, body))
+
+  equivalent_body([prefix[0]], :quantified(inner, body), :quantified(prefix[1..], body))
+  prove are_equivalent(
+    :quantified([prefix[0]], :quantified(inner, body)),
+    :quantified(prefix, body),
+  )
+  if not is_free_in(prefix[0].name, :quantified(inner, body)) {
+    dropping(prefix[0], :quantified(inner, body))
+  }
+}

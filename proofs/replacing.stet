@@ -2,7 +2,7 @@
 
 import ../logic/meaning { Call, Values, always_agree, are_equivalent, evaluate }
 import ../logic/meaning { has_no_empty_domain, holds, is_free_in, is_in_term, value_of }
-import ../logic/names { Parameter, Supply, has_parameter }
+import ../logic/names { Introduced, Parameter, Supply, has_parameter }
 import ../logic/substitution { Scope }
 import ../logic/syntax { Binder, Connective, Formula }
 import ../logic/witness_meaning { Model, is_call_of, is_element, is_term_of, parameters_of }
@@ -36,6 +36,15 @@ pub spec fn Setting.obeys_all(self, choices: [Choice]) -> Bool {
 
 // A formula as the walk reaches it.
 pub spec data Place { formula: Formula, enclosing: List<Parameter>, scope: Scope, supply: Supply }
+
+pub spec fn place_of(
+  formula: Formula,
+  enclosing: [Parameter],
+  scope: Scope,
+  supply: Supply,
+) -> Place {
+  Place { formula, enclosing, scope, supply }
+}
 
 // Says that each enclosing variable is of its sort, and that any other name which the place uses,
 // or which may yet be given to a witness, means what it does in the model.
@@ -121,7 +130,18 @@ pub proof fn one_part(replaced: Formula, inner: Place, outer: Place) {
   }
 }
 
-pub proof fn all_parts(
+pub spec fn stands_for_part(
+  replaced: Formula,
+  part: Formula,
+  whole: Place,
+  choices: [Choice],
+) -> Bool {
+  every setting: Setting {
+    if setting.obeys_all(choices) { setting.accepts_part(replaced, part, whole) }
+  }
+}
+
+proof fn all_parts(
   connective: Connective,
   replaced: List<Formula>,
   parts: List<Formula>,
@@ -131,6 +151,27 @@ pub proof fn all_parts(
   require whole.formula == :junction(connective, parts), replaced.size == parts.size
   require every at in 0..parts.size { setting.accepts_part(replaced[at], parts[at], whole) }
   claim setting.accepts(:junction(connective, replaced), whole)
+}
+
+pub proof fn joining(
+  joined: Formula,
+  connective: Connective,
+  replaced: List<Formula>,
+  parts: List<Formula>,
+  whole: Place,
+  choices: [Choice],
+) {
+  require whole.formula == :junction(connective, parts), replaced.size == parts.size
+  require every at in 0..parts.size { stands_for_part(replaced[at], parts[at], whole, choices) }
+  require always_agree(joined, :junction(connective, replaced))
+  claim stands_for(joined, whole, choices)
+
+  same_meaning(joined, :junction(connective, replaced), whole)
+  prove every setting: Setting {
+    if setting.obeys_all(choices) { setting.accepts(:junction(connective, replaced), whole) }
+  } by {
+    all_parts(connective, replaced, parts, whole, setting)
+  }
 }
 
 // Unused binders can be dropped, and so can the enclosing variables that aren't used.
@@ -198,6 +239,24 @@ pub proof fn for_all(
   }
 }
 
+// Says that a row is a binder's witness, and that `inner` is `outer` with it for that variable.
+pub spec fn is_witness_for(
+  binder: Binder,
+  row: Introduced,
+  parameters: [Parameter],
+  inner: Scope,
+  outer: Scope,
+) -> Bool {
+  row.variable == binder.name
+    and row.sort == binder.sort
+    and row.role is :witness(_)
+    and parameters_of(row) == parameters
+    and is_term_of(image(binder.name, inner), row)
+    and every other: Text {
+      other == binder.name or image(other, inner) == image(other, outer)
+    }
+}
+
 // Says that `inner` is the body of `outer`, whose variable became a new witness of all the
 // enclosing variables.
 pub spec fn gives_witness(choice: Choice, inner: Place, outer: Place) -> Bool {
@@ -205,13 +264,8 @@ pub spec fn gives_witness(choice: Choice, inner: Place, outer: Place) -> Bool {
   outer.formula == choice.formula()
     and inner.formula == choice.body
     and identical(choice.scope, outer.scope)
-    and row.role is :witness(_)
-    and parameters_of(row) == outer.enclosing
     and inner.enclosing == outer.enclosing
-    and is_term_of(image(row.variable, inner.scope), row)
-    and (every other: Text {
-      other == row.variable or image(other, inner.scope) == image(other, outer.scope)
-    })
+    and is_witness_for(choice.binder(), row, outer.enclosing, inner.scope, outer.scope)
     and inner.supply.follows(outer.supply)
     and not (outer.supply.avoided.has(row.name) or outer.supply.issued.has(row.name))
 }

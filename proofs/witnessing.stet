@@ -1,9 +1,9 @@
 // Follows the walk in logic/witnesses.stet, and applies the laws of replacing at each of its steps.
 
 import ../logic/meaning { Values, World, are_equivalent, has_no_empty_domain, holds }
-import ../logic/names { Introduced, Supply }
+import ../logic/names { Introduced, Supply, has_parameter }
 import ../logic/syntax { Binder, Formula }
-import ../logic/witness_meaning { Model, can_be_witnessed, implies_with }
+import ../logic/witness_meaning { Model, is_skolem_form }
 import ./choosing { Choice, all_made_in, are_in_order, making_all }
 import ./instances { avoids, correspond, peeling }
 import ./models { ignores_witnesses, has_no_witness, same_members }
@@ -149,7 +149,15 @@ pub proof fn one_more_witness(
 ) {
   require gives_witness(choice, next, peeled(rest)), completes(kept, rest, whole, choices)
   claim completes(kept, next, whole, choices + [choice])
+  claim every name: Text {
+    if avoids(name, rest.formula, rest.scope) {
+      avoids(name, next.formula, next.scope)
+        or name == choice.row.name
+        or has_parameter(rest.enclosing, name)
+    }
+  }
 
+  replacing.names_with_witness(choice, next, peeled(rest))
   peeling_a_place(rest)
   prove every setting: Setting {
     every replaced: Formula {
@@ -217,8 +225,7 @@ proof fn relating(
 
 pub proof fn at_the_top(replaced: Formula, table: [Introduced], top: Place, ledger: Ledger) {
   require is_finished(replaced, table, top, ledger)
-  claim implies_with(table, replaced, top.formula)
-    and can_be_witnessed(table, replaced, top.formula)
+  claim is_skolem_form(replaced, table, top.formula)
   claim if every row in table { row.role is :renamed } { are_equivalent(replaced, top.formula) }
 
   // With any witnesses of the right sorts, the result implies the formula.
