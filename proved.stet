@@ -1,9 +1,12 @@
-// Shows that the definitions in logic/meaning.stet aren't empty. If no world met their conditions,
-// any two formulas would count as equivalent, and the package's claims would say nothing.
+// Shows that the definitions in logic/meaning.stet and logic/witness_meaning.stet aren't empty. If
+// no world met their conditions, any two formulas would count as equivalent, and the package's
+// claims would say nothing.
 
 import ./logic/meaning { Values, World, agree_over, are_complete, are_equivalent }
 import ./logic/meaning { has_no_empty_domain, holds }
+import ./logic/names { Introduced }
 import ./logic/syntax { Formula }
+import ./logic/witness_meaning { Model, can_be_witnessed, implies_with }
 
 // A world whose every domain is just the element 0.
 spec fn one_point() -> World {
@@ -24,4 +27,16 @@ pub proof fn nor_does_it_agree_with_it_over_lists(
   claim not agree_over(domains, formula, :negation(formula))
 
   prove are_complete(domains, one_point(), Values())
+}
+
+pub proof fn no_table_makes_true_a_skolem_form_of_false(table: [Introduced]) {
+  claim not implies_with(table, :junction(:all, []), :junction(:any, []))
+
+  prove Model { world: one_point(), values: Values() }.keeps_sorts(table)
+}
+
+pub proof fn nor_false_of_true(table: [Introduced]) {
+  claim not can_be_witnessed(table, :junction(:any, []), :junction(:all, []))
+
+  prove Model { world: one_point(), values: Values() }.satisfies(:junction(:all, []))
 }

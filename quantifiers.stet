@@ -15,6 +15,7 @@ import ./logic/parser
 import ./logic/syntax
 import ./logic/witness_meaning { is_skolem_form, takes_only_enclosing }
 import ./logic/witnesses
+import ./proofs/together
 
 pub type Formula = syntax.Formula
 pub type Term = syntax.Term
@@ -117,6 +118,11 @@ pub fn skolemize(formula: Formula, reserved: [Text] = []) -> Rewrite {
 // Returns a result for each formula. No two share a witness, and no witness has a name that any of
 // the formulas uses, so the results can be satisfied together exactly when the formulas can.
 pub fn skolemize_all(formulas: [Formula], reserved: [Text] = []) -> List<Rewrite> {
+  claim is_skolem_form(
+    :junction(:all, result.map(rewrite => rewrite.formula)),
+    result.flat_map(rewrite => rewrite.introduced),
+    :junction(:all, formulas),
+  )
   claim result.size == formulas.size and every rewrite in result { is_universal(rewrite.formula) }
   claim are_fresh(result.flat_map(rewrite => rewrite.introduced), formulas, reserved)
   claim every rewrite in result { takes_only_enclosing(rewrite.formula, rewrite.introduced) }
@@ -124,10 +130,36 @@ pub fn skolemize_all(formulas: [Formula], reserved: [Text] = []) -> List<Rewrite
   claim every at, rewrite in result { is_table_complete(rewrite, formulas[at]) }
 
   var supply = supply_for(formulas, reserved), rewrites = List<Rewrite>()
-  for formula in formulas {
-    invariant rewrites.flat_map(rewrite => rewrite.introduced) == supply.introduced
+  proof together.none_yet([], [], [])
+  for done, formula in formulas {
+    spec forms = rewrites.map(rewrite => rewrite.formula)
 
-    rewrites.push(skolemize_with(formula, edit supply))
+    invariant rewrites.size == done
+    invariant rewrites.flat_map(rewrite => rewrite.introduced) == supply.introduced
+    invariant is_skolem_form(
+      :junction(:all, forms),
+      supply.introduced,
+      :junction(:all, formulas[..done]),
+    )
+    invariant every name: Text {
+      if mentions(:junction(:all, forms), name) {
+        supply.avoided.has(name) or supply.issued.has(name)
+      }
+    }
+
+    spec (earlier, table) = (forms, supply.introduced)
+    rewrite = skolemize_with(formula, edit supply)
+    proof together.one_more(
+      earlier,
+      table,
+      formulas[..done],
+      rewrite.formula,
+      rewrite.introduced,
+      formula,
+    )
+    rewrites.push(rewrite)
+    prove rewrites.map(each => each.formula) == earlier + [rewrites[done].formula]
+    prove formulas[..done + 1] == formulas[..done] + [formula]
   }
 
   rewrites

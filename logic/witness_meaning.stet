@@ -99,16 +99,22 @@ pub spec fn implies_with(table: [Introduced], skolemized: Formula, formula: Form
   }
 }
 
+// Says that a model is `original` with witnesses that make a Skolem form true.
+pub spec fn Model.is_witnessing(
+  self,
+  table: [Introduced],
+  skolemized: Formula,
+  original: Model,
+) -> Bool {
+  @differs_only_in(table, original) and @keeps_sorts(table) and @satisfies(skolemized)
+}
+
 // Says that wherever the formula is true and no domain is empty, its Skolem form can be made true
 // by choosing the witnesses, and changing nothing else.
 pub spec fn can_be_witnessed(table: [Introduced], skolemized: Formula, formula: Formula) -> Bool {
   every model: Model {
     if has_no_empty_domain(model.world) and model.satisfies(formula) {
-      any other: Model {
-        other.differs_only_in(table, model)
-          and other.keeps_sorts(table)
-          and other.satisfies(skolemized)
-      }
+      any other: Model { other.is_witnessing(table, skolemized, model) }
     }
   }
 }

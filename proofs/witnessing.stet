@@ -240,11 +240,7 @@ pub proof fn at_the_top(replaced: Formula, table: [Introduced], top: Place, ledg
   // A model of the formula becomes one of the result, once its witnesses are chosen well.
   prove every model: Model {
     if has_no_empty_domain(model.world) and model.satisfies(top.formula) {
-      any other: Model {
-        other.differs_only_in(table, model)
-          and other.keeps_sorts(table)
-          and other.satisfies(replaced)
-      }
+      any other: Model { other.is_witnessing(table, replaced, model) }
     }
   } by {
     made = all_made_in(ledger.choices, model)
