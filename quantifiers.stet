@@ -7,7 +7,9 @@ import scan
 import ./logic/expansion
 import ./logic/inward
 import ./logic/meaning { agree_over, are_equivalent, is_all_listed, is_none_listed, is_prenex }
-import ./logic/meaning { adds_no_name, is_quantifier_free, is_universal, is_value, mentions }
+import ./logic/meaning {
+  adds_no_name, is_narrow, is_quantifier_free, is_universal, is_value, mentions,
+}
 import ./logic/names { Supply, has_no_repeats, lists }
 import ./logic/occurrences
 import ./logic/outward
@@ -95,7 +97,7 @@ pub fn prenex(formula: Formula, reserved: [Text] = []) -> Rewrite {
 // Pushes every quantifier as far in as it goes, and drops those that bind nothing. None enters an
 // iff, which would mean copying both its sides. No name is ever introduced.
 pub fn miniscope(formula: Formula) -> Rewrite {
-  claim are_equivalent(result.formula, formula)
+  claim are_equivalent(result.formula, formula) and is_narrow(result.formula)
   claim result.introduced.is_empty() and adds_no_name(result.formula, formula)
 
   Rewrite { formula: inward.push_in(formula), guarantee: :equivalent, introduced: [] }

@@ -1,22 +1,25 @@
 // Pushes quantifiers inward. A scope only ever shrinks, so nothing can be captured.
 
-import ../proofs/narrowing
+import ../proofs/narrowing { frees_the_same, keeps_spread }
 import ../proofs/prefixes
-import ./meaning { adds_no_name, are_equivalent, is_free_in }
+import ./meaning {
+  adds_no_name, are_equivalent, can_move, is_free_in, is_junction, is_narrow, is_normal,
+}
 import ./normal { normalize }
 import ./occurrences { is_free }
 import ./syntax { Binder, Connective, Formula, join, quantify }
 
 pub fn push_in(formula: Formula) -> Formula {
-  claim are_equivalent(result, formula) and adds_no_name(result, formula)
+  claim are_equivalent(result, formula) and adds_no_name(result, formula) and is_narrow(result)
 
   narrow(normalize(formula, :keep))
 }
 
 // Pushes in each quantifier of a normal form, innermost first.
 fn narrow(formula: Formula) -> Formula {
+  proved require is_normal(formula)
   claim are_equivalent(result, formula)
-  claim adds_no_name(result, formula)
+  claim adds_no_name(result, formula) and is_narrow(result)
 
   match formula {
     :junction(connective, parts) => {
@@ -32,7 +35,7 @@ fn narrow(formula: Formula) -> Formula {
       var narrowed = narrow(body)
       for at, binder in reverse prefix {
         invariant are_equivalent(narrowed, :quantified(prefix[at..], body))
-        invariant adds_no_name(narrowed, formula)
+        invariant adds_no_name(narrowed, formula) and is_narrow(narrowed)
 
         proof narrowing.equivalent_body([binder], narrowed, :quantified(prefix[at + 1..], body))
         proof prefixes.merging([binder], prefix[at + 1..], body)
@@ -49,6 +52,18 @@ fn narrow(formula: Formula) -> Formula {
 // Quantifies a formula whose own quantifiers are already as far in as they go.
 // allow(may-not-terminate): Each call is on a smaller formula, since a bystander is left out.
 fn push(binder: Binder, take formula: Formula) -> Formula {
+  proved require is_narrow(formula)
+  claim is_narrow(result) and frees_the_same(result, binder, old formula)
+  claim if result is :junction(connective, _) {
+    is_junction(old formula, connective) and can_move(binder, [], old formula)
+  }
+
+  claim if old formula is :junction(connective, parts)
+      and connective != binder.quantifier.connective
+      and can_move(binder, [], old formula) {
+    keeps_spread(result, binder, connective, parts)
+  }
+
   claim are_equivalent(result, :quantified([binder], old formula))
   claim adds_no_name(result, :quantified([binder], old formula))
 
@@ -62,7 +77,15 @@ fn push(binder: Binder, take formula: Formula) -> Formula {
     :junction(connective, parts) if connective == binder.quantifier.connective => {
       var pushed = List<Formula>()
       spec all = parts
-      for part in take parts { pushed.push(push(binder, part)) }
+      for done, part in take parts {
+        invariant pushed.size == done and every at in 0..done {
+          is_narrow(pushed[at])
+            and not is_junction(pushed[at], connective)
+            and frees_the_same(pushed[at], binder, all[at])
+        }
+
+        pushed.push(push(binder, part))
+      }
 
       proof narrowing.distributing(binder, all, pushed)
       :junction(connective, pushed)
@@ -98,6 +121,13 @@ fn push_past_bystanders(
   connective: Connective,
   take parts: List<Formula>,
 ) -> Formula {
+  spec whole = Formula.junction(connective, old parts)
+  proved require is_narrow(whole),
+    is_free_in(binder.name, whole),
+    connective != binder.quantifier.connective
+  proved require any part in parts { not is_free_in(binder.name, part) }
+  claim is_narrow(result) and frees_the_same(result, binder, whole)
+  claim keeps_spread(result, binder, connective, old parts)
   claim are_equivalent(result, :quantified([binder], :junction(connective, old parts)))
   claim adds_no_name(result, :quantified([binder], :junction(connective, old parts)))
 

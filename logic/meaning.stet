@@ -1,6 +1,6 @@
 // What a formula means. The claims are stated in these terms, and none of this is ever run.
 
-import ./syntax { Binder, Formula, Term }
+import ./syntax { Binder, Connective, Formula, Term }
 
 // Any choice of domains, functions and predicates, over elements that are numbered by an Int. The
 // lists can be of any size. A sort that isn't in `domains` has `other_domain`.
@@ -224,6 +224,50 @@ pub spec fn has_plain_quantifiers(formula: Formula) -> Bool {
 pub spec fn is_universal(formula: Formula) -> Bool {
   has_plain_quantifiers(formula) and every binder: Binder {
     if has_binder(formula, binder) { binder.quantifier == :for_all }
+  }
+}
+
+// Says that a formula has no implications, and negates only atoms.
+pub spec fn is_normal(formula: Formula) -> Bool {
+  match formula {
+    :atom(_, _) => true
+    :negation(inner) => inner is :atom(_, _)
+    :junction(_, parts) => every part in parts { is_normal(part) }
+    :implies(_, _) => false
+    :iff(left, right) => is_normal(left) and is_normal(right)
+    :quantified(_, body) => is_normal(body)
+  }
+}
+
+pub spec fn is_junction(formula: Formula, connective: Connective) -> Bool {
+  formula is :junction(kind, _) and kind == connective
+}
+
+// Says whether a binder could be dropped, or could pass the rest of its prefix and then either
+// split over the body or leave a part of it behind.
+pub spec fn can_move(binder: Binder, rest: [Binder], body: Formula) -> Bool {
+  if binds(rest, binder.name) or not is_free_in(binder.name, body) { return true }
+  if any inner in rest { inner.quantifier != binder.quantifier } { return false }
+
+  :junction(connective, parts) = body else return false
+  (connective == :all) == (binder.quantifier == :for_all)
+    or any part in parts { not is_free_in(binder.name, part) }
+}
+
+// Says that no quantifier could go further in, short of entering an iff. Nor is a move hidden by
+// the formula's shape: it's normal, and its junctions and prefixes are merged where they touch.
+pub spec fn is_narrow(formula: Formula) -> Bool {
+  claim if result { is_normal(formula) }
+
+  match formula {
+    :atom(_, _) | :negation(_) | :implies(_, _) => is_normal(formula)
+    :junction(connective, parts) => parts.size != 1
+      and every part in parts { is_narrow(part) and not is_junction(part, connective) }
+    :iff(left, right) => is_narrow(left) and is_narrow(right)
+    :quantified(prefix, body) => not prefix.is_empty()
+      and body is not :quantified(_, _)
+      and is_narrow(body)
+      and every at, binder in prefix { not can_move(binder, prefix[at + 1..], body) }
   }
 }
 

@@ -2,7 +2,9 @@
 // means what it says wherever it stands, except inside an iff.
 
 import ../proofs/prefixes
-import ./meaning { adds_no_name, always_agree, has_plain_quantifiers, is_quantifier_free }
+import ./meaning {
+  adds_no_name, always_agree, has_plain_quantifiers, is_normal, is_quantifier_free,
+}
 import ./syntax { Binder, Connective, Formula, join, quantify }
 
 // What to do with an iff that holds a quantifier. That quantifier acts as both a for-all and a
@@ -11,7 +13,7 @@ import ./syntax { Binder, Connective, Formula, join, quantify }
 pub type Iffs = keep | split
 
 pub fn normalize(formula: Formula, iffs: Iffs) -> Formula {
-  claim always_agree(result, formula) and adds_no_name(result, formula)
+  claim always_agree(result, formula) and adds_no_name(result, formula) and is_normal(result)
   claim if iffs == :split { has_plain_quantifiers(result) }
 
   with_sign(formula, true, iffs)
@@ -26,7 +28,7 @@ spec fn is_normal_form(normal: Formula, formula: Formula, sign: Bool, iffs: Iffs
 // Returns the normal form of a formula, or of its negation if `sign` is false.
 fn with_sign(formula: Formula, sign: Bool, iffs: Iffs) -> Formula {
   claim is_normal_form(result, formula, sign, iffs)
-  claim adds_no_name(result, formula)
+  claim adds_no_name(result, formula) and is_normal(result)
 
   match formula {
     :atom(_, _) => if sign { formula } else { :negation(formula) }
@@ -36,11 +38,13 @@ fn with_sign(formula: Formula, sign: Bool, iffs: Iffs) -> Formula {
       for done, part in parts {
         invariant normal.size == done
           and every at in 0..done { is_normal_form(normal[at], parts[at], sign, iffs) }
-        invariant every each in normal { adds_no_name(each, formula) }
+        invariant every each in normal { adds_no_name(each, formula) and is_normal(each) }
 
         normal.push(with_sign(part, sign, iffs))
       }
 
+      // This step keeps the search for this proof short.
+      proof prefixes.same_parts(connective, signed(connective, sign), normal, parts, sign)
       join(signed(connective, sign), normal)
     }
     :implies(left, right) => {

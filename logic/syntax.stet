@@ -3,7 +3,7 @@
 import ./meaning {
   always_agree, has_binder, has_plain_quantifiers, is_free_in, is_prenex, is_quantifier_free,
 }
-import ./meaning { adds_no_name, has_terms_of }
+import ./meaning { adds_no_name, has_terms_of, is_junction, is_narrow, is_normal }
 import ./printer
 import ../proofs/prefixes
 
@@ -61,6 +61,7 @@ pub fn quantify(take prefix: List<Binder>, take body: Formula) -> Formula {
 
   claim adds_no_name(result, :quantified(old prefix, old body))
   claim has_terms_of(result, :quantified(old prefix, old body))
+  claim if is_normal(old body) { is_normal(result) }
   claim if has_plain_quantifiers(old body) { has_plain_quantifiers(result) }
   claim if is_quantifier_free(old body) { is_prenex(result) }
   claim if (old prefix).is_empty() { result == old body }
@@ -83,6 +84,12 @@ pub fn join(connective: Connective, take parts: List<Formula>) -> Formula {
 
   claim adds_no_name(result, :junction(connective, old parts))
   claim has_terms_of(result, :junction(connective, old parts))
+  claim if every part in old parts { is_normal(part) } { is_normal(result) }
+  claim if every part in old parts { is_narrow(part) } { is_narrow(result) }
+  claim if every part in old parts { not is_junction(part, connective) } {
+    result == if (old parts).size == 1 { (old parts)[0] } else { :junction(connective, old parts) }
+  }
+
   claim if every part in old parts { has_plain_quantifiers(part) } { has_plain_quantifiers(result) }
   claim if every part in old parts { is_quantifier_free(part) } { is_quantifier_free(result) }
   claim every binder: Binder {
@@ -94,6 +101,13 @@ pub fn join(connective: Connective, take parts: List<Formula>) -> Formula {
   var flat = List<Formula>()
   for done, part in take parts {
     invariant always_agree(:junction(connective, flat), :junction(connective, (old parts)[..done]))
+    invariant if every each in old parts { not is_junction(each, connective) } {
+      flat == (old parts)[..done]
+    }
+
+    invariant if every each in old parts { is_narrow(each) } {
+      every each in flat { is_narrow(each) and not is_junction(each, connective) }
+    }
 
     match take part {
       :junction(inner, members) if inner == connective => flat.append(members)

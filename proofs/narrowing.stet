@@ -6,6 +6,28 @@ import ../logic/syntax { Binder, Connective, Formula }
 import ./free_names { ignores, same_truth_under }
 import ./prefixes { cutting, same_body_at }
 
+// Says that `pushed` has the same free names as a formula under `binder`.
+pub spec fn frees_the_same(pushed: Formula, binder: Binder, formula: Formula) -> Bool {
+  every name: Text {
+    is_free_in(name, pushed) == (name != binder.name and is_free_in(name, formula))
+  }
+}
+
+// Says that `pushed` is the same kind of junction, and that any other variable which each of the
+// old parts used is used by each of the new ones. So no other quantifier has gained a move.
+pub spec fn keeps_spread(
+  pushed: Formula,
+  binder: Binder,
+  connective: Connective,
+  parts: [Formula],
+) -> Bool {
+  pushed is :junction(kind, new) and kind == connective and every name: Text {
+    if name != binder.name and every part in parts { is_free_in(name, part) } {
+      every part in new { is_free_in(name, part) }
+    }
+  }
+}
+
 // What a single quantifier means.
 pub proof fn one_binder(binder: Binder, body: Formula, world: World, values: Values) {
   claim holds(:quantified([binder], body), world, values) == match binder.quantifier {

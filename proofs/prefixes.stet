@@ -1,7 +1,7 @@
 // Lemmas about prefixes of quantifiers.
 
 import ../logic/meaning { Values, World, agree_in, always_agree, holds, holds_under }
-import ../logic/syntax { Binder, Formula }
+import ../logic/syntax { Binder, Connective, Formula }
 
 // A prefix can be cut anywhere.
 pub proof fn cutting(
@@ -108,5 +108,32 @@ pub proof fn opposite_body(flipped: List<Binder>, a: Formula, prefix: List<Binde
     }
   } by {
     opposite_body_at(flipped, a, prefix, b, world, values)
+  }
+}
+
+// The same for junctions, if `sign` is false.
+pub proof fn same_parts(
+  connective: Connective,
+  signed: Connective,
+  normal: List<Formula>,
+  parts: List<Formula>,
+  sign: Bool,
+) {
+  require (signed == connective) == sign, normal.size == parts.size
+  require every at, part in parts {
+    always_agree(normal[at], if sign { part } else { :negation(part) })
+  }
+
+  spec whole = Formula.junction(connective, parts)
+  claim always_agree(:junction(signed, normal), if sign { whole } else { :negation(whole) })
+
+  prove every world: World {
+    every values: Values {
+      holds(:junction(signed, normal), world, values) == (holds(whole, world, values) == sign)
+    }
+  } by {
+    prove every at, part in parts {
+      holds(normal[at], world, values) == (holds(part, world, values) == sign)
+    }
   }
 }
