@@ -3,7 +3,7 @@
 // claims would say nothing.
 
 import ./logic/meaning { Values, World, agree_over, are_complete, are_equivalent }
-import ./logic/meaning { has_no_empty_domain, holds }
+import ./logic/meaning { holds }
 import ./logic/names { Introduced }
 import ./logic/syntax { Formula }
 import ./logic/witness_meaning { Model, can_be_witnessed, implies_with }

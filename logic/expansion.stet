@@ -4,7 +4,7 @@ import ../proofs/accounting { is_at_hand, is_in_scope, is_new }
 import ../proofs/expanding { completes, is_case, is_expansion, is_ready }
 import ../proofs/filling
 import ../proofs/instances { is_rebound }
-import ./meaning { agree_over, has_binder, is_all_listed, is_none_listed, is_quantifier_free }
+import ./meaning { agree_over, is_all_listed, is_none_listed, is_quantifier_free }
 import ./meaning { is_value, mentions }
 import ./names { Supply }
 import ./substitution { Scope, rebind, substitute }
@@ -136,6 +136,7 @@ fn Listing.expand_prefix(
       other == first.name or inner_scope.get(other) == scope.get(other)
     }
 
+    // Each instance is the rest of the formula, with the variable set to one value.
     invariant every at in 0..done {
       is_case(instances[at], values[at], prefix, body, scope, @domains)
     }

@@ -35,11 +35,14 @@ fn narrow(formula: Formula) -> Formula {
       var narrowed = narrow(body)
       for at, binder in reverse prefix {
         invariant are_equivalent(narrowed, :quantified(prefix[at..], body))
-        invariant adds_no_name(narrowed, formula) and is_narrow(narrowed)
 
-        proof narrowing.equivalent_body([binder], narrowed, :quantified(prefix[at + 1..], body))
-        proof prefixes.merging([binder], prefix[at + 1..], body)
-        prove prefix[at..] == [binder] + prefix[at + 1..]
+        // A binder means the same over either of two equivalent bodies, and then joins the prefix.
+        proof {
+          narrowing.equivalent_body([binder], narrowed, :quantified(prefix[at + 1..], body))
+          prefixes.merging([binder], prefix[at + 1..], body)
+          prove prefix[at..] == [binder] + prefix[at + 1..]
+        }
+
         narrowed = push(binder, narrowed)
       }
 

@@ -2,7 +2,7 @@
 
 import ../proofs/accounting { is_accounted_for, is_scope_accounted_for }
 import ../proofs/instances { completes }
-import ../proofs/pulling { covers, has_gained, is_interleaving, is_junction_of, is_pulled }
+import ../proofs/pulling { covers, has_gained, is_interleaving, is_pulled }
 import ./meaning { are_equivalent, has_plain_quantifiers, is_prenex, is_quantifier_free }
 import ./names { Supply }
 import ./normal { normalize }
@@ -121,11 +121,7 @@ fn pull_parts(
     return Pulled { prefix: [], matrix: :junction(connective, []) }
   }
 
-  if parts is [only] {
-    pulled = pull(only, enclosing, scope, edit seen, edit supply)
-    proof pulling.only_part(pulled.prefix, pulled.matrix, connective, parts, scope)
-    return pulled
-  }
+  if parts is [only] { return pull(only, enclosing, scope, edit seen, edit supply) }
 
   middle = parts.size / 2
   left = pull_parts(connective, parts[..middle], enclosing, scope, edit seen, edit supply)

@@ -1,7 +1,7 @@
 // Replaces variables with terms.
 
 import ../proofs/accounting { is_at_hand, is_in_scope, is_new }
-import ../proofs/arguments { is_proper, is_term_in_scope }
+import ../proofs/arguments { is_term_in_scope }
 import ../proofs/filling { is_filled_in, is_term_filled_in }
 import ../proofs/instances { is_rebound }
 import ./meaning {

@@ -100,6 +100,7 @@ pub fn join(connective: Connective, take parts: List<Formula>) -> Formula {
 
   var flat = List<Formula>()
   for done, part in take parts {
+    // Splicing doesn't change what the parts so far mean together.
     invariant always_agree(:junction(connective, flat), :junction(connective, (old parts)[..done]))
     invariant if every each in old parts { not is_junction(each, connective) } {
       flat == (old parts)[..done]

@@ -8,21 +8,17 @@ import ../proofs/arguments {
   are_proper, has_proper_terms, is_enclosed, is_proper, is_ready, is_term_in_scope,
 }
 import ../proofs/choosing { Choice }
-import ../proofs/instances { avoids, image }
+import ../proofs/instances { avoids }
 import ../proofs/narrowing
 import ../proofs/replacing { is_witness_for, place_of, stands_for, stands_for_part }
 import ../proofs/witnessing { Ledger, completes, is_covered }
-import ./meaning {
-  are_equivalent, binds, has_plain_quantifiers, is_free_in, is_universal, mentions,
-}
-import ./names { Introduced, Parameter, Supply, has_parameter }
+import ./meaning { are_equivalent, has_plain_quantifiers, is_free_in, is_universal, mentions }
+import ./names { Parameter, Supply, has_parameter }
 import ./normal { normalize }
 import ./occurrences { add_leaves, free_names }
 import ./substitution { Scope, rename_apart, substitute, substitute_term }
 import ./syntax { Binder, Connective, Formula, Term, join, quantify }
-import ./witness_meaning {
-  for_all_of, is_skolem_form, is_term_of, parameters_of, takes_only_enclosing,
-}
+import ./witness_meaning { for_all_of, is_skolem_form, parameters_of, takes_only_enclosing }
 
 pub fn replace_exists(formula: Formula, edit supply: Supply) -> Formula {
   proved require every name: Text {
@@ -125,6 +121,8 @@ fn replace_parts(
     invariant every each in replaced { has_proper_terms(each, supply) }
     invariant every each in replaced { is_enclosed(each, enclosing, old supply, supply) }
     invariant ledger.follows(old ledger) and ledger.is_current(supply) and seen.has_all(old seen)
+
+    // The witnesses of later parts don't disturb what the earlier parts stand for.
     invariant replaced.size == done and every at in 0..done {
       stands_for_part(replaced[at], parts[at], start, ledger.choices)
     }
@@ -247,7 +245,7 @@ fn used_binders(prefix: [Binder], body: Formula) -> List<Binder> {
 
   var unbound = free_names(body), used = List<Binder>()
   for at, binder in reverse prefix {
-    invariant every each in used { prefix.has(each) }
+    // The binders that are kept mean what those that have been looked at do.
     invariant are_equivalent(:quantified(used.reversed(), body), :quantified(prefix[at..], body))
     invariant every name: Text {
       unbound.has(name) == is_free_in(name, :quantified(prefix[at..], body))

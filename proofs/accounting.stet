@@ -4,7 +4,7 @@ import ../logic/meaning { is_in_term, mentions, term_mentions }
 import ../logic/names { Supply }
 import ../logic/substitution { Scope }
 import ../logic/syntax { Formula }
-import ./free_names { free_is_mentioned, leaf_is_mentioned }
+import ./free_names { leaf_is_mentioned }
 import ./instances { avoids, image }
 
 // Says that filling in some other variable would bring in `name`.
@@ -57,7 +57,6 @@ pub proof fn used_is_at_hand(name: Text, formula: Formula, scope: Scope) {
   require not avoids(name, formula, scope)
   claim is_at_hand(name, formula, scope)
 
-  free_is_mentioned(name, formula)
   prove every free: Text {
     if is_in_term(name, image(free, scope)) { term_mentions(image(free, scope), name) }
   } by {

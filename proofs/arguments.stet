@@ -3,10 +3,9 @@
 import ../logic/meaning { has_term, is_outside, is_subterm, mentions }
 import ../logic/names { Introduced, Parameter, Supply }
 import ../logic/substitution { Scope }
-import ../logic/syntax { Binder, Connective, Formula, Term }
+import ../logic/syntax { Formula, Term }
 import ../logic/witness_meaning { for_all_of, is_term_of, parameters_of, takes_only_enclosing }
-import ./accounting { is_accounted_for, is_in_scope }
-import ./instances { image }
+import ./accounting { is_in_scope }
 
 // Says that a term's name is one of the caller's, or else the term is just as some row has it.
 pub spec fn is_proper(term: Term, supply: Supply) -> Bool {

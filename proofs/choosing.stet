@@ -1,16 +1,15 @@
 // Any model can be given witnesses that make each there-exists true wherever it can be.
 
 import ../logic/meaning { Call, Result, Values, World, evaluate, has_no_empty_domain, holds }
-import ../logic/meaning { is_free_in, term_mentions, value_of }
+import ../logic/meaning { is_free_in, value_of }
 import ../logic/names { Introduced, Parameter, has_parameter }
 import ../logic/substitution { Scope }
 import ../logic/syntax { Binder, Formula }
-import ../logic/witness_meaning { Model, is_call_of, is_element, is_witness, parameters_of }
+import ../logic/witness_meaning { Model, is_call_of, is_element, parameters_of }
 import ./accounting { is_at_hand, used_is_at_hand }
 import ./free_names { free_is_mentioned, same_term, same_truth }
 import ./instances { avoids, correspond, image }
-import ./models { same_answer, same_calls, same_element, same_members, same_truth_at }
-import ./narrowing { one_binder }
+import ./models { same_answer, same_element, same_truth_at }
 
 // A there-exists that got a witness: its row, its body, and how the names around it were filled in.
 pub spec data Choice { row: Introduced, body: Formula, scope: Scope }
@@ -88,11 +87,6 @@ proof fn once_is_enough(
       }
     }
   } by {
-    prove every name: Text {
-      avoids(name, choice.formula(), choice.scope)
-        or value_of(name, after) == value_of(name, first_after)
-    }
-
     prove every free: Text {
       if is_free_in(free, choice.formula()) { value_of(free, before) == value_of(free, first) }
     } by {
@@ -126,7 +120,6 @@ proof fn picking(choice: Choice, arguments: [Int], model: Model) {
       }
     }
   } by {
-    one_binder(choice.binder(), choice.body, model.world, before)
     prove every element: Int {
       if holds(choice.body, model.world, before.with_entry(choice.row.variable, element)) {
         choice.is_met_by(element, arguments, model)
@@ -203,7 +196,6 @@ proof fn stays_good(
   require choice.is_good_answer(element, arguments, model)
   claim choice.is_good_answer(element, arguments, changed)
 
-  same_members(changed, model)
   prove every before: Values {
     every after: Values {
       if choice.is_asked(arguments, changed, before, after)
@@ -231,8 +223,9 @@ proof fn stays_good(
       same_answer(name, [], [row], changed, model)
     }
 
-    prove choice.is_asked(arguments, model, before, after)
     same_truth_at(choice.formula(), before, [row], changed, model)
+
+    // The body doesn't mention the witness that changed either.
     same_truth_at(
       choice.body,
       before.with_entry(choice.row.variable, element),
@@ -255,7 +248,6 @@ proof fn making_one(choice: Choice, model: Model) {
       choice.is_good_answer(made.answer(call), call.arguments, made)
     }
   } by {
-    same_calls(call, choice.row, made, model)
     answers_with_its_pick(choice, call, model)
     picking(choice, call.arguments, model)
     stays_good(choice, made.answer(call), call.arguments, choice.row, made, model)
@@ -272,7 +264,6 @@ proof fn stays_made(choice: Choice, row: Introduced, changed: Model, model: Mode
       choice.is_good_answer(changed.answer(call), call.arguments, changed)
     }
   } by {
-    same_calls(call, choice.row, changed, model)
     stays_good(choice, model.answer(call), call.arguments, row, changed, model)
   }
 }
@@ -301,7 +292,6 @@ pub proof fn making_all(choices: [Choice], table: [Introduced], model: Model) {
     earlier = choices[..choices.size - 1]
     so_far = all_made_in(earlier, model)
     making_all(earlier, table, model)
-    same_members(so_far, model)
     changes_only_its_witness(last, so_far)
     making_one(last, so_far)
     prove every choice in earlier { choice.is_made_well(last.made_in(so_far)) } by {

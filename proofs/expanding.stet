@@ -1,14 +1,13 @@
 // The laws by which a quantifier becomes a junction over its values.
 
 import ../logic/expansion { Domains, Listing }
-import ../logic/meaning { Values, World, agree_over, always_agree, are_complete, holds }
+import ../logic/meaning { Values, World, agree_over, are_complete, holds }
 import ../logic/meaning { mentions, value_of }
 import ../logic/names { Supply }
 import ../logic/substitution { Scope }
-import ../logic/syntax { Binder, Connective, Formula, Term }
+import ../logic/syntax { Binder, Connective, Formula }
 import ./free_names { free_is_mentioned }
 import ./instances { avoids, correspond, entering, image, is_rebound, peeling }
-import ./narrowing { one_binder }
 import ./prefixes { cutting }
 
 // Says that `expanded` means what the formula does once its free names are filled in, as long as
@@ -111,22 +110,6 @@ pub proof fn one_case(
   require not prefix.is_empty(), is_rebound(inner, scope, prefix[0].name, value)
   require is_expansion(instance, :quantified(prefix[1..], body), inner, domains)
   claim is_case(instance, value, prefix, body, scope, domains)
-
-  prove every world: World {
-    every before: Values {
-      every after: Values {
-        if correspond(:quantified(prefix, body), scope, world, before, after) {
-          correspond(
-            :quantified(prefix[1..], body),
-            inner,
-            world,
-            before.with_entry(prefix[0].name, value_of(value, after)),
-            after,
-          )
-        }
-      }
-    }
-  }
 }
 
 pub proof fn all_cases(
@@ -147,7 +130,6 @@ pub proof fn all_cases(
   spec junction = Formula.junction(prefix[0].quantifier.connective, instances)
   claim is_expansion(junction, :quantified(prefix, body), scope, domains)
 
-  first = prefix[0]
   prove every world: World {
     every before: Values {
       every after: Values {
@@ -155,14 +137,6 @@ pub proof fn all_cases(
             and correspond(:quantified(prefix, body), scope, world, before, after) {
           holds(junction, world, after) == holds(:quantified(prefix, body), world, before)
         }
-      }
-    }
-  } by {
-    if are_complete(domains, world, after)
-        and correspond(:quantified(prefix, body), scope, world, before, after) {
-      prove every element: Int {
-        world.is_member(first.sort, element)
-          == any name in listed { value_of(name, after) == element }
       }
     }
   }
@@ -207,8 +181,6 @@ proof fn keeping(
       prove every element: Int {
         are_complete(listing.domains, world, after.with_entry(kept.name, element))
       }
-
-      one_binder(binder, body, world, before)
     }
   }
 }
@@ -298,6 +270,8 @@ pub proof fn only_value(
     }
   } by {
     one_case(expanded, listed[0], prefix, body, scope, next, domains)
+
+    // That one case is all the cases.
     all_cases([expanded], listed, prefix, body, scope, domains)
   }
 }

@@ -4,7 +4,6 @@ import ../logic/meaning { Values, World, binds, evaluate, holds, is_free_in, is_
 import ../logic/substitution { Scope }
 import ../logic/syntax { Binder, Formula, Term }
 import ./free_names { same_term }
-import ./narrowing { one_binder }
 import ./prefixes { cutting }
 
 // What a name becomes.

@@ -1,10 +1,10 @@
 // A formula's truth depends only on the functions that it mentions.
 
-import ../logic/meaning { Call, Values, World, evaluate, has_no_empty_domain, holds, holds_under }
+import ../logic/meaning { Call, Values, evaluate, has_no_empty_domain, holds, holds_under }
 import ../logic/meaning { is_free_in, mentions, term_mentions, value_of }
 import ../logic/names { Introduced }
 import ../logic/syntax { Binder, Formula, Term }
-import ../logic/witness_meaning { Model, is_call_of, is_element, is_witness }
+import ../logic/witness_meaning { Model, is_witness }
 import ./free_names { free_is_mentioned, same_truth }
 
 pub proof fn same_members(a: Model, b: Model) {
@@ -18,11 +18,6 @@ pub proof fn same_members(a: Model, b: Model) {
   claim has_no_empty_domain(a.world) == has_no_empty_domain(b.world)
 }
 
-pub proof fn same_calls(call: Call, row: Introduced, a: Model, b: Model) {
-  require a.has_ground_of(b)
-  claim is_call_of(call, row, a.world) == is_call_of(call, row, b.world)
-}
-
 pub proof fn same_answer(name: Text, arguments: [Int], table: [Introduced], a: Model, b: Model) {
   require a.differs_only_in(table, b), not is_witness(name, table)
   claim value_of(name, a.values) == value_of(name, b.values)
@@ -30,7 +25,6 @@ pub proof fn same_answer(name: Text, arguments: [Int], table: [Introduced], a: M
     or a.world.function(name, arguments) == b.world.function(name, arguments)
 
   prove a.answer(Call { name, arguments: [] }) == b.answer(Call { name, arguments: [] })
-  prove a.answer(Call { name, arguments }) == b.answer(Call { name, arguments })
 }
 
 pub proof fn same_element(term: Term, values: Values, table: [Introduced], a: Model, b: Model) {
@@ -46,8 +40,6 @@ pub proof fn same_element(term: Term, values: Values, table: [Introduced], a: Mo
   } by {
     same_element(each, values, table, a, b)
   }
-
-  same_answer(term.name, term.arguments.map(each => evaluate(each, a.world, values)), table, a, b)
 }
 
 pub spec fn has_no_witness(formula: Formula, table: [Introduced]) -> Bool {
@@ -100,7 +92,6 @@ proof fn same_truth_under(
   require a.differs_only_in(table, b), has_no_witness(body, table)
   claim holds_under(prefix, body, a.world, values) == holds_under(prefix, body, b.world, values)
 
-  same_members(a, b)
   if prefix.first() is some(first) {
     prove every element: Int {
       next = values.with_entry(first.name, element)

@@ -1,10 +1,10 @@
 // The laws by which one quantifier moves inward.
 
-import ../logic/meaning { Values, World, agree_in, are_equivalent, binds, has_no_empty_domain }
+import ../logic/meaning { Values, World, are_equivalent, has_no_empty_domain }
 import ../logic/meaning { holds, holds_under, is_free_in }
 import ../logic/syntax { Binder, Connective, Formula }
 import ./free_names { ignores, same_truth_under }
-import ./prefixes { cutting, same_body_at }
+import ./prefixes { same_body_at }
 
 // Says that `pushed` has the same free names as a formula under `binder`.
 pub spec fn frees_the_same(pushed: Formula, binder: Binder, formula: Formula) -> Bool {
@@ -305,10 +305,6 @@ pub proof fn keeping_if_used(
   claim are_equivalent(:quantified(kept, body), :quantified(prefix, body))
 
   equivalent_body([prefix[0]], :quantified(inner, body), :quantified(prefix[1..], body))
-  prove are_equivalent(
-    :quantified([prefix[0]], :quantified(inner, body)),
-    :quantified(prefix, body),
-  )
   if not is_free_in(prefix[0].name, :quantified(inner, body)) {
     dropping(prefix[0], :quantified(inner, body))
   }

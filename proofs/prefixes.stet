@@ -1,6 +1,6 @@
 // Lemmas about prefixes of quantifiers.
 
-import ../logic/meaning { Values, World, agree_in, always_agree, holds, holds_under }
+import ../logic/meaning { Values, World, agree_in, always_agree, holds_under }
 import ../logic/syntax { Binder, Connective, Formula }
 
 // A prefix can be cut anywhere.
@@ -126,14 +126,4 @@ pub proof fn same_parts(
 
   spec whole = Formula.junction(connective, parts)
   claim always_agree(:junction(signed, normal), if sign { whole } else { :negation(whole) })
-
-  prove every world: World {
-    every values: Values {
-      holds(:junction(signed, normal), world, values) == (holds(whole, world, values) == sign)
-    }
-  } by {
-    prove every at, part in parts {
-      holds(normal[at], world, values) == (holds(part, world, values) == sign)
-    }
-  }
 }

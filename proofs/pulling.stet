@@ -3,12 +3,12 @@
 import ../logic/meaning {
   Values, World, binds, has_no_empty_domain, holds, holds_under, is_free_in,
 }
-import ../logic/meaning { always_agree, are_equivalent }
+import ../logic/meaning { are_equivalent }
 import ../logic/substitution { Scope }
 import ../logic/syntax { Binder, Connective, Formula }
 import ./filling { is_filled_in }
 import ./filling
-import ./instances { avoids, completes, correspond, is_instance }
+import ./instances { avoids, completes, is_instance }
 import ./narrowing { combine, leaving_out, splits }
 import ./prefixes { cutting, merging }
 
@@ -61,17 +61,6 @@ pub proof fn nothing_to_pull(
   } by {
     if avoids(name, formula, scope) { filling.lacks(name, matrix, formula, scope) }
   }
-}
-
-pub proof fn only_part(
-  prefix: List<Binder>,
-  matrix: Formula,
-  connective: Connective,
-  parts: List<Formula>,
-  scope: Scope,
-) {
-  require parts.size == 1, is_pulled(prefix, matrix, parts[0], scope)
-  claim is_pulled(prefix, matrix, :junction(connective, parts), scope)
 }
 
 pub proof fn stacking(

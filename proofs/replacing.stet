@@ -1,16 +1,15 @@
 // The laws by which a there-exists gives way to its witness.
 
 import ../logic/meaning { Call, Values, always_agree, are_equivalent, evaluate }
-import ../logic/meaning { has_no_empty_domain, holds, is_free_in, is_in_term, value_of }
+import ../logic/meaning { has_no_empty_domain, holds, is_free_in, value_of }
 import ../logic/names { Introduced, Parameter, Supply, has_parameter }
 import ../logic/substitution { Scope }
 import ../logic/syntax { Binder, Connective, Formula }
 import ../logic/witness_meaning { Model, is_call_of, is_element, is_term_of, parameters_of }
 import ./choosing { Choice }
 import ./filling { gives_an_instance, is_filled_in }
-import ./instances { avoids, correspond, entering, image, is_rebound, peeling }
+import ./instances { avoids, correspond, entering, image, is_rebound }
 import ./narrowing { one_binder }
-import ./prefixes { cutting }
 
 // The two halves of the proof go together. With any witnesses of the right sorts, a result implies
 // its formula, and with witnesses that are chosen well, the formula implies the result too.
@@ -141,18 +140,6 @@ pub spec fn stands_for_part(
   }
 }
 
-proof fn all_parts(
-  connective: Connective,
-  replaced: List<Formula>,
-  parts: List<Formula>,
-  whole: Place,
-  setting: Setting,
-) {
-  require whole.formula == :junction(connective, parts), replaced.size == parts.size
-  require every at in 0..parts.size { setting.accepts_part(replaced[at], parts[at], whole) }
-  claim setting.accepts(:junction(connective, replaced), whole)
-}
-
 pub proof fn joining(
   joined: Formula,
   connective: Connective,
@@ -166,11 +153,8 @@ pub proof fn joining(
   require always_agree(joined, :junction(connective, replaced))
   claim stands_for(joined, whole, choices)
 
-  same_meaning(joined, :junction(connective, replaced), whole)
   prove every setting: Setting {
     if setting.obeys_all(choices) { setting.accepts(:junction(connective, replaced), whole) }
-  } by {
-    all_parts(connective, replaced, parts, whole, setting)
   }
 }
 
@@ -235,7 +219,6 @@ pub proof fn for_all(
     }
 
     one_binder(binder, inner.formula, world, before)
-    one_binder(kept, replaced, world, after)
   }
 }
 
@@ -280,12 +263,6 @@ pub proof fn names_with_witness(choice: Choice, inner: Place, outer: Place) {
         or has_parameter(outer.enclosing, name)
     }
   }
-
-  prove every name: Text {
-    if is_in_term(name, image(choice.row.variable, inner.scope)) {
-      name == choice.row.name or has_parameter(outer.enclosing, name)
-    }
-  }
 }
 
 pub proof fn exists(
@@ -314,18 +291,16 @@ pub proof fn exists(
     arguments = witness.arguments.map(each => evaluate(each, world, after))
     call = Call { name: row.name, arguments }
     element = model.answer(call)
-    prove every at, parameter in outer.enclosing {
-      arguments[at] == value_of(parameter.name, after)
-    }
 
     prove is_call_of(call, row, world) and evaluate(witness, world, after) == element
-    prove is_element(element, row.sort, world)
     prove choice.is_asked(arguments, model, before, after)
     prove inner.admits(after, model)
 
     chosen = before.with_entry(row.variable, element)
     prove correspond(inner.formula, inner.scope, world, chosen, after)
-    prove setting.relates(holds(replaced, world, after), holds(inner.formula, world, chosen))
+
+    // The witness is one of the elements that the there-exists tries, and the right one if it's
+    // chosen well.
     prove if setting.is_chosen_well { choice.is_met_by(element, arguments, model) }
     one_binder(choice.binder(), inner.formula, world, before)
   }

@@ -1,10 +1,10 @@
 // Skolem forms that share no witness can be used together.
 
-import ../logic/meaning { Call, has_no_empty_domain }
+import ../logic/meaning { has_no_empty_domain }
 import ../logic/names { Introduced }
 import ../logic/syntax { Formula }
-import ../logic/witness_meaning { Model, is_call_of, is_element, is_skolem_form, is_witness }
-import ./models { has_no_witness, ignores_witnesses, same_calls, same_members }
+import ../logic/witness_meaning { Model, is_skolem_form, is_witness }
+import ./models { has_no_witness, ignores_witnesses, same_members }
 
 spec fn are_apart(first: [Introduced], second: [Introduced]) -> Bool {
   every row in first { not is_witness(row.name, second) }
@@ -18,17 +18,6 @@ proof fn still_keeps_sorts(
 ) {
   require are_apart(first, second), changed.differs_only_in(second, model), model.keeps_sorts(first)
   claim changed.keeps_sorts(first)
-
-  same_members(changed, model)
-  prove every row in first {
-    every call: Call {
-      if is_call_of(call, row, changed.world) {
-        is_element(changed.answer(call), row.sort, changed.world)
-      }
-    }
-  } by {
-    same_calls(call, row, changed, model)
-  }
 }
 
 pub proof fn one_more(
@@ -48,18 +37,6 @@ pub proof fn one_more(
   spec all_formulas = Formula.junction(:all, formulas + [formula])
   claim is_skolem_form(all_forms, table + rows, all_formulas)
 
-  prove every model: Model {
-    if has_no_empty_domain(model.world)
-        and model.keeps_sorts(table + rows)
-        and model.satisfies(all_forms) {
-      model.satisfies(all_formulas)
-    }
-  } by {
-    prove model.keeps_sorts(table) and model.satisfies(:junction(:all, forms))
-    prove model.keeps_sorts(rows) and model.satisfies(form)
-    prove model.satisfies(:junction(:all, formulas)) and model.satisfies(formula)
-  }
-
   // The earlier witnesses are chosen first, and choosing the new ones doesn't disturb them.
   prove every model: Model {
     if has_no_empty_domain(model.world) and model.satisfies(all_formulas) {
@@ -67,7 +44,6 @@ pub proof fn one_more(
     }
   } by {
     is_possible = any other: Model { other.is_witnessing(table + rows, all_forms, model) }
-    prove model.satisfies(:junction(:all, formulas)) and model.satisfies(formula)
     prove every first: Model {
       if first.is_witnessing(table, :junction(:all, forms), model) { is_possible }
     } by {
@@ -78,6 +54,7 @@ pub proof fn one_more(
           second.is_witnessing(table + rows, all_forms, model)
         }
       } by {
+        // The earlier forms don't mention the new witnesses.
         ignores_witnesses(:junction(:all, forms), rows, second, first)
         still_keeps_sorts(table, rows, second, first)
       }
@@ -88,6 +65,4 @@ pub proof fn one_more(
 pub proof fn none_yet(forms: List<Formula>, table: List<Introduced>, formulas: List<Formula>) {
   require forms.is_empty(), table.is_empty(), formulas.is_empty()
   claim is_skolem_form(:junction(:all, forms), table, :junction(:all, formulas))
-
-  prove every model: Model { model.is_witnessing(table, :junction(:all, forms), model) }
 }

@@ -5,7 +5,7 @@ import ../logic/names { Introduced, Supply, has_parameter }
 import ../logic/syntax { Binder, Formula }
 import ../logic/witness_meaning { Model, is_skolem_form }
 import ./choosing { Choice, all_made_in, are_in_order, making_all }
-import ./instances { avoids, correspond, peeling }
+import ./instances { avoids, peeling }
 import ./models { ignores_witnesses, has_no_witness, same_members }
 import ./prefixes { merging }
 import ./replacing { Place, Setting, gives_witness, keeps_for_all, stands_for }
@@ -75,14 +75,6 @@ pub spec fn completes(kept: List<Binder>, rest: Place, whole: Place, choices: [C
 pub proof fn starting(kept: List<Binder>, whole: Place, choices: [Choice]) {
   require kept.is_empty()
   claim completes(kept, whole, whole, choices)
-
-  prove every replaced: Formula {
-    every setting: Setting {
-      setting.accepts(:quantified(kept, replaced), whole) == setting.accepts(replaced, whole)
-    }
-  } by {
-    replacing.same_meaning(:quantified(kept, replaced), replaced, whole)
-  }
 }
 
 // The same place, with the first binder set apart from the rest of its prefix.
@@ -131,11 +123,6 @@ pub proof fn one_more_for_all(
     replacing.for_all(binder, renamed, replaced, next, peeled(rest), setting)
     prove setting.accepts(:quantified(kept, :quantified([renamed], replaced)), whole)
     merging(kept, [renamed], replaced)
-    replacing.same_meaning(
-      :quantified(more, replaced),
-      :quantified(kept, :quantified([renamed], replaced)),
-      whole,
-    )
   }
 }
 
@@ -157,7 +144,6 @@ pub proof fn one_more_witness(
     }
   }
 
-  replacing.names_with_witness(choice, next, peeled(rest))
   peeling_a_place(rest)
   prove every setting: Setting {
     every replaced: Formula {
@@ -167,7 +153,6 @@ pub proof fn one_more_witness(
     }
   } by {
     replacing.exists(choice, replaced, next, peeled(rest), setting)
-    prove setting.obeys_all(choices)
   }
 }
 
@@ -215,12 +200,6 @@ proof fn relating(
 ) {
   require is_finished(replaced, table, top, ledger), setting.obeys_all(ledger.choices)
   claim setting.relates(setting.model.satisfies(replaced), setting.model.satisfies(top.formula))
-
-  prove setting.accepts(replaced, top)
-  prove top.admits(setting.model.values, setting.model)
-  prove correspond(
-    top.formula, top.scope, setting.model.world, setting.model.values, setting.model.values,
-  )
 }
 
 pub proof fn at_the_top(replaced: Formula, table: [Introduced], top: Place, ledger: Ledger) {
