@@ -3,16 +3,15 @@
 import ../proofs/accounting {
   is_accounted_for, is_at_hand, is_in_scope, is_new, is_scope_accounted_for,
 }
-import ../proofs/accounting
 import ../proofs/arguments {
   are_proper, has_proper_terms, is_enclosed, is_proper, is_ready, is_term_in_scope,
 }
 import ../proofs/choosing { Choice }
 import ../proofs/instances { avoids }
 import ../proofs/narrowing
-import ../proofs/replacing { is_witness_for, place_of, stands_for, stands_for_part }
-import ../proofs/witnessing { Ledger, completes, is_covered }
-import ./meaning { are_equivalent, has_plain_quantifiers, is_free_in, is_universal, mentions }
+import ../proofs/replacing { is_witness_for, place_of, stands_for_part }
+import ../proofs/witnessing { Ledger, can_begin, completes, is_covered, is_outcome }
+import ./meaning { are_equivalent, is_free_in, is_universal, mentions }
 import ./names { Parameter, Supply, has_parameter }
 import ./normal { normalize }
 import ./occurrences { add_leaves, free_names }
@@ -56,15 +55,10 @@ fn replace_within(
   edit supply: Supply,
   edit ledger: ProofOnly<Ledger>,
 ) -> Formula {
-  proved require has_plain_quantifiers(formula)
-  proved require is_ready(formula, scope, supply), are_proper(enclosing, supply)
-  proved require is_covered(place_of(formula, enclosing, scope, supply), seen),
-    ledger.is_current(supply)
-  claim is_universal(result) and supply.follows(old supply)
-  claim is_accounted_for(result, formula, scope, old supply, supply)
-  claim has_proper_terms(result, supply) and is_enclosed(result, enclosing, old supply, supply)
-  claim stands_for(result, place_of(formula, enclosing, scope, old supply), ledger.choices)
-  claim ledger.follows(old ledger) and ledger.is_current(supply) and seen.has_all(old seen)
+  spec start = place_of(formula, enclosing, scope, old supply)
+  proved require can_begin(start, seen, ledger)
+  claim is_outcome(result, start, supply, ledger)
+  claim ledger.follows(old ledger) and seen.has_all(old seen)
 
   match formula {
     :junction(connective, parts) =>
@@ -80,14 +74,14 @@ fn replace_within(
       proof replacing.trimming(
         replaced,
         place_of(:quantified(used, body), parameters, scope, old supply),
-        place_of(formula, enclosing, scope, old supply),
+        start,
         ledger.choices,
       )
       replaced
     }
     :atom(_, _) | :negation(_) | :implies(_, _) | :iff(_, _) => {
       filled = substitute(formula, scope)
-      proof replacing.nothing_to_replace(filled, place_of(formula, enclosing, scope, supply))
+      proof replacing.nothing_to_replace(filled, start)
       filled
     }
   }
@@ -103,17 +97,11 @@ fn replace_parts(
   edit ledger: ProofOnly<Ledger>,
 ) -> Formula {
   spec whole = Formula.junction(connective, parts)
-  proved require has_plain_quantifiers(whole)
-  proved require is_ready(whole, scope, supply), are_proper(enclosing, supply)
-  proved require is_covered(place_of(whole, enclosing, scope, supply), seen),
-    ledger.is_current(supply)
-  claim is_universal(result) and supply.follows(old supply)
-  claim is_accounted_for(result, whole, scope, old supply, supply)
-  claim has_proper_terms(result, supply) and is_enclosed(result, enclosing, old supply, supply)
-  claim stands_for(result, place_of(whole, enclosing, scope, old supply), ledger.choices)
-  claim ledger.follows(old ledger) and ledger.is_current(supply) and seen.has_all(old seen)
+  spec start = place_of(whole, enclosing, scope, old supply)
+  proved require can_begin(start, seen, ledger)
+  claim is_outcome(result, start, supply, ledger)
+  claim ledger.follows(old ledger) and seen.has_all(old seen)
 
-  spec start = place_of(whole, enclosing, scope, supply)
   var replaced = List<Formula>()
   for done, part in parts {
     invariant supply.follows(old supply) and every each in replaced { is_universal(each) }
@@ -149,19 +137,13 @@ fn replace_prefix(
   edit ledger: ProofOnly<Ledger>,
 ) -> Formula {
   spec whole = Formula.quantified(prefix, body)
-  proved require has_plain_quantifiers(body)
-  proved require is_ready(whole, scope, supply), are_proper(enclosing, supply)
+  spec start = place_of(whole, enclosing, scope, old supply)
+  proved require can_begin(start, seen, ledger)
   proved require every each in enclosing { is_at_hand(each.name, whole, scope) }
-  proved require is_covered(place_of(whole, enclosing, scope, supply), seen),
-    ledger.is_current(supply)
-  claim is_universal(result) and supply.follows(old supply)
-  claim is_accounted_for(result, whole, scope, old supply, supply)
-  claim has_proper_terms(result, supply) and is_enclosed(result, enclosing, old supply, supply)
-  claim stands_for(result, place_of(whole, enclosing, scope, old supply), ledger.choices)
-  claim ledger.follows(old ledger) and ledger.is_current(supply) and seen.has_all(old seen)
+  claim is_outcome(result, start, supply, ledger)
+  claim ledger.follows(old ledger) and seen.has_all(old seen)
 
   var parameters = copy enclosing, inner_scope = copy scope, kept = List<Binder>()
-  spec start = place_of(whole, enclosing, scope, supply)
   proof witnessing.starting(kept, start, ledger.choices)
   for done, binder in prefix {
     spec rest = place_of(:quantified(prefix[done..], body), parameters, inner_scope, supply)

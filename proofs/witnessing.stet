@@ -1,15 +1,17 @@
 // Follows the walk in logic/witnesses.stet, and applies the laws of replacing at each of its steps.
 
 import ../logic/meaning { Values, World, are_equivalent, has_no_empty_domain, holds }
+import ../logic/meaning { has_plain_quantifiers, is_universal }
 import ../logic/names { Introduced, Supply, has_parameter }
 import ../logic/syntax { Binder, Formula }
 import ../logic/witness_meaning { Model, is_skolem_form }
+import ./accounting { is_accounted_for }
+import ./arguments { are_proper, has_proper_terms, is_enclosed, is_ready }
 import ./choosing { Choice, all_made_in, are_in_order, making_all }
 import ./instances { avoids, peeling }
-import ./models { ignores_witnesses, has_no_witness, same_members }
+import ./models { has_no_witness, ignores_witnesses, same_members }
 import ./prefixes { merging }
 import ./replacing { Place, Setting, gives_witness, keeps_for_all, stands_for }
-import ./replacing
 
 // The there-exists that have been replaced since the supply was `opening`, in order.
 pub spec data Ledger { opening: Supply, choices: List<Choice> = [] }
@@ -58,6 +60,27 @@ pub spec fn is_covered(place: Place, seen: Set<Text>) -> Bool {
   (every each in place.enclosing { seen.has(each.name) }) and every name: Text {
     avoids(name, place.formula, place.scope) or seen.has(name) or place.supply.issued.has(name)
   }
+}
+
+// What each call of the walk needs.
+pub spec fn can_begin(place: Place, seen: Set<Text>, ledger: Ledger) -> Bool {
+  has_plain_quantifiers(place.formula)
+    and is_ready(place.formula, place.scope, place.supply)
+    and are_proper(place.enclosing, place.supply)
+    and is_covered(place, seen)
+    and ledger.is_current(place.supply)
+}
+
+// What each call of the walk gives: a formula with no there-exists, whose new names are in the
+// table, whose witnesses take just enclosing variables, and which stands for the one at `start`.
+pub spec fn is_outcome(replaced: Formula, start: Place, supply: Supply, ledger: Ledger) -> Bool {
+  supply.follows(start.supply)
+    and ledger.is_current(supply)
+    and is_universal(replaced)
+    and is_accounted_for(replaced, start.formula, start.scope, start.supply, supply)
+    and has_proper_terms(replaced, supply)
+    and is_enclosed(replaced, start.enclosing, start.supply, supply)
+    and stands_for(replaced, start, ledger.choices)
 }
 
 // Says that putting `kept` in front turns what stands for `rest` into what stands for `whole`.
