@@ -252,6 +252,8 @@ pub fn expand_listed(formula: Formula, domains: Domains, reserved: [Text] = []) 
 // Lists each name of a predicate, a function, a constant, a variable or a sort in a formula. Pass
 // these as `reserved` when you rewrite another formula that will be used beside it.
 pub fn names_in(formula: Formula) -> List<Text> {
+  claim every name: Text { result.has(name) == mentions(formula, name) }
+
   var found = Set<Text>()
   occurrences.add_names(edit found, formula)
   found.keys()

@@ -20,6 +20,11 @@ test "the rest of the formula keeps its shape" {
     == "a <-> not ((p(o1) -> q(f(o1))) and (p(o2) -> q(f(o2))))"
 }
 
+test "values keep their order and their repeats, and nothing is simplified" {
+  twice: Domains = Map.of_pairs([("", ["bo", "ann", "bo"])])
+  expect "{expand(parse("exists x. x = bo"), twice).formula}" == "bo = bo or ann = bo or bo = bo"
+}
+
 test "over one value, a variable just becomes it, and still shadows or is shadowed" {
   one: Domains = Map.of_pairs([("One", ["a"]), ("Two", ["b", "c"])])
   formula = parse("forall x: One, a: T, y: One, y: T, z: Two, x: T, w: One. r(x, y, z, w, a)")

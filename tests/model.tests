@@ -158,6 +158,13 @@ pub fn is_free(name: Str, formula: Formula) -> Bool {
   }
 }
 
+// Says whether a formula has no implications, and negates only atoms.
+pub fn is_in_normal_form(formula: Formula) -> Bool {
+  subformulas(formula).all(each => {
+    if each is :negation(inner) { inner is :atom(_, _) } else { each is not :implies(_, _) }
+  })
+}
+
 // Says whether each row comes from a quantifier of the input, and each renamed variable is bound in
 // the result with that quantifier's sort.
 pub fn are_rows_traceable(rewrite: Rewrite, input: Formula) -> Bool {

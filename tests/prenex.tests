@@ -35,6 +35,15 @@ test "a quantifier inside an iff comes out as both kinds" {
     == "exists x_2. forall x. (not a or p(x)) and (a or not p(x_2))"
 }
 
+test "a quantifier that binds nothing is kept" {
+  expect pulled("a and forall x. exists y. p(y)") == "forall x. exists y. a and p(y)"
+}
+
+test "a there-exists comes first, even if a for-all there would save an alternation" {
+  expect pulled("(forall x. exists y. r(x, y)) and exists z. p(z)")
+    == "exists z. forall x. exists y. r(x, y) and p(z)"
+}
+
 test "prefixes are merged kind by kind" {
   expect pulled("(forall a. exists b. r(a, b)) and (forall c. exists d. r(c, d))")
     == "forall a, c. exists b, d. r(a, b) and r(c, d)"
@@ -94,6 +103,7 @@ test "the prefix is complete and tidy, and captures nothing" (seed: u64) {
     expect alternations(rewrite.formula, :exists, true) == alternations(formula, :exists, true)
     expect model.is_table_right(rewrite, model.names(formula))
     expect model.are_rows_traceable(rewrite, formula)
+    expect model.is_in_normal_form(rewrite.formula)
     for name in model.names(rewrite.formula).union(model.names(formula)) {
       expect model.is_free(name, rewrite.formula) == model.is_free(name, formula)
     }

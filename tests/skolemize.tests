@@ -164,6 +164,7 @@ test "witnesses are fresh, are in the table, and take only enclosing variables" 
     check_witnesses(rewrite.formula, rewrite.introduced, [])
     expect model.is_table_right(rewrite, model.names(formula))
     expect model.are_rows_traceable(rewrite, formula)
+    expect model.is_in_normal_form(rewrite.formula)
     for name in model.names(formula) {
       expect model.is_free(name, rewrite.formula) == model.is_free(name, formula)
     }
