@@ -4,6 +4,7 @@
 - **Is an expansion "equivalent"?** Only where the listed values are all that there are. Elsewhere it doesn't even keep satisfiability. The spec names two guarantees, and either would overstate this one, so an expansion states a third: `equivalent_over_listed_values`.
 - **May a list of values be empty?** The spec promises nothing about moving quantifiers over an empty domain. Expanding over one has an exact answer, and a database may well have no orders, so it's allowed: a for-all becomes `true` and a there-exists `false`.
 - **What's a free variable?** There are none. A name that no quantifier binds is a constant, so a witness never takes it as an argument. A caller who means "for all" has to say so.
+- **Should `parse` read back any result, with no argument?** `miniscope` can nest a flat text as deep as it has variables, so no fixed limit would do, and with none, hostile text could overflow the stack. The limit stays at 1,000 levels, and a caller raises it with `max_nesting`.
 
 ## Rules that must always hold
 1. Moving a quantifier, outward or inward, never changes whether my formula is true, as long as no domain is empty.
@@ -21,5 +22,6 @@
 - `skolemize` leaves each for-all where it stands, and renames it if another variable or a constant has its name.
 - A witness's arguments are in the order of their quantifiers, outermost first.
 - An expansion follows the order of the list, and repeats a value that's listed twice. It simplifies nothing: `ann = bo` stays, since two names may stand for one element.
+- `max_nesting` counts a term's levels apart from those of the formula around it.
 - `=` is a predicate like any other. Nothing checks the sorts or the number of a predicate's arguments.
 - `expand_listed` renames a variable that it keeps if any listed value has its name, and each copy of that quantifier gets its own row in the table.
