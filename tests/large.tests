@@ -48,3 +48,10 @@ test "a chain of iffs with no quantifier inside isn't split" {
   expect prenex(formula).formula == formula and skolemize(formula).formula == formula
   expect miniscope(formula).formula == formula
 }
+
+test "an empty list spares the work of the lists before it" {
+  thousand = List.filled_by(1000, at => "v{at}")
+  domains: Domains = Map.of_pairs([("Order", thousand), ("Person", thousand), ("Robot", [])])
+  formula = parse("forall o: Order, a, b: Person, r: Robot. helps(r, a, b, o)")
+  expect "{expand(formula, domains).formula}" == "true"
+}
