@@ -1,4 +1,5 @@
 import quantifiers { Domains, Introduced, Rewrite, UnlistedSort, expand, expand_listed, parse }
+import quantifiers { Binder, Formula, Quantifier }
 import ./model { World }
 import ./samples
 
@@ -110,5 +111,31 @@ test "an expansion is true in just the same worlds, even with an empty sort" (se
         }
       }
     }
+  }
+}
+
+// Puts a quantifier around a formula for each bit of `layout`. Where the bit is set, a junction
+// keeps the quantifier out of the prefix that follows it.
+fn under_64(quantifier: Quantifier, layout: u64, take body: Formula) -> Formula {
+  var formula = body, prefix = List<Binder>()
+  for at in 0..64 {
+    prefix.push(Binder { quantifier, name: samples.names[at % samples.names.size] })
+    if ((layout >> at) & 1) == 1 {
+      formula = :junction(quantifier.connective, [:quantified(replace(edit prefix, []), formula)])
+    }
+  }
+
+  :quantified(prefix, formula)
+}
+
+// This could never finish if it went through all 2^64 combinations.
+test "copies that leave nothing in the result take no time" (seed: u64, layout: u64) {
+  (world, domains) = with_listed_values(World { seed, plain_size: 2, sorted_size: 0 }, ["", "S"])
+  for body in samples.formulas(seed, 20, 4) {
+    once = expand(body, domains).formula
+    if once is not :junction(_, []) { continue }
+
+    quantifier: Quantifier = if world.satisfies(body) { :for_all } else { :exists }
+    expect expand(under_64(quantifier, layout, body), domains).formula == once
   }
 }
