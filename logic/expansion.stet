@@ -150,6 +150,13 @@ fn Listing.expand_prefix(
     prove is_rebound(inner_scope, scope, first.name, value)
     instance = @expand_prefix(prefix[1..], body, inner_scope, edit supply)
     proof expanding.one_case(instance, value, prefix, body, scope, inner_scope, @domains)
+
+    // If this copy adds nothing to the junction, as when a later list is empty, nor will any other.
+    if instance is :junction(connective, []) and connective == first.quantifier.connective {
+      proof expanding.no_case_differs(instance, value, prefix, body, scope, @domains)
+      return instance
+    }
+
     instances.push(instance)
   }
 

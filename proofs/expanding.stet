@@ -2,7 +2,7 @@
 
 import ../logic/expansion { Domains, Listing }
 import ../logic/meaning { Values, World, agree_over, are_complete, holds }
-import ../logic/meaning { mentions, value_of }
+import ../logic/meaning { is_blank, mentions, value_of }
 import ../logic/names { Supply }
 import ../logic/substitution { Scope }
 import ../logic/syntax { Binder, Connective, Formula }
@@ -11,7 +11,7 @@ import ./instances { avoids, correspond, entering, image, is_rebound, peeling }
 import ./prefixes { cutting }
 
 // Says that `expanded` means what the formula does once its free names are filled in, as long as
-// the lists are complete.
+// the lists are complete. If it's blank, it does so whatever those names stand for.
 pub spec fn is_expansion(
   expanded: Formula,
   formula: Formula,
@@ -22,7 +22,7 @@ pub spec fn is_expansion(
     every before: Values {
       every after: Values {
         if are_complete(domains, world, after)
-            and correspond(formula, scope, world, before, after) {
+            and (is_blank(expanded) or correspond(formula, scope, world, before, after)) {
           holds(expanded, world, after) == holds(formula, world, before)
         }
       }
@@ -82,20 +82,23 @@ pub spec fn is_case(
   domains: Domains,
 ) -> Bool {
   opaque
-  not prefix.is_empty() and every world: World {
-    every before: Values {
-      every after: Values {
-        if are_complete(domains, world, after)
-            and correspond(:quantified(prefix, body), scope, world, before, after) {
-          holds(instance, world, after) == holds(
-            :quantified(prefix[1..], body),
-            world,
-            before.with_entry(prefix[0].name, value_of(value, after)),
-          )
+  not prefix.is_empty()
+    and (not is_blank(instance)
+      or is_expansion(instance, :quantified(prefix[1..], body), scope, domains))
+    and every world: World {
+      every before: Values {
+        every after: Values {
+          if are_complete(domains, world, after)
+              and correspond(:quantified(prefix, body), scope, world, before, after) {
+            holds(instance, world, after) == holds(
+              :quantified(prefix[1..], body),
+              world,
+              before.with_entry(prefix[0].name, value_of(value, after)),
+            )
+          }
         }
       }
     }
-  }
 }
 
 pub proof fn one_case(
@@ -134,12 +137,49 @@ pub proof fn all_cases(
     every before: Values {
       every after: Values {
         if are_complete(domains, world, after)
-            and correspond(:quantified(prefix, body), scope, world, before, after) {
+            and (is_blank(junction)
+              or correspond(:quantified(prefix, body), scope, world, before, after)) {
           holds(junction, world, after) == holds(:quantified(prefix, body), world, before)
         }
       }
     }
+  } by {
+    if is_blank(junction) and are_complete(domains, world, after) {
+      prove every instance in instances {
+        every element: Int {
+          holds(instance, world, after) == holds(
+            :quantified(prefix[1..], body),
+            world,
+            before.with_entry(prefix[0].name, element),
+          )
+        }
+      }
+
+      if listed.first() is some(first) {
+        prove world.is_member(prefix[0].sort, value_of(first, after))
+        prove holds(junction, world, after) == holds(instances[0], world, after)
+      }
+
+      prove holds(junction, world, after) == holds(:quantified(prefix, body), world, before)
+    } else if are_complete(domains, world, after)
+        and correspond(:quantified(prefix, body), scope, world, before, after) {
+      prove holds(junction, world, after) == holds(:quantified(prefix, body), world, before)
+    }
   }
+}
+
+// A blank instance doesn't depend on its value, so it stands for them all.
+pub proof fn no_case_differs(
+  instance: Formula,
+  value: Text,
+  prefix: List<Binder>,
+  body: Formula,
+  scope: Scope,
+  domains: Domains,
+) {
+  require is_blank(instance), is_case(instance, value, prefix, body, scope, domains)
+  require not prefix.is_empty(), domains.get(prefix[0].sort) is some(listed) and listed.has(value)
+  claim is_expansion(instance, :quantified(prefix, body), scope, domains)
 }
 
 proof fn keeping(
