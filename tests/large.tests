@@ -55,3 +55,10 @@ test "an empty list spares the work of the lists before it" {
   formula = parse("forall o: Order, a, b: Person, r: Robot. helps(r, a, b, o)")
   expect "{expand(formula, domains).formula}" == "true"
 }
+
+test "four thousand variables are pushed six hundred levels in" {
+  listed = variables(4000, at => "x{at}")
+  (opening, closing) = ("a and (b or ".repeat(300), ")".repeat(300))
+  expect miniscope(parse("forall {listed}. {opening}p({listed}){closing}")).formula
+    == parse("{opening}(forall {listed}. p({listed})){closing}")
+}
