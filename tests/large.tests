@@ -1,5 +1,7 @@
 import quantifiers { Domains, all_of, expand, expand_listed, miniscope, parse, prenex }
-import quantifiers { for_all, skolemize, skolemize_all }
+import quantifiers { atom, for_all, skolemize, skolemize_all, term }
+import quantifiers { Binder, Connective, Formula, Quantifier }
+import random
 
 test "ten thousand rules that share their variables' names" {
   rules = List.filled(10_000, parse("forall x. exists y. r(x, y)"))
@@ -61,4 +63,32 @@ test "four thousand variables are pushed six hundred levels in" {
   (opening, closing) = ("a and (b or ".repeat(300), ")".repeat(300))
   expect miniscope(parse("forall {listed}. {opening}p({listed}){closing}")).formula
     == parse("{opening}(forall {listed}. p({listed})){closing}")
+}
+
+// Buries a formula under 600 junctions, which a quantifier of this kind can get through. The seed
+// picks its place in each, and which of them have a quantifier of their own that has to be passed.
+fn buried(take core: Formula, quantifier: Quantifier, seed: u64) -> Formula {
+  other: Connective = if quantifier == :for_all { :any } else { :all }
+  var rng = random.new(seed), formula = core
+  for _ in 0..300 {
+    for connective in [quantifier.connective, other] {
+      var parts = List.filled(1 + rng.below(2), atom("q", [term("w")]))
+      parts.insert(rng.below(parts.size + 1), formula)
+      formula = :junction(connective, parts)
+    }
+
+    if rng.below(2) == 0 {
+      formula = :quantified([Binder { quantifier, name: "w" }], formula)
+    }
+  }
+
+  formula
+}
+
+// This runs out of steps if the scope is walked again at each level.
+test "a variable costs one walk, whatever route it takes in" (quantifier: Quantifier, seed: u64) {
+  prefix = List.filled_by(4000, at => Binder { quantifier, name: "x{at}" })
+  core = atom("p", prefix.map(binder => term(binder.name)))
+  expect miniscope(:quantified(prefix, buried(core, quantifier, seed))).formula
+    == buried(:quantified(prefix, core), quantifier, seed)
 }
