@@ -6,7 +6,7 @@ import ./meaning {
   adds_no_name, are_equivalent, can_move, is_free_in, is_junction, is_narrow, is_normal,
 }
 import ./normal { normalize }
-import ./occurrences { is_free }
+import ./occurrences { Uses, has_uses, uses_of }
 import ./syntax { Binder, Connective, Formula, join, quantify }
 
 pub fn push_in(formula: Formula) -> Formula {
@@ -43,7 +43,7 @@ fn narrow(formula: Formula) -> Formula {
           prove prefix[at..] == [binder] + prefix[at + 1..]
         }
 
-        narrowed = push(binder, narrowed)
+        narrowed = push(binder, uses_of(binder.name, narrowed), narrowed)
       }
 
       narrowed
@@ -52,10 +52,11 @@ fn narrow(formula: Formula) -> Formula {
   }
 }
 
-// Quantifies a formula whose own quantifiers are already as far in as they go.
+// Quantifies a formula whose own quantifiers are already as far in as they go. The variable's uses
+// are found once, since a search at each level would take cubic time.
 // allow(may-not-terminate): Each call is on a smaller formula, since a bystander is left out.
-fn push(binder: Binder, take formula: Formula) -> Formula {
-  proved require is_narrow(formula)
+fn push(binder: Binder, uses: Uses, take formula: Formula) -> Formula {
+  proved require is_narrow(formula), has_uses(formula, binder.name, uses)
   claim is_narrow(result) and frees_the_same(result, binder, old formula)
   claim if result is :junction(connective, _) {
     is_junction(old formula, connective) and can_move(binder, [], old formula)
@@ -70,7 +71,7 @@ fn push(binder: Binder, take formula: Formula) -> Formula {
   claim are_equivalent(result, :quantified([binder], old formula))
   claim adds_no_name(result, :quantified([binder], old formula))
 
-  if not is_free(binder.name, formula) {
+  if uses is :unused {
     // Over an empty domain, even a quantifier that binds nothing would matter.
     proof narrowing.dropping(binder, formula)
     return formula
@@ -87,18 +88,18 @@ fn push(binder: Binder, take formula: Formula) -> Formula {
             and frees_the_same(pushed[at], binder, all[at])
         }
 
-        pushed.push(push(binder, part))
+        pushed.push(push(binder, uses.in_part(done), part))
       }
 
       proof narrowing.distributing(binder, all, pushed)
       :junction(connective, pushed)
     }
-    :junction(connective, parts) if has_bystander(binder, parts) => {
-      push_past_bystanders(binder, connective, parts)
+    :junction(connective, parts) if has_bystander(uses, parts) => {
+      push_past_bystanders(binder, uses, connective, parts)
     }
-    :quantified(prefix, body) if is_worth_passing(binder, prefix, body) => {
+    :quantified(prefix, body) if is_worth_passing(binder, uses, prefix, body) => {
       spec original = body
-      pushed = push(binder, body)
+      pushed = push(binder, uses, body)
       proof narrowing.passing(binder, prefix, original, pushed)
       :quantified(prefix, pushed)
     }
@@ -107,20 +108,27 @@ fn push(binder: Binder, take formula: Formula) -> Formula {
 }
 
 // A bystander is a part that doesn't use the variable.
-fn has_bystander(binder: Binder, parts: [Formula]) -> Bool {
-  parts.any(part => not is_free(binder.name, part))
+fn has_bystander(uses: Uses, parts: [Formula]) -> Bool {
+  claim result == any at in 0..parts.size { uses.in_part(at) is :unused }
+
+  for at in 0..parts.size {
+    if uses.in_part(at) is :unused { return true }
+  }
+
+  false
 }
 
 // Quantifiers of one kind can swap places, but only do if that lets the outer one go further.
-fn is_worth_passing(binder: Binder, prefix: [Binder], body: Formula) -> Bool {
+fn is_worth_passing(binder: Binder, uses: Uses, prefix: [Binder], body: Formula) -> Bool {
   prefix.all(inner => inner.quantifier == binder.quantifier)
     and body is :junction(_, parts)
-    and has_bystander(binder, parts)
+    and has_bystander(uses, parts)
 }
 
 // Gathers the parts that use the variable under its quantifier, where the first of them stood.
 fn push_past_bystanders(
   binder: Binder,
+  uses: Uses,
   connective: Connective,
   take parts: List<Formula>,
 ) -> Formula {
@@ -128,6 +136,7 @@ fn push_past_bystanders(
   proved require is_narrow(whole),
     is_free_in(binder.name, whole),
     connective != binder.quantifier.connective
+  proved require has_uses(whole, binder.name, uses)
   proved require any part in parts { not is_free_in(binder.name, part) }
   claim is_narrow(result) and frees_the_same(result, binder, whole)
   claim keeps_spread(result, binder, connective, old parts)
@@ -136,8 +145,14 @@ fn push_past_bystanders(
 
   spec all = parts
   var users = List<Formula>(), before = List<Formula>(), after = List<Formula>()
-  for part in take parts {
-    if is_free(binder.name, part) {
+  for at, part in take parts {
+    invariant if users.is_empty() {
+      before.size == at
+    } else {
+      before.size < at and users[0] == all[before.size]
+    }
+
+    if uses.in_part(at) is :used(_) {
       users.push(part)
     } else if users.is_empty() {
       before.push(part)
@@ -149,9 +164,16 @@ fn push_past_bystanders(
   spec grouped = users
   spec leading = before
   spec trailing = after
-  scope = join(connective, users)
-  proof prefixes.same_body([binder], scope, :junction(connective, grouped))
-  gathered = push(binder, scope)
+  proof if grouped is [only] {
+    prefixes.same_body([binder], only, :junction(connective, grouped))
+  }
+
+  gathered: Formula = if users.size == 1 {
+    push(binder, uses.in_part(before.size), users.remove(0))
+  } else {
+    :quantified([binder], :junction(connective, users))
+  }
+
   spec middle = gathered
   rebuilt = before + [gathered] + after
   proof narrowing.gathering(binder, connective, all, leading, grouped, trailing, middle, rebuilt)

@@ -86,7 +86,8 @@ fn buried(take core: Formula, quantifier: Quantifier, seed: u64) -> Formula {
 }
 
 // This runs out of steps if the scope is walked again at each level.
-test "a variable costs one walk, whatever route it takes in" (quantifier: Quantifier, seed: u64) {
+test "a variable costs one walk, whatever route it takes in" {
+  (quantifier, seed) = (each(Quantifier.all), u64(each(0..4)))
   prefix = List.filled_by(4000, at => Binder { quantifier, name: "x{at}" })
   core = atom("p", prefix.map(binder => term(binder.name)))
   expect miniscope(:quantified(prefix, buried(core, quantifier, seed))).formula
