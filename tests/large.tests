@@ -93,3 +93,10 @@ test "a variable costs one walk, whatever route it takes in" {
   expect miniscope(:quantified(prefix, buried(core, quantifier, seed))).formula
     == buried(:quantified(prefix, core), quantifier, seed)
 }
+
+test "thirty thousand rules about as many things that exist" {
+  rules = List.filled_by(30_000, at => "(forall y. r(c{at}, y))").join(" and ")
+  rewrite = skolemize(parse("exists {variables(30_000, at => "c{at}")}. {rules}"))
+  expect rewrite.formula is :junction(:all, parts)
+    and "{parts[29_999]}" == "forall y_30000. r(sk_c29999, y_30000)"
+}
