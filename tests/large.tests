@@ -2,6 +2,7 @@ import quantifiers { Domains, all_of, expand, expand_listed, miniscope, parse, p
 import quantifiers { atom, for_all, skolemize, skolemize_all, term }
 import quantifiers { Binder, Connective, Formula, Quantifier }
 import random
+import ./model
 
 test "ten thousand rules that share their variables' names" {
   rules = List.filled(10_000, parse("forall x. exists y. r(x, y)"))
@@ -99,4 +100,26 @@ test "thirty thousand rules about as many things that exist" {
   rewrite = skolemize(parse("exists {variables(30_000, at => "c{at}")}. {rules}"))
   expect rewrite.formula is :junction(:all, parts)
     and "{parts[29_999]}" == "forall y_30000. r(sk_c29999, y_30000)"
+}
+
+// Lists the first argument of each `r`, in order.
+fn subjects(formula: Formula) -> List<Text> {
+  model.subformulas(formula).filter_map(each => {
+    if each is :atom("r", [first, _]) { first.name } else { none }
+  })
+}
+
+// Each rewrite replaces every x: prenex since a constant has its name, and the others since it's a
+// there-exists over one value. This runs out of time if each prefix then pays for all of them.
+test "a prefix costs no more for the variables that were replaced around it" {
+  (count, inner) = (40_000, each("forall y: One", "exists y: One", "forall y: Two", "exists y"))
+  listed = variables(count, at => "x{at}")
+  rules = List.filled_by(count, at => "({inner}. r(x{at}, y))").join(" and ")
+  formula = parse("p({listed}) and exists {listed}: One. {rules}")
+  expect subjects(prenex(formula).formula) == List.filled_by(count, at => "x{at}_2")
+  expect subjects(skolemize(formula).formula) == List.filled_by(count, at => "sk_x{at}")
+
+  domains: Domains = Map.of_pairs([("One", ["a"]), ("Two", ["b", "c"])])
+  expect subjects(expand_listed(formula, domains).formula)
+    == List.filled(if inner.ends_with("Two") { 2 * count } else { count }, "a")
 }
