@@ -7,7 +7,8 @@ import ../proofs/instances { is_rebound }
 import ./meaning { agree_over, is_all_listed, is_none_listed, is_quantifier_free }
 import ./meaning { is_value, mentions }
 import ./names { Supply }
-import ./substitution { Scope, rebind, substitute }
+import ./scope { Scope }
+import ./substitution { rebind, substitute }
 import ./syntax { Binder, Connective, Formula, Term, join, quantify }
 
 // The names of the constants that make up each sort.
@@ -133,7 +134,7 @@ fn Listing.expand_prefix(
   for done, value in values {
     invariant instances.size == done and supply.follows(old supply)
     invariant every other: Text {
-      other == first.name or inner_scope.get(other) == scope.get(other)
+      other == first.name or inner_scope.entry(other) == scope.entry(other)
     }
 
     // Each instance is the rest of the formula, with the variable set to one value.
@@ -146,7 +147,7 @@ fn Listing.expand_prefix(
       @accounts_for(instance, :quantified(prefix, body), scope, old supply, supply)
     }
 
-    inner_scope[first.name] = Term { name: value }
+    inner_scope.put(first.name, Term { name: value })
     prove is_rebound(inner_scope, scope, first.name, value)
     instance = @expand_prefix(prefix[1..], body, inner_scope, edit supply)
     proof expanding.one_case(instance, value, prefix, body, scope, inner_scope, @domains)
@@ -171,7 +172,7 @@ fn Listing.is_unbranching(self, binder: Binder) -> Bool {
 }
 
 // Takes all the quantifiers before the first that branches. It's a loop, since a prefix may have
-// thousands of them, and a call for each would keep its own copy of the scope.
+// thousands of them, and a call for each would go that deep into the stack.
 fn Listing.expand_unbranching(
   self,
   prefix: [Binder],

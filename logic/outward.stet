@@ -7,7 +7,8 @@ import ./meaning { are_equivalent, has_plain_quantifiers, is_prenex, is_quantifi
 import ./names { Supply }
 import ./normal { normalize }
 import ./occurrences { free_names }
-import ./substitution { Scope, rename_apart, substitute }
+import ./scope { Scope }
+import ./substitution { rename_apart, substitute }
 import ./syntax { Binder, Connective, Formula, Quantifier, join, quantify }
 
 pub fn pull_out(formula: Formula, edit supply: Supply) -> Formula {

@@ -8,11 +8,10 @@ import ./meaning {
   has_plain_quantifiers, has_term, is_quantifier_free, is_subterm, mentions, term_mentions,
 }
 import ./names { Supply }
+import ./scope { Scope }
 import ./syntax { Binder, Formula, Term }
 
-// What each variable in scope is to become. A name that's absent stays as it is.
-pub type Scope = Map<Text, Term>
-
+// A name that isn't in the scope stays as it is.
 pub fn substitute_term(term: Term, scope: Scope) -> Term {
   claim is_term_filled_in(result, term, scope)
   claim every name: Text {
@@ -64,10 +63,8 @@ pub fn rebind(edit scope: Scope, variable: Str, new_name: Str) {
     if is_in_scope(name, scope) { is_in_scope(name, old scope) or name == new_name }
   }
 
-  if new_name == variable {
-    _ = scope.swap_remove(variable)
-  } else {
-    scope[variable] = Term { name: new_name }
+  if new_name != variable or scope.get(variable) is not none {
+    scope.put(variable, Term { name: new_name })
   }
 }
 

@@ -15,7 +15,8 @@ import ./meaning { are_equivalent, is_free_in, is_universal, mentions }
 import ./names { Parameter, Supply, has_parameter }
 import ./normal { normalize }
 import ./occurrences { add_leaves, free_names }
-import ./substitution { Scope, rename_apart, substitute, substitute_term }
+import ./scope { Scope }
+import ./substitution { rename_apart, substitute, substitute_term }
 import ./syntax { Binder, Connective, Formula, Term, join, quantify }
 import ./witness_meaning { for_all_of, is_skolem_form, parameters_of, takes_only_enclosing }
 
@@ -268,8 +269,8 @@ fn give_witness(binder: Binder, parameters: [Parameter], edit scope: Scope, edit
     }
   }
 
-  scope[binder.name] = Term {
+  scope.put(binder.name, Term {
     name: supply.introduce(binder.name, binder.sort, :witness(copy parameters)),
     arguments: parameters.map(parameter => Term { name: parameter.name }),
-  }
+  })
 }

@@ -2,7 +2,7 @@
 
 import ../logic/meaning { is_in_term, mentions, term_mentions }
 import ../logic/names { Supply }
-import ../logic/substitution { Scope }
+import ../logic/scope { Scope }
 import ../logic/syntax { Formula }
 import ./free_names { leaf_is_mentioned }
 import ./instances { avoids, image }

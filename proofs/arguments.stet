@@ -2,7 +2,7 @@
 
 import ../logic/meaning { has_term, is_outside, is_subterm, mentions }
 import ../logic/names { Introduced, Parameter, Supply }
-import ../logic/substitution { Scope }
+import ../logic/scope { Scope }
 import ../logic/syntax { Formula, Term }
 import ../logic/witness_meaning { for_all_of, is_term_of, parameters_of, takes_only_enclosing }
 import ./accounting { is_in_scope }
@@ -21,7 +21,7 @@ pub spec fn has_proper_terms(formula: Formula, supply: Supply) -> Bool {
 // Says that filling in some variable would bring in `term`.
 pub spec fn is_term_in_scope(term: Term, scope: Scope) -> Bool {
   any variable: Text {
-    scope.get(variable) is some(filled) and is_subterm(term, filled)
+    scope.entry(variable) is some(filled) and is_subterm(term, filled)
   }
 }
 

@@ -3,7 +3,7 @@
 import ../logic/meaning { Call, Result, Values, World, evaluate, has_no_empty_domain, holds }
 import ../logic/meaning { is_free_in, value_of }
 import ../logic/names { Introduced, Parameter, has_parameter }
-import ../logic/substitution { Scope }
+import ../logic/scope { Scope }
 import ../logic/syntax { Binder, Formula }
 import ../logic/witness_meaning { Model, is_call_of, is_element, parameters_of }
 import ./accounting { is_at_hand, used_is_at_hand }

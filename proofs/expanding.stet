@@ -4,7 +4,7 @@ import ../logic/expansion { Domains, Listing }
 import ../logic/meaning { Values, World, agree_over, are_complete, holds }
 import ../logic/meaning { is_blank, mentions, value_of }
 import ../logic/names { Supply }
-import ../logic/substitution { Scope }
+import ../logic/scope { Scope }
 import ../logic/syntax { Binder, Connective, Formula }
 import ./free_names { free_is_mentioned }
 import ./instances { avoids, correspond, entering, image, is_rebound, peeling }

@@ -1,7 +1,7 @@
 // Filling in the names of a formula that has no quantifiers gives an instance of it.
 
 import ../logic/meaning { Values, World, evaluate, holds, is_free_in, is_in_term, value_of }
-import ../logic/substitution { Scope }
+import ../logic/scope { Scope }
 import ../logic/syntax { Formula, Term }
 import ./instances { avoids, correspond, image, is_instance }
 

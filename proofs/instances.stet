@@ -1,13 +1,13 @@
 // What it means to fill in a formula's variables without capturing any.
 
 import ../logic/meaning { Values, World, binds, evaluate, holds, is_free_in, is_in_term, value_of }
-import ../logic/substitution { Scope }
+import ../logic/scope { Scope }
 import ../logic/syntax { Binder, Formula, Term }
 import ./free_names { same_term }
 import ./prefixes { cutting }
 
 // What a name becomes.
-pub spec fn image(name: Text, scope: Scope) -> Term { scope.get(name) else Term { name } }
+pub spec fn image(name: Text, scope: Scope) -> Term { scope.entry(name) else Term { name } }
 
 // Says that `inner` is `outer`, but for a variable that now has a new name.
 pub spec fn is_rebound(inner: Scope, outer: Scope, variable: Text, new_name: Text) -> Bool {

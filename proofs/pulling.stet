@@ -4,7 +4,7 @@ import ../logic/meaning {
   Values, World, binds, has_no_empty_domain, holds, holds_under, is_free_in,
 }
 import ../logic/meaning { are_equivalent }
-import ../logic/substitution { Scope }
+import ../logic/scope { Scope }
 import ../logic/syntax { Binder, Connective, Formula }
 import ./filling { is_filled_in }
 import ./filling

@@ -3,7 +3,7 @@
 import ../logic/meaning { Call, Values, always_agree, are_equivalent, evaluate }
 import ../logic/meaning { has_no_empty_domain, holds, is_free_in, value_of }
 import ../logic/names { Introduced, Parameter, Supply, has_parameter }
-import ../logic/substitution { Scope }
+import ../logic/scope { Scope }
 import ../logic/syntax { Binder, Connective, Formula }
 import ../logic/witness_meaning { Model, is_call_of, is_element, is_term_of, parameters_of }
 import ./choosing { Choice }
