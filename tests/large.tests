@@ -123,3 +123,10 @@ test "a prefix costs no more for the variables that were replaced around it" {
   expect subjects(expand_listed(formula, domains).formula)
     == List.filled(if inner.ends_with("Two") { 2 * count } else { count }, "a")
 }
+
+test "four hundred nested quantifiers around ten thousand constants" {
+  constants = variables(10_000, at => "c{at}")
+  formula = parse("exists y. p(y) and ".repeat(400) + "q({constants})")
+  expect skolemize(formula).formula is :junction(:all, parts)
+    and parts[399..] == [parse("p(sk_y_400)"), parse("q({constants})")]
+}
