@@ -130,3 +130,14 @@ test "four hundred nested quantifiers around ten thousand constants" {
   expect skolemize(formula).formula is :junction(:all, parts)
     and parts[399..] == [parse("p(sk_y_400)"), parse("q({constants})")]
 }
+
+// This runs out of steps if any rewrite takes cubic time in the nesting and the number of names.
+test "each rewrite carries many names out through many quantifiers" {
+  core = parse("q({variables(10_000, at => "c{at}")})")
+  level = "{each("forall", "exists")} y. p(y) {each("and", "or")} r(y, y) -> "
+  formula = parse(level.repeat(400) + "{core}")
+  one: Domains = Map.of_pairs([("", ["a"])])
+  for rewrite in [prenex(formula), miniscope(formula), skolemize(formula), expand(formula, one)] {
+    expect "{rewrite.formula}".count("{core}") == 1
+  }
+}
