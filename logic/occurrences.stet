@@ -73,16 +73,18 @@ fn add_free_names(edit names: Set<Text>, formula: Formula) {
       add_free_names(edit names, right)
     }
     :quantified(prefix, body) => {
-      var inner = free_names(body)
-      for done, binder in prefix {
+      // One set serves for every level, since merging one for each would copy the names each time.
+      local = prefix.filter(binder => not names.has(binder.name))
+      add_free_names(edit names, body)
+      for done, binder in local {
         invariant every name: Text {
-          inner.has(name) == (is_free_in(name, body) and not binds(prefix[..done], name))
+          names.has(name)
+            == (((old names).has(name) or is_free_in(name, body))
+              and not binds(local[..done], name))
         }
 
-        _ = inner.swap_remove(binder.name)
+        _ = names.swap_remove(binder.name)
       }
-
-      names.add_all(inner)
     }
   }
 }
