@@ -82,11 +82,26 @@ pub spec fn is_labeled_rightly(rewrite: Rewrite, formula: Formula) -> Bool {
   }
 }
 
+// Says that a formula with nothing to expand comes back as it was, and is called equivalent, and
+// that any other expansion says that it depends on the lists.
+pub spec fn is_expansion_labeled_rightly(
+  rewrite: Rewrite,
+  formula: Formula,
+  domains: Domains,
+) -> Bool {
+  if is_none_listed(formula, domains) {
+    rewrite.guarantee == :equivalent and rewrite.formula == formula
+  } else {
+    rewrite.guarantee == :equivalent_over_listed_values
+  }
+}
+
 // Pulls every quantifier to the front, and renames variables until no two are alike. The prefix
 // begins with the there-exists that can come first, and then alternates as seldom as it can.
 // No name that's introduced is in the formula or in `reserved`.
 pub fn prenex(formula: Formula, reserved: [Text] = []) -> Rewrite {
   claim are_equivalent(result.formula, formula) and is_prenex(result.formula)
+  claim result.guarantee == :equivalent
   claim are_fresh(result.introduced, [formula], reserved) and is_table_complete(result, formula)
 
   var supply = supply_for([formula], reserved)
@@ -98,6 +113,7 @@ pub fn prenex(formula: Formula, reserved: [Text] = []) -> Rewrite {
 // iff, which would mean copying both its sides. No name is ever introduced.
 pub fn miniscope(formula: Formula) -> Rewrite {
   claim are_equivalent(result.formula, formula) and is_narrow(result.formula)
+  claim result.guarantee == :equivalent
   claim result.introduced.is_empty() and adds_no_name(result.formula, formula)
 
   Rewrite { formula: inward.push_in(formula), guarantee: :equivalent, introduced: [] }
@@ -212,9 +228,7 @@ pub fn expand(formula: Formula, domains: Domains) -> Rewrite fails UnlistedSort 
   }
 
   claim if succeeds { is_table_complete_but_for_values(result, formula, domains) }
-  claim if succeeds and result.guarantee != :equivalent_over_listed_values {
-    result.formula == formula
-  }
+  claim if succeeds { is_expansion_labeled_rightly(result, formula, domains) }
 
   if occurrences.first_binder(formula, binder => not domains.has(binder.sort)) is some(unlisted) {
     fail UnlistedSort { sort: unlisted.sort }
@@ -228,7 +242,7 @@ pub fn expand(formula: Formula, domains: Domains) -> Rewrite fails UnlistedSort 
 pub fn expand_listed(formula: Formula, domains: Domains, reserved: [Text] = []) -> Rewrite {
   claim agree_over(domains, result.formula, formula) and is_none_listed(result.formula, domains)
   claim if is_all_listed(formula, domains) { is_quantifier_free(result.formula) }
-  claim if result.guarantee != :equivalent_over_listed_values { result.formula == formula }
+  claim is_expansion_labeled_rightly(result, formula, domains)
   claim are_fresh(result.introduced, [formula], reserved)
   claim is_table_complete_but_for_values(result, formula, domains)
   claim every row in result.introduced {

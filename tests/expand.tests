@@ -24,6 +24,7 @@ test "the rest of the formula keeps its shape" {
 test "values keep their order and their repeats, and nothing is simplified" {
   twice: Domains = Map.of_pairs([("", ["bo", "ann", "bo"])])
   expect "{expand(parse("exists x. x = bo"), twice).formula}" == "bo = bo or ann = bo or bo = bo"
+  expect expanded("exists o: Order. forall r: Robot. p(o, r)") == "true or true"
 }
 
 test "over one value, a variable just becomes it, and still shadows or is shadowed" {
