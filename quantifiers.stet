@@ -227,7 +227,10 @@ pub fn expand(formula: Formula, domains: Domains) -> Rewrite fails UnlistedSort 
     agree_over(domains, result.formula, formula) and is_quantifier_free(result.formula)
   }
 
-  claim if succeeds { is_table_complete_but_for_values(result, formula, domains) }
+  claim if succeeds {
+    result.introduced.is_empty() and is_table_complete_but_for_values(result, formula, domains)
+  }
+
   claim if succeeds { is_expansion_labeled_rightly(result, formula, domains) }
 
   if occurrences.first_binder(formula, binder => not domains.has(binder.sort)) is some(unlisted) {
@@ -241,7 +244,10 @@ pub fn expand(formula: Formula, domains: Domains) -> Rewrite fails UnlistedSort 
 // if a value has its name, to one that isn't in the formula, `domains` or `reserved`.
 pub fn expand_listed(formula: Formula, domains: Domains, reserved: [Text] = []) -> Rewrite {
   claim agree_over(domains, result.formula, formula) and is_none_listed(result.formula, domains)
-  claim if is_all_listed(formula, domains) { is_quantifier_free(result.formula) }
+  claim if is_all_listed(formula, domains) {
+    is_quantifier_free(result.formula) and result.introduced.is_empty()
+  }
+
   claim is_expansion_labeled_rightly(result, formula, domains)
   claim are_fresh(result.introduced, [formula], reserved)
   claim is_table_complete_but_for_values(result, formula, domains)

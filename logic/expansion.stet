@@ -35,6 +35,12 @@ pub spec fn Listing.finishes(self, formula: Formula, expanded: Formula) -> Bool 
     and (is_quantifier_free(expanded) or not is_all_listed(formula, @domains))
 }
 
+// Says that a supply has done nothing but issue names, and none unless some quantifier is kept.
+pub spec fn Listing.has_drawn(self, formula: Formula, earlier: Supply, supply: Supply) -> Bool {
+  supply.follows(earlier)
+    and (supply.introduced == earlier.introduced or not is_all_listed(formula, @domains))
+}
+
 // Says that each name in `expanded` is from the formula or its scope, or is new, or is a value.
 pub spec fn Listing.accounts_for(
   self,
@@ -58,7 +64,7 @@ pub fn Listing.expand(self, formula: Formula, edit supply: Supply) -> Formula {
   }
 
   claim agree_over(@domains, result, formula) and @finishes(formula, result)
-  claim supply.follows(old supply)
+  claim @has_drawn(formula, old supply, supply)
   claim @accounts_for(result, formula, Scope(), old supply, supply)
 
   scope = Scope()
@@ -69,7 +75,7 @@ pub fn Listing.expand(self, formula: Formula, edit supply: Supply) -> Formula {
 // allow(may-not-terminate): Each cycle of calls reaches a subformula or a shorter prefix.
 fn Listing.expand_within(self, formula: Formula, scope: Scope, edit supply: Supply) -> Formula {
   proved require is_ready(formula, scope, self, supply)
-  claim @yields(formula, scope, result) and supply.follows(old supply)
+  claim @yields(formula, scope, result) and @has_drawn(formula, old supply, supply)
   claim @accounts_for(result, formula, scope, old supply, supply)
 
   match formula {
@@ -97,12 +103,13 @@ fn Listing.expand_parts(
   edit supply: Supply,
 ) -> Formula {
   proved require is_ready(:junction(connective, parts), scope, self, supply)
-  claim @yields(:junction(connective, parts), scope, result) and supply.follows(old supply)
+  claim @yields(:junction(connective, parts), scope, result)
+    and @has_drawn(:junction(connective, parts), old supply, supply)
   claim @accounts_for(result, :junction(connective, parts), scope, old supply, supply)
 
   var expanded = List<Formula>()
   for done, part in parts {
-    invariant expanded.size == done and supply.follows(old supply)
+    invariant expanded.size == done and @has_drawn(:junction(connective, parts), old supply, supply)
     invariant every at in 0..done { @yields(parts[at], scope, expanded[at]) }
     invariant every each in expanded {
       @accounts_for(each, :junction(connective, parts), scope, old supply, supply)
@@ -123,7 +130,8 @@ fn Listing.expand_prefix(
   edit supply: Supply,
 ) -> Formula {
   proved require is_ready(:quantified(prefix, body), scope, self, supply)
-  claim @yields(:quantified(prefix, body), scope, result) and supply.follows(old supply)
+  claim @yields(:quantified(prefix, body), scope, result)
+    and @has_drawn(:quantified(prefix, body), old supply, supply)
   claim @accounts_for(result, :quantified(prefix, body), scope, old supply, supply)
 
   first = prefix.first() else return @expand_within(body, scope, edit supply)
@@ -132,7 +140,7 @@ fn Listing.expand_prefix(
   values = @domains[first.sort]
   var inner_scope = copy scope, instances = List<Formula>()
   for done, value in values {
-    invariant instances.size == done and supply.follows(old supply)
+    invariant instances.size == done and @has_drawn(:quantified(prefix, body), old supply, supply)
     invariant every other: Text {
       other == first.name or inner_scope.entry(other) == scope.entry(other)
     }
@@ -182,12 +190,12 @@ fn Listing.expand_unbranching(
 ) -> Formula {
   spec whole = Formula.quantified(prefix, body)
   proved require is_ready(whole, scope, self, supply)
-  claim @yields(whole, scope, result) and supply.follows(old supply)
+  claim @yields(whole, scope, result) and @has_drawn(whole, old supply, supply)
   claim @accounts_for(result, whole, scope, old supply, supply)
 
   var inner_scope = copy scope, kept = List<Binder>(), done = 0
   while prefix.get(done) is some(binder) and @is_unbranching(binder) {
-    invariant 0 <= done <= prefix.size and supply.follows(old supply)
+    invariant 0 <= done <= prefix.size and @has_drawn(whole, old supply, supply)
     invariant every each in kept { not @domains.has(each.sort) }
     invariant kept.is_empty() or not is_all_listed(whole, @domains)
     invariant is_ready(:quantified(prefix[done..], body), inner_scope, self, supply)
