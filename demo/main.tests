@@ -1,3 +1,5 @@
+import system { FakeEnv, FakeLog }
+
 test "the report has each rewrite, with its guarantee and its names" {
   expect report("(exists x: Person. p(x)) and forall x: Order. exists y. r(x, y)") == """
     The rule
@@ -18,4 +20,10 @@ test "the report has each rewrite, with its guarantee and its names" {
     Over two orders and two people (equivalent over listed values)
       (p(ann) or p(bo)) and (exists y. r(o1, y)) and (exists y. r(o2, y))
     """
+}
+
+test "a formula that the shell split into words is refused"
+    with Env = FakeEnv { arguments: ["forall", "x.", "p"] }, Log = FakeLog.new() {
+  expect main() == 2
+  expect Log.lines == ["give one formula, in quotes"]
 }
