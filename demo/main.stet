@@ -4,9 +4,17 @@ import quantifiers { Domains, Introduced, Rewrite }
 
 const sample = "forall o: Order. exists a: Person. large(o) -> approves(a, o) and not placed(a, o)"
 
-fn main() {
-  text: Text = if Env.args() is [argument] { "{argument}" } else { sample }
-  Console.print(report(text))
+fn main() -> u8 {
+  match Env.args() {
+    [] => Console.print(report(sample))
+    [argument] => Console.print(report("{argument}"))
+    else => {
+      Log.line("give one formula, in quotes")
+      return 2
+    }
+  }
+
+  0
 }
 
 fn report(text: Str) -> Text {
