@@ -152,6 +152,8 @@ fn push_past_bystanders(
       before.size < at and users[0] == all[before.size]
     }
 
+    invariant every user in users { all.has(user) and is_free_in(binder.name, user) }
+
     if uses.in_part(at) is :used(_) {
       users.push(part)
     } else if users.is_empty() {
@@ -168,9 +170,14 @@ fn push_past_bystanders(
     prefixes.same_body([binder], only, :junction(connective, grouped))
   }
 
+  // The quantifier can go into a lone user, but can't split over several.
   gathered: Formula = if users.size == 1 {
     push(binder, uses.in_part(before.size), users.remove(0))
   } else {
+    // These steps keep the search for this proof short.
+    prove is_narrow(:junction(connective, users))
+    prove not can_move(binder, [], :junction(connective, users))
+    prove is_narrow(:quantified([binder], :junction(connective, users)))
     :quantified([binder], :junction(connective, users))
   }
 

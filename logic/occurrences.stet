@@ -103,6 +103,7 @@ pub fn add_leaves(edit names: Set<Text>, term: Term) {
 // stops at the last part that has any, so most formulas need none.
 pub type Uses = unused | used(List<Uses>)
 
+// This gives `in_part` something to lend for a part that the list leaves out.
 const unused: Uses = :unused
 
 pub fn Uses.in_part(self, at: Int) -> read Uses {
@@ -127,9 +128,9 @@ pub fn uses_of(name: Str, formula: Formula) -> Uses {
     :junction(_, parts) => {
       var found = List<Uses>()
       for at, part in parts {
+        // What's been found is right for each part so far.
         invariant found.size <= at
         invariant every each in 0..at { has_uses(parts[each], name, found.get(each) else :unused) }
-
         invariant found.is_empty() == every each in 0..at { not is_free_in(name, parts[each]) }
 
         uses = uses_of(name, part)

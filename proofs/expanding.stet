@@ -144,6 +144,7 @@ pub proof fn all_cases(
       }
     }
   } by {
+    // A blank instance is right for every element, and not just for its own value.
     if is_blank(junction) and are_complete(domains, world, after) {
       prove every instance in instances {
         every element: Int {
@@ -157,12 +158,8 @@ pub proof fn all_cases(
 
       if listed.first() is some(first) {
         prove world.is_member(prefix[0].sort, value_of(first, after))
-        prove holds(junction, world, after) == holds(instances[0], world, after)
       }
 
-      prove holds(junction, world, after) == holds(:quantified(prefix, body), world, before)
-    } else if are_complete(domains, world, after)
-        and correspond(:quantified(prefix, body), scope, world, before, after) {
       prove holds(junction, world, after) == holds(:quantified(prefix, body), world, before)
     }
   }
