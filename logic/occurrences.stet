@@ -128,10 +128,11 @@ pub fn uses_of(name: Str, formula: Formula) -> Uses {
     :junction(_, parts) => {
       var found = List<Uses>()
       for at, part in parts {
-        // What's been found is right for each part so far.
         invariant found.size <= at
-        invariant every each in 0..at { has_uses(parts[each], name, found.get(each) else :unused) }
         invariant found.is_empty() == every each in 0..at { not is_free_in(name, parts[each]) }
+
+        // What's been found is right for each part so far.
+        invariant every each in 0..at { has_uses(parts[each], name, found.get(each) else :unused) }
 
         uses = uses_of(name, part)
         if uses is :unused { continue }
