@@ -147,7 +147,7 @@ fn push_past_bystanders(
   var users = List<Formula>(), before = List<Formula>(), after = List<Formula>()
   for at, part in take parts {
     invariant if users.is_empty() {
-      before.size == at
+      before.size == at and every each in 0..at { not is_free_in(binder.name, all[each]) }
     } else {
       before.size < at and users[0] == all[before.size]
     }
