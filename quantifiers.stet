@@ -8,7 +8,7 @@ import ./logic/expansion
 import ./logic/inward
 import ./logic/meaning { agree_over, are_equivalent, is_all_listed, is_none_listed, is_prenex }
 import ./logic/meaning {
-  adds_no_name, is_narrow, is_quantifier_free, is_universal, is_value, mentions,
+  adds_no_name, has_binder, has_symbol, is_narrow, is_quantifier_free, is_universal, is_value, mentions,
 }
 import ./logic/names { Supply, has_no_repeats, lists }
 import ./logic/occurrences
@@ -47,6 +47,17 @@ pub data Rewrite { formula: Formula, guarantee: Guarantee, introduced: List<Intr
 pub spec fn are_fresh(table: [Introduced], formulas: [Formula], reserved: [Text]) -> Bool {
   has_no_repeats(table) and every row in table {
     not reserved.has(row.name) and every formula in formulas { not mentions(formula, row.name) }
+  }
+}
+
+// Says that no variable of a result is reserved, or has the name of a predicate, a function or a
+// constant of any of the formulas.
+pub spec fn are_variables_apart(rewritten: Formula, formulas: [Formula], reserved: [Text]) -> Bool {
+  every binder: Binder {
+    if has_binder(rewritten, binder) {
+      not reserved.has(binder.name)
+        and every formula in formulas { not has_symbol(formula, binder.name) }
+    }
   }
 }
 
@@ -103,6 +114,7 @@ pub fn prenex(formula: Formula, reserved: [Text] = []) -> Rewrite {
   claim are_equivalent(result.formula, formula) and is_prenex(result.formula)
   claim result.guarantee == :equivalent
   claim are_fresh(result.introduced, [formula], reserved) and is_table_complete(result, formula)
+  claim are_variables_apart(result.formula, [formula], reserved)
 
   var supply = supply_for([formula], reserved)
   pulled = outward.pull_out(formula, edit supply)
@@ -128,6 +140,7 @@ pub fn skolemize(formula: Formula, reserved: [Text] = []) -> Rewrite {
     and is_labeled_rightly(result, formula)
   claim is_universal(result.formula) and takes_only_enclosing(result.formula, result.introduced)
   claim are_fresh(result.introduced, [formula], reserved) and is_table_complete(result, formula)
+  claim are_variables_apart(result.formula, [formula], reserved)
 
   var supply = supply_for([formula], reserved)
   skolemize_with(formula, edit supply)
@@ -146,6 +159,7 @@ pub fn skolemize_all(formulas: [Formula], reserved: [Text] = []) -> List<Rewrite
   claim every rewrite in result { takes_only_enclosing(rewrite.formula, rewrite.introduced) }
   claim every at, rewrite in result { is_labeled_rightly(rewrite, formulas[at]) }
   claim every at, rewrite in result { is_table_complete(rewrite, formulas[at]) }
+  claim every rewrite in result { are_variables_apart(rewrite.formula, formulas, reserved) }
 
   var supply = supply_for(formulas, reserved), rewrites = List<Rewrite>()
   proof together.none_yet([], [], [])

@@ -127,6 +127,27 @@ pub spec fn mentions(formula: Formula, name: Text) -> Bool {
   }
 }
 
+pub spec fn term_applies(term: Term, name: Text) -> Bool {
+  (term.name == name and not term.arguments.is_empty())
+    or any argument in term.arguments { term_applies(argument, name) }
+}
+
+// Says whether a formula has a predicate or a function of this name.
+pub spec fn applies(formula: Formula, name: Text) -> Bool {
+  match formula {
+    :atom(predicate, arguments) => predicate == name
+      or any argument in arguments { term_applies(argument, name) }
+    :negation(inner) | :quantified(_, inner) => applies(inner, name)
+    :junction(_, parts) => any part in parts { applies(part, name) }
+    :implies(left, right) | :iff(left, right) => applies(left, name) or applies(right, name)
+  }
+}
+
+// A formula's symbols are the names of its predicates, functions and constants.
+pub spec fn has_symbol(formula: Formula, name: Text) -> Bool {
+  applies(formula, name) or is_free_in(name, formula)
+}
+
 // Says that a rewritten formula has no name that the original lacks.
 pub spec fn adds_no_name(rewritten: Formula, formula: Formula) -> Bool {
   every name: Text {

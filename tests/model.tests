@@ -141,6 +141,20 @@ pub fn names(formula: Formula) -> Set<Text> {
   all
 }
 
+// Lists each name of a predicate, a function or a constant.
+pub fn symbols(formula: Formula) -> Set<Text> {
+  var all = Set.of(names(formula).filter(name => is_free(name, formula)).keys())
+  for each in subformulas(formula) {
+    :atom(predicate, arguments) = each else continue
+    all.add(predicate)
+    for term in arguments.flat_map(subterms) {
+      if not term.arguments.is_empty() { all.add(term.name) }
+    }
+  }
+
+  all
+}
+
 pub fn subterms(term: Term) -> List<Term> {
   var all: List<Term> = [term]
   all.append(term.arguments.flat_map(subterms))

@@ -2,6 +2,9 @@
 
 import quantifiers { Introduced, Parameter, Rewrite }
 import quantifiers { expand_listed, miniscope, parse, prenex, skolemize, skolemize_all }
+import quantifiers { all_of }
+import ./model
+import ./samples
 
 fn renaming(name: Str, variable: Str, sort: Str = "") -> Introduced {
   Introduced { name, variable, sort, role: :renamed }
@@ -65,4 +68,35 @@ test "pushing in and expanding leave a variable with a function's name, or a res
   rule = parse("forall o: One. exists f, x. r(f, f(o), x)")
   expect "{expand_listed(rule, Map.of_pairs([("One", ["a"])]), reserved: ["x"]).formula}"
     == "exists f, x. r(f, f(a), x)"
+}
+
+// Expects the variables of one call's results to have no name that's `taken`, nor one that a solver
+// will meet as anything else, and each to have been renamed only if its name was in use.
+fn check_variables(rewrites: [Rewrite], taken: Set<Text>) {
+  symbols = model.symbols(all_of(rewrites.map(rewrite => rewrite.formula)))
+  for rewrite in rewrites {
+    variables = Set.of(model.binders(rewrite.formula).map(binder => binder.name))
+    expect not variables.has_any(taken) and not variables.has_any(symbols)
+    for row in rewrite.introduced {
+      if row.role is :renamed {
+        expect taken.has(row.variable) or variables.has(row.variable)
+      }
+    }
+  }
+}
+
+test "a variable is renamed if its name is in use, and only then" (seed: u64, chosen: u8) {
+  reserved = copy samples.names[Int(chosen) % samples.names.size..].first_items(Int(chosen) % 3)
+  for rules in samples.formulas(seed, 24, 4).chunks(3) {
+    for rule in rules {
+      taken = model.symbols(rule).union(Set.of(reserved))
+      check_variables([prenex(rule, reserved)], taken)
+      check_variables([skolemize(rule, reserved)], taken)
+    }
+
+    check_variables(
+      skolemize_all(rules, reserved),
+      model.symbols(all_of(rules)).union(Set.of(reserved)),
+    )
+  }
 }
