@@ -7,7 +7,6 @@
 - **Should `parse` read back any result, with no argument?** `miniscope` can nest a flat text as deep as it has variables, so no fixed limit would do, and with none, hostile text could overflow the stack. The limit stays at 1,000 levels, and a caller raises it with `max_nesting`.
 - **Should a rewrite refuse a result that's too big?** None does. `prenex` and `skolemize` double each `<->` around a quantifier, so 200 bytes of text can use up the memory, and an expansion can too. A `max_size` argument would stop that, but calls that can't fail today then could. Naming each side of an `<->` with a new predicate would keep it small, but `prenex` would no longer be equivalent.
 - **Does "as far inward as they go" include entering an `<->`?** It's taken not to, so `forall x. p(x) <-> q` stays as it is. Entering means splitting it into two implications, with the same doubling.
-- **May a variable have a function's name?** Here they never clash, so `prenex` turns `(forall f. p(f)) and q(f(a))` into `forall f. p(f) and q(f(a))`. A solver with one set of names for both, as SMT-LIB has, would see a capture. The alternative is to rename such a variable too.
 
 ## Rules that must always hold
 1. Moving a quantifier, outward or inward, never changes whether my formula is true, as long as no domain is empty.
@@ -17,15 +16,16 @@
 5. An expansion is true exactly when my formula is, if the listed values are all that there are.
 6. A result never says that it's equivalent when it isn't.
 7. The job is finished: no quantifier is left behind the prefix, none could go further in, no there-exists is left beside the witnesses, and none is left over a listed sort.
+8. After pulling out or Skolemizing, no variable has the name of one of my predicates, functions or constants, or a name that I reserved.
 
 ## Other rules that a user would notice
-- A renamed `x` becomes `x_2`, `x_3` and so on. Its witness is `sk_x`, or `sk_x_2` if that's taken. The first variable of each name keeps it, unless a constant has it.
+- A renamed `x` becomes `x_2`, `x_3` and so on. Its witness is `sk_x`, or `sk_x_2` if that's taken. The first variable of each name keeps it, unless rule 8 forbids that.
 - `prenex` puts first the there-exists that no for-all encloses, even if starting with a for-all would save an alternation.
 - `prenex` keeps a quantifier that binds nothing. `miniscope` and `skolemize` drop it, and it gets no witness.
-- `skolemize` leaves each for-all where it stands, and renames it if an earlier for-all or a constant has its name. That's within one formula: neither another rule of `skolemize_all` nor `reserved` makes a variable change its name.
+- `skolemize` leaves each for-all where it stands, and renames it for rule 8, or if an earlier for-all of the same formula has its name.
 - A witness's arguments are in the order of their quantifiers, outermost first.
 - An expansion follows the order of the list, and repeats a value that's listed twice. It simplifies nothing: `ann = bo` stays, since two names may stand for one element.
 - `max_nesting` counts a term's levels apart from those of the formula around it.
 - A `#` comment runs to the next line feed. A carriage return alone doesn't end it.
 - `=` is a predicate like any other. Nothing checks the sorts or the number of a predicate's arguments.
-- `expand_listed` renames a variable that it keeps if any listed value has its name, and each copy of that quantifier gets its own row in the table.
+- `expand_listed` renames a variable that it keeps only if a listed value has its name, and each copy of that quantifier gets its own row in the table.

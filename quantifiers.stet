@@ -8,7 +8,8 @@ import ./logic/expansion
 import ./logic/inward
 import ./logic/meaning { agree_over, are_equivalent, is_all_listed, is_none_listed, is_prenex }
 import ./logic/meaning {
-  adds_no_name, has_binder, has_symbol, is_narrow, is_quantifier_free, is_universal, is_value, mentions,
+  adds_no_name, has_binder, has_symbol, is_narrow, is_quantifier_free, is_universal, is_value,
+  mentions,
 }
 import ./logic/names { Supply, has_no_repeats, lists }
 import ./logic/occurrences
@@ -17,6 +18,7 @@ import ./logic/parser
 import ./logic/syntax
 import ./logic/witness_meaning { is_skolem_form, takes_only_enclosing }
 import ./logic/witnesses
+import ./proofs/accounting { binds_nothing_barred }
 import ./proofs/together
 
 pub type Formula = syntax.Formula
@@ -107,8 +109,9 @@ pub spec fn is_expansion_labeled_rightly(
   }
 }
 
-// Pulls every quantifier to the front, and renames variables until no two are alike. The prefix
-// begins with the there-exists that can come first, and then alternates as seldom as it can.
+// Pulls every quantifier to the front, and renames variables until no two are alike, and none has
+// the name of a predicate, a function or a constant, or one in `reserved`. The prefix begins with
+// the there-exists that can come first, and then alternates as seldom as it can.
 // No name that's introduced is in the formula or in `reserved`.
 pub fn prenex(formula: Formula, reserved: [Text] = []) -> Rewrite {
   claim are_equivalent(result.formula, formula) and is_prenex(result.formula)
@@ -116,7 +119,7 @@ pub fn prenex(formula: Formula, reserved: [Text] = []) -> Rewrite {
   claim are_fresh(result.introduced, [formula], reserved) and is_table_complete(result, formula)
   claim are_variables_apart(result.formula, [formula], reserved)
 
-  var supply = supply_for([formula], reserved)
+  var supply = supply_for([formula], reserved, barred_by([formula], reserved))
   pulled = outward.pull_out(formula, edit supply)
   Rewrite { formula: pulled, guarantee: :equivalent, introduced: supply.introduced }
 }
@@ -132,7 +135,8 @@ pub fn miniscope(formula: Formula) -> Rewrite {
 }
 
 // Replaces each there-exists with a fresh function of the enclosing for-all variables that it
-// depends on. No name that's introduced is in the formula or in `reserved`.
+// depends on. A for-all is renamed as in `prenex`. No name that's introduced is in the formula or
+// in `reserved`.
 //
 // Two calls may pick the same name, so for rules that will be used together, call `skolemize_all`.
 pub fn skolemize(formula: Formula, reserved: [Text] = []) -> Rewrite {
@@ -142,12 +146,13 @@ pub fn skolemize(formula: Formula, reserved: [Text] = []) -> Rewrite {
   claim are_fresh(result.introduced, [formula], reserved) and is_table_complete(result, formula)
   claim are_variables_apart(result.formula, [formula], reserved)
 
-  var supply = supply_for([formula], reserved)
+  var supply = supply_for([formula], reserved, barred_by([formula], reserved))
   skolemize_with(formula, edit supply)
 }
 
 // Returns a result for each formula. No two share a witness, and no witness has a name that any of
-// the formulas uses, so the results can be satisfied together exactly when the formulas can.
+// the formulas uses, so the results can be satisfied together exactly when the formulas can. No
+// variable has the name of any formula's predicate, function or constant.
 pub fn skolemize_all(formulas: [Formula], reserved: [Text] = []) -> List<Rewrite> {
   claim is_skolem_form(
     :junction(:all, result.map(rewrite => rewrite.formula)),
@@ -161,7 +166,8 @@ pub fn skolemize_all(formulas: [Formula], reserved: [Text] = []) -> List<Rewrite
   claim every at, rewrite in result { is_table_complete(rewrite, formulas[at]) }
   claim every rewrite in result { are_variables_apart(rewrite.formula, formulas, reserved) }
 
-  var supply = supply_for(formulas, reserved), rewrites = List<Rewrite>()
+  var supply = supply_for(formulas, reserved, barred_by(formulas, reserved))
+  var rewrites = List<Rewrite>()
   proof together.none_yet([], [], [])
   for done, formula in formulas {
     spec forms = rewrites.map(rewrite => rewrite.formula)
@@ -203,6 +209,7 @@ fn skolemize_with(formula: Formula, edit supply: Supply) -> Rewrite {
   }
 
   claim is_universal(result.formula) and is_table_complete(result, formula)
+  claim binds_nothing_barred(result.formula, supply)
   claim takes_only_enclosing(result.formula, result.introduced)
   claim is_skolem_form(result.formula, result.introduced, formula)
     and is_labeled_rightly(result, formula)
@@ -293,8 +300,8 @@ pub fn names_in(formula: Formula) -> List<Text> {
   found.keys()
 }
 
-fn supply_for(formulas: [Formula], reserved: [Text]) -> Supply {
-  claim result.introduced.is_empty()
+fn supply_for(formulas: [Formula], reserved: [Text], take barred: Set<Text> = Set()) -> Supply {
+  claim result.introduced.is_empty() and identical(result.barred, old barred)
   claim every name in reserved { result.avoided.has(name) }
   claim every name: Text {
     every formula in formulas {
@@ -304,7 +311,19 @@ fn supply_for(formulas: [Formula], reserved: [Text]) -> Supply {
 
   var taken = Set.of(reserved)
   for formula in formulas { occurrences.add_names(edit taken, formula) }
-  Supply(taken)
+  Supply(taken, barred)
+}
+
+// Collects the names that a solver with one set of names would confuse a variable with.
+fn barred_by(formulas: [Formula], reserved: [Text]) -> Set<Text> {
+  claim every name: Text {
+    result.has(name)
+      == (reserved.has(name) or any formula in formulas { has_symbol(formula, name) })
+  }
+
+  var barred = Set.of(reserved)
+  for formula in formulas { occurrences.add_symbols(edit barred, formula) }
+  barred
 }
 
 // Reads a formula such as "forall o: Order. exists a: Person. approves(a, o)". A name that no

@@ -15,6 +15,10 @@ pub spec fn has_parameter(parameters: [Parameter], name: Text) -> Bool {
 
 pub type Supply {
   pub readonly avoided: Set<Text>,
+
+  // A variable that has one of these names can't keep it.
+  pub readonly barred: Set<Text>,
+
   pub readonly issued: Set<Text> = Set(),
   pub readonly introduced: List<Introduced> = [],
 
@@ -39,6 +43,7 @@ pub spec fn has_no_repeats(table: [Introduced]) -> Bool {
 // Says that a supply has done nothing but issue names since it was `earlier`.
 pub spec fn Supply.follows(self, earlier: Supply) -> Bool {
   identical(@avoided, earlier.avoided)
+    and identical(@barred, earlier.barred)
     and earlier.introduced.is_prefix_of(@introduced)
     and every name in earlier.issued { @issued.has(name) }
 }
@@ -47,7 +52,9 @@ pub spec fn Supply.rows_since(self, earlier: Supply) -> [Introduced] {
   @introduced[min(earlier.introduced.size, @introduced.size)..]
 }
 
-pub fn Supply.new(take avoided: Set<Text>) -> Supply { Supply { avoided } }
+pub fn Supply.new(take avoided: Set<Text>, take barred: Set<Text>) -> Supply {
+  Supply { avoided, barred }
+}
 
 // Returns a name such as x_2 for a variable, or sk_x for its witness, and adds it to the table.
 pub fn Supply.introduce(edit self, variable: Str, sort: Str, take role: Role) -> Text {

@@ -2,6 +2,7 @@
 // inside the formula binds it. So constants are free too.
 
 import ./meaning { binds, has_binder, is_declared, is_free_in, is_in_term, mentions, term_mentions }
+import ./meaning { applies, has_symbol, term_applies }
 import ./syntax { Binder, Formula, Term }
 
 // Adds every name of a predicate, a function, a constant, a variable or a sort.
@@ -45,6 +46,46 @@ fn add_term_names(edit names: Set<Text>, term: Term) {
 
   names.add(term.name)
   for argument in term.arguments { add_term_names(edit names, argument) }
+}
+
+// Adds every name of a predicate, a function or a constant.
+pub fn add_symbols(edit names: Set<Text>, formula: Formula) {
+  claim every name: Text {
+    names.has(name) == ((old names).has(name) or has_symbol(formula, name))
+  }
+
+  add_applied(edit names, formula)
+  add_free_names(edit names, formula)
+}
+
+fn add_applied(edit names: Set<Text>, formula: Formula) {
+  claim every name: Text {
+    names.has(name) == ((old names).has(name) or applies(formula, name))
+  }
+
+  match formula {
+    :atom(predicate, arguments) => {
+      names.add(predicate)
+      for argument in arguments { add_functions(edit names, argument) }
+    }
+    :negation(inner) | :quantified(_, inner) => add_applied(edit names, inner)
+    :junction(_, parts) => {
+      for part in parts { add_applied(edit names, part) }
+    }
+    :implies(left, right) | :iff(left, right) => {
+      add_applied(edit names, left)
+      add_applied(edit names, right)
+    }
+  }
+}
+
+fn add_functions(edit names: Set<Text>, term: Term) {
+  claim every name: Text {
+    names.has(name) == ((old names).has(name) or term_applies(term, name))
+  }
+
+  if not term.arguments.is_empty() { names.add(term.name) }
+  for argument in term.arguments { add_functions(edit names, argument) }
 }
 
 pub fn free_names(formula: Formula) -> Set<Text> {

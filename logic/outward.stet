@@ -1,6 +1,6 @@
 // Pulls quantifiers to the front.
 
-import ../proofs/accounting { is_accounted_for, is_scope_accounted_for }
+import ../proofs/accounting { binds_nothing_barred, is_accounted_for, is_scope_accounted_for }
 import ../proofs/instances { completes }
 import ../proofs/pulling { covers, has_gained, is_interleaving, is_pulled }
 import ./meaning { are_equivalent, has_plain_quantifiers, is_prenex, is_quantifier_free }
@@ -14,6 +14,7 @@ import ./syntax { Binder, Connective, Formula, Quantifier, join, quantify }
 pub fn pull_out(formula: Formula, edit supply: Supply) -> Formula {
   claim are_equivalent(result, formula) and is_prenex(result) and supply.follows(old supply)
   claim is_accounted_for(result, formula, Scope(), old supply, supply)
+  claim binds_nothing_barred(result, supply)
 
   normal = normalize(formula, :split)
   scope = Scope()
@@ -44,6 +45,7 @@ fn pull(
   claim result.is_from(formula, scope)
   claim is_accounted_for(result.formula(), formula, scope, old supply, supply)
   claim has_gained(seen, old seen, result.prefix) and supply.follows(old supply)
+  claim every binder in result.prefix { not supply.barred.has(binder.name) }
 
   match formula {
     :junction(connective, parts) =>
@@ -70,11 +72,13 @@ fn pull_prefix(
   claim result.is_from(whole, scope)
   claim is_accounted_for(result.formula(), whole, scope, old supply, supply)
   claim has_gained(seen, old seen, result.prefix) and supply.follows(old supply)
+  claim every binder in result.prefix { not supply.barred.has(binder.name) }
 
   var inner_scope = copy scope, outer = List<Binder>()
   for done, binder in prefix {
     invariant completes(outer, :quantified(prefix[done..], body), inner_scope, whole, scope)
     invariant has_gained(seen, old seen, outer) and supply.follows(old supply)
+    invariant every each in outer { not supply.barred.has(each.name) }
     invariant is_accounted_for(:quantified(outer, body), whole, scope, old supply, supply)
     invariant is_scope_accounted_for(inner_scope, whole, scope, old supply, supply)
 
@@ -117,6 +121,7 @@ fn pull_parts(
   claim result.is_from(whole, scope)
   claim is_accounted_for(result.formula(), whole, scope, old supply, supply)
   claim has_gained(seen, old seen, result.prefix) and supply.follows(old supply)
+  claim every binder in result.prefix { not supply.barred.has(binder.name) }
 
   if parts.is_empty() {
     return Pulled { prefix: [], matrix: :junction(connective, []) }

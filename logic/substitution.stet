@@ -70,6 +70,7 @@ pub fn rebind(edit scope: Scope, variable: Str, new_name: Str) {
 
 // Gives a binder a name that isn't in `seen`, which starts as the formula's constants and gains
 // each variable in turn. A variable that's unlike all of those can't capture any, wherever it goes.
+// Nor is the name one that the supply bars.
 pub fn rename_apart(
   binder: Binder,
   edit scope: Scope,
@@ -79,6 +80,7 @@ pub fn rename_apart(
   claim result == Binder { ..binder, name: result.name }
     and is_rebound(scope, old scope, binder.name, result.name)
   claim not (old seen).has(result.name) and supply.follows(old supply)
+  claim not supply.barred.has(result.name)
   claim result.name == binder.name or is_new(result.name, old supply, supply)
   claim every name: Text {
     if is_in_scope(name, scope) { is_in_scope(name, old scope) or name == result.name }
@@ -97,7 +99,10 @@ pub fn rename_apart(
   }
 
   var name = copy binder.name
-  while seen.has(name) { name = supply.introduce(binder.name, binder.sort, :renamed) }
+  while seen.has(name) or supply.barred.has(name) {
+    name = supply.introduce(binder.name, binder.sort, :renamed)
+  }
+
   rebind(edit scope, binder.name, name)
   seen.add(name)
   Binder { ..binder, name }

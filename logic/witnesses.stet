@@ -1,7 +1,7 @@
 // Replaces each there-exists with a fresh function, which is called Skolemization.
 
 import ../proofs/accounting {
-  is_accounted_for, is_at_hand, is_in_scope, is_new, is_scope_accounted_for,
+  binds_nothing_barred, is_accounted_for, is_at_hand, is_in_scope, is_new, is_scope_accounted_for,
 }
 import ../proofs/arguments {
   are_proper, has_proper_terms, is_enclosed, is_proper, is_ready, is_term_in_scope,
@@ -27,6 +27,7 @@ pub fn replace_exists(formula: Formula, edit supply: Supply) -> Formula {
 
   claim is_universal(result) and supply.follows(old supply)
   claim is_accounted_for(result, formula, Scope(), old supply, supply)
+  claim binds_nothing_barred(result, supply)
   claim takes_only_enclosing(result, supply.rows_since(old supply))
   claim is_skolem_form(result, supply.rows_since(old supply), formula)
   claim if every row in supply.rows_since(old supply) { row.role is :renamed } {
@@ -58,7 +59,7 @@ fn replace_within(
 ) -> Formula {
   spec start = place_of(formula, enclosing, scope, old supply)
   proved require can_begin(start, seen, ledger)
-  claim is_outcome(result, start, supply, ledger)
+  claim is_outcome(result, start, supply, ledger) and binds_nothing_barred(result, supply)
   claim ledger.follows(old ledger) and seen.has_all(old seen)
 
   match formula {
@@ -100,13 +101,14 @@ fn replace_parts(
   spec whole = Formula.junction(connective, parts)
   spec start = place_of(whole, enclosing, scope, old supply)
   proved require can_begin(start, seen, ledger)
-  claim is_outcome(result, start, supply, ledger)
+  claim is_outcome(result, start, supply, ledger) and binds_nothing_barred(result, supply)
   claim ledger.follows(old ledger) and seen.has_all(old seen)
 
   var replaced = List<Formula>()
   for done, part in parts {
     invariant supply.follows(old supply) and every each in replaced { is_universal(each) }
     invariant every each in replaced { is_accounted_for(each, whole, scope, old supply, supply) }
+    invariant every each in replaced { binds_nothing_barred(each, supply) }
     invariant every each in replaced { has_proper_terms(each, supply) }
     invariant every each in replaced { is_enclosed(each, enclosing, old supply, supply) }
     invariant ledger.follows(old ledger) and ledger.is_current(supply) and seen.has_all(old seen)
@@ -141,7 +143,7 @@ fn replace_prefix(
   spec start = place_of(whole, enclosing, scope, old supply)
   proved require can_begin(start, seen, ledger)
   proved require every each in enclosing { is_at_hand(each.name, whole, scope) }
-  claim is_outcome(result, start, supply, ledger)
+  claim is_outcome(result, start, supply, ledger) and binds_nothing_barred(result, supply)
   claim ledger.follows(old ledger) and seen.has_all(old seen)
 
   var parameters = copy enclosing, inner_scope = copy scope, kept = List<Binder>()
@@ -152,6 +154,7 @@ fn replace_prefix(
     invariant completes(kept, rest, start, ledger.choices) and is_covered(rest, seen)
     invariant ledger.follows(old ledger) and ledger.is_current(supply) and seen.has_all(old seen)
     invariant supply.follows(old supply) and every each in kept { each.quantifier == :for_all }
+    invariant every each in kept { not supply.barred.has(each.name) }
     invariant is_accounted_for(:quantified(kept, body), whole, scope, old supply, supply)
     invariant is_scope_accounted_for(inner_scope, whole, scope, old supply, supply)
     invariant every each in parameters {

@@ -1,9 +1,9 @@
 // Where each name in a result comes from.
 
-import ../logic/meaning { is_in_term, mentions, term_mentions }
+import ../logic/meaning { has_binder, is_in_term, mentions, term_mentions }
 import ../logic/names { Supply }
 import ../logic/scope { Scope }
-import ../logic/syntax { Formula }
+import ../logic/syntax { Binder, Formula }
 import ./free_names { leaf_is_mentioned }
 import ./instances { avoids, image }
 
@@ -50,6 +50,12 @@ pub spec fn is_scope_accounted_for(
     if is_in_scope(name, inner) {
       is_at_hand(name, formula, scope) or is_new(name, earlier, supply)
     }
+  }
+}
+
+pub spec fn binds_nothing_barred(rewritten: Formula, supply: Supply) -> Bool {
+  every binder: Binder {
+    if has_binder(rewritten, binder) { not supply.barred.has(binder.name) }
   }
 }
 
