@@ -15,6 +15,7 @@ import ./logic/names { Supply, has_no_repeats, lists }
 import ./logic/occurrences
 import ./logic/outward
 import ./logic/parser
+import ./logic/sizes
 import ./logic/syntax
 import ./logic/witness_meaning { is_skolem_form, takes_only_enclosing }
 import ./logic/witnesses
@@ -31,6 +32,12 @@ pub type Introduced = names.Introduced
 pub type Role = names.Role
 pub type Parameter = names.Parameter
 pub type Domains = expansion.Domains
+pub type TooBig = sizes.TooBig
+
+// A rewrite fails with `TooBig` if its result would be larger than `max_size`. A formula's size
+// counts each use of a predicate, a function, a constant or a variable, each variable of a
+// quantifier, and each `not`, `true` and `false`.
+pub const default_max_size = 10_000_000
 
 // How a result relates to its input.
 pub type Guarantee =
@@ -113,11 +120,18 @@ pub spec fn is_expansion_labeled_rightly(
 // the name of a predicate, a function or a constant, or one in `reserved`. The prefix begins with
 // the there-exists that can come first, and then alternates as seldom as it can.
 // No name that's introduced is in the formula or in `reserved`.
-pub fn prenex(formula: Formula, reserved: [Text] = []) -> Rewrite {
-  claim are_equivalent(result.formula, formula) and is_prenex(result.formula)
-  claim result.guarantee == :equivalent
-  claim are_fresh(result.introduced, [formula], reserved) and is_table_complete(result, formula)
-  claim are_variables_apart(result.formula, [formula], reserved)
+pub fn prenex(formula: Formula, reserved: [Text] = [], max_size: Size = default_max_size) -> Rewrite
+    fails TooBig {
+  claim if succeeds {
+    are_equivalent(result.formula, formula) and is_prenex(result.formula)
+  }
+
+  claim if succeeds { result.guarantee == :equivalent }
+  claim if succeeds {
+    are_fresh(result.introduced, [formula], reserved) and is_table_complete(result, formula)
+  }
+
+  claim if succeeds { are_variables_apart(result.formula, [formula], reserved) }
 
   var supply = supply_for([formula], reserved, barred_by([formula], reserved))
   pulled = outward.pull_out(formula, edit supply)
@@ -139,12 +153,25 @@ pub fn miniscope(formula: Formula) -> Rewrite {
 // in `reserved`.
 //
 // Two calls may pick the same name, so for rules that will be used together, call `skolemize_all`.
-pub fn skolemize(formula: Formula, reserved: [Text] = []) -> Rewrite {
-  claim is_skolem_form(result.formula, result.introduced, formula)
-    and is_labeled_rightly(result, formula)
-  claim is_universal(result.formula) and takes_only_enclosing(result.formula, result.introduced)
-  claim are_fresh(result.introduced, [formula], reserved) and is_table_complete(result, formula)
-  claim are_variables_apart(result.formula, [formula], reserved)
+pub fn skolemize(
+  formula: Formula,
+  reserved: [Text] = [],
+  max_size: Size = default_max_size,
+) -> Rewrite fails TooBig {
+  claim if succeeds {
+    is_skolem_form(result.formula, result.introduced, formula)
+      and is_labeled_rightly(result, formula)
+  }
+
+  claim if succeeds {
+    is_universal(result.formula) and takes_only_enclosing(result.formula, result.introduced)
+  }
+
+  claim if succeeds {
+    are_fresh(result.introduced, [formula], reserved) and is_table_complete(result, formula)
+  }
+
+  claim if succeeds { are_variables_apart(result.formula, [formula], reserved) }
 
   var supply = supply_for([formula], reserved, barred_by([formula], reserved))
   skolemize_with(formula, edit supply)
@@ -153,18 +180,42 @@ pub fn skolemize(formula: Formula, reserved: [Text] = []) -> Rewrite {
 // Returns a result for each formula. No two share a witness, and no witness has a name that any of
 // the formulas uses, so the results can be satisfied together exactly when the formulas can. No
 // variable has the name of any formula's predicate, function or constant.
-pub fn skolemize_all(formulas: [Formula], reserved: [Text] = []) -> List<Rewrite> {
-  claim is_skolem_form(
-    :junction(:all, result.map(rewrite => rewrite.formula)),
-    result.flat_map(rewrite => rewrite.introduced),
-    :junction(:all, formulas),
-  )
-  claim result.size == formulas.size and every rewrite in result { is_universal(rewrite.formula) }
-  claim are_fresh(result.flat_map(rewrite => rewrite.introduced), formulas, reserved)
-  claim every rewrite in result { takes_only_enclosing(rewrite.formula, rewrite.introduced) }
-  claim every at, rewrite in result { is_labeled_rightly(rewrite, formulas[at]) }
-  claim every at, rewrite in result { is_table_complete(rewrite, formulas[at]) }
-  claim every rewrite in result { are_variables_apart(rewrite.formula, formulas, reserved) }
+pub fn skolemize_all(
+  formulas: [Formula],
+  reserved: [Text] = [],
+  max_size: Size = default_max_size,
+) -> List<Rewrite> fails TooBig {
+  claim if succeeds {
+    is_skolem_form(
+      :junction(:all, result.map(rewrite => rewrite.formula)),
+      result.flat_map(rewrite => rewrite.introduced),
+      :junction(:all, formulas),
+    )
+  }
+
+  claim if succeeds {
+    result.size == formulas.size and every rewrite in result { is_universal(rewrite.formula) }
+  }
+
+  claim if succeeds {
+    are_fresh(result.flat_map(rewrite => rewrite.introduced), formulas, reserved)
+  }
+
+  claim if succeeds {
+    every rewrite in result { takes_only_enclosing(rewrite.formula, rewrite.introduced) }
+  }
+
+  claim if succeeds {
+    every at, rewrite in result { is_labeled_rightly(rewrite, formulas[at]) }
+  }
+
+  claim if succeeds {
+    every at, rewrite in result { is_table_complete(rewrite, formulas[at]) }
+  }
+
+  claim if succeeds {
+    every rewrite in result { are_variables_apart(rewrite.formula, formulas, reserved) }
+  }
 
   var supply = supply_for(formulas, reserved, barred_by(formulas, reserved))
   var rewrites = List<Rewrite>()
@@ -242,8 +293,9 @@ UnlistedSort is Shown {
 
 // Removes every quantifier, by spelling it out over the values of its sort. Variables that have no
 // sort take the values under "". An empty list makes a for-all true, and a there-exists false.
-pub fn expand(formula: Formula, domains: Domains) -> Rewrite fails UnlistedSort {
-  claim succeeds == is_all_listed(formula, domains)
+pub fn expand(formula: Formula, domains: Domains, max_size: Size = default_max_size) -> Rewrite
+    fails UnlistedSort | TooBig {
+  claim (fails UnlistedSort) == not is_all_listed(formula, domains)
   claim if succeeds {
     agree_over(domains, result.formula, formula) and is_quantifier_free(result.formula)
   }
@@ -258,22 +310,34 @@ pub fn expand(formula: Formula, domains: Domains) -> Rewrite fails UnlistedSort 
     fail UnlistedSort { sort: unlisted.sort }
   }
 
-  expand_listed(formula, domains)
+  expand_listed(formula, domains, max_size: max_size)
 }
 
 // Expands the quantifiers whose sort is listed, and keeps the others. One that's kept is renamed
 // if a value has its name, to one that isn't in the formula, `domains` or `reserved`.
-pub fn expand_listed(formula: Formula, domains: Domains, reserved: [Text] = []) -> Rewrite {
-  claim agree_over(domains, result.formula, formula) and is_none_listed(result.formula, domains)
-  claim if is_all_listed(formula, domains) {
-    is_quantifier_free(result.formula) and result.introduced.is_empty()
+pub fn expand_listed(
+  formula: Formula,
+  domains: Domains,
+  reserved: [Text] = [],
+  max_size: Size = default_max_size,
+) -> Rewrite fails TooBig {
+  claim if succeeds {
+    agree_over(domains, result.formula, formula) and is_none_listed(result.formula, domains)
   }
 
-  claim is_expansion_labeled_rightly(result, formula, domains)
-  claim are_fresh(result.introduced, [formula], reserved)
-  claim is_table_complete_but_for_values(result, formula, domains)
-  claim every row in result.introduced {
-    every _, values in domains { not values.has(row.name) }
+  claim if succeeds {
+    if is_all_listed(formula, domains) {
+      is_quantifier_free(result.formula) and result.introduced.is_empty()
+    }
+  }
+
+  claim if succeeds { is_expansion_labeled_rightly(result, formula, domains) }
+  claim if succeeds { are_fresh(result.introduced, [formula], reserved) }
+  claim if succeeds { is_table_complete_but_for_values(result, formula, domains) }
+  claim if succeeds {
+    every row in result.introduced {
+      every _, values in domains { not values.has(row.name) }
+    }
   }
 
   if occurrences.first_binder(formula, binder => domains.has(binder.sort)) is none {

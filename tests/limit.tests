@@ -1,0 +1,75 @@
+// A result is returned if its size is within max_size, and is refused if not.
+
+import quantifiers { Domains, TooBig, UnlistedSort }
+import quantifiers { expand, expand_listed, parse, prenex, skolemize, skolemize_all }
+
+const approval = "forall o: Order. large(o) -> exists a: Person. approves(a, o)"
+
+fn office() -> Domains { Map.of_pairs([("Order", ["o1"]), ("Person", ["ann", "bo"])]) }
+
+test "a result of just the limit's size is returned" {
+  rule = parse(approval)
+  expect "{prenex(rule, max_size: 8).formula}"
+    == "forall o: Order. exists a: Person. not large(o) or approves(a, o)"
+  expect "{skolemize(rule, max_size: 8).formula}"
+    == "forall o: Order. not large(o) or approves(sk_a(o), o)"
+  for rewrite in [expand(rule, office(), max_size: 8), expand_listed(rule, office(), max_size: 8)] {
+    expect "{rewrite.formula}" == "large(o1) -> approves(ann, o1) or approves(bo, o1)"
+  }
+}
+
+test "one that's any larger is refused" {
+  rule = parse(approval)
+  expect prenex(rule, max_size: 7) fails TooBig { max_size: 7 }
+  expect skolemize(rule, max_size: 7) fails TooBig { max_size: 7 }
+  expect expand(rule, office(), max_size: 7) fails TooBig { max_size: 7 }
+  expect expand_listed(rule, office(), max_size: 7) fails TooBig { max_size: 7 }
+}
+
+test "the limit of skolemize_all is on its results together" {
+  rules = [parse(approval), parse(approval)]
+  expect skolemize_all(rules, max_size: 16) == skolemize_all(rules)
+  expect skolemize_all(rules, max_size: 15) fails TooBig { max_size: 15 }
+  expect skolemize_all([], max_size: 0).is_empty()
+}
+
+test "a truth value counts only if it's in the result" {
+  others = parse("forall x: Person. x != ann and true")
+  expect "{expand(others, office(), max_size: 8).formula}" == "ann != ann and bo != ann"
+  expect expand(others, office(), max_size: 7) fails TooBig { max_size: 7 }
+
+  nobody = parse("forall x, y: Person. false")
+  expect "{expand(nobody, office(), max_size: 4).formula}" == "false and false and false and false"
+  expect expand(nobody, office(), max_size: 3) fails TooBig { max_size: 3 }
+}
+
+test "a formula with nothing to expand is measured as it stands" {
+  formula = parse("true and true and forall t: Time. p")
+  expect expand_listed(formula, office(), max_size: 4).formula == formula
+  expect expand_listed(formula, office(), max_size: 3) fails TooBig { max_size: 3 }
+}
+
+fn thousands() -> Domains {
+  thousand = List.filled_by(1000, at => "v{at}")
+  Map.of_pairs([("Order", thousand), ("Person", thousand)])
+}
+
+test "the default limit allows a thousand orders and a thousand people" {
+  expect expand(parse(approval), thousands()).formula is :junction(:all, parts)
+    and parts.size == 1000
+    and parts.all(part => part is :implies(_, :junction(:any, people)) and people.size == 1000)
+}
+
+test "an empty list leaves a result that fits, and a missing one comes before any limit" {
+  formula = parse("forall o: Order, a, b: Person, r: Robot. p(o, a, b, r)")
+  var domains = thousands()
+  expect expand(formula, domains, max_size: 0) fails UnlistedSort { sort: "Robot" }
+
+  domains["Robot"] = []
+  expect "{expand(formula, domains, max_size: 1).formula}" == "true"
+}
+
+test "the refusal gives the limit" {
+  expect "{TooBig { max_size: 10_000_000 }}"
+    == "the result would be larger than max_size, which is 10000000"
+}
