@@ -11,6 +11,7 @@ import ./logic/meaning {
   adds_no_name, has_binder, has_symbol, is_narrow, is_quantifier_free, is_universal, is_value,
   mentions,
 }
+import ./logic/meaning { size_of }
 import ./logic/names { Supply, has_no_repeats, lists }
 import ./logic/occurrences
 import ./logic/outward
@@ -132,6 +133,7 @@ pub fn prenex(formula: Formula, reserved: [Text] = [], max_size: Size = default_
   }
 
   claim if succeeds { are_variables_apart(result.formula, [formula], reserved) }
+  claim if succeeds { size_of(result.formula) <= max_size }
 
   var supply = supply_for([formula], reserved, barred_by([formula], reserved))
   pulled = outward.pull_out(formula, edit supply)
@@ -172,6 +174,7 @@ pub fn skolemize(
   }
 
   claim if succeeds { are_variables_apart(result.formula, [formula], reserved) }
+  claim if succeeds { size_of(result.formula) <= max_size }
 
   var supply = supply_for([formula], reserved, barred_by([formula], reserved))
   skolemize_with(formula, edit supply)
@@ -216,6 +219,8 @@ pub fn skolemize_all(
   claim if succeeds {
     every rewrite in result { are_variables_apart(rewrite.formula, formulas, reserved) }
   }
+
+  claim if succeeds { result.sum(rewrite => size_of(rewrite.formula)) <= max_size }
 
   var supply = supply_for(formulas, reserved, barred_by(formulas, reserved))
   var rewrites = List<Rewrite>()
@@ -305,6 +310,7 @@ pub fn expand(formula: Formula, domains: Domains, max_size: Size = default_max_s
   }
 
   claim if succeeds { is_expansion_labeled_rightly(result, formula, domains) }
+  claim if succeeds { size_of(result.formula) <= max_size }
 
   if occurrences.first_binder(formula, binder => not domains.has(binder.sort)) is some(unlisted) {
     fail UnlistedSort { sort: unlisted.sort }
@@ -332,6 +338,7 @@ pub fn expand_listed(
   }
 
   claim if succeeds { is_expansion_labeled_rightly(result, formula, domains) }
+  claim if succeeds { size_of(result.formula) <= max_size }
   claim if succeeds { are_fresh(result.introduced, [formula], reserved) }
   claim if succeeds { is_table_complete_but_for_values(result, formula, domains) }
   claim if succeeds {

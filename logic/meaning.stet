@@ -237,6 +237,26 @@ pub spec fn is_blank(formula: Formula) -> Bool {
   }
 }
 
+pub spec fn term_size(term: Term) -> Int {
+  claim result >= 1
+
+  1 + term.arguments.sum(argument => term_size(argument))
+}
+
+// Counts each use of a predicate, a function, a constant or a variable, each variable of a
+// quantifier, and each `not`, `true` and `false`.
+pub spec fn size_of(formula: Formula) -> Int {
+  claim result >= 1
+
+  match formula {
+    :atom(_, arguments) => 1 + arguments.sum(argument => term_size(argument))
+    :negation(inner) => 1 + size_of(inner)
+    :junction(_, parts) => if parts.is_empty() { 1 } else { parts.sum(part => size_of(part)) }
+    :implies(left, right) | :iff(left, right) => size_of(left) + size_of(right)
+    :quantified(prefix, body) => prefix.size + size_of(body)
+  }
+}
+
 pub spec fn is_prenex(formula: Formula) -> Bool {
   is_quantifier_free(if formula is :quantified(_, matrix) { matrix } else { formula })
 }

@@ -1,7 +1,9 @@
 // A result is returned if its size is within max_size, and is refused if not.
 
-import quantifiers { Domains, TooBig, UnlistedSort }
+import quantifiers { Domains, Formula, Rewrite, TooBig, UnlistedSort }
 import quantifiers { expand, expand_listed, parse, prenex, skolemize, skolemize_all }
+import ./model
+import ./samples
 
 const approval = "forall o: Order. large(o) -> exists a: Person. approves(a, o)"
 
@@ -72,4 +74,46 @@ test "an empty list leaves a result that fits, and a missing one comes before an
 test "the refusal gives the limit" {
   expect "{TooBig { max_size: 10_000_000 }}"
     == "the result would be larger than max_size, which is 10000000"
+}
+
+// Expects a call to give the same results with a limit of their size as with none to speak of, and
+// to be refused with any less.
+fn check_limit(call: fn(Size) -> List<Rewrite> fails TooBig | UnlistedSort) {
+  unlimited = call(Size.largest())
+  size = unlimited.sum(rewrite => model.size(rewrite.formula))
+  expect call(size) == unlimited
+  for limit in [0, size / 2, size - 1] {
+    expect call(limit) fails TooBig { max_size } and max_size == limit
+  }
+}
+
+fn assorted(seed: u64) -> List<Formula> {
+  samples.formulas(seed, 15, 5) + samples.hollow_formulas(seed, 15, 5) + samples.chains(seed, 6)
+}
+
+test "pulling out and Skolemizing refuse just the results that are too big" (seed: u64) {
+  for rules in assorted(seed).chunks(3) {
+    check_limit(limit => skolemize_all(rules, max_size: limit))
+    for rule in rules {
+      check_limit(limit => [prenex(rule, max_size: limit)])
+      check_limit(limit => [skolemize(rule, max_size: limit)])
+    }
+  }
+}
+
+// A sort has up to three values, or no list at all.
+type Count = Int where -1 <= it <= 3
+
+test "so do the expansions" (seed: u64, counts: [Count; 2]) {
+  var domains = Domains()
+  for at, sort in samples.sorts {
+    if counts[at] >= 0 { domains[sort] = copy samples.names[..counts[at]] }
+  }
+
+  for rule in assorted(seed) {
+    check_limit(limit => [expand_listed(rule, domains, max_size: limit)])
+    if domains.size == 2 {
+      check_limit(limit => [expand(rule, domains, max_size: limit)])
+    }
+  }
 }

@@ -161,6 +161,16 @@ pub fn subterms(term: Term) -> List<Term> {
   all
 }
 
+// Counts the names, the `not`s and the truth values in a formula, leaving out the sorts.
+pub fn size(formula: Formula) -> Int {
+  subformulas(formula).sum(each => match each {
+    :atom(_, arguments) => 1 + arguments.flat_map(subterms).size
+    :negation(_) | :junction(_, []) => 1
+    :quantified(prefix, _) => prefix.size
+    :junction(_, _) | :implies(_, _) | :iff(_, _) => 0
+  })
+}
+
 // Says whether a name stands alone as a term somewhere that the formula doesn't bind it.
 pub fn is_free(name: Str, formula: Formula) -> Bool {
   match formula {

@@ -65,6 +65,29 @@ fn random_term(edit rng: Rng) -> Term {
 // The first two names come up most, so that most quantifiers bind something.
 fn random_name(edit rng: Rng) -> Text { names[[0, 0, 0, 1, 1, 1, 2, 2, 3, 4][rng.below(10)]] }
 
+// Returns formulas in which most atoms have become `true` or `false`. A junction of the same kind
+// swallows those, and few quantifiers bind anything, so much of each formula leaves no trace.
+pub fn hollow_formulas(seed: u64, count: Int, depth: Int) -> List<Formula> {
+  var rng = random.new(seed)
+  formulas(seed, count, depth).map(formula => hollowed(edit rng, formula))
+}
+
+fn hollowed(edit rng: Rng, formula: Formula) -> Formula {
+  match formula {
+    :atom(_, _) => match rng.below(5) {
+      0 | 1 => all_of([])
+      2 | 3 => any_of([])
+      else => formula
+    }
+    :negation(inner) => :negation(hollowed(edit rng, inner))
+    :junction(connective, parts) =>
+      :junction(connective, parts.map(part => hollowed(edit rng, part)))
+    :implies(left, right) => :implies(hollowed(edit rng, left), hollowed(edit rng, right))
+    :iff(left, right) => :iff(hollowed(edit rng, left), hollowed(edit rng, right))
+    :quantified(prefix, body) => :quantified(prefix, hollowed(edit rng, body))
+  }
+}
+
 // Returns formulas in which each variable is tied to outer ones, as in "forall x. exists y. y = x".
 // Their truth turns on what each there-exists may depend on, which in `formulas` it seldom does.
 pub fn chains(seed: u64, count: Int) -> List<Formula> {
