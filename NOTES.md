@@ -5,7 +5,6 @@
 - **May a list of values be empty?** The spec promises nothing about moving quantifiers over an empty domain. Expanding over one has an exact answer, and a database may well have no orders, so it's allowed: a for-all becomes `true` and a there-exists `false`.
 - **What's a free variable?** There are none. A name that no quantifier binds is a constant, so a witness never takes it as an argument. A caller who means "for all" has to say so.
 - **Should `parse` read back any result, with no argument?** `miniscope` can nest a flat text as deep as it has variables, so no fixed limit would do, and with none, hostile text could overflow the stack. The limit stays at 1,000 levels, and a caller raises it with `max_nesting`.
-- **Should a rewrite refuse a result that's too big?** None does. `prenex` and `skolemize` double each `<->` around a quantifier, so 200 bytes of text can use up the memory, and an expansion can too. A `max_size` argument would stop that, but calls that can't fail today then could. Naming each side of an `<->` with a new predicate would keep it small, but `prenex` would no longer be equivalent.
 - **Does "as far inward as they go" include entering an `<->`?** It's taken not to, so `forall x. p(x) <-> q` stays as it is. Entering means splitting it into two implications, with the same doubling.
 
 ## Rules that must always hold
@@ -17,6 +16,7 @@
 6. A result never says that it's equivalent when it isn't.
 7. The job is finished: no quantifier is left behind the prefix, none could go further in, no there-exists is left beside the witnesses, and none is left over a listed sort.
 8. After pulling out or Skolemizing, no variable has the name of one of my predicates, functions or constants, or a name that I reserved.
+9. No call returns a result larger than my limit, or refuses one that fits it.
 
 ## Other rules that a user would notice
 - A renamed `x` becomes `x_2`, `x_3` and so on. Its witness is `sk_x`, or `sk_x_2` if that's taken. The first variable of each name keeps it, unless rule 8 forbids that.

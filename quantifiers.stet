@@ -16,7 +16,7 @@ import ./logic/names { Supply, has_no_repeats, lists }
 import ./logic/occurrences
 import ./logic/outward
 import ./logic/parser
-import ./logic/sizes
+import ./logic/sizes { check_size, measure }
 import ./logic/syntax
 import ./logic/witness_meaning { is_skolem_form, takes_only_enclosing }
 import ./logic/witnesses
@@ -137,6 +137,7 @@ pub fn prenex(formula: Formula, reserved: [Text] = [], max_size: Size = default_
 
   var supply = supply_for([formula], reserved, barred_by([formula], reserved))
   pulled = outward.pull_out(formula, edit supply)
+  check_size(measure(pulled), max_size)
   Rewrite { formula: pulled, guarantee: :equivalent, introduced: supply.introduced }
 }
 
@@ -177,7 +178,9 @@ pub fn skolemize(
   claim if succeeds { size_of(result.formula) <= max_size }
 
   var supply = supply_for([formula], reserved, barred_by([formula], reserved))
-  skolemize_with(formula, edit supply)
+  rewrite = skolemize_with(formula, edit supply)
+  check_size(measure(rewrite.formula), max_size)
+  rewrite
 }
 
 // Returns a result for each formula. No two share a witness, and no witness has a name that any of
@@ -256,6 +259,7 @@ pub fn skolemize_all(
     prove formulas[..done + 1] == formulas[..done] + [formula]
   }
 
+  check_size(rewrites.sum(rewrite => measure(rewrite.formula)), max_size)
   rewrites
 }
 
@@ -348,12 +352,14 @@ pub fn expand_listed(
   }
 
   if occurrences.first_binder(formula, binder => domains.has(binder.sort)) is none {
+    check_size(measure(formula), max_size)
     return Rewrite { formula, guarantee: :equivalent, introduced: [] }
   }
 
   listing = expansion.Listing(domains)
   var supply = supply_for([formula], reserved + listing.values.keys())
   expanded = listing.expand(formula, edit supply)
+  check_size(measure(expanded), max_size)
   Rewrite {
     formula: expanded,
     guarantee: :equivalent_over_listed_values,
