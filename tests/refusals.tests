@@ -1,0 +1,41 @@
+// A refusal is cheap, however large the result would have been. Each of these would run out of
+// time, memory or stack if the rewrite built what it was asked for.
+
+import quantifiers { Binder, Domains, Formula, Quantifier, TooBig }
+import quantifiers { atom, expand, expand_listed, parse }
+import ./samples
+
+test "two approvers for each of a thousand orders, out of a thousand people" {
+  thousand = List.filled_by(1000, at => "v{at}")
+  rule = parse("forall o: Order. exists a, b: Person. a != b and approves(a, o) and approves(b, o)")
+  expect expand(rule, Map.of_pairs([("Order", thousand), ("Person", thousand)])) fails TooBig {
+    max_size: 10_000_000,
+  }
+}
+
+fn two_values() -> Domains { Map.of_pairs([("B", ["a", "b"])]) }
+
+fn two_valued(count: Int, quantifier: Quantifier) -> List<Binder> {
+  List.filled_by(count, at => Binder { quantifier, name: "x{at + 1}", sort: "B" })
+}
+
+test "a million variables that have two values each" {
+  expect expand(
+    :quantified(two_valued(1_000_000, :for_all), atom("p")),
+    two_values(),
+  ) fails TooBig { max_size: 10_000_000 }
+}
+
+// Each formula gets 2^100 copies, which is more than an Int can count. A truth value is swallowed
+// by one kind of junction, but not by both.
+test "an expansion is refused at once, whatever it copies" (seed: u64, max_size: Size) {
+  for body in samples.formulas(seed, 10, 4) + samples.hollow_formulas(seed, 10, 4) {
+    var nested = copy body
+    for binder in two_valued(100, :for_all) { nested = :negation(:quantified([binder], nested)) }
+
+    flat = Formula.quantified(two_valued(100, :exists) + two_valued(100, :for_all), body)
+    for formula in [nested, flat] {
+      expect expand_listed(formula, two_values(), max_size: max_size) fails TooBig { .. }
+    }
+  }
+}
