@@ -357,6 +357,8 @@ pub fn expand_listed(
   }
 
   listing = expansion.Listing(domains)
+  check_size(listing.extent(formula).size(), max_size)
+
   var supply = supply_for([formula], reserved + listing.values.keys())
   expanded = listing.expand(formula, edit supply)
   check_size(measure(expanded), max_size)

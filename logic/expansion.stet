@@ -4,10 +4,12 @@ import ../proofs/accounting { is_at_hand, is_in_scope, is_new }
 import ../proofs/expanding { completes, is_case, is_expansion, is_ready }
 import ../proofs/filling
 import ../proofs/instances { is_rebound }
+import ./extent { Extent }
 import ./meaning { agree_over, is_all_listed, is_none_listed, is_quantifier_free }
 import ./meaning { is_value, mentions }
 import ./names { Supply }
 import ./scope { Scope }
+import ./sizes { measure }
 import ./substitution { rebind, substitute }
 import ./syntax { Binder, Connective, Formula, Term, join, quantify }
 
@@ -55,6 +57,33 @@ pub spec fn Listing.accounts_for(
       is_at_hand(name, formula, scope) or is_new(name, earlier, supply) or is_value(name, @domains)
     }
   }
+}
+
+// Works out the extent of a formula's expansion, in one walk.
+pub fn Listing.extent(self, formula: Formula) -> Extent {
+  match formula {
+    :atom(_, _) => :other(measure(formula))
+    :negation(inner) => @extent(inner).plus(1)
+    :junction(connective, parts) => {
+      var extent = Extent.truth(connective)
+      for part in parts { extent = extent.joined(connective, @extent(part)) }
+      extent
+    }
+    :implies(left, right) | :iff(left, right) => @extent(left).plus(@extent(right).size())
+    :quantified(prefix, body) => @prefix_extent(prefix, body)
+  }
+}
+
+fn Listing.prefix_extent(self, prefix: [Binder], body: Formula) -> Extent {
+  var extent = @extent(body)
+  for binder in reverse prefix {
+    extent = match @domains.get(binder.sort) {
+      some(values) => extent.repeated(binder.quantifier.connective, values.size)
+      none => extent.plus(1)
+    }
+  }
+
+  extent
 }
 
 // Expands the quantifiers whose sort is listed, and keeps the others.
