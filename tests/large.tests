@@ -59,6 +59,15 @@ test "an empty list spares the work of the lists before it" {
   expect "{expand(formula, domains).formula}" == "true"
 }
 
+test "it spares the work of what's inside it, in every copy" {
+  domains: Domains =
+    Map.of_pairs([("Order", List.filled_by(100_000, at => "v{at}")), ("Robot", [])])
+  inside =
+    "forall {variables(100_000, at => "x{at}")}: Order. p({variables(100_000, at => "c{at}")})"
+  formula = parse("forall o: Order. q(o) and forall r: Robot. {inside}")
+  expect expand(formula, domains).formula is :junction(:all, parts) and parts.size == 100_000
+}
+
 test "four thousand variables are pushed six hundred levels in" {
   listed = variables(4000, at => "x{at}")
   (opening, closing) = ("a and (b or ".repeat(300), ")".repeat(300))

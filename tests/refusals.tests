@@ -26,6 +26,27 @@ test "a million variables that have two values each" {
   ) fails TooBig { max_size: 10_000_000 }
 }
 
+test "the same variables give a result if their copies leave nothing" {
+  prefix = two_valued(1_000_000, :for_all)
+  expect "{expand(:quantified(prefix, parse("true")), two_values()).formula}" == "true"
+}
+
+// This tries each way to leave nothing, under a prefix that's far longer than the stack is deep.
+test "no prefix is too long for an expansion that fits" {
+  var domains = two_values()
+  domains["One"] = ["a"]
+  domains["None"] = []
+  quantifier = each(Quantifier.all)
+  (keyword, truth) = (quantifier.keyword, Formula.junction(quantifier.connective, []))
+  body = parse(each("{truth}", "{keyword} r: None. p", "exists u: One. {keyword} v: B. {truth}"))
+  var prefix = two_valued(1_000_000, quantifier)
+  for at in 0..prefix.size by 1000 { prefix[at].sort = "One" }
+
+  formula = Formula.quantified([Binder { quantifier, name: "t" }] + prefix, body)
+  expect expand_listed(:negation(formula), domains, max_size: 3).formula
+    == parse("not {keyword} t. {truth}")
+}
+
 // Each formula gets 2^100 copies, which is more than an Int can count. A truth value is swallowed
 // by one kind of junction, but not by both.
 test "an expansion is refused at once, whatever it copies" (seed: u64, max_size: Size) {
