@@ -1,7 +1,7 @@
 // Replaces quantifiers with junctions over listed values. The rest of a formula keeps its shape.
 
 import ../proofs/accounting { is_at_hand, is_in_scope, is_new }
-import ../proofs/expanding { completes, is_case, is_expansion, is_ready }
+import ../proofs/expanding { completes, is_case, is_expansion, is_ready, is_settled }
 import ../proofs/filling
 import ../proofs/instances { is_rebound }
 import ./extent { Extent }
@@ -61,12 +61,19 @@ pub spec fn Listing.accounts_for(
 
 // Works out the extent of a formula's expansion, in one walk.
 pub fn Listing.extent(self, formula: Formula) -> Extent {
+  claim is_settled(formula, result, @domains)
+
   match formula {
     :atom(_, _) => :other(measure(formula))
     :negation(inner) => @extent(inner).plus(1)
     :junction(connective, parts) => {
       var extent = Extent.truth(connective)
-      for part in parts { extent = extent.joined(connective, @extent(part)) }
+      for done, part in parts {
+        invariant is_settled(:junction(connective, parts[..done]), extent, @domains)
+
+        extent = extent.joined(connective, @extent(part))
+      }
+
       extent
     }
     :implies(left, right) | :iff(left, right) => @extent(left).plus(@extent(right).size())
@@ -75,8 +82,20 @@ pub fn Listing.extent(self, formula: Formula) -> Extent {
 }
 
 fn Listing.prefix_extent(self, prefix: [Binder], body: Formula) -> Extent {
-  var extent = @extent(body)
-  for binder in reverse prefix {
+  claim is_settled(:quantified(prefix, body), result, @domains)
+
+  // Nothing inside a quantifier over no values matters.
+  end = prefix.find_where(binder => @domains.get(binder.sort) is some([])) else prefix.size
+  var extent = if end < prefix.size {
+    Extent.truth(prefix[end].quantifier.connective)
+  } else {
+    @extent(body)
+  }
+
+  for at, binder in reverse prefix[..end] {
+    invariant is_settled(:quantified(prefix[at..], body), extent, @domains)
+
+    proof expanding.settling(prefix[at..], body, extent, @domains)
     extent = match @domains.get(binder.sort) {
       some(values) => extent.repeated(binder.quantifier.connective, values.size)
       none => extent.plus(1)
@@ -166,6 +185,11 @@ fn Listing.expand_prefix(
   first = prefix.first() else return @expand_within(body, scope, edit supply)
   if @is_unbranching(first) { return @expand_unbranching(prefix, body, scope, edit supply) }
 
+  // If the copies leave only a truth value, as when a later list is empty, none is made. Otherwise
+  // each variable that branches doubles the size or more, so the limit keeps this recursion
+  // shallow.
+  if @prefix_extent(prefix, body) is :truth(connective) { return :junction(connective, []) }
+
   values = @domains[first.sort]
   var inner_scope = copy scope, instances = List<Formula>()
   for done, value in values {
@@ -188,13 +212,6 @@ fn Listing.expand_prefix(
     prove is_rebound(inner_scope, scope, first.name, value)
     instance = @expand_prefix(prefix[1..], body, inner_scope, edit supply)
     proof expanding.one_case(instance, value, prefix, body, scope, inner_scope, @domains)
-
-    // If this copy adds nothing to the junction, as when a later list is empty, nor will any other.
-    if instance is :junction(connective, []) and connective == first.quantifier.connective {
-      proof expanding.no_case_differs(instance, value, prefix, body, scope, @domains)
-      return instance
-    }
-
     instances.push(instance)
   }
 

@@ -228,15 +228,6 @@ pub spec fn is_quantifier_free(formula: Formula) -> Bool {
   }
 }
 
-// Says that a formula is made of nothing but `true`, `false` and junctions.
-pub spec fn is_blank(formula: Formula) -> Bool {
-  match formula {
-    :junction(_, parts) => every part in parts { is_blank(part) }
-    :quantified(prefix, body) => prefix.is_empty() and is_blank(body)
-    :atom(_, _) | :negation(_) | :implies(_, _) | :iff(_, _) => false
-  }
-}
-
 pub spec fn term_size(term: Term) -> Int {
   claim result >= 1
 

@@ -3,7 +3,7 @@
 import ./meaning {
   always_agree, has_binder, has_plain_quantifiers, is_free_in, is_prenex, is_quantifier_free,
 }
-import ./meaning { adds_no_name, has_terms_of, is_blank, is_junction, is_narrow, is_normal }
+import ./meaning { adds_no_name, has_terms_of, is_junction, is_narrow, is_normal }
 import ./printer
 import ../proofs/prefixes
 
@@ -64,7 +64,7 @@ pub fn quantify(take prefix: List<Binder>, take body: Formula) -> Formula {
   claim if is_normal(old body) { is_normal(result) }
   claim if has_plain_quantifiers(old body) { has_plain_quantifiers(result) }
   claim if is_quantifier_free(old body) { is_prenex(result) }
-  claim if (old prefix).is_empty() { result == old body } else { not is_blank(result) }
+  claim if (old prefix).is_empty() { result == old body }
 
   if prefix.is_empty() { return body }
 
@@ -92,10 +92,6 @@ pub fn join(connective: Connective, take parts: List<Formula>) -> Formula {
 
   claim if every part in old parts { has_plain_quantifiers(part) } { has_plain_quantifiers(result) }
   claim if every part in old parts { is_quantifier_free(part) } { is_quantifier_free(result) }
-  claim if is_blank(result) {
-    every part in old parts { is_blank(part) }
-  }
-
   claim every binder: Binder {
     if has_binder(result, binder) {
       any part in old parts { has_binder(part, binder) }

@@ -1,8 +1,9 @@
 // The laws by which a quantifier becomes a junction over its values.
 
 import ../logic/expansion { Domains, Listing }
+import ../logic/extent { Extent }
 import ../logic/meaning { Values, World, agree_over, are_complete, holds }
-import ../logic/meaning { is_blank, mentions, value_of }
+import ../logic/meaning { mentions, value_of }
 import ../logic/names { Supply }
 import ../logic/scope { Scope }
 import ../logic/syntax { Binder, Connective, Formula }
@@ -11,7 +12,7 @@ import ./instances { avoids, correspond, entering, image, is_rebound, peeling }
 import ./prefixes { cutting }
 
 // Says that `expanded` means what the formula does once its free names are filled in, as long as
-// the lists are complete. If it's blank, it does so whatever those names stand for.
+// the lists are complete.
 pub spec fn is_expansion(
   expanded: Formula,
   formula: Formula,
@@ -22,8 +23,41 @@ pub spec fn is_expansion(
     every before: Values {
       every after: Values {
         if are_complete(domains, world, after)
-            and (is_blank(expanded) or correspond(formula, scope, world, before, after)) {
+            and correspond(formula, scope, world, before, after) {
           holds(expanded, world, after) == holds(formula, world, before)
+        }
+      }
+    }
+  }
+}
+
+// Says that if an extent is a truth value, the formula has that value wherever the lists are
+// complete, whatever its free names stand for.
+pub spec fn is_settled(formula: Formula, extent: Extent, domains: Domains) -> Bool {
+  :truth(connective) = extent else return true
+  every world: World {
+    every before: Values {
+      every after: Values {
+        if are_complete(domains, world, after) {
+          holds(formula, world, before) == (connective == :all)
+        }
+      }
+    }
+  }
+}
+
+// A quantifier over a list that isn't empty leaves a truth value as it is.
+pub proof fn settling(prefix: List<Binder>, body: Formula, extent: Extent, domains: Domains) {
+  require not prefix.is_empty(), is_settled(:quantified(prefix[1..], body), extent, domains)
+  claim if domains.get(prefix[0].sort) is some(listed) and not listed.is_empty() {
+    is_settled(:quantified(prefix, body), extent, domains)
+  }
+
+  if domains.get(prefix[0].sort) is some(listed) and listed.first() is some(first) {
+    prove every world: World {
+      every after: Values {
+        if are_complete(domains, world, after) {
+          world.is_member(prefix[0].sort, value_of(first, after))
         }
       }
     }
@@ -82,23 +116,20 @@ pub spec fn is_case(
   domains: Domains,
 ) -> Bool {
   opaque
-  not prefix.is_empty()
-    and (not is_blank(instance)
-      or is_expansion(instance, :quantified(prefix[1..], body), scope, domains))
-    and every world: World {
-      every before: Values {
-        every after: Values {
-          if are_complete(domains, world, after)
-              and correspond(:quantified(prefix, body), scope, world, before, after) {
-            holds(instance, world, after) == holds(
-              :quantified(prefix[1..], body),
-              world,
-              before.with_entry(prefix[0].name, value_of(value, after)),
-            )
-          }
+  not prefix.is_empty() and every world: World {
+    every before: Values {
+      every after: Values {
+        if are_complete(domains, world, after)
+            and correspond(:quantified(prefix, body), scope, world, before, after) {
+          holds(instance, world, after) == holds(
+            :quantified(prefix[1..], body),
+            world,
+            before.with_entry(prefix[0].name, value_of(value, after)),
+          )
         }
       }
     }
+  }
 }
 
 pub proof fn one_case(
@@ -132,51 +163,6 @@ pub proof fn all_cases(
 
   spec junction = Formula.junction(prefix[0].quantifier.connective, instances)
   claim is_expansion(junction, :quantified(prefix, body), scope, domains)
-
-  prove every world: World {
-    every before: Values {
-      every after: Values {
-        if are_complete(domains, world, after)
-            and (is_blank(junction)
-              or correspond(:quantified(prefix, body), scope, world, before, after)) {
-          holds(junction, world, after) == holds(:quantified(prefix, body), world, before)
-        }
-      }
-    }
-  } by {
-    // A blank instance is right for every element, and not just for its own value.
-    if is_blank(junction) and are_complete(domains, world, after) {
-      prove every instance in instances {
-        every element: Int {
-          holds(instance, world, after) == holds(
-            :quantified(prefix[1..], body),
-            world,
-            before.with_entry(prefix[0].name, element),
-          )
-        }
-      }
-
-      if listed.first() is some(first) {
-        prove world.is_member(prefix[0].sort, value_of(first, after))
-      }
-
-      prove holds(junction, world, after) == holds(:quantified(prefix, body), world, before)
-    }
-  }
-}
-
-// A blank instance doesn't depend on its value, so it stands for them all.
-pub proof fn no_case_differs(
-  instance: Formula,
-  value: Text,
-  prefix: List<Binder>,
-  body: Formula,
-  scope: Scope,
-  domains: Domains,
-) {
-  require is_blank(instance), is_case(instance, value, prefix, body, scope, domains)
-  require not prefix.is_empty(), domains.get(prefix[0].sort) is some(listed) and listed.has(value)
-  claim is_expansion(instance, :quantified(prefix, body), scope, domains)
 }
 
 proof fn keeping(
