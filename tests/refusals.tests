@@ -2,7 +2,7 @@
 // time, memory or stack if the rewrite built what it was asked for.
 
 import quantifiers { Binder, Domains, Formula, Quantifier, TooBig }
-import quantifiers { atom, expand, expand_listed, parse }
+import quantifiers { atom, expand, expand_listed, parse, prenex, skolemize, skolemize_all }
 import ./samples
 
 test "two approvers for each of a thousand orders, out of a thousand people" {
@@ -59,4 +59,26 @@ test "an expansion is refused at once, whatever it copies" (seed: u64, max_size:
       expect expand_listed(formula, two_values(), max_size: max_size) fails TooBig { .. }
     }
   }
+}
+
+test "thirty iffs around one quantifier" {
+  formula = parse("q <-> ".repeat(30) + "forall x. p(x)")
+  expect prenex(formula) fails TooBig { max_size: 10_000_000 }
+  expect skolemize(formula) fails TooBig { max_size: 10_000_000 }
+}
+
+test "iffs are refused at once, whatever they double" (seed: u64, max_size: Size) {
+  var formula = Formula.quantified(two_valued(1, :exists), parse("true"))
+  for at, side in samples.formulas(seed, 50, 3) + samples.hollow_formulas(seed, 50, 3) {
+    formula = if ((seed >> (at % 64)) & 1) == 0 { :iff(side, formula) } else { :iff(formula, side) }
+  }
+
+  expect prenex(formula, max_size: max_size) fails TooBig { .. }
+  expect skolemize(formula, max_size: max_size) fails TooBig { .. }
+  expect skolemize_all([atom("p"), formula], max_size: max_size) fails TooBig { .. }
+}
+
+test "rules that would each fit are refused together" {
+  rules = List.filled(10_000, parse("q <-> ".repeat(20) + "forall x. p(x)"))
+  expect skolemize_all(rules) fails TooBig { max_size: 10_000_000 }
 }
