@@ -13,10 +13,11 @@ import ./logic/meaning {
 }
 import ./logic/meaning { size_of }
 import ./logic/names { Supply, has_no_repeats, lists }
+import ./logic/normal { forecast }
 import ./logic/occurrences
 import ./logic/outward
 import ./logic/parser
-import ./logic/sizes { check_size, measure }
+import ./logic/sizes { Allowance, check_size, measure }
 import ./logic/syntax
 import ./logic/witness_meaning { is_skolem_form, takes_only_enclosing }
 import ./logic/witnesses
@@ -135,6 +136,9 @@ pub fn prenex(formula: Formula, reserved: [Text] = [], max_size: Size = default_
   claim if succeeds { are_variables_apart(result.formula, [formula], reserved) }
   claim if succeeds { size_of(result.formula) <= max_size }
 
+  expected = forecast(formula)
+  check_size(expected.matrix.plus(expected.variables).size(), max_size)
+
   var supply = supply_for([formula], reserved, barred_by([formula], reserved))
   pulled = outward.pull_out(formula, edit supply)
   check_size(measure(pulled), max_size)
@@ -177,6 +181,7 @@ pub fn skolemize(
   claim if succeeds { are_variables_apart(result.formula, [formula], reserved) }
   claim if succeeds { size_of(result.formula) <= max_size }
 
+  _ = allowance_for([formula], max_size)
   var supply = supply_for([formula], reserved, barred_by([formula], reserved))
   rewrite = skolemize_with(formula, edit supply)
   check_size(measure(rewrite.formula), max_size)
@@ -225,6 +230,7 @@ pub fn skolemize_all(
 
   claim if succeeds { result.sum(rewrite => size_of(rewrite.formula)) <= max_size }
 
+  _ = allowance_for(formulas, max_size)
   var supply = supply_for(formulas, reserved, barred_by(formulas, reserved))
   var rewrites = List<Rewrite>()
   proof together.none_yet([], [], [])
@@ -261,6 +267,13 @@ pub fn skolemize_all(
 
   check_size(rewrites.sum(rewrite => measure(rewrite.formula)), max_size)
   rewrites
+}
+
+// A Skolem form is its formula's matrix, with the for-alls and the witnesses' arguments added.
+fn allowance_for(formulas: [Formula], max_size: Size) -> Allowance fails TooBig {
+  var allowance = Allowance(max_size)
+  for formula in formulas { allowance.spend(forecast(formula).matrix.size()) }
+  allowance
 }
 
 fn skolemize_with(formula: Formula, edit supply: Supply) -> Rewrite {

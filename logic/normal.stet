@@ -2,9 +2,11 @@
 // means what it says wherever it stands, except inside an iff.
 
 import ../proofs/prefixes
+import ./extent { Extent }
 import ./meaning {
   adds_no_name, always_agree, has_plain_quantifiers, is_normal, is_quantifier_free,
 }
+import ./sizes { measure }
 import ./syntax { Binder, Connective, Formula, join, quantify }
 
 // What to do with an iff that holds a quantifier. That quantifier acts as both a for-all and a
@@ -79,4 +81,57 @@ table signed(connective: Connective, sign: Bool) -> Connective {
 
 fn dual(binder: Binder) -> Binder {
   Binder { ..binder, quantifier: if binder.quantifier == :for_all { :exists } else { :for_all } }
+}
+
+// What a formula's normal form will hold, once its iffs are split. Its matrix is what's left
+// without the quantifiers, and `negated` is the same for the formula's negation.
+pub data Forecast { matrix: Extent, negated: Extent, variables: Int = 0 }
+
+// Follows `with_sign`, but takes both signs at once, so one walk is enough however iffs are nested.
+pub fn forecast(formula: Formula) -> Forecast {
+  match formula {
+    :atom(_, _) => {
+      atom = Extent.other(measure(formula))
+      Forecast { matrix: atom, negated: atom.plus(1) }
+    }
+    :negation(inner) => forecast(inner).opposite()
+    :junction(connective, parts) => {
+      var whole = Forecast {
+        matrix: :truth(connective),
+        negated: :truth(signed(connective, false)),
+      }
+
+      for part in parts { whole = whole.joined(connective, forecast(part)) }
+      whole
+    }
+    :implies(left, right) => forecast(left).opposite().joined(:any, forecast(right))
+    :iff(left, right) => forecast(left).iff(forecast(right))
+    :quantified(prefix, body) => {
+      inner = forecast(body)
+      Forecast { ..inner, variables: inner.variables.saturating_add(prefix.size) }
+    }
+  }
+}
+
+fn Forecast.opposite(self) -> Forecast { Forecast { ..self, matrix: @negated, negated: @matrix } }
+
+fn Forecast.joined(self, connective: Connective, other: Forecast) -> Forecast {
+  Forecast {
+    matrix: @matrix.joined(connective, other.matrix),
+    negated: @negated.joined(signed(connective, false), other.negated),
+    variables: @variables.saturating_add(other.variables),
+  }
+}
+
+fn Forecast.iff(self, right: Forecast) -> Forecast {
+  Forecast {
+    matrix: @iff_matrix(right),
+    negated: @iff_matrix(right.opposite()),
+    variables: @variables.saturating_add(right.variables).saturating_mul(2),
+  }
+}
+
+fn Forecast.iff_matrix(self, right: Forecast) -> Extent {
+  if @variables == 0 and right.variables == 0 { return @matrix.plus(right.matrix.size()) }
+  @negated.joined(:any, right.matrix).joined(:all, @matrix.joined(:any, right.negated))
 }

@@ -2,6 +2,8 @@
 
 import quantifiers { Domains, Formula, Rewrite, TooBig, UnlistedSort }
 import quantifiers { expand, expand_listed, parse, prenex, skolemize, skolemize_all }
+import ../logic/expansion { Listing }
+import ../logic/normal { forecast }
 import ./model
 import ./samples
 
@@ -104,16 +106,36 @@ test "pulling out and Skolemizing refuse just the results that are too big" (see
 // A sort has up to three values, or no list at all.
 type Count = Int where -1 <= it <= 3
 
-test "so do the expansions" (seed: u64, counts: [Count; 2]) {
+fn domains_of(counts: [Count; 2]) -> Domains {
   var domains = Domains()
   for at, sort in samples.sorts {
     if counts[at] >= 0 { domains[sort] = copy samples.names[..counts[at]] }
   }
 
+  domains
+}
+
+test "so do the expansions" (seed: u64, counts: [Count; 2]) {
+  domains = domains_of(counts)
   for rule in assorted(seed) {
     check_limit(limit => [expand_listed(rule, domains, max_size: limit)])
     if domains.size == 2 {
       check_limit(limit => [expand(rule, domains, max_size: limit)])
+    }
+  }
+}
+
+// A count that's too low would pass the tests above, and only make a refusal costly.
+test "the sizes that are worked out beforehand are exact" (seed: u64, counts: [Count; 2]) {
+  domains = domains_of(counts)
+  for rule in assorted(seed) {
+    (expected, pulled) = (forecast(rule), prenex(rule).formula)
+    expect expected.variables == model.binders(pulled).size
+    expect expected.matrix.size() == model.size(pulled) - expected.variables
+
+    expanded = expand_listed(rule, domains)
+    if expanded.guarantee == :equivalent_over_listed_values {
+      expect Listing(domains).extent(rule).size() == model.size(expanded.formula)
     }
   }
 }
