@@ -82,3 +82,34 @@ test "rules that would each fit are refused together" {
   rules = List.filled(10_000, parse("q <-> ".repeat(20) + "forall x. p(x)"))
   expect skolemize_all(rules) fails TooBig { max_size: 10_000_000 }
 }
+
+fn numbered(count: Int, separator: Str, write: fn(Int) -> Text) -> Text {
+  List.filled_by(count, at => write(at)).join(separator)
+}
+
+test "fifty thousand pairs of a for-all and a there-exists" {
+  prefix = numbered(50_000, " ", at => "forall x{at}. exists y{at}.")
+  expect skolemize(
+    parse("{prefix} p({numbered(50_000, ", ", at => "x{at}, y{at}")})")
+  ) fails TooBig { max_size: 10_000_000 }
+}
+
+// Each formula is small, but its witnesses would have 400 million arguments or more.
+test "witnesses are refused before they're written, wherever their arguments come from" {
+  (xs, ys) = (numbered(20_000, ", ", at => "x{at}"), numbered(20_000, ", ", at => "y{at}"))
+  body = each(
+    "exists y. p({xs}) and q({"y, ".repeat(20_000)}y)",
+    "exists y. p({xs}) and {"q(f(y)) and ".repeat(20_000)}q(y)",
+    "q or exists {ys}. p({xs}, {ys})",
+    "exists z. p({xs}) and exists {ys}. p(z, {ys})",
+    "exists z. p({xs}) and {"(q <-> ".repeat(6)}exists y. p(z, {"y, ".repeat(400)}y){")".repeat(6)}",
+  )
+
+  expect skolemize(parse("forall {xs}. {body}"), max_size: 1_000_000) fails TooBig { .. }
+}
+
+test "the witnesses of several rules count together" {
+  xs = numbered(700, ", ", at => "x{at}")
+  rule = parse("forall {xs}. exists y. p({xs}, {"y, ".repeat(700)}y)")
+  expect skolemize_all(List.filled(1000, rule), max_size: 2_000_000) fails TooBig { .. }
+}
