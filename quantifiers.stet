@@ -181,9 +181,9 @@ pub fn skolemize(
   claim if succeeds { are_variables_apart(result.formula, [formula], reserved) }
   claim if succeeds { size_of(result.formula) <= max_size }
 
-  _ = allowance_for([formula], max_size)
+  var allowance = allowance_for([formula], max_size)
   var supply = supply_for([formula], reserved, barred_by([formula], reserved))
-  rewrite = skolemize_with(formula, edit supply)
+  rewrite = skolemize_with(formula, edit supply, edit allowance)
   check_size(measure(rewrite.formula), max_size)
   rewrite
 }
@@ -230,7 +230,7 @@ pub fn skolemize_all(
 
   claim if succeeds { result.sum(rewrite => size_of(rewrite.formula)) <= max_size }
 
-  _ = allowance_for(formulas, max_size)
+  var allowance = allowance_for(formulas, max_size)
   var supply = supply_for(formulas, reserved, barred_by(formulas, reserved))
   var rewrites = List<Rewrite>()
   proof together.none_yet([], [], [])
@@ -251,7 +251,7 @@ pub fn skolemize_all(
     }
 
     spec (earlier, table) = (forms, supply.introduced)
-    rewrite = skolemize_with(formula, edit supply)
+    rewrite = skolemize_with(formula, edit supply, edit allowance)
     proof together.one_more(
       earlier,
       table,
@@ -276,21 +276,28 @@ fn allowance_for(formulas: [Formula], max_size: Size) -> Allowance fails TooBig 
   allowance
 }
 
-fn skolemize_with(formula: Formula, edit supply: Supply) -> Rewrite {
+fn skolemize_with(formula: Formula, edit supply: Supply, edit allowance: Allowance) -> Rewrite {
   proved require every name: Text {
     if mentions(formula, name) { supply.avoided.has(name) }
   }
 
-  claim is_universal(result.formula) and is_table_complete(result, formula)
-  claim binds_nothing_barred(result.formula, supply)
-  claim takes_only_enclosing(result.formula, result.introduced)
-  claim is_skolem_form(result.formula, result.introduced, formula)
-    and is_labeled_rightly(result, formula)
-  claim supply.follows(old supply)
-    and supply.introduced == old supply.introduced + result.introduced
+  claim if succeeds {
+    is_universal(result.formula) and is_table_complete(result, formula)
+  }
+
+  claim if succeeds { binds_nothing_barred(result.formula, supply) }
+  claim if succeeds { takes_only_enclosing(result.formula, result.introduced) }
+  claim if succeeds {
+    is_skolem_form(result.formula, result.introduced, formula)
+      and is_labeled_rightly(result, formula)
+  }
+
+  claim if succeeds {
+    supply.follows(old supply) and supply.introduced == old supply.introduced + result.introduced
+  }
 
   start = supply.introduced.size
-  replaced = witnesses.replace_exists(formula, edit supply)
+  replaced = witnesses.replace_exists(formula, edit supply, edit allowance)
   introduced = copy supply.introduced[start..]
   has_witness = introduced.any(row => row.role is :witness(_))
   Rewrite {

@@ -140,6 +140,34 @@ pub fn add_leaves(edit names: Set<Text>, term: Term) {
   for argument in term.arguments { add_leaves(edit names, argument) }
 }
 
+// Adds one to a name's count for each place where it's free. Names that have no count are skipped.
+pub fn count_uses(edit counts: Map<Text, Int>, formula: Formula) {
+  match formula {
+    :atom(_, arguments) => {
+      for argument in arguments { count_leaves(edit counts, argument) }
+    }
+    :negation(inner) => count_uses(edit counts, inner)
+    :junction(_, parts) => {
+      for part in parts { count_uses(edit counts, part) }
+    }
+    :implies(left, right) | :iff(left, right) => {
+      count_uses(edit counts, left)
+      count_uses(edit counts, right)
+    }
+    :quantified(prefix, body) => {
+      shadowed = prefix.filter(binder => counts.has(binder.name))
+      before = shadowed.map(binder => counts[binder.name])
+      count_uses(edit counts, body)
+      for at, binder in shadowed { counts[binder.name] = before[at] }
+    }
+  }
+}
+
+fn count_leaves(edit counts: Map<Text, Int>, term: Term) {
+  if term.arguments.is_empty() and edit counts.get(term.name) is some(count) { count += 1 }
+  for argument in term.arguments { count_leaves(edit counts, argument) }
+}
+
 // Where a name is free in a formula, part by part. A prefix has the uses of its body. The list
 // stops at the last part that has any, so most formulas need none.
 pub type Uses = unused | used(List<Uses>)

@@ -19,7 +19,7 @@ pub fn check_size(size: Int, max_size: Size) fails TooBig {
 }
 
 // Adds up the parts of a call's results, so that each can be refused before it's built.
-pub type Allowance { max_size: Size, spent: Int = 0 }
+pub type Allowance { max_size: Size, pub readonly spent: Int = 0 }
 
 pub fn Allowance.new(max_size: Size) -> Allowance { Allowance { max_size } }
 

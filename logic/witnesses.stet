@@ -14,31 +14,41 @@ import ../proofs/witnessing { Ledger, can_begin, completes, is_covered, is_outco
 import ./meaning { are_equivalent, is_free_in, is_universal, mentions }
 import ./names { Parameter, Supply, has_parameter }
 import ./normal { normalize }
-import ./occurrences { add_leaves, free_names }
+import ./occurrences { add_leaves, count_uses, free_names }
 import ./scope { Scope }
+import ./sizes { Allowance }
 import ./substitution { rename_apart, substitute, substitute_term }
 import ./syntax { Binder, Connective, Formula, Term, join, quantify }
 import ./witness_meaning { for_all_of, is_skolem_form, parameters_of, takes_only_enclosing }
 
-pub fn replace_exists(formula: Formula, edit supply: Supply) -> Formula {
+// The caller has paid for the formula's matrix, and the rest of the result is paid for here.
+pub fn replace_exists(formula: Formula, edit supply: Supply, edit allowance: Allowance) -> Formula {
   proved require every name: Text {
     if mentions(formula, name) { supply.avoided.has(name) }
   }
 
-  claim is_universal(result) and supply.follows(old supply)
-  claim is_accounted_for(result, formula, Scope(), old supply, supply)
-  claim binds_nothing_barred(result, supply)
-  claim takes_only_enclosing(result, supply.rows_since(old supply))
-  claim is_skolem_form(result, supply.rows_since(old supply), formula)
-  claim if every row in supply.rows_since(old supply) { row.role is :renamed } {
-    are_equivalent(result, formula)
+  claim if succeeds { is_universal(result) and supply.follows(old supply) }
+  claim if succeeds {
+    is_accounted_for(result, formula, Scope(), old supply, supply)
+  }
+
+  claim if succeeds { binds_nothing_barred(result, supply) }
+  claim if succeeds { takes_only_enclosing(result, supply.rows_since(old supply)) }
+  claim if succeeds {
+    is_skolem_form(result, supply.rows_since(old supply), formula)
+  }
+
+  claim if succeeds {
+    if every row in supply.rows_since(old supply) { row.role is :renamed } {
+      are_equivalent(result, formula)
+    }
   }
 
   normal = normalize(formula, :split)
   scope = Scope()
   var seen = free_names(normal)
   var ledger: ProofOnly<Ledger> = proof_only(Ledger { opening: supply })
-  replaced = replace_within(normal, [], scope, edit seen, edit supply, edit ledger)
+  replaced = replace_within(normal, [], scope, edit seen, edit supply, edit allowance, edit ledger)
 
   spec table = supply.rows_since(old supply)
   proof arguments.at_the_top(replaced, table, old supply, supply)
@@ -55,16 +65,28 @@ fn replace_within(
   scope: Scope,
   edit seen: Set<Text>,
   edit supply: Supply,
+  edit allowance: Allowance,
   edit ledger: ProofOnly<Ledger>,
 ) -> Formula {
   spec start = place_of(formula, enclosing, scope, old supply)
   proved require can_begin(start, seen, ledger)
-  claim is_outcome(result, start, supply, ledger) and binds_nothing_barred(result, supply)
-  claim ledger.follows(old ledger) and seen.has_all(old seen)
+  claim if succeeds {
+    is_outcome(result, start, supply, ledger) and binds_nothing_barred(result, supply)
+  }
+
+  claim if succeeds { ledger.follows(old ledger) and seen.has_all(old seen) }
 
   match formula {
-    :junction(connective, parts) =>
-      replace_parts(connective, parts, enclosing, scope, edit seen, edit supply, edit ledger)
+    :junction(connective, parts) => replace_parts(
+      connective,
+      parts,
+      enclosing,
+      scope,
+      edit seen,
+      edit supply,
+      edit allowance,
+      edit ledger,
+    )
     :quantified(prefix, body) => {
       parameters = depended_on(formula, enclosing, scope)
       prove every each in parameters { is_at_hand(each.name, formula, scope) } by {
@@ -72,7 +94,17 @@ fn replace_within(
       }
 
       used = used_binders(prefix, body)
-      replaced = replace_prefix(used, body, parameters, scope, edit seen, edit supply, edit ledger)
+      allowance.spend(added_size(used, body, parameters.size))
+      replaced = replace_prefix(
+        used,
+        body,
+        parameters,
+        scope,
+        edit seen,
+        edit supply,
+        edit allowance,
+        edit ledger,
+      )
       proof replacing.trimming(
         replaced,
         place_of(:quantified(used, body), parameters, scope, old supply),
@@ -96,13 +128,17 @@ fn replace_parts(
   scope: Scope,
   edit seen: Set<Text>,
   edit supply: Supply,
+  edit allowance: Allowance,
   edit ledger: ProofOnly<Ledger>,
 ) -> Formula {
   spec whole = Formula.junction(connective, parts)
   spec start = place_of(whole, enclosing, scope, old supply)
   proved require can_begin(start, seen, ledger)
-  claim is_outcome(result, start, supply, ledger) and binds_nothing_barred(result, supply)
-  claim ledger.follows(old ledger) and seen.has_all(old seen)
+  claim if succeeds {
+    is_outcome(result, start, supply, ledger) and binds_nothing_barred(result, supply)
+  }
+
+  claim if succeeds { ledger.follows(old ledger) and seen.has_all(old seen) }
 
   var replaced = List<Formula>()
   for done, part in parts {
@@ -119,7 +155,9 @@ fn replace_parts(
     }
 
     spec earlier = supply
-    replaced.push(replace_within(part, enclosing, scope, edit seen, edit supply, edit ledger))
+    replaced.push(
+      replace_within(part, enclosing, scope, edit seen, edit supply, edit allowance, edit ledger)
+    )
     proof arguments.old_rows(earlier, supply)
     proof replacing.one_part(replaced[done], place_of(part, enclosing, scope, earlier), start)
   }
@@ -137,14 +175,18 @@ fn replace_prefix(
   scope: Scope,
   edit seen: Set<Text>,
   edit supply: Supply,
+  edit allowance: Allowance,
   edit ledger: ProofOnly<Ledger>,
 ) -> Formula {
   spec whole = Formula.quantified(prefix, body)
   spec start = place_of(whole, enclosing, scope, old supply)
   proved require can_begin(start, seen, ledger)
   proved require every each in enclosing { is_at_hand(each.name, whole, scope) }
-  claim is_outcome(result, start, supply, ledger) and binds_nothing_barred(result, supply)
-  claim ledger.follows(old ledger) and seen.has_all(old seen)
+  claim if succeeds {
+    is_outcome(result, start, supply, ledger) and binds_nothing_barred(result, supply)
+  }
+
+  claim if succeeds { ledger.follows(old ledger) and seen.has_all(old seen) }
 
   var parameters = copy enclosing, inner_scope = copy scope, kept = List<Binder>()
   proof witnessing.starting(kept, start, ledger.choices)
@@ -201,7 +243,15 @@ fn replace_prefix(
 
   spec (last, last_ledger) =
     (place_of(:quantified(prefix[prefix.size..], body), parameters, inner_scope, supply), ledger)
-  inner = replace_within(body, parameters, inner_scope, edit seen, edit supply, edit ledger)
+  inner = replace_within(
+    body,
+    parameters,
+    inner_scope,
+    edit seen,
+    edit supply,
+    edit allowance,
+    edit ledger,
+  )
   proof arguments.old_rows(last.supply, supply)
   proof witnessing.finishing(kept, inner, body, last, start, last_ledger, ledger)
   spec unmerged = Formula.quantified(kept, inner)
@@ -245,6 +295,24 @@ fn used_binders(prefix: [Binder], body: Formula) -> List<Binder> {
 
   used.reverse()
   used
+}
+
+// Counts what a prefix adds to the matrix: its for-alls, and its witnesses' arguments at each use.
+// Each of its variables is used, so no two have one name.
+fn added_size(prefix: [Binder], body: Formula, enclosing: Size) -> Int {
+  witnessed = prefix.filter(binder => binder.quantifier == :exists)
+  var uses = Map.of(witnessed, binder => (binder.name, 0))
+  if not uses.is_empty() { count_uses(edit uses, body) }
+
+  var for_alls = 0, arguments = 0
+  for binder in prefix {
+    match binder.quantifier {
+      :for_all => for_alls += 1
+      :exists => arguments += uses[binder.name] * (enclosing + for_alls)
+    }
+  }
+
+  for_alls + arguments
 }
 
 fn give_witness(binder: Binder, parameters: [Parameter], edit scope: Scope, edit supply: Supply) {

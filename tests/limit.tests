@@ -1,9 +1,12 @@
 // A result is returned if its size is within max_size, and is refused if not.
 
 import quantifiers { Domains, Formula, Rewrite, TooBig, UnlistedSort }
-import quantifiers { expand, expand_listed, parse, prenex, skolemize, skolemize_all }
+import quantifiers { expand, expand_listed, names_in, parse, prenex, skolemize, skolemize_all }
 import ../logic/expansion { Listing }
+import ../logic/names { Supply }
 import ../logic/normal { forecast }
+import ../logic/sizes { Allowance }
+import ../logic/witnesses { replace_exists }
 import ./model
 import ./samples
 
@@ -132,6 +135,10 @@ test "the sizes that are worked out beforehand are exact" (seed: u64, counts: [C
     (expected, pulled) = (forecast(rule), prenex(rule).formula)
     expect expected.variables == model.binders(pulled).size
     expect expected.matrix.size() == model.size(pulled) - expected.variables
+
+    var supply = Supply(Set.of(names_in(rule)), Set()), allowance = Allowance(Size.largest())
+    replaced = replace_exists(rule, edit supply, edit allowance)
+    expect expected.matrix.size() + allowance.spent == model.size(replaced)
 
     expanded = expand_listed(rule, domains)
     if expanded.guarantee == :equivalent_over_listed_values {
