@@ -3,6 +3,7 @@
 
 import quantifiers { Binder, Domains, Formula, Quantifier, TooBig }
 import quantifiers { atom, expand, expand_listed, parse, prenex, skolemize, skolemize_all }
+import ./model
 import ./samples
 
 test "two approvers for each of a thousand orders, out of a thousand people" {
@@ -112,4 +113,28 @@ test "the witnesses of several rules count together" {
   xs = numbered(700, ", ", at => "x{at}")
   rule = parse("forall {xs}. exists y. p({xs}, {"y, ".repeat(700)}y)")
   expect skolemize_all(List.filled(1000, rule), max_size: 2_000_000) fails TooBig { .. }
+}
+
+test "variables that bind nothing aren't doubled along with an iff" {
+  iffs = "q <-> ".repeat(14)
+  expect skolemize(parse("{iffs}forall {numbered(100_000, ", ", at => "u{at}")}. p"))
+    == skolemize(parse("{iffs}forall u. p"))
+}
+
+// The padding leaves nothing in the Skolem form, but it would have 16,384 copies on the way there.
+test "what a Skolem form leaves out makes neither a result nor a refusal costly" {
+  padding = each(
+    "forall u. exists v. ",
+    "(forall u. true) and ",
+    "true and ",
+    "not (exists u. false) and ",
+    "(true -> forall u. true) and ",
+  )
+
+  (iffs, core) = ("q <-> ".repeat(14), each("p", "forall x. exists y. r(x, y)"))
+  plain = skolemize(parse("{iffs}(forall u. true) and {core}"))
+  padded = parse("{iffs}(forall u. true) and {padding.repeat(50_000)}{core}")
+  size = model.size(plain.formula)
+  expect skolemize(padded, max_size: size) == plain
+  expect skolemize(padded, max_size: size - 1) fails TooBig { .. }
 }
