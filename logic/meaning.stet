@@ -205,6 +205,10 @@ pub spec fn has_terms_of(a: Formula, b: Formula) -> Bool {
 }
 
 pub spec fn has_binder(formula: Formula, binder: Binder) -> Bool {
+  claim if result {
+    mentions(formula, binder.name) and (binder.sort.is_empty() or mentions(formula, binder.sort))
+  }
+
   match formula {
     :atom(_, _) => false
     :negation(inner) => has_binder(inner, binder)

@@ -130,3 +130,13 @@ pub fn Formula.has_quantifier(self) -> Bool {
     :quantified(prefix, body) => not prefix.is_empty() or body.has_quantifier()
   }
 }
+
+pub fn Formula.has_quantifier_in_iff(self) -> Bool {
+  match self {
+    :atom(_, _) => false
+    :negation(inner) | :quantified(_, inner) => inner.has_quantifier_in_iff()
+    :junction(_, parts) => parts.any(part => part.has_quantifier_in_iff())
+    :implies(left, right) => left.has_quantifier_in_iff() or right.has_quantifier_in_iff()
+    :iff(_, _) => @has_quantifier()
+  }
+}

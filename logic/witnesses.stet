@@ -11,10 +11,10 @@ import ../proofs/instances { avoids }
 import ../proofs/narrowing
 import ../proofs/replacing { is_witness_for, place_of, stands_for_part }
 import ../proofs/witnessing { Ledger, can_begin, completes, is_covered, is_outcome }
-import ./meaning { are_equivalent, is_free_in, is_universal, mentions }
+import ./meaning { adds_no_name, are_equivalent, is_free_in, is_universal, mentions }
 import ./names { Parameter, Supply, has_parameter }
 import ./normal { normalize }
-import ./occurrences { add_leaves, count_uses, free_names }
+import ./occurrences { add_leaves, count_uses, first_binder, free_names }
 import ./scope { Scope }
 import ./sizes { Allowance }
 import ./substitution { rename_apart, substitute, substitute_term }
@@ -44,7 +44,13 @@ pub fn replace_exists(formula: Formula, edit supply: Supply, edit allowance: All
     }
   }
 
-  normal = normalize(formula, :split)
+  // What the result leaves out hasn't been paid for, so it has to go before an iff doubles it.
+  normal = if formula.has_quantifier_in_iff() {
+    normalize(without_idle(normalize(formula, :keep)), :split)
+  } else {
+    normalize(formula, :split)
+  }
+
   scope = Scope()
   var seen = free_names(normal)
   var ledger: ProofOnly<Ledger> = proof_only(Ledger { opening: supply })
@@ -54,6 +60,40 @@ pub fn replace_exists(formula: Formula, edit supply: Supply, edit allowance: All
   proof arguments.at_the_top(replaced, table, old supply, supply)
   proof witnessing.at_the_top(replaced, table, place_of(normal, [], scope, old supply), ledger)
   replaced
+}
+
+// Drops the quantifiers of a normal form that bind nothing. An iff that would have none left keeps
+// one, around a truth value, since a Skolem form splits each iff that held a quantifier.
+fn without_idle(formula: Formula) -> Formula {
+  claim are_equivalent(result, formula) and adds_no_name(result, formula)
+
+  match formula {
+    :junction(connective, parts) => {
+      trimmed = parts.map(without_idle)
+
+      // These steps keep the search for this proof short.
+      prove every at in 0..parts.size { are_equivalent(trimmed[at], parts[at]) }
+      prove are_equivalent(:junction(connective, trimmed), formula)
+      join(connective, trimmed)
+    }
+    :quantified(prefix, body) => {
+      inner = without_idle(body)
+      proof narrowing.equivalent_body(prefix, inner, body)
+      quantify(used_binders(prefix, inner), inner)
+    }
+    :iff(left, right) => {
+      binder = first_binder(formula, _ => true) else return formula
+      (a, b) = (without_idle(left), without_idle(right))
+      if a.has_quantifier() or b.has_quantifier() { return :iff(a, b) }
+
+      proof narrowing.dropping(binder, :junction(:all, []))
+      idle = Formula.quantified([binder], :junction(:all, []))
+      prove adds_no_name(idle, formula)
+      prove are_equivalent(:junction(:all, [idle, a]), left)
+      :iff(:junction(:all, [idle, a]), b)
+    }
+    :atom(_, _) | :negation(_) | :implies(_, _) => formula
+  }
 }
 
 // `enclosing` has the for-all variables that a witness here may take, outermost first. They're
