@@ -155,10 +155,13 @@ pub fn count_uses(edit counts: Map<Text, Int>, formula: Formula) {
       count_uses(edit counts, right)
     }
     :quantified(prefix, body) => {
-      shadowed = prefix.filter(binder => counts.has(binder.name))
-      before = shadowed.map(binder => counts[binder.name])
-      count_uses(edit counts, body)
-      for at, binder in shadowed { counts[binder.name] = before[at] }
+      var shadowed = List<(Text, Int)>()
+      for binder in prefix {
+        if counts.swap_remove(binder.name) is some(count) { shadowed.push((binder.name, count)) }
+      }
+
+      if not counts.is_empty() { count_uses(edit counts, body) }
+      for (name, count) in shadowed { counts[name] = count }
     }
   }
 }

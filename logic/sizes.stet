@@ -32,7 +32,7 @@ pub fn measure(formula: Formula) -> Int {
   claim result == size_of(formula)
 
   match formula {
-    :atom(_, arguments) => 1 + arguments.sum(measure_term)
+    :atom(_, arguments) => 1 + measure_terms(arguments)
     :negation(inner) => 1 + measure(inner)
     :junction(_, []) => 1
     :junction(_, parts) => parts.sum(measure)
@@ -41,8 +41,13 @@ pub fn measure(formula: Formula) -> Int {
   }
 }
 
-fn measure_term(term: Term) -> Int {
-  claim result == term_size(term)
+fn measure_terms(terms: [Term]) -> Int {
+  claim result == terms.sum(term => term_size(term))
 
-  1 + term.arguments.sum(measure_term)
+  var size = 0
+  for term in terms {
+    size += if term.arguments.is_empty() { 1 } else { 1 + measure_terms(term.arguments) }
+  }
+
+  size
 }

@@ -79,7 +79,8 @@ fn without_idle(formula: Formula) -> Formula {
     :quantified(prefix, body) => {
       inner = without_idle(body)
       proof narrowing.equivalent_body(prefix, inner, body)
-      quantify(used_binders(prefix, inner), inner)
+      var free = free_names(inner)
+      quantify(used_binders(prefix, inner, edit free), inner)
     }
     :iff(left, right) => {
       binder = first_binder(formula, _ => true) else return formula
@@ -128,12 +129,13 @@ fn replace_within(
       edit ledger,
     )
     :quantified(prefix, body) => {
-      parameters = depended_on(formula, enclosing, scope)
+      var free = free_names(body)
+      used = used_binders(prefix, body, edit free)
+      parameters = depended_on(formula, free, enclosing, scope)
       prove every each in parameters { is_at_hand(each.name, formula, scope) } by {
         accounting.used_is_at_hand(each.name, formula, scope)
       }
 
-      used = used_binders(prefix, body)
       allowance.spend(added_size(used, body, parameters.size))
       replaced = replace_prefix(
         used,
@@ -301,25 +303,37 @@ fn replace_prefix(
 }
 
 // Picks the enclosing variables that a formula uses, itself or through an outer witness.
-fn depended_on(formula: Formula, enclosing: [Parameter], scope: Scope) -> List<Parameter> {
+fn depended_on(
+  formula: Formula,
+  free: Set<Text>,
+  enclosing: [Parameter],
+  scope: Scope,
+) -> List<Parameter> {
+  proved require every name: Text { free.has(name) == is_free_in(name, formula) }
   claim every each: Parameter {
     result.has(each) == (enclosing.has(each) and not avoids(each.name, formula, scope))
   }
 
   var used = Set<Text>()
-  for name in free_names(formula) { add_leaves(edit used, substitute_term(Term { name }, scope)) }
+  for name in free { add_leaves(edit used, substitute_term(Term { name }, scope)) }
   enclosing.filter(parameter => used.has(parameter.name))
 }
 
 // Leaves out the binders whose variable the body doesn't use, or that a later one shadows.
-fn used_binders(prefix: [Binder], body: Formula) -> List<Binder> {
+// `unbound` has the body's free names, and loses those that the prefix binds.
+fn used_binders(prefix: [Binder], body: Formula, edit unbound: Set<Text>) -> List<Binder> {
+  proved require every name: Text { unbound.has(name) == is_free_in(name, body) }
+  claim every name: Text {
+    unbound.has(name) == is_free_in(name, :quantified(prefix, body))
+  }
+
   claim every binder in result { prefix.has(binder) }
   claim are_equivalent(:quantified(result, body), :quantified(prefix, body))
   claim every name: Text {
     is_free_in(name, :quantified(result, body)) == is_free_in(name, :quantified(prefix, body))
   }
 
-  var unbound = free_names(body), used = List<Binder>()
+  var used = List<Binder>()
   for at, binder in reverse prefix {
     // The binders that are kept mean what those that have been looked at do.
     invariant are_equivalent(:quantified(used.reversed(), body), :quantified(prefix[at..], body))
@@ -340,8 +354,11 @@ fn used_binders(prefix: [Binder], body: Formula) -> List<Binder> {
 // Counts what a prefix adds to the matrix: its for-alls, and its witnesses' arguments at each use.
 // Each of its variables is used, so no two have one name.
 fn added_size(prefix: [Binder], body: Formula, enclosing: Size) -> Int {
-  witnessed = prefix.filter(binder => binder.quantifier == :exists)
-  var uses = Map.of(witnessed, binder => (binder.name, 0))
+  var uses = Map<Text, Int>()
+  for binder in prefix {
+    if binder.quantifier == :exists { uses[binder.name] = 0 }
+  }
+
   if not uses.is_empty() { count_uses(edit uses, body) }
 
   var for_alls = 0, arguments = 0
