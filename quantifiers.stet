@@ -22,6 +22,7 @@ import ./logic/syntax
 import ./logic/witness_meaning { is_skolem_form, takes_only_enclosing }
 import ./logic/witnesses
 import ./proofs/accounting { binds_nothing_barred }
+import ./proofs/expanding { expanded_extent }
 import ./proofs/together
 
 pub type Formula = syntax.Formula
@@ -116,6 +117,12 @@ pub spec fn is_expansion_labeled_rightly(
   } else {
     rewrite.guarantee == :equivalent_over_listed_values
   }
+}
+
+// The size of an expansion, or the largest Int if that's less. `Listing.expand` takes no limit, and
+// is proved to build a formula of this size, so a call that's refused for it wouldn't have fit.
+pub spec fn expansion_size(formula: Formula, domains: Domains) -> Int {
+  if is_none_listed(formula, domains) { size_of(formula) } else { expanded_extent(formula, domains).size() }
 }
 
 // Pulls every quantifier to the front, and renames variables until no two are alike, and none has
@@ -334,7 +341,8 @@ pub fn expand(formula: Formula, domains: Domains, max_size: Size = default_max_s
   }
 
   claim if succeeds { is_expansion_labeled_rightly(result, formula, domains) }
-  claim if succeeds { size_of(result.formula) <= max_size }
+  claim if succeeds { size_of(result.formula) == expansion_size(formula, domains) <= max_size }
+  claim if (fails TooBig) { expansion_size(formula, domains) > max_size }
 
   if occurrences.first_binder(formula, binder => not domains.has(binder.sort)) is some(unlisted) {
     fail UnlistedSort { sort: unlisted.sort }
@@ -362,7 +370,8 @@ pub fn expand_listed(
   }
 
   claim if succeeds { is_expansion_labeled_rightly(result, formula, domains) }
-  claim if succeeds { size_of(result.formula) <= max_size }
+  claim if succeeds { size_of(result.formula) == expansion_size(formula, domains) <= max_size }
+  claim if fails { expansion_size(formula, domains) > max_size }
   claim if succeeds { are_fresh(result.introduced, [formula], reserved) }
   claim if succeeds { is_table_complete_but_for_values(result, formula, domains) }
   claim if succeeds {
@@ -381,7 +390,6 @@ pub fn expand_listed(
 
   var supply = supply_for([formula], reserved + listing.values.keys())
   expanded = listing.expand(formula, edit supply)
-  check_size(measure(expanded), max_size)
   Rewrite {
     formula: expanded,
     guarantee: :equivalent_over_listed_values,

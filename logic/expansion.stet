@@ -2,8 +2,10 @@
 
 import ../proofs/accounting { is_at_hand, is_in_scope, is_new }
 import ../proofs/expanding { completes, is_case, is_expansion, is_ready, is_settled }
+import ../proofs/expanding { expanded_extent, extent_under }
 import ../proofs/filling
 import ../proofs/instances { is_rebound }
+import ../proofs/sizing { has_extent, have_extents, junction_extent }
 import ./extent { Extent }
 import ./meaning { agree_over, is_all_listed, is_none_listed, is_quantifier_free }
 import ./meaning { is_value, mentions }
@@ -61,7 +63,7 @@ pub spec fn Listing.accounts_for(
 
 // Works out the extent of a formula's expansion, in one walk.
 pub fn Listing.extent(self, formula: Formula) -> Extent {
-  claim is_settled(formula, result, @domains)
+  claim result == expanded_extent(formula, @domains) and is_settled(formula, result, @domains)
 
   match formula {
     :atom(_, _) => :other(measure(formula))
@@ -70,6 +72,8 @@ pub fn Listing.extent(self, formula: Formula) -> Extent {
       var extent = Extent.truth(connective)
       for done, part in parts {
         invariant is_settled(:junction(connective, parts[..done]), extent, @domains)
+        invariant extent
+          == junction_extent(connective, parts.map(each => expanded_extent(each, @domains))[..done])
 
         extent = extent.joined(connective, @extent(part))
       }
@@ -82,6 +86,7 @@ pub fn Listing.extent(self, formula: Formula) -> Extent {
 }
 
 fn Listing.prefix_extent(self, prefix: [Binder], body: Formula) -> Extent {
+  claim result == extent_under(prefix, body, @domains)
   claim is_settled(:quantified(prefix, body), result, @domains)
 
   // Nothing inside a quantifier over no values matters.
@@ -93,6 +98,7 @@ fn Listing.prefix_extent(self, prefix: [Binder], body: Formula) -> Extent {
   }
 
   for at, binder in reverse prefix[..end] {
+    invariant extent == extent_under(prefix[at..], body, @domains)
     invariant is_settled(:quantified(prefix[at..], body), extent, @domains)
 
     proof expanding.settling(prefix[at..], body, extent, @domains)
@@ -114,6 +120,7 @@ pub fn Listing.expand(self, formula: Formula, edit supply: Supply) -> Formula {
   claim agree_over(@domains, result, formula) and @finishes(formula, result)
   claim @has_drawn(formula, old supply, supply)
   claim @accounts_for(result, formula, Scope(), old supply, supply)
+  claim has_extent(result, expanded_extent(formula, @domains))
 
   scope = Scope()
   expanded = @expand_within(formula, scope, edit supply)
@@ -125,11 +132,13 @@ fn Listing.expand_within(self, formula: Formula, scope: Scope, edit supply: Supp
   proved require is_ready(formula, scope, self, supply)
   claim @yields(formula, scope, result) and @has_drawn(formula, old supply, supply)
   claim @accounts_for(result, formula, scope, old supply, supply)
+  claim has_extent(result, expanded_extent(formula, @domains))
 
   match formula {
     :atom(_, _) => {
       filled = substitute(formula, scope)
       proof filling.gives_an_instance(filled, formula, scope)
+      proof sizing.filling_an_atom(filled, formula, scope)
       filled
     }
     :negation(inner) => :negation(@expand_within(inner, scope, edit supply))
@@ -155,10 +164,14 @@ fn Listing.expand_parts(
     and @has_drawn(:junction(connective, parts), old supply, supply)
   claim @accounts_for(result, :junction(connective, parts), scope, old supply, supply)
 
+  spec extents = parts.map(part => expanded_extent(part, @domains))
+  claim has_extent(result, junction_extent(connective, extents))
+
   var expanded = List<Formula>()
   for done, part in parts {
     invariant expanded.size == done and @has_drawn(:junction(connective, parts), old supply, supply)
     invariant every at in 0..done { @yields(parts[at], scope, expanded[at]) }
+    invariant have_extents(expanded, extents[..done])
     invariant every each in expanded {
       @accounts_for(each, :junction(connective, parts), scope, old supply, supply)
     }
@@ -167,6 +180,7 @@ fn Listing.expand_parts(
   }
 
   proof expanding.of_parts(connective, expanded, parts, scope, @domains)
+  proof sizing.joining(connective, expanded, extents)
   join(connective, expanded)
 }
 
@@ -181,6 +195,7 @@ fn Listing.expand_prefix(
   claim @yields(:quantified(prefix, body), scope, result)
     and @has_drawn(:quantified(prefix, body), old supply, supply)
   claim @accounts_for(result, :quantified(prefix, body), scope, old supply, supply)
+  claim has_extent(result, extent_under(prefix, body, @domains))
 
   first = prefix.first() else return @expand_within(body, scope, edit supply)
   if @is_unbranching(first) { return @expand_unbranching(prefix, body, scope, edit supply) }
@@ -203,6 +218,10 @@ fn Listing.expand_prefix(
       is_case(instances[at], values[at], prefix, body, scope, @domains)
     }
 
+    invariant every instance in instances {
+      has_extent(instance, extent_under(prefix[1..], body, @domains))
+    }
+
     invariant every instance in instances { @finishes(:quantified(prefix, body), instance) }
     invariant every instance in instances {
       @accounts_for(instance, :quantified(prefix, body), scope, old supply, supply)
@@ -216,6 +235,11 @@ fn Listing.expand_prefix(
   }
 
   proof expanding.all_cases(instances, values, prefix, body, scope, @domains)
+  proof sizing.repeating(
+    first.quantifier.connective,
+    instances,
+    extent_under(prefix[1..], body, @domains),
+  )
   join(first.quantifier.connective, instances)
 }
 
@@ -238,12 +262,20 @@ fn Listing.expand_unbranching(
   proved require is_ready(whole, scope, self, supply)
   claim @yields(whole, scope, result) and @has_drawn(whole, old supply, supply)
   claim @accounts_for(result, whole, scope, old supply, supply)
+  claim has_extent(result, extent_under(prefix, body, @domains))
 
   var inner_scope = copy scope, kept = List<Binder>(), done = 0
   while prefix.get(done) is some(binder) and @is_unbranching(binder) {
     invariant 0 <= done <= prefix.size and @has_drawn(whole, old supply, supply)
     invariant every each in kept { not @domains.has(each.sort) }
     invariant kept.is_empty() or not is_all_listed(whole, @domains)
+    invariant extent_under(prefix, body, @domains)
+      == if kept.is_empty() {
+        extent_under(prefix[done..], body, @domains)
+      } else {
+        extent_under(prefix[done..], body, @domains).plus(kept.size)
+      }
+
     invariant is_ready(:quantified(prefix[done..], body), inner_scope, self, supply)
     invariant @accounts_for(:quantified(kept, body), whole, scope, old supply, supply)
     invariant every name: Text {

@@ -3,9 +3,10 @@
 import ./meaning {
   always_agree, has_binder, has_plain_quantifiers, is_free_in, is_prenex, is_quantifier_free,
 }
-import ./meaning { adds_no_name, has_terms_of, is_junction, is_narrow, is_normal }
+import ./meaning { adds_no_name, has_terms_of, is_junction, is_narrow, is_normal, size_of }
 import ./printer
 import ../proofs/prefixes
+import ../proofs/sizing { is_join, spliced }
 
 // With arguments, a term applies a function. Without, it's a variable if an enclosing quantifier
 // binds its name, and otherwise a constant.
@@ -64,7 +65,8 @@ pub fn quantify(take prefix: List<Binder>, take body: Formula) -> Formula {
   claim if is_normal(old body) { is_normal(result) }
   claim if has_plain_quantifiers(old body) { has_plain_quantifiers(result) }
   claim if is_quantifier_free(old body) { is_prenex(result) }
-  claim if (old prefix).is_empty() { result == old body }
+  claim if (old prefix).is_empty() { result == old body } else { result is :quantified(_, _) }
+  claim size_of(result) == (old prefix).size + size_of(old body)
 
   if prefix.is_empty() { return body }
 
@@ -78,6 +80,7 @@ pub fn quantify(take prefix: List<Binder>, take body: Formula) -> Formula {
 // Joins parts, and splices in those that are junctions of the same kind. One part stands alone.
 pub fn join(connective: Connective, take parts: List<Formula>) -> Formula {
   claim always_agree(result, :junction(connective, old parts))
+  claim is_join(result, connective, old parts)
   claim every name: Text {
     is_free_in(name, result) == is_free_in(name, :junction(connective, old parts))
   }
@@ -100,6 +103,8 @@ pub fn join(connective: Connective, take parts: List<Formula>) -> Formula {
 
   var flat = List<Formula>()
   for done, part in take parts {
+    invariant flat == spliced(connective, (old parts)[..done])
+
     // Splicing doesn't change what the parts so far mean together.
     invariant always_agree(:junction(connective, flat), :junction(connective, (old parts)[..done]))
     invariant if every each in old parts { not is_junction(each, connective) } {

@@ -10,6 +10,7 @@ import ../logic/syntax { Binder, Connective, Formula }
 import ./free_names { free_is_mentioned }
 import ./instances { avoids, correspond, entering, image, is_rebound, peeling }
 import ./prefixes { cutting }
+import ./sizing { extent_of, junction_extent }
 
 // Says that `expanded` means what the formula does once its free names are filled in, as long as
 // the lists are complete.
@@ -29,6 +30,26 @@ pub spec fn is_expansion(
       }
     }
   }
+}
+
+// Both `Listing.extent` and `Listing.expand` are proved to agree with this.
+pub spec fn expanded_extent(formula: Formula, domains: Domains) -> Extent {
+  match formula {
+    :atom(_, _) => extent_of(formula)
+    :negation(inner) => expanded_extent(inner, domains).plus(1)
+    :junction(connective, parts) =>
+      junction_extent(connective, parts.map(part => expanded_extent(part, domains)))
+    :implies(left, right) | :iff(left, right) =>
+      expanded_extent(left, domains).plus(expanded_extent(right, domains).size())
+    :quantified(prefix, body) => extent_under(prefix, body, domains)
+  }
+}
+
+pub spec fn extent_under(prefix: [Binder], body: Formula, domains: Domains) -> Extent {
+  first = prefix.first() else return expanded_extent(body, domains)
+  rest = extent_under(prefix[1..], body, domains)
+  listed = domains.get(first.sort) else return rest.plus(1)
+  rest.repeated(first.quantifier.connective, listed.size)
 }
 
 // Says that if an extent is a truth value, the formula has that value wherever the lists are
