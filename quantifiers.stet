@@ -23,6 +23,7 @@ import ./logic/witness_meaning { is_skolem_form, takes_only_enclosing }
 import ./logic/witnesses
 import ./proofs/accounting { binds_nothing_barred }
 import ./proofs/expanding { expanded_extent }
+import ./proofs/forecasting { signed_extent, variable_count }
 import ./proofs/together
 
 pub type Formula = syntax.Formula
@@ -119,8 +120,13 @@ pub spec fn is_expansion_labeled_rightly(
   }
 }
 
-// The size of an expansion, or the largest Int if that's less. `Listing.expand` takes no limit, and
-// is proved to build a formula of this size, so a call that's refused for it wouldn't have fit.
+// The size of a prenex form, if that fits in an Int. `pull_out` takes no limit, and is proved to
+// build a formula of this size, so a call that's refused for it wouldn't have fit.
+pub spec fn prenex_size(formula: Formula) -> Int {
+  signed_extent(formula, true).size() + variable_count(formula)
+}
+
+// The same for an expansion, which `Listing.expand` builds.
 pub spec fn expansion_size(formula: Formula, domains: Domains) -> Int {
   if is_none_listed(formula, domains) { size_of(formula) } else { expanded_extent(formula, domains).size() }
 }
@@ -141,14 +147,14 @@ pub fn prenex(formula: Formula, reserved: [Text] = [], max_size: Size = default_
   }
 
   claim if succeeds { are_variables_apart(result.formula, [formula], reserved) }
-  claim if succeeds { size_of(result.formula) <= max_size }
+  claim if succeeds { size_of(result.formula) == prenex_size(formula) <= max_size }
+  claim if fails { prenex_size(formula) > max_size }
 
   expected = forecast(formula)
   check_size(expected.matrix.plus(expected.variables).size(), max_size)
 
   var supply = supply_for([formula], reserved, barred_by([formula], reserved))
   pulled = outward.pull_out(formula, edit supply)
-  check_size(measure(pulled), max_size)
   Rewrite { formula: pulled, guarantee: :equivalent, introduced: supply.introduced }
 }
 

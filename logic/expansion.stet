@@ -138,7 +138,7 @@ fn Listing.expand_within(self, formula: Formula, scope: Scope, edit supply: Supp
     :atom(_, _) => {
       filled = substitute(formula, scope)
       proof filling.gives_an_instance(filled, formula, scope)
-      proof sizing.filling_an_atom(filled, formula, scope)
+      proof sizing.filling_in(filled, formula, scope)
       filled
     }
     :negation(inner) => :negation(@expand_within(inner, scope, edit supply))

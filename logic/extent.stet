@@ -4,9 +4,11 @@ import ./syntax { Connective }
 
 // A truth value is set apart, since `join` leaves it out of a junction of its own kind. A size
 // stops growing at the largest Int, which is over any limit.
-pub type Extent = truth(Connective) | other(Int)
+pub type Extent = truth(Connective) | other(Count)
 
-pub fn Extent.size(self) -> Int {
+pub type Count = Int where it >= 0
+
+pub fn Extent.size(self) -> Count {
   match self {
     :truth(_) => 1
     :other(size) => size
@@ -14,7 +16,7 @@ pub fn Extent.size(self) -> Int {
 }
 
 // The extent once `count` more things stand beside it, outside any junction.
-pub fn Extent.plus(self, count: Int) -> Extent { :other(@size().saturating_add(count)) }
+pub fn Extent.plus(self, count: Count) -> Extent { :other(@size().saturating_add(count)) }
 
 pub fn Extent.joined(self, connective: Connective, other: Extent) -> Extent {
   if self == :truth(connective) { return other }

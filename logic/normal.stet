@@ -1,8 +1,10 @@
 // Negation normal form, which has no implications, and negates only atoms. In it, a quantifier
 // means what it says wherever it stands, except inside an iff.
 
+import ../proofs/forecasting { is_as_forecast, signed_extent, variable_count }
 import ../proofs/prefixes
-import ./extent { Extent }
+import ../proofs/sizing { capped, junction_extent }
+import ./extent { Count, Extent }
 import ./meaning {
   adds_no_name, always_agree, has_plain_quantifiers, is_normal, is_quantifier_free,
 }
@@ -16,7 +18,9 @@ pub type Iffs = keep | split
 
 pub fn normalize(formula: Formula, iffs: Iffs) -> Formula {
   claim always_agree(result, formula) and adds_no_name(result, formula) and is_normal(result)
-  claim if iffs == :split { has_plain_quantifiers(result) }
+  claim if iffs == :split {
+    has_plain_quantifiers(result) and is_as_forecast(result, formula, true)
+  }
 
   with_sign(formula, true, iffs)
 }
@@ -31,6 +35,7 @@ spec fn is_normal_form(normal: Formula, formula: Formula, sign: Bool, iffs: Iffs
 fn with_sign(formula: Formula, sign: Bool, iffs: Iffs) -> Formula {
   claim is_normal_form(result, formula, sign, iffs)
   claim adds_no_name(result, formula) and is_normal(result)
+  claim if iffs == :split { is_as_forecast(result, formula, sign) }
 
   match formula {
     :atom(_, _) => if sign { formula } else { :negation(formula) }
@@ -41,20 +46,39 @@ fn with_sign(formula: Formula, sign: Bool, iffs: Iffs) -> Formula {
         invariant normal.size == done
           and every at in 0..done { is_normal_form(normal[at], parts[at], sign, iffs) }
         invariant every each in normal { adds_no_name(each, formula) and is_normal(each) }
+        invariant if iffs == :split {
+          normal.sum(each => variable_count(each))
+              == parts[..done].sum(each => variable_count(each))
+            and every at in 0..done { is_as_forecast(normal[at], parts[at], sign) }
+        }
 
         normal.push(with_sign(part, sign, iffs))
       }
 
       // This step keeps the search for this proof short.
       proof prefixes.same_parts(connective, signed(connective, sign), normal, parts, sign)
+      proof if iffs == :split {
+        forecasting.joining(
+          signed(connective, sign),
+          normal,
+          parts.map(part => signed_extent(part, sign)),
+        )
+      }
+
       join(signed(connective, sign), normal)
     }
     :implies(left, right) => {
-      join(signed(:any, sign), [with_sign(left, not sign, iffs), with_sign(right, sign, iffs)])
+      (a, b) = (with_sign(left, not sign, iffs), with_sign(right, sign, iffs))
+      proof forecasting.pairing(signed(:any, sign), a, b)
+      join(signed(:any, sign), [a, b])
     }
     :iff(left, right) if iffs == :split and formula.has_quantifier() => {
-      forward = join(:any, [with_sign(left, false, iffs), with_sign(right, sign, iffs)])
-      backward = join(:any, [with_sign(left, true, iffs), with_sign(right, not sign, iffs)])
+      (a, b) = (with_sign(left, false, iffs), with_sign(right, sign, iffs))
+      (c, d) = (with_sign(left, true, iffs), with_sign(right, not sign, iffs))
+      proof forecasting.pairing(:any, a, b)
+      proof forecasting.pairing(:any, c, d)
+      (forward, backward) = (join(:any, [a, b]), join(:any, [c, d]))
+      proof forecasting.pairing(:all, forward, backward)
       join(:all, [forward, backward])
     }
     :iff(left, right) => :iff(with_sign(left, true, iffs), with_sign(right, sign, iffs))
@@ -72,7 +96,7 @@ fn with_sign(formula: Formula, sign: Bool, iffs: Iffs) -> Formula {
   }
 }
 
-table signed(connective: Connective, sign: Bool) -> Connective {
+pub table signed(connective: Connective, sign: Bool) -> Connective {
   :all | true  => :all
   :any | true  => :any
   :all | false => :any
@@ -85,10 +109,14 @@ fn dual(binder: Binder) -> Binder {
 
 // What a formula's normal form will hold, once its iffs are split. Its matrix is what's left
 // without the quantifiers, and `negated` is the same for the formula's negation.
-pub data Forecast { matrix: Extent, negated: Extent, variables: Int = 0 }
+pub data Forecast { matrix: Extent, negated: Extent, variables: Count = 0 }
 
 // Follows `with_sign`, but takes both signs at once, so one walk is enough however iffs are nested.
 pub fn forecast(formula: Formula) -> Forecast {
+  claim result.matrix == signed_extent(formula, true)
+    and result.negated == signed_extent(formula, false)
+  claim result.variables == capped(variable_count(formula))
+
   match formula {
     :atom(_, _) => {
       atom = Extent.other(measure(formula))
@@ -101,7 +129,19 @@ pub fn forecast(formula: Formula) -> Forecast {
         negated: :truth(signed(connective, false)),
       }
 
-      for part in parts { whole = whole.joined(connective, forecast(part)) }
+      for done, part in parts {
+        invariant whole.matrix
+          == junction_extent(connective, parts.map(each => signed_extent(each, true))[..done])
+        invariant whole.negated == junction_extent(
+          signed(connective, false),
+          parts.map(each => signed_extent(each, false))[..done],
+        )
+        invariant whole.variables == capped(parts[..done].sum(each => variable_count(each)))
+        invariant parts[..done].sum(each => variable_count(each)) >= 0
+
+        whole = whole.joined(connective, forecast(part))
+      }
+
       whole
     }
     :implies(left, right) => forecast(left).opposite().joined(:any, forecast(right))

@@ -5,6 +5,7 @@ import ./meaning {
 }
 import ./meaning { adds_no_name, has_terms_of, is_junction, is_narrow, is_normal, size_of }
 import ./printer
+import ../proofs/forecasting { matrix_extent, variable_count }
 import ../proofs/prefixes
 import ../proofs/sizing { is_join, spliced }
 
@@ -67,6 +68,8 @@ pub fn quantify(take prefix: List<Binder>, take body: Formula) -> Formula {
   claim if is_quantifier_free(old body) { is_prenex(result) }
   claim if (old prefix).is_empty() { result == old body } else { result is :quantified(_, _) }
   claim size_of(result) == (old prefix).size + size_of(old body)
+  claim matrix_extent(result) == matrix_extent(old body)
+  claim variable_count(result) == (old prefix).size + variable_count(old body)
 
   if prefix.is_empty() { return body }
 
@@ -125,7 +128,7 @@ pub fn join(connective: Connective, take parts: List<Formula>) -> Formula {
 }
 
 pub fn Formula.has_quantifier(self) -> Bool {
-  claim result or is_quantifier_free(self)
+  claim result == not is_quantifier_free(self)
 
   match self {
     :atom(_, _) => false

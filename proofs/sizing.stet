@@ -27,6 +27,12 @@ pub spec fn junction_extent(connective: Connective, extents: [Extent]) -> Extent
   junction_extent(connective, extents[..extents.size - 1]).joined(connective, last)
 }
 
+pub proof fn of_two(connective: Connective, first: Extent, second: Extent) {
+  claim junction_extent(connective, [first, second]) == first.joined(connective, second)
+
+  prove junction_extent(connective, [first]) == first
+}
+
 // Lists the members of a junction, once its parts of the same kind are spliced in.
 pub spec fn spliced(connective: Connective, parts: [Formula]) -> [Formula] {
   last = parts.last() else return []
@@ -122,9 +128,35 @@ proof fn same_term_sizes(filled: [Term], terms: [Term], scope: Scope) {
   }
 }
 
-pub proof fn filling_an_atom(filled: Formula, formula: Formula, scope: Scope) {
-  require has_only_names(scope), is_filled_in(filled, formula, scope), formula is :atom(_, _)
-  claim has_extent(filled, extent_of(formula))
+proof fn same_sizes(filled: [Formula], parts: [Formula]) {
+  require filled.size == parts.size
+  require every at in 0..parts.size { size_of(filled[at]) == size_of(parts[at]) }
+  claim filled.sum(part => size_of(part)) == parts.sum(part => size_of(part))
+
+  if not parts.is_empty() {
+    same_sizes(filled[..parts.size - 1], parts[..parts.size - 1])
+  }
+}
+
+pub proof fn filling_in(filled: Formula, formula: Formula, scope: Scope) {
+  require has_only_names(scope), is_filled_in(filled, formula, scope)
+  claim size_of(filled) == size_of(formula)
 
   if formula is :atom(_, terms) and filled is :atom(_, new) { same_term_sizes(new, terms, scope) }
+  if formula is :negation(inner) and filled is :negation(new) { filling_in(new, inner, scope) }
+  if formula is :junction(_, parts) and filled is :junction(_, new) {
+    prove every at in 0..parts.size { size_of(new[at]) == size_of(parts[at]) } by {
+      filling_in(new[at], parts[at], scope)
+    }
+
+    same_sizes(new, parts)
+  }
+
+  if formula is :implies(left, right) | :iff(left, right)
+      and filled is :implies(a, b) | :iff(a, b) {
+    filling_in(a, left, scope)
+    filling_in(b, right, scope)
+  }
+
+  if formula is :quantified(_, body) { filling_in(filled, body, scope) }
 }
