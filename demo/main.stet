@@ -1,6 +1,6 @@
 // Shows each rewrite of a rule about orders, or of the formula that's given as an argument.
 
-import quantifiers { Domains, Introduced, Rewrite }
+import quantifiers { Domains, Introduced, Rewrite, TooBig }
 
 const sample = "forall o: Order. exists a: Person. large(o) -> approves(a, o) and not placed(a, o)"
 
@@ -22,16 +22,17 @@ fn report(text: Str) -> Text {
   domains: Domains = Map.of_pairs([("Order", ["o1", "o2"]), ("Person", ["ann", "bo"])])
   sections: List<Text> = [
     "The rule\n  {rule}",
-    describe("Pulled out", quantifiers.prenex(rule)),
-    describe("Pushed in", quantifiers.miniscope(rule)),
-    describe("With witnesses", quantifiers.skolemize(rule)),
-    describe("Over two orders and two people", quantifiers.expand_listed(rule, domains)),
+    describe("Pulled out", () => quantifiers.prenex(rule)),
+    describe("Pushed in", () => quantifiers.miniscope(rule)),
+    describe("With witnesses", () => quantifiers.skolemize(rule)),
+    describe("Over two orders and two people", () => quantifiers.expand_listed(rule, domains)),
   ]
 
   sections.join("\n\n")
 }
 
-fn describe(title: Str, rewrite: Rewrite) -> Text {
+fn describe(title: Str, attempt: fn() -> Rewrite fails TooBig) -> Text {
+  rewrite = attempt() catch refusal { return "{title} (refused)\n  {refusal}" }
   var text = "{title} ({rewrite.guarantee.name.replace("_", " ")})\n  {rewrite.formula}"
   for row in rewrite.introduced { text.add("\n  where {explain(row)}") }
   text

@@ -22,6 +22,28 @@ test "the report has each rewrite, with its guarantee and its names" {
     """
 }
 
+test "a refusal is reported in words, beside the rewrites that fit" {
+  text = "q <-> ".repeat(30) + "forall x. p(x)"
+  (rule, why) =
+    ("{quantifiers.parse(text)}", "the result would be larger than max_size, which is 10000000")
+  expect report(text) == """
+    The rule
+      {rule}
+
+    Pulled out (refused)
+      {why}
+
+    Pushed in (equivalent)
+      {rule}
+
+    With witnesses (refused)
+      {why}
+
+    Over two orders and two people (equivalent)
+      {rule}
+    """
+}
+
 test "a formula that the shell split into words is refused"
     with Env = FakeEnv { arguments: ["forall", "x.", "p"] }, Log = FakeLog.new() {
   expect main() == 2
