@@ -1,11 +1,7 @@
 # Notes
 
 ## Open questions about the spec
-- **Is an expansion "equivalent"?** Only where the listed values are all that there are. Elsewhere it doesn't even keep satisfiability. The spec names two guarantees, and either would overstate this one, so an expansion states a third: `equivalent_over_listed_values`.
-- **May a list of values be empty?** The spec promises nothing about moving quantifiers over an empty domain. Expanding over one has an exact answer, and a database may well have no orders, so it's allowed: a for-all becomes `true` and a there-exists `false`.
-- **What's a free variable?** There are none. A name that no quantifier binds is a constant, so a witness never takes it as an argument. A caller who means "for all" has to say so.
-- **Should `parse` read back any result, with no argument?** `miniscope` can nest a flat text as deep as it has variables, so no fixed limit would do, and with none, hostile text could overflow the stack. The limit stays at 1,000 levels, and a caller raises it with `max_nesting`.
-- **Does "as far inward as they go" include entering an `<->`?** It's taken not to, so `forall x. p(x) <-> q` stays as it is. Entering means splitting it into two implications, with the same doubling.
+None.
 
 ## Rules that must always hold
 1. Moving a quantifier, outward or inward, never changes whether my formula is true, as long as no domain is empty.
@@ -19,6 +15,12 @@
 9. No call returns a result larger than my limit, or refuses one that fits it.
 
 ## Other rules that a user would notice
+- An expansion states a third guarantee, `equivalent_over_listed_values`, since either of the spec's two would overstate it.
+- A list of values may be empty. A for-all over it becomes `true`, and a there-exists `false`.
+- A name that no quantifier binds is a constant, so a witness never takes it as an argument. A caller who means "for all" has to say so.
+- `parse` stops at 1,000 levels unless the caller raises `max_nesting`, even for a result that the package printed.
+- `miniscope` doesn't enter an `<->`, so `forall x. p(x) <-> q` stays as it is.
+- The limit is on the result alone. A formula over `max_size` is rewritten if its result fits, and is refused if it would come back as it was.
 - A renamed `x` becomes `x_2`, `x_3` and so on. Its witness is `sk_x`, or `sk_x_2` if that's taken. The first variable of each name keeps it, unless rule 8 forbids that.
 - `prenex` puts first the there-exists that no for-all encloses, even if starting with a for-all would save an alternation.
 - `prenex` keeps a quantifier that binds nothing. `miniscope` and `skolemize` drop it, and it gets no witness.
