@@ -128,7 +128,11 @@ pub spec fn prenex_size(formula: Formula) -> Int {
 
 // The same for an expansion, which `Listing.expand` builds.
 pub spec fn expansion_size(formula: Formula, domains: Domains) -> Int {
-  if is_none_listed(formula, domains) { size_of(formula) } else { expanded_extent(formula, domains).size() }
+  if is_none_listed(formula, domains) {
+    size_of(formula)
+  } else {
+    expanded_extent(formula, domains).size()
+  }
 }
 
 // Pulls every quantifier to the front, and renames variables until no two are alike, and none has
@@ -347,8 +351,11 @@ pub fn expand(formula: Formula, domains: Domains, max_size: Size = default_max_s
   }
 
   claim if succeeds { is_expansion_labeled_rightly(result, formula, domains) }
-  claim if succeeds { size_of(result.formula) == expansion_size(formula, domains) <= max_size }
-  claim if (fails TooBig) { expansion_size(formula, domains) > max_size }
+  claim if succeeds {
+    size_of(result.formula) == expansion_size(formula, domains) <= max_size
+  }
+
+  claim if fails and is_all_listed(formula, domains) { expansion_size(formula, domains) > max_size }
 
   if occurrences.first_binder(formula, binder => not domains.has(binder.sort)) is some(unlisted) {
     fail UnlistedSort { sort: unlisted.sort }
@@ -376,7 +383,10 @@ pub fn expand_listed(
   }
 
   claim if succeeds { is_expansion_labeled_rightly(result, formula, domains) }
-  claim if succeeds { size_of(result.formula) == expansion_size(formula, domains) <= max_size }
+  claim if succeeds {
+    size_of(result.formula) == expansion_size(formula, domains) <= max_size
+  }
+
   claim if fails { expansion_size(formula, domains) > max_size }
   claim if succeeds { are_fresh(result.introduced, [formula], reserved) }
   claim if succeeds { is_table_complete_but_for_values(result, formula, domains) }

@@ -5,7 +5,7 @@ import ../proofs/expanding { completes, is_case, is_expansion, is_ready, is_sett
 import ../proofs/expanding { expanded_extent, extent_under }
 import ../proofs/filling
 import ../proofs/instances { is_rebound }
-import ../proofs/sizing { has_extent, have_extents, junction_extent }
+import ../proofs/sizing { has_extent, junction_extent }
 import ./extent { Extent }
 import ./meaning { agree_over, is_all_listed, is_none_listed, is_quantifier_free }
 import ./meaning { is_value, mentions }
@@ -171,7 +171,6 @@ fn Listing.expand_parts(
   for done, part in parts {
     invariant expanded.size == done and @has_drawn(:junction(connective, parts), old supply, supply)
     invariant every at in 0..done { @yields(parts[at], scope, expanded[at]) }
-    invariant have_extents(expanded, extents[..done])
     invariant every each in expanded {
       @accounts_for(each, :junction(connective, parts), scope, old supply, supply)
     }

@@ -137,7 +137,6 @@ pub fn forecast(formula: Formula) -> Forecast {
           parts.map(each => signed_extent(each, false))[..done],
         )
         invariant whole.variables == capped(parts[..done].sum(each => variable_count(each)))
-        invariant parts[..done].sum(each => variable_count(each)) >= 0
 
         whole = whole.joined(connective, forecast(part))
       }

@@ -88,8 +88,6 @@ fn pull_prefix(
   for done, binder in prefix {
     invariant completes(outer, :quantified(prefix[done..], body), inner_scope, whole, scope)
     invariant has_gained(seen, old seen, outer) and supply.follows(old supply)
-    invariant outer.size == done and has_only_names(inner_scope)
-    invariant every each in outer { not supply.barred.has(each.name) }
     invariant is_accounted_for(:quantified(outer, body), whole, scope, old supply, supply)
     invariant is_scope_accounted_for(inner_scope, whole, scope, old supply, supply)
 

@@ -106,6 +106,7 @@ pub fn join(connective: Connective, take parts: List<Formula>) -> Formula {
 
   var flat = List<Formula>()
   for done, part in take parts {
+    // `flat` has the members of the parts so far.
     invariant flat == spliced(connective, (old parts)[..done])
 
     // Splicing doesn't change what the parts so far mean together.

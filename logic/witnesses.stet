@@ -87,10 +87,7 @@ fn without_idle(formula: Formula) -> Formula {
       (a, b) = (without_idle(left), without_idle(right))
       if a.has_quantifier() or b.has_quantifier() { return :iff(a, b) }
 
-      proof narrowing.dropping(binder, :junction(:all, []))
       idle = Formula.quantified([binder], :junction(:all, []))
-      prove adds_no_name(idle, formula)
-      prove are_equivalent(:junction(:all, [idle, a]), left)
       :iff(:junction(:all, [idle, a]), b)
     }
     :atom(_, _) | :negation(_) | :implies(_, _) => formula

@@ -111,5 +111,4 @@ pub proof fn pairing(connective: Connective, a: Formula, b: Formula) {
   }
 
   joining(connective, [a, b], [first, second])
-  sizing.of_two(connective, first, second)
 }

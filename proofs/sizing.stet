@@ -29,8 +29,6 @@ pub spec fn junction_extent(connective: Connective, extents: [Extent]) -> Extent
 
 pub proof fn of_two(connective: Connective, first: Extent, second: Extent) {
   claim junction_extent(connective, [first, second]) == first.joined(connective, second)
-
-  prove junction_extent(connective, [first]) == first
 }
 
 // Lists the members of a junction, once its parts of the same kind are spliced in.
@@ -103,8 +101,6 @@ pub proof fn repeating(connective: Connective, parts: [Formula], extent: Extent)
     }
   }
 
-  prove has_extent(parts[0], extent)
-
   joining(connective, parts, parts.map(_ => extent))
   all_alike(connective, parts.map(_ => extent), extent)
 }
@@ -128,16 +124,6 @@ proof fn same_term_sizes(filled: [Term], terms: [Term], scope: Scope) {
   }
 }
 
-proof fn same_sizes(filled: [Formula], parts: [Formula]) {
-  require filled.size == parts.size
-  require every at in 0..parts.size { size_of(filled[at]) == size_of(parts[at]) }
-  claim filled.sum(part => size_of(part)) == parts.sum(part => size_of(part))
-
-  if not parts.is_empty() {
-    same_sizes(filled[..parts.size - 1], parts[..parts.size - 1])
-  }
-}
-
 pub proof fn filling_in(filled: Formula, formula: Formula, scope: Scope) {
   require has_only_names(scope), is_filled_in(filled, formula, scope)
   claim size_of(filled) == size_of(formula)
@@ -148,8 +134,6 @@ pub proof fn filling_in(filled: Formula, formula: Formula, scope: Scope) {
     prove every at in 0..parts.size { size_of(new[at]) == size_of(parts[at]) } by {
       filling_in(new[at], parts[at], scope)
     }
-
-    same_sizes(new, parts)
   }
 
   if formula is :implies(left, right) | :iff(left, right)
