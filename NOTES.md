@@ -1,7 +1,7 @@
 # Notes
 
 ## Open questions about the spec
-None.
+- May a script's caller give `=` a declaration? For now `=` has only its own, so `smt_script` refuses rules that use it with other than two terms or as a term, and rules that use it beside a declaration, a row or a listed value of that name, even a declaration of two terms of one sort.
 
 ## Rules that must always hold
 1. Moving a quantifier, outward or inward, never changes whether my formula is true, as long as no domain is empty.
@@ -12,7 +12,10 @@ None.
 6. A result never says that it's equivalent when it isn't.
 7. The job is finished: no quantifier is left behind the prefix, none could go further in, no there-exists is left beside the witnesses, and none is left over a listed sort.
 8. After pulling out or Skolemizing, no variable has the name of one of my predicates, functions or constants, or a name that I reserved.
-9. No call returns a result larger than my limit, or refuses one that fits it.
+9. No rewrite returns a result larger than my limit, or refuses one that fits it.
+10. A script can be satisfied exactly when my rules can, with each constant and function giving a member of its declared sort, and each listed sort having just its values, all different.
+11. A script declares each sort, predicate, function and constant once, and uses it only as declared.
+12. My rules are refused a script only if a name needs two different declarations, a value is in two lists, two rows have the same witness, or a variable or a returned declaration has a sort whose list is empty.
 
 ## Other rules that a user would notice
 - An expansion states a third guarantee, `equivalent_over_listed_values`, since either of the spec's two would overstate it.
@@ -29,5 +32,9 @@ None.
 - An expansion follows the order of the list, and repeats a value that's listed twice. It simplifies nothing: `ann = bo` stays, since two names may stand for one element.
 - `max_nesting` counts a term's levels apart from those of the formula around it.
 - A `#` comment runs to the next line feed. A carriage return alone doesn't end it.
-- `=` is a predicate like any other. Nothing checks the sorts or the number of a predicate's arguments.
+- To the rewrites, `=` is a predicate like any other, and they check neither the sorts nor the number of a predicate's arguments.
 - `expand_listed` renames a variable that it keeps only if a listed value has its name, and each copy of that quantifier gets its own row in the table.
+- For a script, a rule uses a name only as a predicate, a function or a constant, and not as a variable or a sort. Rows and declarations for any other name are ignored even if they disagree or repeat a witness, but a value in two lists is always refused.
+- A declaration may be repeated, or say what a row or a list says. If they disagree, the refusal has no rule's number.
+- Quantifiers touch, and so share a script's list, even across an `and` or `or` of one part.
+- The demo's script has the Skolem form's rows and no lists, and isn't indented.
