@@ -1,9 +1,10 @@
 // Moves the quantifiers of a logical formula outward or inward, replaces them with witness
-// functions, or expands them over listed values.
+// functions, or expands them over listed values. It also writes formulas as a script for a solver.
 
 pub module
 
 import scan
+import ./logic/declarations as declaring
 import ./logic/expansion
 import ./logic/inward
 import ./logic/meaning { agree_over, are_equivalent, is_all_listed, is_none_listed, is_prenex }
@@ -17,7 +18,9 @@ import ./logic/normal { forecast }
 import ./logic/occurrences
 import ./logic/outward
 import ./logic/parser
+import ./logic/signature { signature_of }
 import ./logic/sizes { Allowance, check_size, measure }
+import ./logic/smt_lib
 import ./logic/syntax
 import ./logic/witness_meaning { is_skolem_form, takes_only_enclosing }
 import ./logic/witnesses
@@ -37,6 +40,10 @@ pub type Role = names.Role
 pub type Parameter = names.Parameter
 pub type Domains = expansion.Domains
 pub type TooBig = sizes.TooBig
+pub type Declaration = declaring.Declaration
+pub type Kind = declaring.Kind
+pub type ScriptError = declaring.ScriptError
+pub type Reason = declaring.Reason
 
 // A rewrite fails with `TooBig` if its result would be larger than `max_size`. A formula's size
 // counts each use of a predicate, a function, a constant or a variable, each variable of a
@@ -411,6 +418,17 @@ pub fn expand_listed(
     guarantee: :equivalent_over_listed_values,
     introduced: supply.introduced,
   }
+}
+
+// `declarations` has one for each predicate, function and constant that the rules use, apart from
+// `=`, in the byte order of their names.
+pub data Script { text: Text, declarations: List<Declaration> }
+
+// Checks the rules' sorts, and writes an SMT-LIB script that can be satisfied exactly when they
+// can.
+pub fn smt_script(rules: [Formula]) -> Script fails ScriptError {
+  checked = signature_of(rules)
+  Script { text: smt_lib.write_script(rules, checked), declarations: checked.declarations }
 }
 
 // Lists each name of a predicate, a function, a constant, a variable or a sort in a formula. Pass

@@ -88,6 +88,25 @@ fn add_functions(edit names: Set<Text>, term: Term) {
   for argument in term.arguments { add_functions(edit names, argument) }
 }
 
+// Adds the sort of every variable, which is "" for one that has none.
+pub fn add_sorts(edit sorts: Set<Text>, formula: Formula) {
+  match formula {
+    :atom(_, _) => {}
+    :negation(inner) => add_sorts(edit sorts, inner)
+    :junction(_, parts) => {
+      for part in parts { add_sorts(edit sorts, part) }
+    }
+    :implies(left, right) | :iff(left, right) => {
+      add_sorts(edit sorts, left)
+      add_sorts(edit sorts, right)
+    }
+    :quantified(prefix, body) => {
+      for binder in prefix { sorts.add(binder.sort) }
+      add_sorts(edit sorts, body)
+    }
+  }
+}
+
 pub fn free_names(formula: Formula) -> Set<Text> {
   claim every name: Text { result.has(name) == is_free_in(name, formula) }
 

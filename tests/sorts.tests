@@ -1,13 +1,7 @@
-import quantifiers { parse }
-import ../logic/declarations { Declaration, ScriptError }
-import ../logic/inference { infer }
-import ../logic/occurrences
+import quantifiers { Declaration, ScriptError, parse, smt_script }
 
 fn declared(texts: [Str]) -> List<Declaration> {
-  rules = texts.map(text => parse(text))
-  var used = Set<Text>()
-  for formula in rules { occurrences.add_symbols(edit used, formula) }
-  infer(rules, used).sorted_by(each => each.name)
+  smt_script(texts.map(text => parse(text))).declarations
 }
 
 fn refusal(texts: [Str]) -> ScriptError {

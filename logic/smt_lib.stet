@@ -1,0 +1,127 @@
+// Writes rules as an SMT-LIB script. Each of the user's names gets a `$` or a `?` in front, so that
+// none is one of the solver's own, and no variable hides a function.
+
+import ./declarations { Declaration }
+import ./printer { name_bytes }
+import ./signature { Signature }
+import ./syntax { Binder, Formula, Quantifier, Term, equality }
+import ./variables { Variables }
+
+pub fn write_script(rules: [Formula], signature: Signature) -> Text {
+  var out = "(set-logic ALL)\n"
+  for sort in signature.sorts { out.add("(declare-sort {symbol(sort)} 0)\n") }
+  for declaration in signature.declarations { write_declaration(edit out, declaration) }
+  for rule in rules {
+    out.add("(assert ")
+    write_formula(edit out, rule, Variables())
+    out.add(")\n")
+  }
+
+  out.add("(check-sat)\n")
+  out
+}
+
+fn symbol(name: Str) -> Text { "${name.percent_encode(name_bytes)}" }
+
+fn variable(name: Str) -> Text { "?{name.percent_encode(name_bytes)}" }
+
+fn write_declaration(edit out: Text, declaration: Declaration) {
+  arguments = declaration.arguments.map(sort => symbol(sort)).join(" ")
+  result: Text = match declaration.kind {
+    :predicate => "Bool"
+    :function(sort) => symbol(sort)
+  }
+
+  out.add("(declare-fun {symbol(declaration.name)} ({arguments}) {result})\n")
+}
+
+fn write_formula(edit out: Text, formula: Formula, variables: Variables) {
+  match formula {
+    :atom(name, arguments) if name == equality => write_call(edit out, "=", arguments, variables)
+    :atom(name, arguments) => write_call(edit out, symbol(name), arguments, variables)
+    :negation(inner) => {
+      out.add("(not ")
+      write_formula(edit out, inner, variables)
+      out.add(")")
+    }
+    :junction(:all, []) => out.add("true")
+    :junction(:any, []) => out.add("false")
+    :junction(_, [only]) => write_formula(edit out, only, variables)
+    :junction(connective, parts) => {
+      out.add(if connective == :all { "(and" } else { "(or" })
+      for part in parts {
+        out.add(" ")
+        write_formula(edit out, part, variables)
+      }
+
+      out.add(")")
+    }
+    :implies(left, right) | :iff(left, right) => {
+      out.add(if formula is :iff(_, _) { "(= " } else { "(=> " })
+      write_formula(edit out, left, variables)
+      out.add(" ")
+      write_formula(edit out, right, variables)
+      out.add(")")
+    }
+    :quantified(_, _) => write_quantified(edit out, formula, [], variables)
+  }
+}
+
+// Gathers the quantifiers that touch into `prefix`, and then writes them with their body.
+fn write_quantified(
+  edit out: Text,
+  formula: Formula,
+  take prefix: List<Binder>,
+  variables: Variables,
+) {
+  match formula {
+    :quantified(inner, body) => {
+      prefix.extend(inner)
+      write_quantified(edit out, body, prefix, variables)
+    }
+    :junction(_, [only]) => write_quantified(edit out, only, prefix, variables)
+    else => {
+      lists = shared_lists(prefix)
+      for list in lists {
+        declared = list.map(binder => "({variable(binder.name)} {symbol(binder.sort)})").join(" ")
+        out.add("({list[0].quantifier.keyword} ({declared}) ")
+      }
+
+      write_formula(edit out, formula, variables.inside(prefix))
+      out.add(")".repeat(lists.size))
+    }
+  }
+}
+
+// Splits a prefix wherever its kind of quantifier changes, or a list would have a name twice.
+fn shared_lists(prefix: [Binder]) -> List<[Binder]> {
+  var lists = List<[Binder]>(), start = 0, names = Set<Str>()
+  for at, binder in prefix {
+    if binder.quantifier != prefix[start].quantifier or names.has(binder.name) {
+      lists.push(prefix[start..at])
+      (start, names) = (at, Set())
+    }
+
+    names.add(binder.name)
+  }
+
+  if not prefix.is_empty() { lists.push(prefix[start..]) }
+  lists
+}
+
+fn write_call(edit out: Text, head: Str, arguments: [Term], variables: Variables) {
+  if arguments.is_empty() { return out.add(head) }
+
+  out.add("(")
+  out.add(head)
+  for argument in arguments {
+    out.add(" ")
+    if argument.arguments.is_empty() and variables.sort_of(argument.name) is not none {
+      out.add(variable(argument.name))
+    } else {
+      write_call(edit out, symbol(argument.name), argument.arguments, variables)
+    }
+  }
+
+  out.add(")")
+}
