@@ -426,8 +426,15 @@ pub data Script { text: Text, declarations: List<Declaration> }
 
 // Checks the rules' sorts, and writes an SMT-LIB script that can be satisfied exactly when they
 // can.
-pub fn smt_script(rules: [Formula]) -> Script fails ScriptError {
-  checked = signature_of(rules)
+//
+// A witness has the sorts in its row of `introduced`, and `declarations` hold as given. The other
+// sorts follow from the uses, and any that nothing settles is that of the variables that have none.
+pub fn smt_script(
+  rules: [Formula],
+  introduced: [Introduced] = [],
+  declarations: [Declaration] = [],
+) -> Script fails ScriptError {
+  checked = signature_of(rules, introduced, declarations)
   Script { text: smt_lib.write_script(rules, checked), declarations: checked.declarations }
 }
 

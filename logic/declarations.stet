@@ -16,6 +16,8 @@ pub type Reason =
   // It has both in words, as in "a predicate of (Order)". The second is the rule's, if there is
   // one.
   | two_declarations(Text, Text)
+  // The name is the witness of two rows.
+  | two_rows
 
 pub ScriptError is Shown {
   fn text(self) -> Text {
@@ -25,6 +27,7 @@ pub ScriptError is Shown {
         source = if @rule is some(rule) { "rule {rule} uses it" } else { "it's also given" }
         "{name} needs two different declarations: it's {first}, but {source} as {second}"
       }
+      :two_rows => "two rows have the witness {name}, as they may after separate calls of skolemize"
     }
   }
 }

@@ -17,8 +17,11 @@ type Inference {
 }
 
 // Returns the declaration of each name in `used`, which has the rules' symbols, apart from `=`.
-pub fn infer(rules: [Formula], used: Set<Text>) -> List<Declaration> fails ScriptError {
+// Those that are `given` come first, so that a rule is blamed if it doesn't fit them.
+pub fn infer(rules: [Formula], used: Set<Text>, given: [Declaration]) -> List<Declaration>
+    fails ScriptError {
   var inference = Inference(used)
+  for declaration in given { inference.add_use(declaration.name, shape_of(declaration)) }
   for at, rule in rules {
     inference.add_formula(rule, Variables()) catch refusal {
       fail ScriptError { ..refusal, rule: at + 1 }
@@ -32,6 +35,13 @@ fn Inference.new(used: Set<Text>) -> Inference {
   var numbers = Map<Text, Size>()
   for number, name in used.keys() { numbers[name] = number }
   Inference { numbers }
+}
+
+fn shape_of(declaration: Declaration) -> Shape {
+  Shape {
+    arguments: declaration.arguments.map(sort => Sort.named(sort)),
+    result: if declaration.kind is :function(sort) { Sort.named(sort) } else { none },
+  }
 }
 
 fn Inference.add_formula(edit self, formula: Formula, variables: Variables) fails ScriptError {
