@@ -421,21 +421,23 @@ pub fn expand_listed(
 }
 
 // `declarations` has one for each predicate, function and constant that the rules use, apart from
-// `=`, in the byte order of their names.
+// `=` and listed values, in the byte order of their names.
 pub data Script { text: Text, declarations: List<Declaration> }
 
 // Checks the rules' sorts, and writes an SMT-LIB script that can be satisfied exactly when they
 // can.
 //
-// A witness has the sorts in its row of `introduced`, and `declarations` hold as given. The other
-// sorts follow from the uses, and any that nothing settles is that of the variables that have none.
+// A witness has the sorts in its row of `introduced`, and `declarations` hold as given. A sort in
+// `domains` has just its values, which all differ. The other sorts follow from the uses, and any
+// that nothing settles is that of the variables that have none.
 pub fn smt_script(
   rules: [Formula],
   introduced: [Introduced] = [],
+  domains: Domains = Map(),
   declarations: [Declaration] = [],
 ) -> Script fails ScriptError {
-  checked = signature_of(rules, introduced, declarations)
-  Script { text: smt_lib.write_script(rules, checked), declarations: checked.declarations }
+  checked = signature_of(rules, introduced, domains, declarations)
+  Script { text: smt_lib.write_script(rules, checked, domains), declarations: checked.declarations }
 }
 
 // Lists each name of a predicate, a function, a constant, a variable or a sort in a formula. Pass

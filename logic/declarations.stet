@@ -13,11 +13,14 @@ pub type Kind = predicate | function(Text)
 pub data ScriptError { name: Text, reason: Reason, rule: Int? = none }
 
 pub type Reason =
-  // It has both in words, as in "a predicate of (Order)". The second is the rule's, if there is
-  // one.
+  // Both are in words, as in "a predicate of (Order)". If a rule is blamed, the second is its use.
   | two_declarations(Text, Text)
+  // The name is a value in the lists of both these sorts.
+  | two_lists(Text, Text)
   // The name is the witness of two rows.
   | two_rows
+  // The name is a sort that a variable or a declaration has, and no values are listed for it.
+  | empty_list
 
 pub ScriptError is Shown {
   fn text(self) -> Text {
@@ -27,7 +30,10 @@ pub ScriptError is Shown {
         source = if @rule is some(rule) { "rule {rule} uses it" } else { "it's also given" }
         "{name} needs two different declarations: it's {first}, but {source} as {second}"
       }
+      :two_lists(first, second) =>
+        "{name} is listed under both {quoted(first)} and {quoted(second)}"
       :two_rows => "two rows have the witness {name}, as they may after separate calls of skolemize"
+      :empty_list => "the list for the sort {name} is empty, and SMT-LIB has no empty sort"
     }
   }
 }

@@ -2,14 +2,15 @@
 // none is one of the solver's own, and no variable hides a function.
 
 import ./declarations { Declaration }
+import ./expansion { Domains }
 import ./printer { name_bytes }
 import ./signature { Signature }
 import ./syntax { Binder, Formula, Quantifier, Term, equality }
 import ./variables { Variables }
 
-pub fn write_script(rules: [Formula], signature: Signature) -> Text {
+pub fn write_script(rules: [Formula], signature: Signature, domains: Domains) -> Text {
   var out = "(set-logic ALL)\n"
-  for sort in signature.sorts { out.add("(declare-sort {symbol(sort)} 0)\n") }
+  for sort in signature.sorts { write_sort(edit out, sort, domains) }
   for declaration in signature.declarations { write_declaration(edit out, declaration) }
   for rule in rules {
     out.add("(assert ")
@@ -24,6 +25,13 @@ pub fn write_script(rules: [Formula], signature: Signature) -> Text {
 fn symbol(name: Str) -> Text { "${name.percent_encode(name_bytes)}" }
 
 fn variable(name: Str) -> Text { "?{name.percent_encode(name_bytes)}" }
+
+// A datatype has just the values of its constructors, and they all differ.
+fn write_sort(edit out: Text, sort: Str, domains: Domains) {
+  listed = domains.get(sort) else return out.add("(declare-sort {symbol(sort)} 0)\n")
+  constructors = Set.of(listed).keys().map(value => "({symbol(value)})").join(" ")
+  out.add("(declare-datatype {symbol(sort)} ({constructors}))\n")
+}
 
 fn write_declaration(edit out: Text, declaration: Declaration) {
   arguments = declaration.arguments.map(sort => symbol(sort)).join(" ")

@@ -1,4 +1,4 @@
-// What a script makes of the rows, lists and declarations that come with the rules.
+// What a script makes of the rows and declarations that come with the rules.
 
 import quantifiers { Declaration, Introduced, ScriptError }
 import quantifiers { parse, prenex, skolemize, skolemize_all, smt_script }
@@ -76,7 +76,7 @@ test "the first rule that doesn't fit a row or a declaration is blamed" {
     ..,
   }
 
-  expect smt_script(rules, [witness("c", "")], [manager("Order")]) fails ScriptError {
+  expect smt_script(rules, [witness("c", "")], declarations: [manager("Order")]) fails ScriptError {
     name: "manager",
     rule: 1,
     ..,
@@ -85,17 +85,13 @@ test "the first rule that doesn't fit a row or a declaration is blamed" {
 
 test "no rule is blamed if what I gave disagrees with itself" {
   rules = [parse("p(c)")]
-  expect smt_script(
-    rules,
-    [witness("c", "A")],
-    [Declaration { name: "c", kind: :function("A") }],
-  ) succeeds
+  expect smt_script(rules, [witness("c", "A")], declarations: [
+    Declaration { name: "c", kind: :function("A") },
+  ]) succeeds
 
-  _ = smt_script(
-    rules,
-    [witness("c", "A")],
-    [Declaration { name: "c", kind: :function("B") }],
-  ) catch error {
+  _ = smt_script(rules, [witness("c", "A")], declarations: [
+    Declaration { name: "c", kind: :function("B") },
+  ]) catch error {
     expect error.rule is none
       and "{error}"
         == "c needs two different declarations: it's a constant that gives A, "
@@ -120,7 +116,7 @@ test "= takes no declaration of mine" {
 test "rows and declarations are ignored if no rule uses their names, except as variables or sorts" {
   rules = [parse("forall sk_a: manager. p(sk_a)")]
   rows = [witness("sk_a", "A"), witness("sk_a", "B")]
-  expect smt_script(rules, rows, [manager("A"), manager("B")]) == smt_script(rules)
+  expect smt_script(rules, rows, declarations: [manager("A"), manager("B")]) == smt_script(rules)
 }
 
 test "a renamed variable's row is ignored, even if something else has its name" {
