@@ -1,6 +1,7 @@
-// Times each rewrite on large formulas. The argument is the number of rules.
+// Times each rewrite, and the writing of a script, on large formulas. The argument is the number of
+// rules.
 
-import quantifiers { Domains, Formula, all_of, parse }
+import quantifiers { Domains, all_of, parse }
 
 fn main() -> u8 {
   if Env.args() is [argument] and argument.to_int() is some(count) and count >= 20 {
@@ -23,7 +24,11 @@ fn time_rewrites(count: Int) {
 
   values = List.filled_by(count.isqrt() * 3, at => "v{at}")
   domains: Domains = Map.of_pairs([("Order", values), ("Person", values)])
-  _ = timed("expand", () => quantifiers.expand(parse(rule(0)), domains).formula)
+  expanded = timed("expand", () => quantifiers.expand(parse(rule(0)), domains).formula)
+
+  separate = List.filled_by(count, at => parse(rule(at)))
+  _ = timed("smt_script", () => quantifiers.smt_script(separate).text)
+  _ = timed("smt_script of the expansion", () => quantifiers.smt_script([expanded]).text)
 
   // This one takes quadratic time.
   few = quantifiers.prenex(parse(List.filled_by(count / 20, at => rule(at)).join(" and "))).formula
@@ -34,10 +39,10 @@ fn rule(number: Int) -> Text {
   "(forall o: Order. exists a: Person. kind_{number}(o) -> approves(a, o) and not placed(a, o))"
 }
 
-fn timed<E>(title: Str, work: fn() -> Formula fails E) -> Formula fails E {
+fn timed<T: Shown + Owned, E>(title: Str, work: fn() -> T fails E) -> T fails E {
   start = Clock.monotonic()
-  formula = work()
+  made = work()
   elapsed = Clock.monotonic() - start
-  Console.print("{title}: {elapsed.ms()} ms, {"{formula}".size.with_commas()} bytes as text")
-  formula
+  Console.print("{title}: {elapsed.ms()} ms, {"{made}".size.with_commas()} bytes as text")
+  made
 }

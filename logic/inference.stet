@@ -14,6 +14,7 @@ type Inference {
   numbers: Map<Text, Size>,
   shapes: Map<Text, Shape> = Map(),
   unknowns: Unknowns = Unknowns(),
+  variables: Variables = Variables(),
 }
 
 // Returns the declaration of each name in `used`, which has the rules' symbols, apart from `=`.
@@ -23,9 +24,7 @@ pub fn infer(rules: [Formula], used: Set<Text>, given: [Declaration]) -> List<De
   var inference = Inference(used)
   for declaration in given { inference.add_use(declaration.name, shape_of(declaration)) }
   for at, rule in rules {
-    inference.add_formula(rule, Variables()) catch refusal {
-      fail ScriptError { ..refusal, rule: at + 1 }
-    }
+    inference.add_formula(rule) catch refusal { fail ScriptError { ..refusal, rule: at + 1 } }
   }
 
   inference.finish()
@@ -44,39 +43,42 @@ fn shape_of(declaration: Declaration) -> Shape {
   }
 }
 
-fn Inference.add_formula(edit self, formula: Formula, variables: Variables) fails ScriptError {
+fn Inference.add_formula(edit self, formula: Formula) fails ScriptError {
   match formula {
     :atom(name, terms) => {
-      arguments = @add_terms(terms, variables)
+      arguments = @add_terms(terms)
       if name == equality and arguments is [left, right] and @unknowns.unify(left, right) { return }
       @add_use(name, Shape { arguments })
     }
-    :negation(inner) => @add_formula(inner, variables)
+    :negation(inner) => @add_formula(inner)
     :junction(_, parts) => {
-      for part in parts { @add_formula(part, variables) }
+      for part in parts { @add_formula(part) }
     }
     :implies(left, right) | :iff(left, right) => {
-      @add_formula(left, variables)
-      @add_formula(right, variables)
+      @add_formula(left)
+      @add_formula(right)
     }
-    :quantified(prefix, body) => @add_formula(body, variables.inside(prefix))
+    :quantified(prefix, body) => {
+      hidden = @variables.enter(prefix)
+      @add_formula(body)
+      @variables.leave(hidden)
+    }
   }
 }
 
 // Returns the sort of each term.
-fn Inference.add_terms(edit self, terms: [Term], variables: Variables) -> List<Sort>
-    fails ScriptError {
+fn Inference.add_terms(edit self, terms: [Term]) -> List<Sort> fails ScriptError {
   var sorts = List<Sort>()
-  for term in terms { sorts.push(@add_term(term, variables)) }
+  for term in terms { sorts.push(@add_term(term)) }
   sorts
 }
 
-fn Inference.add_term(edit self, term: Term, variables: Variables) -> Sort fails ScriptError {
-  if term.arguments.is_empty() and variables.sort_of(term.name) is some(sort) {
+fn Inference.add_term(edit self, term: Term) -> Sort fails ScriptError {
+  if term.arguments.is_empty() and @variables.sort_of(term.name) is some(sort) {
     return :named(sort)
   }
 
-  arguments = @add_terms(term.arguments, variables)
+  arguments = @add_terms(term.arguments)
   sort = Sort.unknown(@numbers[term.name])
   @add_use(term.name, Shape { arguments, result: sort })
   sort

@@ -9,12 +9,12 @@ import ./syntax { Binder, Formula, Quantifier, Term, equality }
 import ./variables { Variables }
 
 pub fn write_script(rules: [Formula], signature: Signature, domains: Domains) -> Text {
-  var out = "(set-logic ALL)\n"
+  var out = "(set-logic ALL)\n", variables = Variables()
   for sort in signature.sorts { write_sort(edit out, sort, domains) }
   for declaration in signature.declarations { write_declaration(edit out, declaration) }
   for rule in rules {
     out.add("(assert ")
-    write_formula(edit out, rule, Variables())
+    write_formula(edit out, rule, edit variables)
     out.add(")\n")
   }
 
@@ -43,51 +43,54 @@ fn write_declaration(edit out: Text, declaration: Declaration) {
   out.add("(declare-fun {symbol(declaration.name)} ({arguments}) {result})\n")
 }
 
-fn write_formula(edit out: Text, formula: Formula, variables: Variables) {
+fn write_formula(edit out: Text, formula: Formula, edit variables: Variables) {
+  claim terminates
+
+  // allow(deep-input): It goes only as deep as the formula, and `parse` limits that.
   match formula {
     :atom(name, arguments) if name == equality => write_call(edit out, "=", arguments, variables)
     :atom(name, arguments) => write_call(edit out, symbol(name), arguments, variables)
     :negation(inner) => {
       out.add("(not ")
-      write_formula(edit out, inner, variables)
+      write_formula(edit out, inner, edit variables)
       out.add(")")
     }
     :junction(:all, []) => out.add("true")
     :junction(:any, []) => out.add("false")
-    :junction(_, [only]) => write_formula(edit out, only, variables)
+    :junction(_, [only]) => write_formula(edit out, only, edit variables)
     :junction(connective, parts) => {
       out.add(if connective == :all { "(and" } else { "(or" })
       for part in parts {
         out.add(" ")
-        write_formula(edit out, part, variables)
+        write_formula(edit out, part, edit variables)
       }
 
       out.add(")")
     }
     :implies(left, right) | :iff(left, right) => {
       out.add(if formula is :iff(_, _) { "(= " } else { "(=> " })
-      write_formula(edit out, left, variables)
+      write_formula(edit out, left, edit variables)
       out.add(" ")
-      write_formula(edit out, right, variables)
+      write_formula(edit out, right, edit variables)
       out.add(")")
     }
-    :quantified(_, _) => write_quantified(edit out, formula, [], variables)
+    :quantified(prefix, body) => write_quantified(edit out, body, prefix, edit variables)
   }
 }
 
-// Gathers the quantifiers that touch into `prefix`, and then writes them with their body.
+// Adds the quantifiers that touch `prefix` to it, and then writes them all with their body.
 fn write_quantified(
   edit out: Text,
   formula: Formula,
   take prefix: List<Binder>,
-  variables: Variables,
+  edit variables: Variables,
 ) {
   match formula {
     :quantified(inner, body) => {
       prefix.extend(inner)
-      write_quantified(edit out, body, prefix, variables)
+      write_quantified(edit out, body, prefix, edit variables)
     }
-    :junction(_, [only]) => write_quantified(edit out, only, prefix, variables)
+    :junction(_, [only]) => write_quantified(edit out, only, prefix, edit variables)
     else => {
       lists = shared_lists(prefix)
       for list in lists {
@@ -95,7 +98,9 @@ fn write_quantified(
         out.add("({list[0].quantifier.keyword} ({declared}) ")
       }
 
-      write_formula(edit out, formula, variables.inside(prefix))
+      hidden = variables.enter(prefix)
+      write_formula(edit out, formula, edit variables)
+      variables.leave(hidden)
       out.add(")".repeat(lists.size))
     }
   }
