@@ -1,6 +1,7 @@
-// Shows each rewrite of a rule about orders, or of the formula that's given as an argument.
+// Shows each rewrite of a rule about orders, or of the formula that's given as an argument, and
+// then its Skolem form as a script for a solver.
 
-import quantifiers { Domains, Introduced, Rewrite, TooBig }
+import quantifiers { Domains, Formula, Introduced, Rewrite, TooBig }
 
 const sample = "forall o: Order. exists a: Person. large(o) -> approves(a, o) and not placed(a, o)"
 
@@ -26,6 +27,7 @@ fn report(text: Str) -> Text {
     describe("Pushed in", () => quantifiers.miniscope(rule)),
     describe("With witnesses", () => quantifiers.skolemize(rule)),
     describe("Over two orders and two people", () => quantifiers.expand_listed(rule, domains)),
+    describe_script(rule),
   ]
 
   sections.join("\n\n")
@@ -36,6 +38,19 @@ fn describe(title: Str, attempt: fn() -> Rewrite fails TooBig) -> Text {
   var text = "{title} ({rewrite.guarantee.name.replace("_", " ")})\n  {rewrite.formula}"
   for row in rewrite.introduced { text.add("\n  where {explain(row)}") }
   text
+}
+
+// The script isn't indented, so that it can be copied as it is.
+fn describe_script(rule: Formula) -> Text {
+  title = "With witnesses, as a script"
+  script = {
+    rewrite = quantifiers.skolemize(rule)
+    quantifiers.smt_script([rewrite.formula], rewrite.introduced)
+  } catch refusal {
+    return "{title} (refused)\n  {refusal}"
+  }
+
+  "{title}\n{script.text.trim_end()}"
 }
 
 fn explain(row: Introduced) -> Text {

@@ -19,6 +19,18 @@ test "the report has each rewrite, with its guarantee and its names" {
 
     Over two orders and two people (equivalent over listed values)
       (p(ann) or p(bo)) and (exists y. r(o1, y)) and (exists y. r(o2, y))
+
+    With witnesses, as a script
+    (set-logic ALL)
+    (declare-sort $ 0)
+    (declare-sort $Order 0)
+    (declare-sort $Person 0)
+    (declare-fun $p ($Person) Bool)
+    (declare-fun $r ($Order $) Bool)
+    (declare-fun $sk_x () $Person)
+    (declare-fun $sk_y ($Order) $)
+    (assert (and ($p $sk_x) (forall ((?x $Order)) ($r ?x ($sk_y ?x)))))
+    (check-sat)
     """
 }
 
@@ -41,7 +53,17 @@ test "a refusal is reported in words, beside the rewrites that fit" {
 
     Over two orders and two people (equivalent)
       {rule}
+
+    With witnesses, as a script (refused)
+      {why}
     """
+}
+
+test "the report ends with why there's no script, if the sorts disagree" {
+  expect report("forall o: Order. exists a: Person. p(o) and p(a)").ends_with(
+    "\n\nWith witnesses, as a script (refused)\n  p needs two different declarations: "
+      + "it's a predicate of (Order), but rule 1 uses it as a predicate of (Person)"
+  )
 }
 
 test "a formula that the shell split into words is refused"
