@@ -1,0 +1,60 @@
+import quantifiers { Declaration, ScriptError, all_of }
+import ./model
+import ./requests { requests }
+import ./solver
+
+test "a script is well sorted, and each assertion is true just when its rule is" (seed: u64) {
+  for request in requests(seed, 20) {
+    script = request.script() catch ScriptError(_) { continue }
+    reading = solver.read(script.text)
+    expect reading.declarations == script.declarations
+    expect reading.rules.size == request.rules.size
+    for world in model.worlds(seed) {
+      for at, rule in request.rules {
+        expect world.satisfies(reading.rules[at]) == world.satisfies(rule)
+      }
+    }
+  }
+}
+
+fn sorts_of(declaration: Declaration) -> List<Text> {
+  if declaration.kind is :function(sort) {
+    declaration.arguments + [sort]
+  } else {
+    declaration.arguments
+  }
+}
+
+test "a script declares the lists that have values, and no sort that it doesn't need" (seed: u64) {
+  for request in requests(seed, 20) {
+    script = request.script() catch ScriptError(_) { continue }
+    reading = solver.read(script.text)
+    for sort, listed in request.domains {
+      var once = List<Text>()
+      for value in listed { once.push_unique(value) }
+      expect (reading.values.get(sort) else []) == once
+    }
+
+    needed = request.domains.filter((_, listed) => not listed.is_empty()).keys()
+      + model.binders(all_of(request.rules)).map(binder => binder.sort)
+      + script.declarations.flat_map(sorts_of)
+    expect reading.sorts == Set.of(needed).keys().sorted()
+    expect reading.values.keys() == reading.sorts.filter(sort => request.domains.has(sort))
+  }
+}
+
+test "the random requests end in every way" {
+  var counts = Map<Text, Int>()
+  for request in requests(1, 1000) {
+    ending: Text = {
+      _ = request.script()
+      "script"
+    } catch ScriptError(error) {
+      "{error.reason}".cut('(').0
+    }
+
+    counts.increment(ending)
+  }
+
+  expect counts.size == 5 and counts["script"] >= 250 and counts.all((_, count) => count >= 10)
+}
