@@ -1,12 +1,15 @@
 // Works out a declaration for each predicate, function and constant, from how rules use them.
+//
+// Each step has two claims. Whatever the state allows after it, it allowed before, and that fits
+// what was added. And whatever it allowed before that fits, it still allows, so the step succeeds.
 
-import ./declarations { Declaration, Kind, ScriptError, sort_in_words }
-import ./syntax { Formula, Term, equality }
-import ./unknowns { Sort, Unknowns }
-import ./variables { Variables }
-
-// A declaration whose sorts may not be known yet. A predicate has no result.
-data Shape { arguments: List<Sort>, result: Sort? = none }
+import ./declarations { Declaration, ScriptError }
+import ./meaning { has_symbol, is_in_term, applies, is_free_in, term_applies }
+import ./shapes { Shape, shape_of, unify_shapes }
+import ./sort_meaning { Typing, bound_sort, can_be_met, declares, declares_each_once, is_used }
+import ./syntax { Binder, Formula, Term, equality }
+import ./unknowns { Choice, Sort, Unknowns }
+import ./variables { Variables, binding_inside }
 
 // Each name keeps the shape of its first use, and every later use has to fit that. The only
 // unknowns are results, which go by their names' `numbers`, since an argument's sort is a term's.
@@ -16,34 +19,203 @@ type Inference {
   unknowns: Unknowns = Unknowns(),
   variables: Variables = Variables(),
 }
+  claim not @shapes.has(equality)
+
+// A name has one shape, and needs another. Both are in words.
+data Conflict { name: Text, known: Text, needed: Text }
+
+spec data Guess { typing: Typing, choice: Choice }
+
+spec fn Guess.gives(self, name: Text, shape: Shape) -> Bool {
+  @typing.get(name) is some(declaration) and shape.becomes(declaration, @choice)
+}
+
+// Says that each unknown is the result of the function that has its number.
+spec fn Guess.follows(self, numbers: Map<Text, Size>) -> Bool {
+  every name, number in numbers {
+    if @typing.get(name)?.kind is :function(sort) { @choice.at(number) == sort }
+  }
+}
+
+spec fn Inference.allows(self, guess: Guess) -> Bool {
+  @unknowns.allows(guess.choice) and every name, shape in @shapes { guess.gives(name, shape) }
+}
+
+spec fn Inference.stands_as(self, earlier: Inference) -> Bool {
+  identical(@numbers, earlier.numbers) and @variables.around == earlier.variables.around
+}
+
+// The declarations that come out if nothing more is added.
+spec fn Inference.last_resort(self) -> Typing {
+  opaque
+
+  claim @allows(Guess { typing: result, choice: @unknowns.last_choice() })
+  claim result.declarations.size == @shapes.size
+  claim every at, entry in @shapes.entry_list() {
+    result.declarations[at] == entry.value.last_resort(entry.key, @unknowns)
+  }
+
+  Typing {
+    declarations: @shapes.entry_list().map(entry => entry.value.last_resort(entry.key, @unknowns)),
+  }
+}
 
 // Returns the declaration of each name in `used`, which has the rules' symbols, apart from `=`.
 // Those that are `given` come first, so that a rule is blamed if it doesn't fit them.
 pub fn infer(rules: [Formula], used: Set<Text>, given: [Declaration]) -> List<Declaration>
     fails ScriptError {
-  var inference = Inference(used)
-  for declaration in given { inference.add_use(declaration.name, shape_of(declaration)) }
-  for at, rule in rules {
-    inference.add_formula(rule) catch refusal { fail ScriptError { ..refusal, rule: at + 1 } }
+  claim if succeeds {
+    Typing { declarations: result }.meets(given, rules) and declares_each_once(result)
   }
 
+  claim if succeeds {
+    every name: Text {
+      declares(result, name)
+        == (name != equality and (declares(given, name) or is_used(name, rules)))
+    }
+  }
+
+  claim if succeeds {
+    every typing: Typing {
+      if typing.meets(given, rules) {
+        every declaration in result { typing.confirms(declaration) }
+      }
+    }
+  }
+
+  claim if fails error {
+    error.reason is :two_declarations(_, _) and is_to_blame(error.rule, given, rules)
+  }
+
+  spec names = used.keys()
+
+  var inference = Inference(used)
+  for done, declaration in given {
+    invariant inference.is_numbered_by(names) and inference.variables.around.is_empty()
+    invariant inference.has_learned(given[..done], [], names)
+
+    inference.add_use(declaration.name, shape_of(declaration)) catch conflict {
+      fail conflict.blaming(none)
+    }
+  }
+
+  for at, rule in rules {
+    invariant inference.is_numbered_by(names) and inference.variables.around.is_empty()
+    invariant inference.has_learned(given, rules[..at], names)
+
+    prove inference.last_resort().meets(given, rules[..at])
+    inference.add_formula(rule) catch conflict { fail conflict.blaming(at + 1) }
+  }
+
+  proof inference.concluding(given, rules, names)
   inference.finish()
 }
 
+// Says that a rule is the first that can't fit the earlier ones and what's given. If no rule is
+// named, what's given can't be met by itself.
+pub spec fn is_to_blame(rule: Int?, given: [Declaration], rules: [Formula]) -> Bool {
+  number = rule else return not can_be_met(given, [])
+  1 <= number <= rules.size
+    and can_be_met(given, rules[..number - 1])
+    and not can_be_met(given, rules[..number])
+}
+
+spec fn Inference.is_numbered_by(self, names: [Text]) -> Bool {
+  every name, number in @numbers { number < names.size and names[number] == name }
+}
+
+// Chooses the unknowns as a typing has them.
+spec fn guess_of(typing: Typing, names: [Text]) -> Guess {
+  opaque
+
+  claim identical(result.typing, typing)
+  claim every number, name in names {
+    if typing.get(name)?.kind is :function(sort) { result.choice.at(number) == sort }
+  }
+
+  Guess {
+    typing,
+    choice: Choice {
+      names: names.map(name => if typing.get(name)?.kind is :function(sort) { sort } else { "" }),
+    },
+  }
+}
+
+// Says that the state allows just the typings that meet these declarations and rules.
+spec fn Inference.has_learned(self, given: [Declaration], rules: [Formula], names: [Text]) -> Bool {
+  (every guess: Guess {
+    if @allows(guess) { guess.typing.meets(given, rules) }
+  })
+    and (every typing: Typing {
+      if typing.meets(given, rules) { @allows(guess_of(typing, names)) }
+    })
+    and every name: Text {
+      @shapes.has(name) == (name != equality and (declares(given, name) or is_used(name, rules)))
+    }
+}
+
+proof fn Inference.concluding(self, given: [Declaration], rules: [Formula], names: [Text]) {
+  require @has_learned(given, rules, names)
+  claim @last_resort().meets(given, rules) and declares_each_once(@last_resort().declarations)
+  claim every name: Text {
+    declares(@last_resort().declarations, name) == @shapes.has(name)
+  }
+
+  claim every typing: Typing {
+    if typing.meets(given, rules) {
+      every declaration in @last_resort().declarations { typing.confirms(declaration) }
+    }
+  }
+}
+
+fn Conflict.blaming(self, rule: Int?) -> ScriptError {
+  ScriptError { name: @name, reason: :two_declarations(@known, @needed), rule }
+}
+
 fn Inference.new(used: Set<Text>) -> Inference {
+  claim result.is_numbered_by(used.keys()) and result.variables.around.is_empty()
+  claim result.shapes.is_empty() and every guess: Guess { result.allows(guess) }
+
   var numbers = Map<Text, Size>()
   for number, name in used.keys() { numbers[name] = number }
   Inference { numbers }
 }
 
-fn shape_of(declaration: Declaration) -> Shape {
-  Shape {
-    arguments: declaration.arguments.map(sort => Sort.named(sort)),
-    result: if declaration.kind is :function(sort) { Sort.named(sort) } else { none },
-  }
+spec fn term_uses(term: Term, name: Text, around: [Binder]) -> Bool {
+  term_applies(term, name) or (is_in_term(name, term) and bound_sort(name, around) is none)
 }
 
-fn Inference.add_formula(edit self, formula: Formula) fails ScriptError {
+spec fn formula_uses(formula: Formula, name: Text, around: [Binder]) -> Bool {
+  applies(formula, name) or (is_free_in(name, formula) and bound_sort(name, around) is none)
+}
+
+fn Inference.add_formula(edit self, formula: Formula) fails Conflict {
+  spec around = old @variables.around
+
+  claim if succeeds { @stands_as(old self) }
+  claim if succeeds {
+    every name: Text {
+      @shapes.has(name)
+        == ((old @shapes).has(name) or (name != equality and formula_uses(formula, name, around)))
+    }
+  }
+
+  claim if succeeds {
+    every guess: Guess {
+      if @allows(guess) {
+        (old self).allows(guess) and guess.typing.fits(formula, around)
+      }
+    }
+  }
+
+  claim every guess: Guess {
+    if (old self).allows(guess)
+        and guess.follows(old @numbers)
+        and guess.typing.fits(formula, around) {
+      succeeds and @allows(guess)
+    }
+  }
+
   match formula {
     :atom(name, terms) => {
       arguments = @add_terms(terms)
@@ -52,13 +224,30 @@ fn Inference.add_formula(edit self, formula: Formula) fails ScriptError {
     }
     :negation(inner) => @add_formula(inner)
     :junction(_, parts) => {
-      for part in parts { @add_formula(part) }
+      for done, part in parts {
+        invariant every name: Text {
+          @shapes.has(name)
+            == ((old @shapes).has(name)
+              or (name != equality
+                and any each in parts[..done] { formula_uses(each, name, around) }))
+        }
+
+        invariant every guess: Guess {
+          if @allows(guess) {
+            (old self).allows(guess)
+              and every each in parts[..done] { guess.typing.fits(each, around) }
+          }
+        }
+
+        @add_formula(part)
+      }
     }
     :implies(left, right) | :iff(left, right) => {
       @add_formula(left)
       @add_formula(right)
     }
     :quantified(prefix, body) => {
+      proof binding_inside(around, prefix)
       hidden = @variables.enter(prefix)
       @add_formula(body)
       @variables.leave(hidden)
@@ -66,14 +255,81 @@ fn Inference.add_formula(edit self, formula: Formula) fails ScriptError {
   }
 }
 
+spec fn Guess.gives_sorts(self, terms: [Term], sorts: [Sort], around: [Binder]) -> Bool {
+  terms.size == sorts.size
+    and every at, term in terms { @typing.sort_of(term, around) == @choice.name_of(sorts[at]) }
+}
+
 // Returns the sort of each term.
-fn Inference.add_terms(edit self, terms: [Term]) -> List<Sort> fails ScriptError {
+fn Inference.add_terms(edit self, terms: [Term]) -> List<Sort> fails Conflict {
+  spec around = old @variables.around
+
+  claim if succeeds { @stands_as(old self) and result.size == terms.size }
+  claim if succeeds {
+    every name: Text {
+      @shapes.has(name)
+        == ((old @shapes).has(name) or any term in terms { term_uses(term, name, around) })
+    }
+  }
+
+  claim if succeeds {
+    every guess: Guess {
+      if @allows(guess) {
+        (old self).allows(guess) and guess.gives_sorts(terms, result, around)
+      }
+    }
+  }
+
+  claim every guess: Guess {
+    if (old self).allows(guess)
+        and guess.follows(old @numbers)
+        and every term in terms { guess.typing.sort_of(term, around) is not none } {
+      succeeds and @allows(guess)
+    }
+  }
+
   var sorts = List<Sort>()
-  for term in terms { sorts.push(@add_term(term)) }
+  for done, term in terms {
+    invariant sorts.size == done
+    invariant every guess: Guess {
+      if @allows(guess) {
+        (old self).allows(guess) and guess.gives_sorts(terms[..done], sorts, around)
+      }
+    }
+
+    sorts.push(@add_term(term))
+  }
+
   sorts
 }
 
-fn Inference.add_term(edit self, term: Term) -> Sort fails ScriptError {
+fn Inference.add_term(edit self, term: Term) -> Sort fails Conflict {
+  spec around = old @variables.around
+
+  claim if succeeds { @stands_as(old self) }
+  claim if succeeds {
+    every name: Text {
+      @shapes.has(name) == ((old @shapes).has(name) or term_uses(term, name, around))
+    }
+  }
+
+  claim if succeeds {
+    every guess: Guess {
+      if @allows(guess) {
+        (old self).allows(guess)
+          and guess.typing.sort_of(term, around) == guess.choice.name_of(result)
+      }
+    }
+  }
+
+  claim every guess: Guess {
+    if (old self).allows(guess)
+        and guess.follows(old @numbers)
+        and guess.typing.sort_of(term, around) is not none {
+      succeeds and @allows(guess)
+    }
+  }
+
   if term.arguments.is_empty() and @variables.sort_of(term.name) is some(sort) {
     return :named(sort)
   }
@@ -85,64 +341,43 @@ fn Inference.add_term(edit self, term: Term) -> Sort fails ScriptError {
 }
 
 // A use of `=` only gets here if it isn't an equation between two terms of one sort.
-fn Inference.add_use(edit self, name: Str, take use: Shape) fails ScriptError {
-  if name == equality {
-    own = "a predicate of two terms of any one sort"
-    fail ScriptError { name, reason: :two_declarations(own, use.in_words(edit @unknowns)) }
+fn Inference.add_use(edit self, name: Str, take use: Shape) fails Conflict {
+  claim @stands_as(old self)
+  claim if succeeds {
+    every other: Text {
+      @shapes.has(other) == ((old @shapes).has(other) or other == name)
+    }
   }
 
-  known = @shapes.get(name) else {
+  claim every guess: Guess {
+    (succeeds and @allows(guess)) == ((old self).allows(guess) and guess.gives(name, old use))
+  }
+
+  if name == equality {
+    known = "a predicate of two terms of any one sort"
+    fail Conflict { name, known, needed: use.in_words(edit @unknowns) }
+  }
+
+  shape = @shapes.get(name) else {
     @shapes[name] = use
     return
   }
 
-  if not unify_shapes(edit @unknowns, known, use) {
-    (first, second) = (known.in_words(edit @unknowns), use.in_words(edit @unknowns))
-    fail ScriptError { name, reason: :two_declarations(first, second) }
-  }
-}
-
-fn unify_shapes(edit unknowns: Unknowns, a: Shape, b: Shape) -> Bool {
-  if a.arguments.size != b.arguments.size { return false }
-  for at, argument in a.arguments {
-    if not unknowns.unify(argument, b.arguments[at]) { return false }
-  }
-
-  match (a.result, b.result) {
-    (some(left), some(right)) => unknowns.unify(left, right)
-    (none, none) => true
-    else => false
+  if not unify_shapes(edit @unknowns, shape, use) {
+    known = shape.in_words(edit @unknowns)
+    fail Conflict { name, known, needed: use.in_words(edit @unknowns) }
   }
 }
 
 fn Inference.finish(edit self) -> List<Declaration> {
+  claim result == (old self).last_resort().declarations
+
   var declarations = List<Declaration>()
-  for name, shape in @shapes { declarations.push(shape.declaration(name, edit @unknowns)) }
-  declarations
-}
+  for name, shape in @shapes {
+    invariant @unknowns.knows_as_much_as(old @unknowns)
 
-fn Shape.declaration(self, name: Str, edit unknowns: Unknowns) -> Declaration {
-  var arguments = List<Text>()
-  for argument in @arguments { arguments.push(unknowns.name_of(argument)) }
-  kind: Kind = if @result is some(sort) { :function(unknowns.name_of(sort)) } else { :predicate }
-  Declaration { name, arguments, kind }
-}
-
-// Returns words such as "a predicate of (Order, ?)", with a ? for each sort that isn't known yet.
-fn Shape.in_words(self, edit unknowns: Unknowns) -> Text {
-  arguments = @arguments.map(sort => known_of(sort, edit unknowns) else "?").join(", ")
-  sort = @result else {
-    return if @arguments.is_empty() {
-      "a predicate of nothing"
-    } else {
-      "a predicate of ({arguments})"
-    }
+    declarations.push(shape.declaration(name, edit @unknowns))
   }
 
-  kind = if @arguments.is_empty() { "a constant" } else { "a function of ({arguments})" }
-  if known_of(sort, edit unknowns) is some(words) { "{kind} that gives {words}" } else { kind }
-}
-
-fn known_of(sort: Sort, edit unknowns: Unknowns) -> Text? {
-  if unknowns.resolve(sort) is :named(name) { sort_in_words(name) } else { none }
+  declarations
 }

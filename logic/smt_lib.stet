@@ -45,6 +45,7 @@ fn write_declaration(edit out: Text, declaration: Declaration) {
 
 fn write_formula(edit out: Text, formula: Formula, edit variables: Variables) {
   claim terminates
+  claim variables.around == old variables.around
 
   // allow(deep-input): It goes only as deep as the formula, and `parse` limits that.
   match formula {
@@ -85,6 +86,8 @@ fn write_quantified(
   take prefix: List<Binder>,
   edit variables: Variables,
 ) {
+  claim variables.around == old variables.around
+
   match formula {
     :quantified(inner, body) => {
       prefix.extend(inner)

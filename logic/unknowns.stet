@@ -7,11 +7,86 @@ pub type Sort = named(Text) | unknown(Size)
 
 // The unknowns in a set are all the same sort. If it's known which, that's under the set's root.
 pub type Unknowns { sets: UnionFind = UnionFind(), settled: Map<Size, Text> = Map() }
+  claim every number: Size {
+    @sets.smallest_in_set(@sets.smallest_in_set(number)) == @sets.smallest_in_set(number)
+      and 0 <= @sets.smallest_in_set(number) <= number
+  }
 
-pub fn Unknowns.new() -> Unknowns { Unknowns {} }
+// A name for each unknown, by its number.
+pub spec data Choice { names: List<Text> }
+
+pub spec fn Choice.at(self, number: Int) -> Text {
+  opaque
+  @names.get(number) else ""
+}
+
+pub spec fn Choice.name_of(self, sort: Sort) -> Text {
+  match sort {
+    :named(name) => name
+    :unknown(number) => @at(number)
+  }
+}
+
+pub spec fn Choice.are_names_of(self, names: [Text], sorts: [Sort]) -> Bool {
+  names.size == sorts.size and every at, sort in sorts { @name_of(sort) == names[at] }
+}
+
+// Says that a choice agrees with all that's been learned.
+pub spec fn Unknowns.allows(self, choice: Choice) -> Bool {
+  every number: Size {
+    choice.at(number) == (@settled.get(@root(number)) else choice.at(@root(number)))
+  }
+}
+
+spec fn Unknowns.root(self, number: Size) -> Size { @sets.smallest_in_set(number) }
+
+// The name that a sort gets if nothing more is learned.
+pub spec fn Unknowns.last_resort(self, sort: Sort) -> Text {
+  claim every choice: Choice {
+    if @allows(choice) { result.is_empty() or result == choice.name_of(sort) }
+  }
+
+  match sort {
+    :named(name) => name
+    :unknown(number) => @settled.get(@root(number)) else ""
+  }
+}
+
+pub spec fn Unknowns.knows_as_much_as(self, other: Unknowns) -> Bool {
+  (every choice: Choice { @allows(choice) == other.allows(choice) })
+    and every sort: Sort { @last_resort(sort) == other.last_resort(sort) }
+}
+
+// What's been learned never rules out every choice.
+pub spec fn Unknowns.last_choice(self) -> Choice {
+  opaque
+
+  claim @allows(result) and every sort: Sort { result.name_of(sort) == @last_resort(sort) }
+
+  Choice {
+    names: range_list(0, (1 << 56) + 1)
+      .map(number => @settled.get(@sets.smallest_in_set(number)) else ""),
+  }
+}
+
+pub fn Unknowns.new() -> Unknowns {
+  claim every choice: Choice { result.allows(choice) }
+
+  Unknowns {}
+}
 
 // Returns a sort's name if that's known, and otherwise the root of its set.
 pub fn Unknowns.resolve(edit self, sort: Sort) -> Sort {
+  claim identical(@settled, old @settled)
+    and every number: Size { @root(number) == (old self).root(number) }
+  claim @knows_as_much_as(old self)
+  claim every choice: Choice {
+    if @allows(choice) { choice.name_of(result) == choice.name_of(sort) }
+  }
+
+  claim if result is :unknown(root) { @root(root) == root and not @settled.has(root) }
+  claim @last_resort(result) == @last_resort(sort)
+
   :unknown(number) = sort else return sort
   root = @sets.find(number)
   if @settled.get(root) is some(name) { :named(name) } else { :unknown(root) }
@@ -19,6 +94,11 @@ pub fn Unknowns.resolve(edit self, sort: Sort) -> Sort {
 
 // Learns that two sorts are the same, or returns false if they can't be.
 pub fn Unknowns.unify(edit self, a: Sort, b: Sort) -> Bool {
+  claim every choice: Choice {
+    (result and @allows(choice))
+      == ((old self).allows(choice) and choice.name_of(a) == choice.name_of(b))
+  }
+
   match (@resolve(a), @resolve(b)) {
     (:named(left), :named(right)) => return left == right
     (:unknown(root), :named(name)) | (:named(name), :unknown(root)) => @settled[root] = name
@@ -30,5 +110,7 @@ pub fn Unknowns.unify(edit self, a: Sort, b: Sort) -> Bool {
 
 // A sort that nothing has settled is that of the variables that have none.
 pub fn Unknowns.name_of(edit self, sort: Sort) -> Text {
+  claim result == (old self).last_resort(sort) and @knows_as_much_as(old self)
+
   if @resolve(sort) is :named(name) { name } else { "" }
 }
