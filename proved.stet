@@ -1,11 +1,12 @@
 // Shows that the definitions in logic/meaning.stet and logic/witness_meaning.stet aren't empty. If
 // no world met their conditions, any two formulas would count as equivalent, and the package's
-// claims would say nothing.
+// claims would say nothing. It also shows that logic/sort_meaning.stet rules out a mix-up of sorts.
 
 import ./logic/meaning { Values, World, agree_over, are_complete, are_equivalent }
 import ./logic/meaning { holds }
 import ./logic/names { Introduced }
-import ./logic/syntax { Formula }
+import ./logic/sort_meaning { Typing }
+import ./logic/syntax { Binder, Formula, Term }
 import ./logic/witness_meaning { Model, can_be_witnessed, implies_with }
 
 // A world whose every domain is just the element 0.
@@ -39,4 +40,14 @@ pub proof fn nor_false_of_true(table: [Introduced]) {
   claim not can_be_witnessed(table, :junction(:any, []), :junction(:all, []))
 
   prove Model { world: one_point(), values: Values() }.satisfies(:junction(:all, []))
+}
+
+pub proof fn no_typing_lets_arguments_be_swapped(typing: Typing, name: Text, a: Binder, b: Binder) {
+  require a.name != b.name and a.sort != b.sort and name != "="
+
+  spec (first, second) = (Term { name: a.name }, Term { name: b.name })
+
+  claim not (typing.fits(:atom(name, [first, second]), [a, b])
+    and typing.fits(:atom(name, [second, first]), [a, b]))
+  claim not typing.fits(:atom("=", [first, second]), [a, b])
 }

@@ -21,6 +21,7 @@ import ./logic/parser
 import ./logic/signature { signature_of }
 import ./logic/sizes { Allowance, check_size, measure }
 import ./logic/smt_lib
+import ./logic/sort_meaning { are_declarations_for, given_for, has_no_other_fault, is_justified }
 import ./logic/syntax
 import ./logic/witness_meaning { is_skolem_form, takes_only_enclosing }
 import ./logic/witnesses
@@ -436,6 +437,23 @@ pub fn smt_script(
   domains: Domains = Map(),
   declarations: [Declaration] = [],
 ) -> Script fails ScriptError {
+  claim if succeeds {
+    are_declarations_for(
+      result.declarations,
+      given_for(rules, introduced, domains, declarations),
+      rules,
+      domains,
+    )
+  }
+
+  claim if succeeds {
+    has_no_other_fault(result.declarations, rules, introduced, domains)
+  }
+
+  claim if fails error {
+    is_justified(error, rules, introduced, domains, declarations)
+  }
+
   checked = signature_of(rules, introduced, domains, declarations)
   Script { text: smt_lib.write_script(rules, checked, domains), declarations: checked.declarations }
 }

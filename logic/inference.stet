@@ -6,7 +6,7 @@
 import ./declarations { Declaration, ScriptError }
 import ./meaning { has_symbol, is_in_term, applies, is_free_in, term_applies }
 import ./shapes { Shape, shape_of, unify_shapes }
-import ./sort_meaning { Typing, bound_sort, can_be_met, declares, declares_each_once, is_used }
+import ./sort_meaning { Typing, bound_sort, declares, declares_each_once, is_to_blame, is_used }
 import ./syntax { Binder, Formula, Term, equality }
 import ./unknowns { Choice, Sort, Unknowns }
 import ./variables { Variables, binding_inside }
@@ -109,15 +109,6 @@ pub fn infer(rules: [Formula], used: Set<Text>, given: [Declaration]) -> List<De
 
   proof inference.concluding(given, rules, names)
   inference.finish()
-}
-
-// Says that a rule is the first that can't fit the earlier ones and what's given. If no rule is
-// named, what's given can't be met by itself.
-pub spec fn is_to_blame(rule: Int?, given: [Declaration], rules: [Formula]) -> Bool {
-  number = rule else return not can_be_met(given, [])
-  1 <= number <= rules.size
-    and can_be_met(given, rules[..number - 1])
-    and not can_be_met(given, rules[..number])
 }
 
 spec fn Inference.is_numbered_by(self, names: [Text]) -> Bool {

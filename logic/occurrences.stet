@@ -3,6 +3,7 @@
 
 import ./meaning { binds, has_binder, is_declared, is_free_in, is_in_term, mentions, term_mentions }
 import ./meaning { applies, has_symbol, term_applies }
+import ./sort_meaning { has_variable_of }
 import ./syntax { Binder, Formula, Term }
 
 // Adds every name of a predicate, a function, a constant, a variable or a sort.
@@ -90,6 +91,10 @@ fn add_functions(edit names: Set<Text>, term: Term) {
 
 // Adds the sort of every variable, which is "" for one that has none.
 pub fn add_sorts(edit sorts: Set<Text>, formula: Formula) {
+  claim every sort: Text {
+    sorts.has(sort) == ((old sorts).has(sort) or has_variable_of(formula, sort))
+  }
+
   match formula {
     :atom(_, _) => {}
     :negation(inner) => add_sorts(edit sorts, inner)
@@ -101,7 +106,15 @@ pub fn add_sorts(edit sorts: Set<Text>, formula: Formula) {
       add_sorts(edit sorts, right)
     }
     :quantified(prefix, body) => {
-      for binder in prefix { sorts.add(binder.sort) }
+      for done, binder in prefix {
+        invariant every sort: Text {
+          sorts.has(sort)
+            == ((old sorts).has(sort) or any each in prefix[..done] { each.sort == sort })
+        }
+
+        sorts.add(binder.sort)
+      }
+
       add_sorts(edit sorts, body)
     }
   }

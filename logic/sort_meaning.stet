@@ -1,9 +1,12 @@
 // What it means for rules to fit some declarations. The claims of `smt_script` are stated in these
 // terms, and none of this is ever run.
 
-import ./declarations { Declaration }
-import ./meaning { has_symbol }
+import ./declarations { Declaration, ScriptError }
+import ./expansion { Domains }
+import ./meaning { has_symbol, is_value }
+import ./names { Introduced }
 import ./syntax { Binder, Formula, Term, equality }
+import ./witness_meaning { parameters_of }
 
 // Any choice of at most one declaration for each name. Of several in the list, the first counts.
 pub spec data Typing { declarations: List<Declaration> }
@@ -64,6 +67,15 @@ pub spec fn can_be_met(given: [Declaration], rules: [Formula]) -> Bool {
   any typing: Typing { typing.meets(given, rules) }
 }
 
+// Says that a rule is the first that can't fit the earlier ones and what's given. If no rule is
+// named, what's given can't be met by itself.
+pub spec fn is_to_blame(rule: Int?, given: [Declaration], rules: [Formula]) -> Bool {
+  number = rule else return not can_be_met(given, [])
+  1 <= number <= rules.size
+    and can_be_met(given, rules[..number - 1])
+    and not can_be_met(given, rules[..number])
+}
+
 // Says that a typing agrees with a declaration, except perhaps where that has no sort.
 pub spec fn Typing.confirms(self, declaration: Declaration) -> Bool {
   other = @get(declaration.name) else return false
@@ -85,4 +97,133 @@ pub spec fn declares_each_once(declarations: [Declaration]) -> Bool {
 
 pub spec fn is_used(name: Text, rules: [Formula]) -> Bool {
   any rule in rules { has_symbol(rule, name) }
+}
+
+pub spec fn declaration_in(row: Introduced) -> Declaration {
+  Declaration {
+    name: row.name,
+    arguments: parameters_of(row).map(parameter => parameter.sort),
+    kind: :function(row.sort),
+  }
+}
+
+// All that the lists, the witnesses' rows and the caller's own declarations say of the names that
+// the rules use.
+pub spec fn given_for(
+  rules: [Formula],
+  rows: [Introduced],
+  domains: Domains,
+  own: [Declaration],
+) -> [Declaration] {
+  witnesses = rows.filter(row => row.role is :witness(_)).map(row => declaration_in(row))
+  (declarations_in(domains) + witnesses + own).filter(each => is_used(each.name, rules))
+}
+
+// Makes each listed value a constant of its list's sort.
+pub spec fn declarations_in(domains: Domains) -> [Declaration] {
+  opaque
+
+  claim every each in result {
+    each.arguments.is_empty()
+      and each.kind is :function(sort)
+      and is_listed(each.name, sort, domains)
+  }
+
+  claim every sort, listed in domains {
+    every name in listed { result.has(Declaration { name, kind: :function(sort) }) }
+  }
+
+  domains.entry_list()
+    .flat_map(list => list.value.map(name => Declaration { name, kind: :function(list.key) }))
+}
+
+pub spec fn is_listed(name: Text, sort: Text, domains: Domains) -> Bool {
+  domains.get(sort) is some(listed) and listed.has(name)
+}
+
+// Says that these are the declarations to return. There's one for each name that's used, but for
+// `=` and the values, in order. The rules fit them, and they have a sort only where it's forced.
+pub spec fn are_declarations_for(
+  declarations: [Declaration],
+  given: [Declaration],
+  rules: [Formula],
+  domains: Domains,
+) -> Bool {
+  (every at in 1..declarations.size { declarations[at - 1].name < declarations[at].name })
+    and (every name: Text {
+      declares(declarations, name)
+        == (is_used(name, rules) and name != equality and not is_value(name, domains))
+    })
+    and (any typing: Typing {
+      typing.meets(given, rules) and every each in declarations { typing.has(each) }
+    })
+    and every typing: Typing {
+      if typing.meets(given, rules) {
+        every each in declarations { typing.confirms(each) }
+      }
+    }
+}
+
+// Says that a variable or a declaration has a sort.
+pub spec fn needs_sort(sort: Text, rules: [Formula], declarations: [Declaration]) -> Bool {
+  (any rule in rules { has_variable_of(rule, sort) })
+    or any each in declarations { each.arguments.has(sort) or each.kind == :function(sort) }
+}
+
+pub spec fn has_variable_of(formula: Formula, sort: Text) -> Bool {
+  match formula {
+    :atom(_, _) => false
+    :negation(inner) => has_variable_of(inner, sort)
+    :junction(_, parts) => any part in parts { has_variable_of(part, sort) }
+    :implies(left, right) | :iff(left, right) =>
+      has_variable_of(left, sort) or has_variable_of(right, sort)
+    :quantified(prefix, body) =>
+      (any binder in prefix { binder.sort == sort }) or has_variable_of(body, sort)
+  }
+}
+
+pub spec fn witness_count(name: Text, rows: [Introduced]) -> Int {
+  rows.count(row => row.name == name and row.role is :witness(_))
+}
+
+// Says that the reason in a refusal is true.
+pub spec fn is_justified(
+  error: ScriptError,
+  rules: [Formula],
+  rows: [Introduced],
+  domains: Domains,
+  own: [Declaration],
+) -> Bool {
+  (name, given) = (error.name, given_for(rules, rows, domains, own))
+  match error.reason {
+    :two_declarations(_, _) => is_to_blame(error.rule, given, rules)
+    :two_lists(first, second) =>
+      first != second and is_listed(name, first, domains) and is_listed(name, second, domains)
+    :two_rows => is_used(name, rules) and witness_count(name, rows) > 1
+    :empty_list => domains.get(name) is some([]) and any declarations: List<Declaration> {
+      are_declarations_for(declarations, given, rules, domains)
+        and needs_sort(name, rules, declarations)
+    }
+  }
+}
+
+// Says that no value is in two lists, no witness that's used has two rows, and no sort that's
+// needed has an empty list.
+pub spec fn has_no_other_fault(
+  declarations: [Declaration],
+  rules: [Formula],
+  rows: [Introduced],
+  domains: Domains,
+) -> Bool {
+  (every first, listed in domains {
+    every second, others in domains {
+      first == second or every name in listed { not others.has(name) }
+    }
+  })
+    and (every name: Text {
+      if is_used(name, rules) { witness_count(name, rows) <= 1 }
+    })
+    and every sort, listed in domains {
+      if needs_sort(sort, rules, declarations) { not listed.is_empty() }
+    }
 }
