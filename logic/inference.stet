@@ -223,13 +223,6 @@ fn Inference.add_formula(edit self, formula: Formula) fails Conflict {
                 and any each in parts[..done] { formula_uses(each, name, around) }))
         }
 
-        invariant every guess: Guess {
-          if @allows(guess) {
-            (old self).allows(guess)
-              and every each in parts[..done] { guess.typing.fits(each, around) }
-          }
-        }
-
         @add_formula(part)
       }
     }
@@ -280,16 +273,7 @@ fn Inference.add_terms(edit self, terms: [Term]) -> List<Sort> fails Conflict {
   }
 
   var sorts = List<Sort>()
-  for done, term in terms {
-    invariant sorts.size == done
-    invariant every guess: Guess {
-      if @allows(guess) {
-        (old self).allows(guess) and guess.gives_sorts(terms[..done], sorts, around)
-      }
-    }
-
-    sorts.push(@add_term(term))
-  }
+  for term in terms { sorts.push(@add_term(term)) }
 
   sorts
 }

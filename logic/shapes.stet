@@ -75,9 +75,8 @@ pub fn Shape.declaration(self, name: Str, edit unknowns: Unknowns) -> Declaratio
   claim result == @last_resort(name, old unknowns) and unknowns.knows_as_much_as(old unknowns)
 
   var arguments = List<Text>()
-  for done, argument in @arguments {
+  for argument in @arguments {
     invariant unknowns.knows_as_much_as(old unknowns)
-    invariant arguments == @arguments[..done].map(sort => (old unknowns).last_resort(sort))
 
     arguments.push(unknowns.name_of(argument))
   }

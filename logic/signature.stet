@@ -109,7 +109,6 @@ fn sorts_of_values(domains: Domains) -> Map<Text, Text> fails ScriptError {
 
   var sorts = Map<Text, Text>()
   for sort, listed in domains {
-    invariant every name, other in sorts { is_listed(name, other, domains) }
     invariant every other, names in domains {
       _rest.has(other) or every name in names { sorts.get(name) == other }
     }

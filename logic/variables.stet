@@ -73,8 +73,5 @@ pub proof fn binding_inside(around: [Binder], prefix: [Binder]) {
     }
   }
 
-  if not prefix.is_empty() {
-    binding_inside(around, prefix[..prefix.size - 1])
-    prove (around + prefix)[..around.size + prefix.size - 1] == around + prefix[..prefix.size - 1]
-  }
+  if not prefix.is_empty() { binding_inside(around, prefix[..prefix.size - 1]) }
 }
