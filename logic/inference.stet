@@ -4,7 +4,7 @@
 // what was added. And whatever it allowed before that fits, it still allows, so the step succeeds.
 
 import ./declarations { Declaration, ScriptError }
-import ./meaning { has_symbol, is_in_term, applies, is_free_in, term_applies }
+import ./meaning { applies, is_free_in, is_in_term, term_applies }
 import ./shapes { Shape, shape_of, unify_shapes }
 import ./sort_meaning { Typing, bound_sort, declares, declares_each_once, is_to_blame, is_used }
 import ./syntax { Binder, Formula, Term, equality }
@@ -24,6 +24,7 @@ type Inference {
 // A name has one shape, and needs another. Both are in words.
 data Conflict { name: Text, known: Text, needed: Text }
 
+// The declarations and the unknowns that might turn out to be the answer.
 spec data Guess { typing: Typing, choice: Choice }
 
 spec fn Guess.gives(self, name: Text, shape: Shape) -> Bool {
@@ -145,6 +146,7 @@ spec fn Inference.has_learned(self, given: [Declaration], rules: [Formula], name
     }
 }
 
+// Once all has been learned, the last resort is an answer, and has no sort that isn't forced.
 proof fn Inference.concluding(self, given: [Declaration], rules: [Formula], names: [Text]) {
   require @has_learned(given, rules, names)
   claim @last_resort().meets(given, rules) and declares_each_once(@last_resort().declarations)
@@ -172,6 +174,7 @@ fn Inference.new(used: Set<Text>) -> Inference {
   Inference { numbers }
 }
 
+// Says that a name is a function or a constant in a term that has these quantifiers around it.
 spec fn term_uses(term: Term, name: Text, around: [Binder]) -> Bool {
   term_applies(term, name) or (is_in_term(name, term) and bound_sort(name, around) is none)
 }

@@ -5,7 +5,7 @@ import ./declarations { Declaration }
 import ./expansion { Domains }
 import ./printer { name_bytes }
 import ./signature { Signature }
-import ./syntax { Binder, Formula, Quantifier, Term, equality }
+import ./syntax { Binder, Formula, Term, equality }
 import ./variables { Variables }
 
 pub fn write_script(rules: [Formula], signature: Signature, domains: Domains) -> Text {

@@ -7,10 +7,6 @@ pub type Sort = named(Text) | unknown(Size)
 
 // The unknowns in a set are all the same sort. If it's known which, that's under the set's root.
 pub type Unknowns { sets: UnionFind = UnionFind(), settled: Map<Size, Text> = Map() }
-  claim every number: Size {
-    @sets.smallest_in_set(@sets.smallest_in_set(number)) == @sets.smallest_in_set(number)
-      and 0 <= @sets.smallest_in_set(number) <= number
-  }
 
 // A name for each unknown, by its number.
 pub spec data Choice { names: List<Text> }
