@@ -1,7 +1,7 @@
 # Notes
 
 ## Open questions about the spec
-- May a script's caller give `=` a declaration? For now `=` has only its own, so `smt_script` refuses rules that use it with other than two terms or as a term, and rules that use it beside a declaration, a row or a listed value of that name, even a declaration of two terms of one sort.
+- How should a label be spelled if the script already has its name, as a predicate, a function, a constant, a listed value or an earlier rule's label? To a solver `:named` declares a name, so the ticket's spelling would declare it twice, against rules 10 and 11, and rule 12 forbids a refusal. For now just that label gets a `.` and its rule's number, as in `(assert (! $open :named $open.1))`.
 
 ## Rules that must always hold
 1. Moving a quantifier, outward or inward, never changes whether my formula is true, as long as no domain is empty.
@@ -16,6 +16,8 @@
 10. A script can be satisfied exactly when my rules can, with each constant and function giving a member of its declared sort, and each listed sort having just its values, all different.
 11. A script declares each sort, predicate, function and constant once, and uses it only as declared.
 12. My rules are refused a script only if a name needs two different declarations, a value is in two lists, two rows have the same witness, or a variable or a returned declaration has a sort whose list is empty.
+13. Each label goes with the rule that has the same place in my list of rules.
+14. If no rule has a label, the script, the declarations and any refusal are exactly as they are when I leave the labels out.
 
 ## Other rules that a user would notice
 - An expansion states a third guarantee, `equivalent_over_listed_values`, since either of the spec's two would overstate it.
@@ -36,5 +38,8 @@
 - `expand_listed` renames a variable that it keeps only if a listed value has its name, and each copy of that quantifier gets its own row in the table.
 - For a script, a rule uses a name only as a predicate, a function or a constant, and not as a variable or a sort. Rows and declarations for any other name are ignored even if they disagree or repeat a witness, but a value in two lists is always refused.
 - A declaration may be repeated, or say what a row or a list says. If they disagree, the refusal has no rule's number.
+- In a script `=` has only its own declaration. Rules are refused if they use it with other than two terms or as a term, or use it beside a declaration, a row or a listed value of that name, even a declaration of two terms of one sort.
+- A label keeps its spelling beside a sort or a variable of the same name, or a row or a declaration that no rule uses.
+- A refusal's text has the label just as I gave it, with nothing escaped.
 - Quantifiers touch, and so share a script's list, even across an `and` or `or` of one part.
 - The demo's script has the Skolem form's rows and no lists, and isn't indented.
