@@ -7,6 +7,7 @@ import scan
 import ./logic/declarations as declaring
 import ./logic/expansion
 import ./logic/inward
+import ./logic/labels { labels_for }
 import ./logic/meaning { agree_over, are_equivalent, is_all_listed, is_none_listed, is_prenex }
 import ./logic/meaning {
   adds_no_name, has_binder, has_symbol, is_narrow, is_quantifier_free, is_universal, is_value,
@@ -431,11 +432,15 @@ pub data Script { text: Text, declarations: List<Declaration> }
 // A witness has the sorts in its row of `introduced`, and `declarations` hold as given. A sort in
 // `domains` has just its values, which all differ. The other sorts follow from the uses, and any
 // that nothing settles is that of the variables that have none.
+//
+// The first of `labels` is for the first rule, and so on. An empty one leaves its rule unlabeled.
+// If any rule has one, the script asks the solver which labeled rules conflict.
 pub fn smt_script(
   rules: [Formula],
   introduced: [Introduced] = [],
   domains: Domains = Map(),
   declarations: [Declaration] = [],
+  labels: [Text] = [],
 ) -> Script fails ScriptError {
   claim if succeeds {
     are_declarations_for(
@@ -455,7 +460,8 @@ pub fn smt_script(
   }
 
   checked = signature_of(rules, introduced, domains, declarations)
-  Script { text: smt_lib.write_script(rules, checked, domains), declarations: checked.declarations }
+  text = smt_lib.write_script(rules, labels_for(rules.size, labels), checked, domains)
+  Script { text, declarations: checked.declarations }
 }
 
 // Lists each name of a predicate, a function, a constant, a variable or a sort in a formula. Pass

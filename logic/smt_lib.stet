@@ -8,17 +8,28 @@ import ./signature { Signature }
 import ./syntax { Binder, Formula, Term, equality }
 import ./variables { Variables }
 
-pub fn write_script(rules: [Formula], signature: Signature, domains: Domains) -> Text {
-  var out = "(set-logic ALL)\n", variables = Variables()
+// `labels` has an entry for each rule.
+pub fn write_script(
+  rules: [Formula],
+  labels: [Text?],
+  signature: Signature,
+  domains: Domains,
+) -> Text {
+  wants_core = labels.any(label => label is not none)
+  var out = "", variables = Variables()
+  if wants_core { out.add("(set-option :produce-unsat-cores true)\n") }
+  out.add("(set-logic ALL)\n")
   for sort in signature.sorts { write_sort(edit out, sort, domains) }
   for declaration in signature.declarations { write_declaration(edit out, declaration) }
-  for rule in rules {
-    out.add("(assert ")
+  for at, rule in rules {
+    out.add(if labels[at] is none { "(assert " } else { "(assert (! " })
     write_formula(edit out, rule, edit variables)
+    if labels[at] is some(label) { out.add(" :named {symbol(label)})") }
     out.add(")\n")
   }
 
   out.add("(check-sat)\n")
+  if wants_core { out.add("(get-unsat-core)\n") }
   out
 }
 

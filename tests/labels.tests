@@ -1,0 +1,80 @@
+import quantifiers { Domains, Formula, expand, parse, skolemize, smt_script }
+
+const rule = "forall o: Order. large(o) -> exists a: Person. approves(a, o)"
+
+fn unpaid() -> List<Formula> { [parse("open"), parse("open -> paid"), parse("not paid")] }
+
+test "labeled rules are named, and the script asks which of them conflict" {
+  rewrite = skolemize(parse(rule))
+  rules = [rewrite.formula, parse("large(o1)"), parse("forall p: Person. not approves(p, o1)")]
+  script =
+    smt_script(rules, rewrite.introduced, labels: ["needs_approval", "o1 is large", "unsigned"])
+  expect script.text == """
+    (set-option :produce-unsat-cores true)
+    (set-logic ALL)
+    (declare-sort $Order 0)
+    (declare-sort $Person 0)
+    (declare-fun $approves ($Person $Order) Bool)
+    (declare-fun $large ($Order) Bool)
+    (declare-fun $o1 () $Order)
+    (declare-fun $sk_a ($Order) $Person)
+    (assert (! (forall ((?o $Order)) (or (not ($large ?o)) ($approves ($sk_a ?o) ?o))) :named $needs_approval))
+    (assert (! ($large $o1) :named $o1%20is%20large))
+    (assert (! (forall ((?p $Person)) (not ($approves ?p $o1))) :named $unsigned))
+    (check-sat)
+    (get-unsat-core)
+
+    """
+  expect script.declarations.map(each => each.name) == ["approves", "large", "o1", "sk_a"]
+}
+
+test "an empty label, or a list that ends early, leaves a rule unlabeled" {
+  expect smt_script(unpaid(), labels: ["", "§4.2"]).text == """
+    (set-option :produce-unsat-cores true)
+    (set-logic ALL)
+    (declare-fun $open () Bool)
+    (declare-fun $paid () Bool)
+    (assert $open)
+    (assert (! (=> $open $paid) :named $%C2%A74%2E2))
+    (assert (not $paid))
+    (check-sat)
+    (get-unsat-core)
+
+    """
+}
+
+test "if no rule has a label, the script says nothing of labels" {
+  script = smt_script(unpaid())
+  expect script.text == """
+    (set-logic ALL)
+    (declare-fun $open () Bool)
+    (declare-fun $paid () Bool)
+    (assert $open)
+    (assert (=> $open $paid))
+    (assert (not $paid))
+    (check-sat)
+
+    """
+  expect smt_script(unpaid(), labels: []) == script
+  expect smt_script(unpaid(), labels: ["", "", ""]) == script
+  expect smt_script(unpaid(), labels: ["", "", "", "spare"]) == script
+  expect smt_script([], labels: ["spare"]).text == "(set-logic ALL)\n(check-sat)\n"
+}
+
+test "a label can be any text, and those past the last rule are ignored" {
+  domains: Domains = Map.of_pairs([("Order", ["1001"]), ("Person", ["ann", "bo"])])
+  rules = [expand(parse(rule), domains).formula, parse("true")]
+  expect smt_script(rules, [], domains, labels: ["7", "assert", "spare"]).text == """
+    (set-option :produce-unsat-cores true)
+    (set-logic ALL)
+    (declare-datatype $Order (($1001)))
+    (declare-datatype $Person (($ann) ($bo)))
+    (declare-fun $approves ($Person $Order) Bool)
+    (declare-fun $large ($Order) Bool)
+    (assert (! (=> ($large $1001) (or ($approves $ann $1001) ($approves $bo $1001))) :named $7))
+    (assert (! true :named $assert))
+    (check-sat)
+    (get-unsat-core)
+
+    """
+}
