@@ -7,7 +7,7 @@ import scan
 import ./logic/declarations as declaring
 import ./logic/expansion
 import ./logic/inward
-import ./logic/labels { labels_for }
+import ./logic/labels { assertion_names }
 import ./logic/meaning { agree_over, are_equivalent, is_all_listed, is_none_listed, is_prenex }
 import ./logic/meaning {
   adds_no_name, has_binder, has_symbol, is_narrow, is_quantifier_free, is_universal, is_value,
@@ -434,7 +434,8 @@ pub data Script { text: Text, declarations: List<Declaration> }
 // that nothing settles is that of the variables that have none.
 //
 // The first of `labels` is for the first rule, and so on. An empty one leaves its rule unlabeled.
-// If any rule has one, the script asks the solver which labeled rules conflict.
+// If any rule has one, the script asks the solver which labeled rules conflict. A label whose name
+// the script already has gets a `.` and its rule's number, as in `$open.1`.
 pub fn smt_script(
   rules: [Formula],
   introduced: [Introduced] = [],
@@ -460,7 +461,8 @@ pub fn smt_script(
   }
 
   checked = signature_of(rules, introduced, domains, declarations)
-  text = smt_lib.write_script(rules, labels_for(rules.size, labels), checked, domains)
+  named = assertion_names(rules.size, labels, checked.declarations, domains)
+  text = smt_lib.write_script(rules, named, checked, domains)
   Script { text, declarations: checked.declarations }
 }
 

@@ -1,4 +1,13 @@
-// Pairs each rule with its label, by their places in the two lists.
+// Pairs each rule with its label, and names its assertion after that.
+//
+// To a solver, naming an assertion declares a constant. So the name can't be that of a predicate,
+// a function, a constant, a value or another assertion, though sorts and variables are kept apart.
+
+import ./declarations { Declaration }
+import ./expansion { Domains }
+
+// If the label alone is taken, the rule's `number` is added to it. That counts from 1.
+pub data AssertionName { label: Text, number: Int? = none }
 
 // A rule has no label if its own is empty, or the list ends before it.
 pub fn label_at(labels: [Text], at: Int) -> Text? {
@@ -6,7 +15,30 @@ pub fn label_at(labels: [Text], at: Int) -> Text? {
   if label.is_empty() { none } else { label }
 }
 
-// Returns the label of each rule, if it has one.
-pub fn labels_for(rule_count: Size, labels: [Text]) -> List<Text?> {
-  List.filled_by(rule_count, at => label_at(labels, at))
+// Returns the name of each rule's assertion, or none if the rule has no label.
+pub fn assertion_names(
+  rule_count: Size,
+  labels: [Text],
+  declarations: [Declaration],
+  domains: Domains,
+) -> List<AssertionName?> {
+  var names = List<AssertionName?>()
+  var taken = if labels.is_empty() { Set<Text>() } else { declared_names(declarations, domains) }
+  for at in 0..rule_count {
+    if label_at(labels, at) is some(label) {
+      names.push(AssertionName { label, number: if taken.has(label) { at + 1 } else { none } })
+      taken.add(label)
+    } else {
+      names.push(none)
+    }
+  }
+
+  names
+}
+
+// A script declares each listed value, even one that no rule uses.
+fn declared_names(declarations: [Declaration], domains: Domains) -> Set<Text> {
+  var declared = Set.of(declarations.map(each => each.name))
+  for _, listed in domains { declared.extend(listed) }
+  declared
 }

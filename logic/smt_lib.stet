@@ -3,28 +3,29 @@
 
 import ./declarations { Declaration }
 import ./expansion { Domains }
+import ./labels { AssertionName }
 import ./printer { name_bytes }
 import ./signature { Signature }
 import ./syntax { Binder, Formula, Term, equality }
 import ./variables { Variables }
 
-// `labels` has an entry for each rule.
+// `names` has an entry for each rule.
 pub fn write_script(
   rules: [Formula],
-  labels: [Text?],
+  names: [AssertionName?],
   signature: Signature,
   domains: Domains,
 ) -> Text {
-  wants_core = labels.any(label => label is not none)
+  wants_core = names.any(name => name is not none)
   var out = "", variables = Variables()
   if wants_core { out.add("(set-option :produce-unsat-cores true)\n") }
   out.add("(set-logic ALL)\n")
   for sort in signature.sorts { write_sort(edit out, sort, domains) }
   for declaration in signature.declarations { write_declaration(edit out, declaration) }
   for at, rule in rules {
-    out.add(if labels[at] is none { "(assert " } else { "(assert (! " })
+    out.add(if names[at] is none { "(assert " } else { "(assert (! " })
     write_formula(edit out, rule, edit variables)
-    if labels[at] is some(label) { out.add(" :named {symbol(label)})") }
+    if names[at] is some(name) { out.add(" :named {assertion_symbol(name)})") }
     out.add(")\n")
   }
 
@@ -36,6 +37,11 @@ pub fn write_script(
 fn symbol(name: Str) -> Text { "${name.percent_encode(name_bytes)}" }
 
 fn variable(name: Str) -> Text { "?{name.percent_encode(name_bytes)}" }
+
+// Any `.` in a name or a label is escaped, so a symbol with a number is like no other.
+fn assertion_symbol(name: AssertionName) -> Text {
+  if name.number is some(number) { "{symbol(name.label)}.{number}" } else { symbol(name.label) }
+}
 
 // A datatype has just the values of its constructors, and they all differ.
 fn write_sort(edit out: Text, sort: Str, domains: Domains) {

@@ -1,4 +1,4 @@
-import quantifiers { Domains, Formula, expand, parse, skolemize, smt_script }
+import quantifiers { Declaration, Domains, Formula, expand, parse, skolemize, smt_script }
 
 const rule = "forall o: Order. large(o) -> exists a: Person. approves(a, o)"
 
@@ -77,4 +77,44 @@ test "a label can be any text, and those past the last rule are ignored" {
     (get-unsat-core)
 
     """
+}
+
+test "a label that's one of the script's names gets its rule's number" {
+  expect smt_script(unpaid(), labels: ["open", "terms", "paid"]).text == """
+    (set-option :produce-unsat-cores true)
+    (set-logic ALL)
+    (declare-fun $open () Bool)
+    (declare-fun $paid () Bool)
+    (assert (! $open :named $open.1))
+    (assert (! (=> $open $paid) :named $terms))
+    (assert (! (not $paid) :named $paid.3))
+    (check-sat)
+    (get-unsat-core)
+
+    """
+}
+
+// Lists the names of a script's assertions.
+fn named_in(script: Str) -> List<Text> {
+  script.lines().filter_map(line => line.cut_text(" :named ").1?.trim_suffix("))"))
+}
+
+test "the first rule with a label keeps it, and each later one gets its number" {
+  labels: List<Text> = ["a b", "", "a b", "a b.3", "a b", "p", "p"]
+  expect named_in(smt_script(List.filled(7, parse("p")), labels: labels).text)
+    == ["$a%20b", "$a%20b.3", "$a%20b%2E3", "$a%20b.5", "$p.6", "$p.7"]
+}
+
+test "a label gives way to each kind of name that the script declares, and to no other" {
+  rewrite = skolemize(parse("forall o: Order. exists a: Person. approves(a, o) and boss(o) = ann"))
+  domains: Domains = Map.of_pairs([("Person", ["ann", "bo"]), ("Robot", ["r2"])])
+  unused = Declaration { name: "unused", kind: :predicate }
+  (is_taken, label) = each(
+    (true, each("approves", "boss", "sk_a", "later", "ann", "bo", "r2")),
+    (false, each("Order", "Person", "o", "a", "unused", "Approves")),
+  )
+
+  rules = [rewrite.formula, parse("later = ann")]
+  script = smt_script(rules, rewrite.introduced, domains, [unused], [label, "", label])
+  expect named_in(script.text) == [if is_taken { "${label}.1" } else { "${label}" }]
 }
