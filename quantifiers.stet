@@ -7,7 +7,7 @@ import scan
 import ./logic/declarations as declaring
 import ./logic/expansion
 import ./logic/inward
-import ./logic/labels { assertion_names }
+import ./logic/labels { assertion_names, with_label }
 import ./logic/meaning { agree_over, are_equivalent, is_all_listed, is_none_listed, is_prenex }
 import ./logic/meaning {
   adds_no_name, has_binder, has_symbol, is_narrow, is_quantifier_free, is_universal, is_value,
@@ -460,7 +460,10 @@ pub fn smt_script(
     is_justified(error, rules, introduced, domains, declarations)
   }
 
-  checked = signature_of(rules, introduced, domains, declarations)
+  checked = signature_of(rules, introduced, domains, declarations) catch error {
+    fail with_label(error, labels)
+  }
+
   named = assertion_names(rules.size, labels, checked.declarations, domains)
   text = smt_lib.write_script(rules, named, checked, domains)
   Script { text, declarations: checked.declarations }

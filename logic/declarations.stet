@@ -9,8 +9,8 @@ pub data Declaration { name: Text, arguments: List<Text> = [], kind: Kind }
 pub type Kind = predicate | function(Text)
 
 // If rules are the cause, `rule` is the first that can't fit the earlier ones and what was given.
-// It counts from 1.
-pub data ScriptError { name: Text, reason: Reason, rule: Int? = none }
+// It counts from 1, and `label` is that rule's, if it has one.
+pub data ScriptError { name: Text, reason: Reason, rule: Int? = none, label: Text? = none }
 
 pub type Reason =
   // Both are in words, as in "a predicate of (Order)". If a rule is blamed, the second is its use.
@@ -27,7 +27,8 @@ pub ScriptError is Shown {
     name = quoted(@name)
     match @reason {
       :two_declarations(first, second) => {
-        source = if @rule is some(rule) { "rule {rule} uses it" } else { "it's also given" }
+        label: Text = if @label is some(text) { " ({text})" } else { "" }
+        source = if @rule is some(rule) { "rule {rule}{label} uses it" } else { "it's also given" }
         "{name} needs two different declarations: it's {first}, but {source} as {second}"
       }
       :two_lists(first, second) =>

@@ -3,16 +3,22 @@
 // To a solver, naming an assertion declares a constant. So the name can't be that of a predicate,
 // a function, a constant, a value or another assertion, though sorts and variables are kept apart.
 
-import ./declarations { Declaration }
+import ./declarations { Declaration, ScriptError }
 import ./expansion { Domains }
 
 // If the label alone is taken, the rule's `number` is added to it. That counts from 1.
 pub data AssertionName { label: Text, number: Int? = none }
 
 // A rule has no label if its own is empty, or the list ends before it.
-pub fn label_at(labels: [Text], at: Int) -> Text? {
+fn label_at(labels: [Text], at: Int) -> Text? {
   label = try labels.get(at)
   if label.is_empty() { none } else { label }
+}
+
+// Adds the label of the rule that a refusal blames, if there's such a rule and it has one.
+pub fn with_label(take error: ScriptError, labels: [Text]) -> ScriptError {
+  if error.rule is some(number) { error.label = label_at(labels, number - 1) }
+  error
 }
 
 // Returns the name of each rule's assertion, or none if the rule has no label.

@@ -35,7 +35,7 @@ test "witnesses of separate calls are refused if they share a name, and those of
   expect smt_script(
     apart.map(each => each.formula),
     apart.flat_map(each => each.introduced),
-  ) fails ScriptError { name: "sk_a", reason: :two_rows, rule: none }
+  ) fails ScriptError { name: "sk_a", reason: :two_rows, rule: none, label: none }
 
   joint = skolemize_all(rules)
   text = smt_script(joint.map(each => each.formula), joint.flat_map(each => each.introduced)).text

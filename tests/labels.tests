@@ -1,4 +1,6 @@
-import quantifiers { Declaration, Domains, Formula, expand, parse, skolemize, smt_script }
+import quantifiers {
+  Declaration, Domains, Formula, ScriptError, expand, parse, skolemize, smt_script,
+}
 
 const rule = "forall o: Order. large(o) -> exists a: Person. approves(a, o)"
 
@@ -117,4 +119,33 @@ test "a label gives way to each kind of name that the script declares, and to no
   rules = [rewrite.formula, parse("later = ann")]
   script = smt_script(rules, rewrite.introduced, domains, [unused], [label, "", label])
   expect named_in(script.text) == [if is_taken { "${label}.1" } else { "${label}" }]
+}
+
+fn refusal_of_swapped(labels: [Text]) -> ScriptError {
+  swapped = "forall o: Order, p: Person. approves(o, p) -> not placed(p, o)"
+  rules = [parse(rule), parse("large(o1)"), parse(swapped)]
+  _ = smt_script(rules, labels: labels) catch ScriptError(error) { return error }
+  panic("the rules weren't refused")
+}
+
+test "a refusal has the label of the rule that it blames" {
+  error = refusal_of_swapped(["needs_approval", "fact", "four_eyes"])
+  expect error is ScriptError { name: "approves", rule: 3, label: "four_eyes", .. }
+  expect "{error}"
+    == "approves needs two different declarations: it's a predicate of (Person, Order), "
+      + "but rule 3 (four_eyes) uses it as a predicate of (Order, Person)"
+}
+
+test "it has the label just as it was given, even one that a script would number" {
+  label = each(`§4.2 "a\b"`, "approves", "fact", " ")
+  expect "{refusal_of_swapped(["", "fact", label])}".contains("rule 3 ({label}) uses it")
+}
+
+test "a refusal of an unlabeled rule says nothing of labels" {
+  error = refusal_of_swapped([])
+  expect refusal_of_swapped(["needs_approval", "fact"]) == error
+  expect refusal_of_swapped(["needs_approval", "fact", "", "spare"]) == error
+  expect "{error}"
+    == "approves needs two different declarations: it's a predicate of (Person, Order), "
+      + "but rule 3 uses it as a predicate of (Order, Person)"
 }

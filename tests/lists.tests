@@ -65,6 +65,7 @@ test "a value in two lists is refused, whether or not a rule uses it" {
     name: "ann",
     reason: :two_lists("Person", "Manager"),
     rule: none,
+    label: none,
   }
 }
 
@@ -98,7 +99,7 @@ test "an empty list is refused if a variable or a returned declaration has its s
     [],
     domains,
     [ann("Robot")],
-  ) fails ScriptError { name: "Robot", reason: :empty_list, rule: none }
+  ) fails ScriptError { name: "Robot", reason: :empty_list, rule: none, label: none }
   expect smt_script([parse("p(c)")], [], domains) fails ScriptError {
     name: "",
     reason: :empty_list,
