@@ -11,11 +11,17 @@ pub data Request {
   rows: List<Introduced> = [],
   domains: Domains = Map(),
   declarations: List<Declaration> = [],
+  labels: List<Text> = [],
 }
 
-pub fn Request.script(self) -> Script { smt_script(@rules, @rows, @domains, @declarations) }
+pub fn Request.script(self) -> Script {
+  smt_script(@rules, @rows, @domains, @declarations, @labels)
+}
 
 const sorts: List<Text> = ["", "S", "S", "é ("]
+
+// Many of these are also the names of predicates, functions, constants, values, variables or sorts.
+const labels: List<Text> = ["", "", "x", "x.2", "z", "fx", "p0", "a", "$", "S", "=", "é )\n"]
 
 pub fn requests(seed: u64, count: Int) -> List<Request> {
   var rng = random.new(seed), all = List<Request>()
@@ -28,6 +34,7 @@ pub fn requests(seed: u64, count: Int) -> List<Request> {
       request.domains[pick(edit rng, sorts)] = picks(edit rng, samples.names + ["a", "$"], 4)
     }
 
+    request.labels = picks(edit rng, labels, 7)
     all.push(request)
   }
 

@@ -9,6 +9,9 @@ pub data Reading {
   values: Map<Text, List<Text>> = Map(),
   declarations: List<Declaration> = [],
   rules: List<Formula> = [],
+
+  // Each rule has the symbol that names it, just as it's written, or none.
+  rule_names: List<Text?> = [],
 }
 
 type Expression = word(Text) | list(List<Expression>)
@@ -37,8 +40,15 @@ fn name_after(mark: Str, word: Expression) -> Text {
 }
 
 pub fn read(script: Str) -> Reading {
-  lines = script.lines()
-  expect script.ends_with("\n(check-sat)\n") and lines[0] == "(set-logic ALL)"
+  with_core = script.strip_prefix("(set-option :produce-unsat-cores true)\n")
+  commands: Str = if with_core is some(rest) {
+    rest.strip_suffix("(get-unsat-core)\n") else panic("the core isn't asked for")
+  } else {
+    script
+  }
+
+  lines = commands.lines()
+  expect commands.ends_with("\n(check-sat)\n") and lines[0] == "(set-logic ALL)"
 
   var reading = Reading {}
   for line in lines[1..lines.size - 1] {
@@ -57,12 +67,34 @@ pub fn read(script: Str) -> Reading {
           kind: if gives == :word("Bool") { :predicate } else { :function(reading.sort(gives)) },
         })
       }
-      [:word("assert"), rule] => reading.rules.push(reading.formula(rule, []))
+      [:word("assert"), :list([:word("!"), rule, :word(":named"), :word(name)])] => {
+        reading.add_rule(rule, name)
+      }
+      [:word("assert"), rule] => reading.add_rule(rule, none)
       else => panic("unknown command: {line}")
     }
   }
 
+  // Naming a rule declares a constant, so its symbol can't be anything else's.
+  symbols = lines.filter(line => line.starts_with("(declare-")).flat_map(declared_in)
+  named = reading.rule_names.filter_map(name => name.map(text => Expression.word(text)))
+  expect Set.of(symbols + named).size == symbols.size + named.size
+  expect named.is_empty() == (with_core is none)
   reading
+}
+
+// Lists the symbols that a line declares, other than sorts.
+fn declared_in(line: Text) -> List<Expression> {
+  match expression(line) {
+    :list([:word("declare-fun"), name, ..]) => [name]
+    :list([:word("declare-datatype"), _, :list(constructors)]) => constructors.map(head_of)
+    else => []
+  }
+}
+
+fn Reading.add_rule(edit self, rule: Expression, take name: Text?) {
+  @rules.push(@formula(rule, []))
+  @rule_names.push(name)
 }
 
 fn Reading.add_sort(edit self, sort: Str) {
