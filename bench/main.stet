@@ -28,6 +28,8 @@ fn time_rewrites(count: Int) {
 
   separate = List.filled_by(count, at => parse(rule(at)))
   _ = timed("smt_script", () => quantifiers.smt_script(separate).text)
+  labels = List.filled_by(count, at => "r{at + 1}")
+  _ = timed("smt_script with labels", () => quantifiers.smt_script(separate, labels: labels).text)
   _ = timed("smt_script of the expansion", () => quantifiers.smt_script([expanded]).text)
 
   // This one takes quadratic time.

@@ -1,6 +1,7 @@
 #!/bin/sh
-# Builds the benchmark, and has it write the scripts of 100,000 rules and of an expansion whose size
-# is over 7,000,000. Each takes about a second, and is allowed ten for a slow or busy machine.
+# Builds the benchmark, and has it write the scripts of 100,000 rules, with and without labels, and
+# of an expansion whose size is over 7,000,000. Each takes a second or less, and is allowed ten for
+# a slow or busy machine.
 set -eu
 
 folder=$(mktemp -d)
@@ -9,4 +10,4 @@ trap 'rm -rf "$folder"' EXIT
 stet build bench/main.stet -o "$folder/bench"
 "$folder/bench" 100000 > "$folder/times.txt"
 cat "$folder/times.txt"
-test "$(grep -Ec '^smt_script.*: [0-9]{1,4} ms' "$folder/times.txt")" -eq 2
+test "$(grep -Ec '^smt_script.*: [0-9]{1,4} ms' "$folder/times.txt")" -eq 3

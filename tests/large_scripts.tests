@@ -49,3 +49,19 @@ test "a formula that's nested as deep as text can be has a script" {
   formula = parse("forall x. p(x) -> exists y. r(x, y) and ".repeat(249) + "p({deep})")
   expect smt_script([formula]).declarations.map(each => each.name) == ["f", "p", "r"]
 }
+
+fn facts(count: Int) -> List<Formula> { List.filled_by(count, at => parse("p(c{at + 1})")) }
+
+test "a hundred thousand rules have their labels, whether these are free, taken or all alike" {
+  (labels, last) = match each(0..3) {
+    0 => (List.filled_by(100_000, at => "r{at + 1}"), "r100000")
+    1 => (List.filled_by(100_000, at => "c{at + 1}"), "c100000.100000")
+    else => (List<Text>.filled(100_000, "r"), "r.100000")
+  }
+
+  text = smt_script(facts(100_000), labels: labels).text
+  expect text.count(" :named ") == 100_000
+  expect text.ends_with(
+    "\n(assert (! ($p $c100000) :named ${last}))\n(check-sat)\n(get-unsat-core)\n"
+  )
+}
