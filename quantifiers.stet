@@ -7,7 +7,7 @@ import scan
 import ./logic/declarations as declaring
 import ./logic/expansion
 import ./logic/inward
-import ./logic/labels { assertion_names, with_label }
+import ./logic/labels { assertion_names, has_right_label, with_label }
 import ./logic/meaning { agree_over, are_equivalent, is_all_listed, is_none_listed, is_prenex }
 import ./logic/meaning {
   adds_no_name, has_binder, has_symbol, is_narrow, is_quantifier_free, is_universal, is_value,
@@ -459,6 +459,8 @@ pub fn smt_script(
   claim if fails error {
     is_justified(error, rules, introduced, domains, declarations)
   }
+
+  claim if fails error { has_right_label(error, labels) }
 
   checked = signature_of(rules, introduced, domains, declarations) catch error {
     fail with_label(error, labels)
