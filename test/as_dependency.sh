@@ -1,6 +1,6 @@
 #!/bin/sh
-# Adds the package to a new project as README.md says to, and runs README.md's example there. The
-# example has to print just what its comments show.
+# Adds the package to a new project as README.md says to, and proves and releases README.md's example
+# there. The released program has to print just what the example's comments show.
 set -eu
 
 package=$PWD
@@ -16,5 +16,7 @@ sed -n '/^```stet$/,/^```$/p' "$package/README.md" | grep -v '^```' > src/main.s
 sed -n 's|^ *// ||p' src/main.stet > expected.txt
 test -s expected.txt
 
-stet run src/main.stet > printed.txt
+stet prove
+stet release
+out/main > printed.txt
 diff expected.txt printed.txt
