@@ -18,6 +18,7 @@
 12. My rules are refused a script only if a name needs two different declarations, a value is in two lists, two rows have the same witness, or a variable or a returned declaration has a sort whose list is empty.
 13. Each label goes with the rule that has the same place in my list of rules.
 14. If no rule has a label, the script, the declarations and any refusal are exactly as they are when I leave the labels out.
+15. A program that imports the package can be proved and released, whichever calls it uses, with no special options and no edits to its copy.
 
 ## Other rules that a user would notice
 - An expansion states a third guarantee, `equivalent_over_listed_values`, since either of the spec's two would overstate it.

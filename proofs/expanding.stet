@@ -69,6 +69,7 @@ pub spec fn is_settled(formula: Formula, extent: Extent, domains: Domains) -> Bo
 
 // A quantifier over a list that isn't empty leaves a truth value as it is.
 pub proof fn settling(prefix: List<Binder>, body: Formula, extent: Extent, domains: Domains) {
+  require prefix.size <= Size.max_items()
   require not prefix.is_empty(), is_settled(:quantified(prefix[1..], body), extent, domains)
   claim if domains.get(prefix[0].sort) is some(listed) and not listed.is_empty() {
     is_settled(:quantified(prefix, body), extent, domains)
@@ -107,6 +108,7 @@ pub proof fn captures_nothing(
   listing: Listing,
   supply: Supply,
 ) {
+  require prefix.size <= Size.max_items()
   require not prefix.is_empty(), is_ready(:quantified(prefix, body), scope, listing, supply)
   require (name == prefix[0].name and not listing.values.has(name))
     or not (supply.avoided.has(name) or supply.issued.has(name))
@@ -122,6 +124,7 @@ pub proof fn of_parts(
   scope: Scope,
   domains: Domains,
 ) {
+  require parts.size <= Size.max_items()
   require expanded.size == parts.size
   require every at in 0..parts.size { is_expansion(expanded[at], parts[at], scope, domains) }
   claim is_expansion(:junction(connective, expanded), :junction(connective, parts), scope, domains)
@@ -162,6 +165,7 @@ pub proof fn one_case(
   inner: Scope,
   domains: Domains,
 ) {
+  require prefix.size <= Size.max_items()
   require not prefix.is_empty(), is_rebound(inner, scope, prefix[0].name, value)
   require is_expansion(instance, :quantified(prefix[1..], body), inner, domains)
   claim is_case(instance, value, prefix, body, scope, domains)
@@ -175,6 +179,7 @@ pub proof fn all_cases(
   scope: Scope,
   domains: Domains,
 ) {
+  require prefix.size <= Size.max_items(), listed.size <= Size.max_items()
   require not prefix.is_empty(),
     domains.get(prefix[0].sort) == listed,
     instances.size == listed.size
@@ -257,6 +262,7 @@ pub proof fn one_more(
   outer: Scope,
   listing: Listing,
 ) {
+  require more.size <= Size.max_items(), prefix.size <= Size.max_items()
   require not prefix.is_empty(), more == done + [kept], not listing.values.has(kept.name)
   require kept.quantifier == prefix[0].quantifier, kept.sort == prefix[0].sort
   require is_rebound(next, scope, prefix[0].name, kept.name),
@@ -303,6 +309,7 @@ pub proof fn only_value(
   outer: Scope,
   domains: Domains,
 ) {
+  require kept.size <= Size.max_items(), prefix.size <= Size.max_items()
   require not prefix.is_empty(), domains.get(prefix[0].sort) == listed, listed.size == 1
   require is_rebound(next, scope, prefix[0].name, listed[0])
   require completes(kept, :quantified(prefix, body), scope, whole, outer, domains)

@@ -71,6 +71,7 @@ pub proof fn same_truth_under(prefix: [Binder], body: Formula, world: World, a: 
 
 // Changing a name that isn't free changes nothing.
 pub proof fn ignores(formula: Formula, name: Text, world: World, values: Values) {
+  require name.size <= Size.max_items()
   require not is_free_in(name, formula)
   claim every element: Int {
     holds(formula, world, values.with_entry(name, element)) == holds(formula, world, values)

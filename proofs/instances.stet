@@ -139,6 +139,7 @@ pub spec fn completes(
 
 // Takes the first binder off a prefix.
 pub proof fn peeling(prefix: List<Binder>, body: Formula) {
+  require prefix.size <= Size.max_items()
   require not prefix.is_empty()
 
   spec peeled = Formula.quantified([prefix[0]], :quantified(prefix[1..], body))
@@ -164,6 +165,7 @@ pub proof fn one_more(
   whole: Formula,
   outer: Scope,
 ) {
+  require more.size <= Size.max_items(), prefix.size <= Size.max_items()
   require not prefix.is_empty(), more == done + [renamed]
   require renamed.quantifier == prefix[0].quantifier, renamed.sort == prefix[0].sort
   require is_rebound(next, scope, prefix[0].name, renamed.name),

@@ -59,6 +59,7 @@ pub proof fn dropping(binder: Binder, body: Formula) {
 }
 
 pub proof fn distributing(binder: Binder, parts: List<Formula>, pushed: List<Formula>) {
+  require parts.size <= Size.max_items()
   require pushed.size == parts.size
   require every at in 0..parts.size { are_equivalent(pushed[at], :quantified([binder], parts[at])) }
 
@@ -127,6 +128,9 @@ pub proof fn gathering(
   gathered: Formula,
   outcome: List<Formula>,
 ) {
+  require parts.size <= Size.max_items(),
+    users.size <= Size.max_items(),
+    outcome.size <= Size.max_items()
   require every part in parts { users.has(part) or before.has(part) or after.has(part) }
   require every part in users { parts.has(part) }
   require every part in before { parts.has(part) and not is_free_in(binder.name, part) }
@@ -245,6 +249,7 @@ proof fn passing_at(binder: Binder, prefix: [Binder], body: Formula, world: Worl
 }
 
 pub proof fn passing(binder: Binder, prefix: List<Binder>, body: Formula, pushed: Formula) {
+  require prefix.size <= Size.max_items()
   require every inner in prefix {
     inner.quantifier == binder.quantifier and inner.name != binder.name
   }
@@ -272,6 +277,7 @@ pub proof fn passing(binder: Binder, prefix: List<Binder>, body: Formula, pushed
 }
 
 pub proof fn equivalent_body(prefix: List<Binder>, a: Formula, b: Formula) {
+  require prefix.size <= Size.max_items()
   require are_equivalent(a, b)
   claim are_equivalent(:quantified(prefix, a), :quantified(prefix, b))
 
@@ -293,6 +299,9 @@ pub proof fn keeping_if_used(
   prefix: List<Binder>,
   body: Formula,
 ) {
+  require prefix.size <= Size.max_items(),
+    kept.size <= Size.max_items(),
+    inner.size <= Size.max_items()
   require not prefix.is_empty(),
     are_equivalent(:quantified(inner, body), :quantified(prefix[1..], body))
   require kept

@@ -1,4 +1,8 @@
 // Lemmas about prefixes of quantifiers.
+//
+// Here and in the other proofs, a lemma that puts a list in a Formula requires that it fits there.
+// The package proves without those lines, but a program that imports it doesn't, which is what
+// test/each_call.sh checks.
 
 import ../logic/meaning { Values, World, agree_in, always_agree, holds_under }
 import ../logic/syntax { Binder, Connective, Formula }
@@ -11,6 +15,7 @@ pub proof fn cutting(
   world: World,
   values: Values,
 ) {
+  require inner.size <= Size.max_items()
   claim holds_under(outer + inner, body, world, values)
     == holds_under(outer, :quantified(inner, body), world, values)
 
@@ -26,6 +31,7 @@ pub proof fn cutting(
 }
 
 pub proof fn merging(outer: List<Binder>, inner: List<Binder>, body: Formula) {
+  require inner.size <= Size.max_items()
   claim every world: World {
     every values: Values {
       holds_under(outer + inner, body, world, values)
@@ -51,6 +57,7 @@ pub proof fn same_body_at(prefix: [Binder], a: Formula, b: Formula, world: World
 }
 
 pub proof fn same_body(prefix: List<Binder>, a: Formula, b: Formula) {
+  require prefix.size <= Size.max_items()
   require always_agree(a, b)
   claim always_agree(:quantified(prefix, a), :quantified(prefix, b))
 
@@ -99,6 +106,7 @@ proof fn opposite_body_at(
 
 // De Morgan's law for quantifiers.
 pub proof fn opposite_body(flipped: List<Binder>, a: Formula, prefix: List<Binder>, b: Formula) {
+  require prefix.size <= Size.max_items()
   require are_duals(flipped, prefix), always_agree(a, :negation(b))
   claim always_agree(:quantified(flipped, a), :negation(:quantified(prefix, b)))
 
@@ -119,6 +127,7 @@ pub proof fn same_parts(
   parts: List<Formula>,
   sign: Bool,
 ) {
+  require parts.size <= Size.max_items()
   require (signed == connective) == sign, normal.size == parts.size
   require every at, part in parts {
     always_agree(normal[at], if sign { part } else { :negation(part) })

@@ -73,6 +73,7 @@ pub proof fn stacking(
   whole: Formula,
   outer: Scope,
 ) {
+  require stacked.size <= Size.max_items()
   require stacked == done + prefix
   require completes(done, :quantified([], body), inner, whole, outer),
     is_pulled(prefix, matrix, body, inner)
@@ -230,6 +231,9 @@ pub proof fn joining(
   merged: List<Binder>,
   matrix: Formula,
 ) {
+  require merged.size <= Size.max_items(),
+    left.size <= Size.max_items(),
+    right.size <= Size.max_items()
   require is_junction_of(whole, connective, first, second), is_junction_of(matrix, connective, a, b)
   require is_pulled(left, a, first, scope),
     is_pulled(right, b, second, scope),
@@ -266,6 +270,7 @@ pub proof fn joining(
 
 // With nothing to fill in, an instance is an equivalent.
 pub proof fn at_the_top(prefix: List<Binder>, matrix: Formula, formula: Formula, scope: Scope) {
+  require prefix.size <= Size.max_items()
   require scope.is_empty(), is_pulled(prefix, matrix, formula, scope)
   claim are_equivalent(:quantified(prefix, matrix), formula)
 }

@@ -131,6 +131,7 @@ pub proof fn one_more_for_all(
   whole: Place,
   choices: [Choice],
 ) {
+  require more.size <= Size.max_items()
   require more == kept + [renamed], keeps_for_all(binder, renamed, next, peeled(rest))
   require completes(kept, rest, whole, choices)
   claim completes(more, next, whole, choices)
@@ -157,6 +158,7 @@ pub proof fn one_more_witness(
   whole: Place,
   choices: [Choice],
 ) {
+  require kept.size <= Size.max_items()
   require gives_witness(choice, next, peeled(rest)), completes(kept, rest, whole, choices)
   claim completes(kept, next, whole, choices + [choice])
   claim every name: Text {
@@ -188,6 +190,7 @@ pub proof fn finishing(
   earlier: Ledger,
   ledger: Ledger,
 ) {
+  require kept.size <= Size.max_items()
   require rest.formula is :quantified(prefix, inner) and prefix.is_empty() and inner == body
   require completes(kept, rest, whole, earlier.choices), ledger.follows(earlier)
   require stands_for(replaced, Place { ..rest, formula: body }, ledger.choices)
