@@ -92,6 +92,57 @@ test "a row or a declaration for a value has to agree with its list, if a rule u
   expect smt_script([], [], domains, [ann("Order")]) == smt_script([], [], domains)
 }
 
+fn clashing_people() -> Domains { lists([("Person", ["sk_a", "bo"])]) }
+
+const only_bo = "forall x: Person. x = bo <-> p(x)"
+
+test "a witness that's also a listed value is refused, and no rule is blamed" {
+  rewrite = skolemize(parse("exists a: Person. p(a)"))
+  labels = List.filled_by(each(0, 2), at => "r{at}")
+  expect smt_script(
+    [rewrite.formula, parse(only_bo)],
+    rewrite.introduced,
+    clashing_people(),
+    labels: labels,
+  ) fails ScriptError { name: "sk_a", rule: none, label: none, .. }
+}
+
+test "a witness stays apart from the values that were reserved" {
+  rewrite = skolemize(parse("exists a: Person. p(a)"), ["sk_a", "bo"])
+  expect smt_script([rewrite.formula, parse(only_bo)], rewrite.introduced, clashing_people()).text
+    == """
+      (set-logic ALL)
+      (declare-datatype $Person (($sk_a) ($bo)))
+      (declare-fun $p ($Person) Bool)
+      (declare-fun $sk_a_2 () $Person)
+      (assert ($p $sk_a_2))
+      (assert (forall ((?x $Person)) (= (= ?x $bo) ($p ?x))))
+      (check-sat)
+
+      """
+}
+
+fn script_of_p(value: Str) -> Text {
+  """
+    (set-logic ALL)
+    (declare-datatype $Person (($sk_a) ($bo)))
+    (declare-fun $p ($Person) Bool)
+    (assert ($p ${value}))
+    (check-sat)
+
+    """
+}
+
+test "a value may have the name of an unused witness, my own declaration or a renamed variable" {
+  row = Introduced { name: "sk_a", variable: "a", sort: "Person", role: :witness([]) }
+  expect smt_script([parse("p(bo)")], [row], clashing_people()).text == script_of_p("bo")
+
+  (rules, own) = ([parse("p(sk_a)")], Declaration { name: "sk_a", kind: :function("Person") })
+  expect smt_script(rules, [], clashing_people(), [own]).text == script_of_p("sk_a")
+  expect smt_script(rules, [Introduced { ..row, role: :renamed }], clashing_people()).text
+    == script_of_p("sk_a")
+}
+
 test "an empty list is refused if a variable or a returned declaration has its sort" {
   domains = lists([("Robot", []), ("", [])])
   expect smt_script(
