@@ -186,6 +186,13 @@ pub spec fn witness_count(name: Text, rows: [Introduced]) -> Int {
   rows.count(row => row.name == name and row.role is :witness(_))
 }
 
+// Says that no witness that the rules use is a listed value.
+pub spec fn keeps_witnesses_apart(rules: [Formula], rows: [Introduced], domains: Domains) -> Bool {
+  every row in rows {
+    if row.role is :witness(_) and is_used(row.name, rules) { not is_value(row.name, domains) }
+  }
+}
+
 // Says that the reason in a refusal is true.
 pub spec fn is_justified(
   error: ScriptError,

@@ -17,6 +17,16 @@ test "a script is well sorted, and each assertion is true just when its rule is"
   }
 }
 
+test "a script declares each witness that the rules use as a function of its own" (seed: u64) {
+  for request in requests(seed, 20) {
+    script = request.script() catch ScriptError(_) { continue }
+    (reading, used) = (solver.read(script.text), model.symbols(all_of(request.rules)))
+    for row in request.rows.filter(each => each.role is :witness(_) and used.has(each.name)) {
+      expect reading.declarations.any(each => each.name == row.name)
+    }
+  }
+}
+
 fn sorts_of(declaration: Declaration) -> List<Text> {
   if declaration.kind is :function(sort) {
     declaration.arguments + [sort]
