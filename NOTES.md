@@ -15,10 +15,11 @@
 9. No rewrite returns a result larger than my limit, or refuses one that fits it.
 10. A script can be satisfied exactly when my rules can, with each constant and function giving a member of its declared sort, and each listed sort having just its values, all different.
 11. A script declares each sort, predicate, function and constant once, and uses it only as declared.
-12. My rules are refused a script only if a name needs two different declarations, a value is in two lists, two rows have the same witness, or a variable or a returned declaration has a sort whose list is empty.
+12. My rules are refused a script only if a name needs two different declarations, a value is in two lists, two rows have the same witness, a name that they use is both a witness in my rows and a listed value, or a variable or a returned declaration has a sort whose list is empty.
 13. Each label goes with the rule that has the same place in my list of rules.
 14. If no rule has a label, the script, the declarations and any refusal are exactly as they are when I leave the labels out.
 15. A program that imports the package can be proved and released, whichever calls it uses, with no special options and no edits to its copy.
+16. A script never takes a witness in my rows for a listed value.
 
 ## Other rules that a user would notice
 - An expansion states a third guarantee, `equivalent_over_listed_values`, since either of the spec's two would overstate it.
@@ -38,7 +39,7 @@
 - To the rewrites, `=` is a predicate like any other, and they check neither the sorts nor the number of a predicate's arguments.
 - `expand_listed` renames a variable that it keeps only if a listed value has its name, and each copy of that quantifier gets its own row in the table.
 - For a script, a rule uses a name only as a predicate, a function or a constant, and not as a variable or a sort. Rows and declarations for any other name are ignored even if they disagree or repeat a witness, but a value in two lists is always refused.
-- A declaration may be repeated, or say what a row or a list says. If they disagree, the refusal has no rule's number.
+- A declaration may be repeated, or say what a row or a list says. If they disagree, the refusal has no rule's number. A witness's row may never repeat a list, even with the same sort, and that refusal has no rule's number either.
 - In a script `=` has only its own declaration. Rules are refused if they use it with other than two terms or as a term, or use it beside a declaration, a row or a listed value of that name, even a declaration of two terms of one sort.
 - A label keeps its spelling beside a sort or a variable of the same name, or a row or a declaration that no rule uses.
 - A refusal's text has the label just as I gave it, with nothing escaped.

@@ -21,6 +21,8 @@ pub type Reason =
   | two_rows
   // The name is a sort that a variable or a declaration has, and no values are listed for it.
   | empty_list
+  // The name is both the witness of a row and a listed value.
+  | listed_witness
 
 pub ScriptError is Shown {
   fn text(self) -> Text {
@@ -35,6 +37,8 @@ pub ScriptError is Shown {
         "{name} is listed under both {quoted(first)} and {quoted(second)}"
       :two_rows => "two rows have the witness {name}, as they may after separate calls of skolemize"
       :empty_list => "the list for the sort {name} is empty, and SMT-LIB has no empty sort"
+      :listed_witness => "{name} is both a witness and a listed value, "
+        + "but you can reserve your values when you Skolemize"
     }
   }
 }

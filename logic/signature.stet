@@ -10,6 +10,7 @@ import ./sort_meaning {
   Typing, are_declarations_for, declaration_in, declarations_in, given_for, has_no_other_fault,
 }
 import ./sort_meaning { is_justified, is_listed, is_used, needs_sort, witness_count }
+import ./sort_meaning { keeps_witnesses_apart }
 import ./syntax { Formula }
 
 // Both lists are in the byte order of their names.
@@ -29,11 +30,27 @@ pub fn signature_of(
     has_no_other_fault(result.declarations, rules, rows, domains)
   }
 
+  claim if succeeds { keeps_witnesses_apart(rules, rows, domains) }
   claim if fails error { is_justified(error, rules, rows, domains, own) }
 
   used = names_used(rules)
   values = sorts_of_values(domains)
+  prove every name: Text { values.has(name) == is_value(name, domains) } by {
+    prove if values.get(name) is some(sort) { is_listed(name, sort, domains) }
+    prove every sort, listed in domains {
+      if listed.has(name) { is_listed(name, sort, domains) }
+    }
+  }
+
   (constants, witnesses) = (of_values(values, used), of_witnesses(rows, used))
+  if witnesses.first_where(each => values.has(each.name)) is some(witness) {
+    fail ScriptError { name: witness.name, reason: :listed_witness }
+  }
+
+  prove every row in rows {
+    if row.role is :witness(_) and used.has(row.name) { witnesses.has(declaration_in(row)) }
+  }
+
   spec meant = given_for(rules, rows, domains, own)
   prove every each in constants { declarations_in(domains).has(each) } by {
     prove each.kind is :function(sort)
@@ -53,13 +70,6 @@ pub fn signature_of(
   prove every each in declarations { typing.has(each) }
   declarations.retain(each => not values.has(each.name))
   declarations.sort_by(each => each.name[..])
-  prove every name: Text { values.has(name) == is_value(name, domains) } by {
-    prove if values.get(name) is some(sort) { is_listed(name, sort, domains) }
-    prove every sort, listed in domains {
-      if listed.has(name) { is_listed(name, sort, domains) }
-    }
-  }
-
   prove typing.meets(meant, rules) and every each in declarations { typing.has(each) }
   prove are_declarations_for(declarations, meant, rules, domains)
 

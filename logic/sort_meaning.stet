@@ -6,7 +6,7 @@ import ./expansion { Domains }
 import ./meaning { has_symbol, is_value }
 import ./names { Introduced }
 import ./syntax { Binder, Formula, Term, equality }
-import ./witness_meaning { parameters_of }
+import ./witness_meaning { is_witness, parameters_of }
 
 // Any choice of at most one declaration for each name. Of several in the list, the first counts.
 pub spec data Typing { declarations: List<Declaration> }
@@ -211,6 +211,7 @@ pub spec fn is_justified(
       are_declarations_for(declarations, given, rules, domains)
         and needs_sort(name, rules, declarations)
     }
+    :listed_witness => is_used(name, rules) and is_witness(name, rows) and is_value(name, domains)
   }
 }
 

@@ -79,10 +79,9 @@ test "a value is only ever a constant of its list's sort" {
 
 fn ann(sort: Str) -> Declaration { Declaration { name: "ann", kind: :function(sort) } }
 
-test "a row or a declaration for a value has to agree with its list, if a rule uses it" {
+test "a declaration for a value has to agree with its list, if a rule uses it" {
   (rules, domains) = ([parse("p(ann)")], lists([("Person", ["ann"])]))
-  row = Introduced { name: "ann", variable: "a", sort: "Person", role: :witness([]) }
-  expect smt_script(rules, [row], domains, [ann("Person")]) == smt_script(rules, [], domains)
+  expect smt_script(rules, [], domains, [ann("Person")]) == smt_script(rules, [], domains)
   expect smt_script(rules, [], domains, [ann("Order")]) fails ScriptError {
     name: "ann",
     rule: none,
@@ -104,7 +103,7 @@ test "a witness that's also a listed value is refused, and no rule is blamed" {
     rewrite.introduced,
     clashing_people(),
     labels: labels,
-  ) fails ScriptError { name: "sk_a", rule: none, label: none, .. }
+  ) fails ScriptError { name: "sk_a", reason: :listed_witness, rule: none, label: none }
 }
 
 test "a witness stays apart from the values that were reserved" {
@@ -167,4 +166,7 @@ test "each refusal's text gives the name at fault" {
     == "two rows have the witness sk_a, as they may after separate calls of skolemize"
   expect "{ScriptError { name: "Robot", reason: :empty_list }}"
     == "the list for the sort Robot is empty, and SMT-LIB has no empty sort"
+  expect "{ScriptError { name: "sk_a", reason: :listed_witness }}"
+    == "sk_a is both a witness and a listed value, "
+      + "but you can reserve your values when you Skolemize"
 }

@@ -112,6 +112,12 @@ fn Request.has_two_rows(self, name: Str) -> Bool {
     and @rows.count(row => row.name == name and row.role is :witness(_)) > 1
 }
 
+fn Request.is_listed_witness(self, name: Str) -> Bool {
+  model.symbols(all_of(@rules)).has(name)
+    and @rows.any(row => row.name == name and row.role is :witness(_))
+    and @lists_of(name) > 0
+}
+
 fn Request.declared(self) -> List<Declaration> {
   needs_of(self, @rules.size).declarations().filter(each => @lists_of(each.name) == 0)
 }
@@ -131,6 +137,7 @@ fn check_refusal(request: Request, error: ScriptError) {
     :two_lists(_, _) => expect request.lists_of(error.name) > 1
     :two_rows => expect request.has_two_rows(error.name)
     :empty_list => expect request.needs_empty(error.name)
+    :listed_witness => expect request.is_listed_witness(error.name) and error.rule is none
   }
 }
 
@@ -144,6 +151,7 @@ test "rules get the plain way's declarations, or a refusal that it agrees with" 
     expect needs_of(request, request.rules.size).can_be_met()
     expect script.declarations == request.declared()
     expect not request.rows.any(row => request.has_two_rows(row.name))
+    expect not request.rows.any(row => request.is_listed_witness(row.name))
     for sort, listed in request.domains {
       expect not request.needs_empty(sort) and listed.all(name => request.lists_of(name) == 1)
     }

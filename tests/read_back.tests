@@ -66,5 +66,5 @@ test "the random requests end in every way" {
     counts.increment(ending)
   }
 
-  expect counts.size == 5 and counts["script"] >= 250 and counts.all((_, count) => count >= 10)
+  expect counts.size == 6 and counts["script"] >= 250 and counts.all((_, count) => count >= 10)
 }
