@@ -46,6 +46,17 @@ test "a mistake is reported with its place" {
   expect parse(each("forall x p", "(p", "p q", "p(x", "a = b = c")) fails ParseError { .. }
 }
 
+test "a comment ends at a carriage return or a line feed" {
+  expect parse(each("p # c\rand q", "p # c\r\nand q", "p # c\nand q")) == parse("p and q")
+  expect parse(each("# c\rp", "p # c\r")) == atom("p")
+  expect parse(each("p # c\rd\nand q", "p d and q")) fails ParseError { .. }
+}
+
+test "a quoted name has no comment in it, and a carriage return and a line feed end one line" {
+  expect parse("p(\"a#\rb\") and q") == all_of([atom("p", [term("a#\rb")]), atom("q")])
+  expect complaint("p # c\r\nand (q").starts_with("2:7 ")
+}
+
 test "deep nesting is refused, and doesn't overflow the stack" {
   opening = each("(", "not ", "f(", "a -> ", "a <-> ", "a and forall x. ")
   expect complaint(opening.repeat(100_000)).ends_with("nested more than 1000 levels deep")
