@@ -1,5 +1,6 @@
 import quantifiers { Formula, ParseError, Term, all_of, any_of, atom, exists, for_all, parse, term }
 import quantifiers { miniscope }
+import random
 import ./samples
 
 fn reprinted(text: Str) -> Text { "{parse(text)}" }
@@ -121,6 +122,36 @@ test "a formula reads back as it was printed" (seed: u64) {
     text = "{formula}"
     expect parse(text) == as_text_has_it(formula)
     expect parse(text, max_nesting: text.size) == parse(text)
+  }
+}
+
+fn outcome(text: Str) -> Text {
+  "{parse(text)}" catch _ { complaint(text) }
+}
+
+const remarks: List<Text> = ["", " and q", "# ", `"`, "\t) é"]
+const line_ends: List<Text> = ["\r", "\n", "\r\n", "\n\r", "\r\r"]
+
+// Now and then a token is left out, so that mistakes are compared too.
+test "a comment before any token reads as spaces do, however its line ends" (seed: u64) {
+  var rng = random.new(seed)
+  for formula in samples.formulas(seed, 20, 4) {
+    var spaced = "{formula}", commented = "", blanked = ""
+    for mark in ["(", ")", ",", ":", "."] { spaced = spaced.replace(mark, " {mark} ") }
+    for token in spaced.words().list() + [""] {
+      for _ in 0..rng.below(3) {
+        (remark, end) = (remarks[rng.below(remarks.size)], line_ends[rng.below(line_ends.size)])
+        commented.add("#{remark}{end}")
+        blanked.add(" ".repeat(1 + remark.char_count()) + end)
+      }
+
+      if rng.below(50) == 0 { continue }
+
+      commented.add("{token} ")
+      blanked.add("{token} ")
+    }
+
+    expect outcome(commented + "# the end") == outcome(blanked + " ".repeat(9))
   }
 }
 
