@@ -20,6 +20,7 @@
 14. If no rule has a label, the script, the declarations and any refusal are exactly as they are when I leave the labels out.
 15. A program that imports the package can be proved and released, whichever calls it uses, with no special options and no edits to its copy.
 16. A script never takes a witness in my rows for a listed value.
+17. A comment hides nothing past the end of its line.
 
 ## Other rules that a user would notice
 - An expansion states a third guarantee, `equivalent_over_listed_values`, since either of the spec's two would overstate it.
@@ -35,7 +36,7 @@
 - A witness's arguments are in the order of their quantifiers, outermost first.
 - An expansion follows the order of the list, and repeats a value that's listed twice. It simplifies nothing: `ann = bo` stays, since two names may stand for one element.
 - `max_nesting` counts a term's levels apart from those of the formula around it.
-- A `#` comment runs to the next line feed. A carriage return alone doesn't end it.
+- A `ParseError` counts lines by their line feeds. A carriage return alone ends a comment, but counts as one more column.
 - To the rewrites, `=` is a predicate like any other, and they check neither the sorts nor the number of a predicate's arguments.
 - `expand_listed` renames a variable that it keeps only if a listed value has its name, and each copy of that quantifier gets its own row in the table.
 - For a script, a rule uses a name only as a predicate, a function or a constant, and not as a variable or a sort. Rows and declarations for any other name are ignored even if they disagree or repeat a witness, but a value in two lists is always refused.

@@ -23,8 +23,9 @@ type Level = iff | implies | any | all | unary
 pub fn parse(text: Str, max_nesting: Size) -> Formula fails ParseError {
   claim terminates
 
-  var input = scan.new(text, scan.Comments { line: "#" })
+  var input = scan.new(text)
   formula = read_formula(edit input, :iff, Nesting { limit: max_nesting })
+  skip_to_token(edit input)
   input.expect_end()
   formula
 }
@@ -46,11 +47,11 @@ fn read_formula(edit input: Scanner, level: Level, outer: Nesting) -> Formula {
     left = :junction(:any, read_parts(edit input, left, "or", :all, nesting))
   }
 
-  if Int(level) <= Int(Level.implies) and input.eat_token("->") {
+  if Int(level) <= Int(Level.implies) and eat_token(edit input, "->") {
     left = :implies(left, read_formula(edit input, :implies, nesting))
   }
 
-  if level == :iff and input.eat_token("<->") {
+  if level == :iff and eat_token(edit input, "<->") {
     left = :iff(left, read_formula(edit input, :iff, nesting))
   }
 
@@ -86,9 +87,9 @@ fn read_operand(edit input: Scanner, nesting: Nesting) -> Formula {
   if eat_keyword(edit input, "false") { return :junction(:any, []) }
   if eat_keyword(edit input, "not") { return :negation(read_formula(edit input, :unary, nesting)) }
 
-  if input.eat_token("(") {
+  if eat_token(edit input, "(") {
     inner = read_formula(edit input, :iff, nesting)
-    input.expect_token(")")
+    expect_token(edit input, ")")
     return inner
   }
 
@@ -103,11 +104,11 @@ fn read_operand(edit input: Scanner, nesting: Nesting) -> Formula {
 
 fn read_atom(edit input: Scanner, nesting: Nesting) -> Formula {
   left = read_term(edit input, "a formula", nesting)
-  if input.eat_token("=") {
+  if eat_token(edit input, "=") {
     return :atom(equality, [left, read_term(edit input, "a term", nesting)])
   }
 
-  if input.eat_token("!=") {
+  if eat_token(edit input, "!=") {
     return :negation(:atom(equality, [left, read_term(edit input, "a term", nesting)]))
   }
 
@@ -125,18 +126,18 @@ fn read_prefix(edit input: Scanner) -> List<Binder> {
       decreases input.remaining()
 
       var names: List<Text> = [read_name(edit input, "a variable")]
-      while input.eat_token(",") {
+      while eat_token(edit input, ",") {
         decreases input.remaining()
 
         names.push(read_name(edit input, "a variable"))
       }
 
-      sort: Text = if input.eat_token(":") { read_name(edit input, "a sort") } else { "" }
+      sort: Text = if eat_token(edit input, ":") { read_name(edit input, "a sort") } else { "" }
       for name in take names { prefix.push(Binder { quantifier, name, sort }) }
-      if not input.eat_token(",") { break }
+      if not eat_token(edit input, ",") { break }
     }
 
-    input.expect_token(".")
+    expect_token(edit input, ".")
   }
 
   prefix
@@ -162,10 +163,10 @@ fn read_term(edit input: Scanner, wanted: Str, outer: Nesting) -> Term {
   nesting = outer.deeper(input)
   name = read_name(edit input, wanted)
   var arguments = List<Term>()
-  if input.eat_token("(") {
+  if eat_token(edit input, "(") {
     arguments.push(read_term(edit input, "a term", nesting))
-    while input.eat_token(",") { arguments.push(read_term(edit input, "a term", nesting)) }
-    input.expect_token(")")
+    while eat_token(edit input, ",") { arguments.push(read_term(edit input, "a term", nesting)) }
+    expect_token(edit input, ")")
   }
 
   Term { name, arguments }
@@ -174,7 +175,7 @@ fn read_term(edit input: Scanner, wanted: Str, outer: Nesting) -> Term {
 fn read_name(edit input: Scanner, wanted: Str) -> Text {
   claim input.remaining() <= (old input).remaining()
 
-  _ = input.skip_to_token()
+  skip_to_token(edit input)
   start = input.offset()
   if input.eat("\"") { return read_quoted(edit input, start) }
 
@@ -204,4 +205,34 @@ fn read_quoted(edit input: Scanner, start: Size) -> Text {
   }
 }
 
-fn eat_keyword(edit input: Scanner, keyword: Str) -> Bool { input.eat_keyword(keyword, name_bytes) }
+fn eat_keyword(edit input: Scanner, keyword: Str) -> Bool {
+  claim input.remaining() <= (old input).remaining() - if result { keyword.size } else { 0 }
+
+  skip_to_token(edit input)
+  input.eat_keyword(keyword, name_bytes)
+}
+
+fn eat_token(edit input: Scanner, token: Str) -> Bool {
+  claim input.remaining() <= (old input).remaining() - if result { token.size } else { 0 }
+
+  skip_to_token(edit input)
+  input.eat(token)
+}
+
+fn expect_token(edit input: Scanner, token: Str) {
+  skip_to_token(edit input)
+  input.expect_token(token)
+}
+
+const line_ends = ascii_set("\r\n")
+
+// Skips spaces and comments. A Scanner's own comments won't do, since they run past a lone "\r".
+fn skip_to_token(edit input: Scanner) {
+  claim input.remaining() <= (old input).remaining()
+
+  while input.eat_token("#") {
+    decreases input.remaining()
+
+    _ = input.eat_until_one_of(line_ends)
+  }
+}
