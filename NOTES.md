@@ -28,6 +28,7 @@
 - A name that no quantifier binds is a constant, so a witness never takes it as an argument. A caller who means "for all" has to say so.
 - `parse` stops at 1,000 levels unless the caller raises `max_nesting`, even for a result that the package printed.
 - `miniscope` doesn't enter an `<->`, so `forall x. p(x) <-> q` stays as it is.
+- `miniscope` gathers the parts that use a variable where the first of them stood, and the other parts keep their order.
 - The limit is on the result alone. A formula over `max_size` is rewritten if its result fits, and is refused if it would come back as it was.
 - A renamed `x` becomes `x_2`, `x_3` and so on. Its witness is `sk_x`, or `sk_x_2` if that's taken. The first variable of each name keeps it, unless rule 8 forbids that.
 - `prenex` puts first the there-exists that no for-all encloses, even if starting with a for-all would save an alternation.

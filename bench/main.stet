@@ -1,7 +1,7 @@
 // Times each rewrite, and the writing of a script, on large formulas. The argument is the number of
 // rules.
 
-import quantifiers { Domains, all_of, parse }
+import quantifiers { Domains, any_of, parse }
 
 fn main() -> u8 {
   if Env.args() is [argument] and argument.to_int() is some(count) and count >= 20 {
@@ -32,9 +32,10 @@ fn time_rewrites(count: Int) {
   _ = timed("smt_script with labels", () => quantifiers.smt_script(separate, labels: labels).text)
   _ = timed("smt_script of the expansion", () => quantifiers.smt_script([expanded]).text)
 
-  // This one takes quadratic time.
-  few = quantifiers.prenex(parse(List.filled_by(count / 20, at => rule(at)).join(" and "))).formula
-  _ = timed("miniscope of the prenex form of a twentieth", () => quantifiers.miniscope(few).formula)
+  for (keyword, joined) in [("and", rules), ("or", any_of(separate))] {
+    pulled = quantifiers.prenex(joined).formula
+    _ = timed("miniscope of a prenex {keyword}", () => quantifiers.miniscope(pulled).formula)
+  }
 }
 
 fn rule(number: Int) -> Text {

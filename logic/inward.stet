@@ -1,13 +1,15 @@
 // Pushes quantifiers inward. A scope only ever shrinks, so nothing can be captured.
 
 import ../proofs/narrowing { frees_the_same, keeps_spread }
-import ../proofs/prefixes
+import ../proofs/placing { can_replace }
+import ./dealing { deal }
 import ./meaning {
   adds_no_name, are_equivalent, can_move, is_free_in, is_junction, is_narrow, is_normal,
 }
 import ./normal { normalize }
 import ./occurrences { Uses, has_uses, uses_of }
 import ./syntax { Binder, Connective, Formula, join, quantify }
+import ../proofs/prefixes
 
 pub fn push_in(formula: Formula) -> Formula {
   claim are_equivalent(result, formula) and adds_no_name(result, formula) and is_narrow(result)
@@ -32,24 +34,45 @@ fn narrow(formula: Formula) -> Formula {
     }
     :iff(left, right) => :iff(narrow(left), narrow(right))
     :quantified(prefix, body) => {
-      var narrowed = narrow(body)
-      for at, binder in reverse prefix {
-        invariant are_equivalent(narrowed, :quantified(prefix[at..], body))
-
-        // A binder means the same over either of two equivalent bodies, and then joins the prefix.
-        proof {
-          narrowing.equivalent_body([binder], narrowed, :quantified(prefix[at + 1..], body))
-          prefixes.merging([binder], prefix[at + 1..], body)
-          prove prefix[at..] == [binder] + prefix[at + 1..]
-        }
-
-        narrowed = push(binder, uses_of(binder.name, narrowed), narrowed)
-      }
-
-      narrowed
+      narrowed = narrow(body)
+      proof narrowing.equivalent_body(prefix, narrowed, body)
+      push_prefix(prefix, narrowed, 0)
     }
     :atom(_, _) | :negation(_) | :implies(_, _) => formula
   }
+}
+
+// Dealing a prefix out costs about as much as this many walks of its scope.
+const walks_per_deal = 64
+
+// Pushes in a prefix over a formula whose own quantifiers are already as far in as they go. `depth`
+// is the number of times that its variables have been dealt out. They're only dealt again if
+// walking would cost more than all those deals, so that a deep formula isn't read at each of its
+// levels.
+pub fn push_prefix(prefix: [Binder], take formula: Formula, depth: Size) -> Formula {
+  proved require is_narrow(formula)
+  claim is_narrow(result) and can_replace(result, :quantified(prefix, old formula))
+
+  match take formula {
+    :junction(connective, parts) if prefix.size / walks_per_deal > depth =>
+      deal(prefix, connective, parts, depth)
+    other => push_each(prefix, other)
+  }
+}
+
+fn push_each(prefix: [Binder], take formula: Formula) -> Formula {
+  proved require is_narrow(formula)
+  claim is_narrow(result) and can_replace(result, :quantified(prefix, old formula))
+
+  for at, binder in reverse prefix {
+    invariant is_narrow(formula) and can_replace(formula, :quantified(prefix[at..], old formula))
+
+    spec inner = formula
+    formula = push(binder, uses_of(binder.name, formula), formula)
+    proof placing.one_more(prefix[at..], old formula, inner, formula)
+  }
+
+  formula
 }
 
 // Quantifies a formula whose own quantifiers are already as far in as they go. The variable's uses

@@ -39,7 +39,8 @@ fn push(binder: Binder, formula: Formula) -> Formula {
       :junction(connective, parts[..first] + [push(binder, users)] + later)
     }
     :quantified(prefix, body) => {
-      if prefix.all(inner => inner.quantifier == binder.quantifier) and has_bystander(binder, body) {
+      if prefix.all(inner => inner.quantifier == binder.quantifier)
+          and has_bystander(binder, body) {
         :quantified(prefix, push(binder, body))
       } else {
         :quantified([binder] + prefix, body)
