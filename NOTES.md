@@ -1,7 +1,7 @@
 # Notes
 
 ## Open questions about the spec
-- How should a label be spelled if the script already has its name, as a predicate, a function, a constant, a listed value or an earlier rule's label? To a solver `:named` declares a name, so the ticket's spelling would declare it twice, against rules 10 and 11, and rule 12 forbids a refusal. For now just that label gets a `.` and its rule's number, as in `(assert (! $open :named $open.1))`.
+None.
 
 ## Rules that must always hold
 1. Moving a quantifier, outward or inward, never changes whether my formula is true, as long as no domain is empty.
