@@ -3,7 +3,6 @@
 
 import ../proofs/narrowing
 import ../proofs/placing { can_replace, is_taken_out }
-import ../proofs/prefixes
 import ./inward { push_prefix }
 import ./meaning { is_free_in, is_narrow }
 import ./syntax { Binder, Connective, Formula, join }
@@ -122,7 +121,6 @@ fn hand_out(edit slots: List<Slot>, binder: Binder, places: [Size]) {
   }
 
   for done, at in places {
-    invariant slots.size == old slots.size and every each in places[..done] { each < slots.size }
     invariant every each, slot in old slots {
       if places[..done].has(each) {
         slots[each].part == slot.part
@@ -140,8 +138,6 @@ fn Slot.add(edit self, binder: Binder) {
   claim @part == old @part and can_replace(@whole(), :quantified([binder], (old self).whole()))
 
   @waiting.push(binder)
-  prove @waiting.reversed() == [binder] + (old @waiting).reversed()
-  proof prefixes.merging([binder], (old @waiting).reversed(), @part)
 }
 
 // Empties some slots, and returns their parts with all that was waiting pushed in.

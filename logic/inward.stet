@@ -65,6 +65,7 @@ fn push_each(prefix: [Binder], take formula: Formula) -> Formula {
   claim is_narrow(result) and can_replace(result, :quantified(prefix, old formula))
 
   for at, binder in reverse prefix {
+    // The binders from `at` on have gone in.
     invariant is_narrow(formula) and can_replace(formula, :quantified(prefix[at..], old formula))
 
     spec inner = formula

@@ -4,7 +4,6 @@ import ../logic/meaning { Values, World, adds_no_name, are_equivalent, has_no_em
 import ../logic/meaning { holds, is_free_in }
 import ../logic/syntax { Binder, Connective, Formula }
 import ./narrowing { distributing, dropping, equivalent_body, leaving_out }
-import ./prefixes { merging }
 
 // Says that `new` means the same as `formula`, and has no new name, nor any that's newly free.
 pub spec fn can_replace(new: Formula, formula: Formula) -> Bool {
@@ -20,9 +19,8 @@ pub proof fn one_more(prefix: List<Binder>, body: Formula, inner: Formula, pushe
   require can_replace(pushed, :quantified([prefix[0]], inner))
   claim can_replace(pushed, :quantified(prefix, body))
 
+  // A binder means the same over either of two equivalent bodies.
   equivalent_body([prefix[0]], inner, :quantified(prefix[1..], body))
-  merging([prefix[0]], prefix[1..], body)
-  prove prefix == [prefix[0]] + prefix[1..]
 }
 
 pub proof fn part_by_part(connective: Connective, new: List<Formula>, parts: List<Formula>) {
@@ -53,7 +51,6 @@ pub proof fn handing_out(
   claim can_replace(:junction(connective, new), :quantified([binder], :junction(connective, parts)))
 
   if places.is_empty() {
-    prove new == parts
     dropping(binder, :junction(connective, parts))
   } else if connective == binder.quantifier.connective {
     prove every at, part in parts { can_replace(new[at], :quantified([binder], part)) } by {
@@ -63,7 +60,6 @@ pub proof fn handing_out(
     distributing(binder, parts, new)
   } else {
     (only, rest) = (parts[places[0]], parts.with_item_at(places[0], :junction(connective, [])))
-    equivalent_body([binder], only, :junction(connective, [only]))
     gathering(binder, connective, places, [only], rest, new[places[0]], new, parts)
   }
 }
@@ -126,7 +122,6 @@ pub proof fn gathering(
   claim can_replace(:junction(connective, new), :quantified([binder], :junction(connective, parts)))
 
   (whole, bystanders) = (Formula.junction(connective, parts), Formula.junction(connective, rest))
-  prove not is_free_in(binder.name, bystanders)
   prove every world: World {
     every values: Values {
       if has_no_empty_domain(world) {
@@ -145,11 +140,6 @@ pub proof fn gathering(
         bystanders,
         world,
         values,
-      )
-      prove holds(:junction(connective, new), world, values) == narrowing.combine(
-        connective,
-        holds(gathered, world, values),
-        holds(bystanders, world, values),
       )
     }
   }
