@@ -2,6 +2,7 @@
 
 import ../proofs/narrowing { frees_the_same, keeps_spread }
 import ../proofs/placing { can_replace }
+import ../proofs/prefixes
 import ./dealing { deal }
 import ./meaning {
   adds_no_name, are_equivalent, can_move, is_free_in, is_junction, is_narrow, is_normal,
@@ -9,7 +10,6 @@ import ./meaning {
 import ./normal { normalize }
 import ./occurrences { Uses, has_uses, uses_of }
 import ./syntax { Binder, Connective, Formula, join, quantify }
-import ../proofs/prefixes
 
 pub fn push_in(formula: Formula) -> Formula {
   claim are_equivalent(result, formula) and adds_no_name(result, formula) and is_narrow(result)

@@ -1,6 +1,6 @@
 #!/bin/sh
-# Adds the package to a new project as README.md says to, and proves and releases README.md's example
-# there. The released program has to print just what the example's comments show.
+# Adds the package to a new project as README.md says to, and proves and releases README.md's
+# example there. The released program has to print just what the example's comments show.
 set -eu
 
 package=$PWD
