@@ -47,6 +47,14 @@ test "a sort with no list is refused, unless the caller asks to keep it" {
     == "(exists t: Time. due(o1, t)) and (exists t: Time. due(o2, t))"
 }
 
+test "a sort with no list is refused even under an empty list, where it would leave nothing" {
+  formula = parse("forall y: U. exists x: T. p(x, y)")
+  domains: Domains = Map.of_pairs([("U", [])])
+  expect expand(formula, domains) fails UnlistedSort { sort: "T" }
+  expect expand_listed(formula, domains)
+    == Rewrite { formula: parse("true"), guarantee: :equivalent_over_listed_values, introduced: [] }
+}
+
 test "the refusal names the sort" {
   expect "{UnlistedSort { sort: "Time" }}" == "no values are listed for the sort Time"
   expect "{UnlistedSort { sort: "" }}"

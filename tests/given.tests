@@ -29,6 +29,20 @@ test "a witness has the sorts in its row" {
   ]
 }
 
+test "a witness's name is quoted in a formula, and escaped in a script" {
+  rewrite = skolemize(parse(`exists "first approver": Person. p("first approver")`))
+  expect "{rewrite.formula}" == `p("sk_first approver")`
+  expect smt_script([rewrite.formula], rewrite.introduced).text == """
+    (set-logic ALL)
+    (declare-sort $Person 0)
+    (declare-fun $p ($Person) Bool)
+    (declare-fun $sk_first%20approver () $Person)
+    (assert ($p $sk_first%20approver))
+    (check-sat)
+
+    """
+}
+
 test "witnesses of separate calls are refused if they share a name, and those of one call aren't" {
   rules = [parse("exists a: Person. p(a)"), parse("exists a: Person. not p(a)")]
   apart = rules.map(formula => skolemize(formula))

@@ -40,6 +40,13 @@ test "the limit of skolemize_all is on its results together" {
   expect skolemize_all([], max_size: 0).is_empty()
 }
 
+test "a formula that's over the limit is rewritten if its result fits" {
+  formula = parse("not not forall x. exists y, z. p(x)")
+  expect model.size(formula) == 7
+  expect "{skolemize(formula, max_size: 3).formula}" == "forall x. p(x)"
+  expect skolemize(formula, max_size: 2) fails TooBig { max_size: 2 }
+}
+
 test "a truth value counts only if it's in the result" {
   others = parse("forall x: Person. x != ann and true")
   expect "{expand(others, office(), max_size: 8).formula}" == "ann != ann and bo != ann"

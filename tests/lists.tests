@@ -69,6 +69,13 @@ test "a value in two lists is refused, whether or not a rule uses it" {
   }
 }
 
+test "an expansion accepts a value in two lists, though a script refuses it" {
+  domains = lists([("Person", ["ann"]), ("Manager", ["ann"])])
+  expanded = expand(parse("forall x: Person. p(x)"), domains).formula
+  expect "{expanded}" == "p(ann)"
+  expect smt_script([expanded], domains: domains) fails ScriptError { reason: :two_lists(_, _), .. }
+}
+
 test "a value is only ever a constant of its list's sort" {
   rules = [parse("p(ann)"), parse(each("ann", "q(ann(c))", "ann = o1", "p(o1)"))]
   expect smt_script(rules, domains: lists([

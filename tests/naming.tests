@@ -70,6 +70,28 @@ test "pushing in and expanding leave a variable with a function's name, or a res
     == "exists f, x. r(f, f(a), x)"
 }
 
+test "a quantifier binds only terms, and not a predicate that has its variable's name" {
+  formula = parse("forall p. exists q. p <-> q")
+  expect miniscope(formula) == equivalent("p <-> q") and skolemize(formula) == equivalent("p <-> q")
+  expect prenex(formula)
+    == equivalent("forall p_2. exists q_2. p <-> q", [renaming("p_2", "p"), renaming("q_2", "q")])
+}
+
+test "rules that are Skolemized together avoid the reserved names, and each has its own table" {
+  rules = [parse("exists a: Person. p(a)"), parse("forall a: Person. exists b. r(a, b)")]
+  rewrites = skolemize_all(rules, reserved: ["sk_a", "a"])
+  expect rewrites.map(each => "{each.formula}")
+    == ["p(sk_a_2)", "forall a_2: Person. r(a_2, sk_b(a_2))"]
+  expect rewrites[0].introduced
+    == [Introduced { name: "sk_a_2", variable: "a", sort: "Person", role: :witness([]) }]
+
+  person = Parameter { name: "a_2", sort: "Person" }
+  expect rewrites[1].introduced == [
+    renaming("a_2", "a", "Person"),
+    Introduced { name: "sk_b", variable: "b", sort: "", role: :witness([person]) },
+  ]
+}
+
 // Expects the variables of one call's results to have no name that's `taken`, nor one that a solver
 // will meet as anything else, and each to have been renamed only if its name was in use.
 fn check_variables(rewrites: [Rewrite], taken: Set<Text>) {

@@ -58,6 +58,10 @@ test "a quoted name has no comment in it, and a carriage return and a line feed 
   expect complaint("p # c\r\nand (q").starts_with("2:7 ")
 }
 
+test "a carriage return alone ends no line, and counts as a column" {
+  expect complaint("p # c\rand (q").starts_with("1:13 ")
+}
+
 test "deep nesting is refused, and doesn't overflow the stack" {
   opening = each("(", "not ", "f(", "a -> ", "a <-> ", "a and forall x. ")
   expect complaint(opening.repeat(100_000)).ends_with("nested more than 1000 levels deep")

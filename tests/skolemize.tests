@@ -80,6 +80,14 @@ test "with no witness, the result is equivalent" {
     == Rewrite { formula: parse("forall x. p(x)"), guarantee: :equivalent, introduced: [] }
 }
 
+test "an iff is split if it holds a quantifier, even one that binds nothing" {
+  expect skolemize(parse("(a <-> forall x. p) and (b <-> c)")) == Rewrite {
+    formula: parse("(not a or p) and (a or not p) and (b <-> c)"),
+    guarantee: :equivalent,
+    introduced: [],
+  }
+}
+
 test "rules that are used together share no witness, even with a later rule's names" {
   rules = ["exists y. p(y)", "exists y. not p(y)", "q(sk_y)"].map(text => parse(text))
   rewrites = skolemize_all(rules)

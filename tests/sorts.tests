@@ -1,4 +1,4 @@
-import quantifiers { Declaration, ScriptError, parse, smt_script }
+import quantifiers { Declaration, ScriptError, parse, prenex, smt_script }
 
 fn declared(texts: [Str]) -> List<Declaration> {
   smt_script(texts.map(text => parse(text))).declarations
@@ -65,6 +65,12 @@ test "a refusal gives a name, and the first rule that can't fit the earlier ones
   expect fault(["p(a)", "q(a)", "forall x: Order. p(x)", "forall y: Person. q(y)", "r"]) == ("q", 4)
   expect fault(["p(f(f(a, b)))"]) == ("f", 1)
   expect fault(["forall x. p(x)", "forall x: Order. p(x)"]) == ("p", 2)
+}
+
+test "a rewrite accepts a predicate whose uses disagree, though a script refuses it" {
+  formula = parse("forall x. p(x) and p(x, x)")
+  expect prenex(formula).formula == formula
+  expect smt_script([formula]) fails ScriptError { name: "p", rule: 1, .. }
 }
 
 test "= is only ever a predicate of two terms" {
