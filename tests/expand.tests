@@ -1,7 +1,7 @@
 import quantifiers { Domains, Introduced, Rewrite, UnlistedSort, expand, expand_listed, parse }
 import quantifiers { Binder, Formula, Quantifier }
-import ./model { World }
-import ./samples
+import ./helpers/model { World }
+import ./helpers/samples
 
 fn office() -> Domains {
   Map.of_pairs([("Order", ["o1", "o2"]), ("Person", ["ann", "Bo Li"]), ("Robot", [])])

@@ -2,7 +2,7 @@ import quantifiers { Domains, all_of, expand, expand_listed, miniscope, parse, p
 import quantifiers { atom, for_all, skolemize, skolemize_all, term }
 import quantifiers { Binder, Connective, Formula, Quantifier }
 import random
-import ./model
+import ./helpers/model
 
 test "ten thousand rules that share their variables' names" {
   rules = List.filled(10_000, parse("forall x. exists y. r(x, y)"))

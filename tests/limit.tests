@@ -7,8 +7,8 @@ import ../logic/names { Supply }
 import ../logic/normal { forecast }
 import ../logic/sizes { Allowance }
 import ../logic/witnesses { replace_exists }
-import ./model
-import ./samples
+import ./helpers/model
+import ./helpers/samples
 
 const approval = "forall o: Order. large(o) -> exists a: Person. approves(a, o)"
 

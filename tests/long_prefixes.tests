@@ -3,7 +3,7 @@
 import quantifiers { Binder, Connective, Formula, Quantifier, all_of, any_of, atom, term }
 import quantifiers { miniscope, parse, prenex }
 import random { Rng }
-import ./plain_pushing { pushed_in }
+import ./helpers/plain_pushing { pushed_in }
 
 fn pulled_out_rules(count: Int, connective: Connective) -> Formula {
   rules = List.filled_by(count, at => {

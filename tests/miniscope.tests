@@ -1,6 +1,6 @@
 import quantifiers { Binder, Formula, miniscope, parse, prenex }
-import ./model
-import ./samples
+import ./helpers/model
+import ./helpers/samples
 
 fn pushed(text: Str) -> Text { "{miniscope(parse(text)).formula}" }
 

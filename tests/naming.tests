@@ -3,8 +3,8 @@
 import quantifiers { Introduced, Parameter, Rewrite }
 import quantifiers { expand_listed, miniscope, parse, prenex, skolemize, skolemize_all }
 import quantifiers { all_of }
-import ./model
-import ./samples
+import ./helpers/model
+import ./helpers/samples
 
 fn renaming(name: Str, variable: Str, sort: Str = "") -> Introduced {
   Introduced { name, variable, sort, role: :renamed }

@@ -1,7 +1,7 @@
 import quantifiers { parse }
 import ../logic/normal { Iffs, normalize }
-import ./model
-import ./samples
+import ./helpers/model
+import ./helpers/samples
 
 fn normalized(text: Str, iffs: Iffs) -> Text { "{normalize(parse(text), iffs)}" }
 

@@ -1,7 +1,7 @@
 import quantifiers { Formula, ParseError, Term, all_of, any_of, atom, exists, for_all, parse, term }
 import quantifiers { miniscope }
 import random
-import ./samples
+import ./helpers/samples
 
 fn reprinted(text: Str) -> Text { "{parse(text)}" }
 

@@ -1,6 +1,6 @@
 import quantifiers { Binder, Formula, Introduced, Quantifier, names_in, parse, prenex }
-import ./model
-import ./samples
+import ./helpers/model
+import ./helpers/samples
 
 fn pulled(text: Str) -> Text { "{prenex(parse(text)).formula}" }
 

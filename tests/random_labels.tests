@@ -1,9 +1,9 @@
 // Compares each random call with the same call without its labels.
 
 import quantifiers { Script, ScriptError }
-import ./model
-import ./requests { Request, requests }
-import ./solver
+import ./helpers/model
+import ./helpers/requests { Request, requests }
+import ./helpers/solver
 
 type Ending = script(Script) | refusal(ScriptError)
 

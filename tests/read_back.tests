@@ -1,7 +1,7 @@
 import quantifiers { Declaration, ScriptError, all_of }
-import ./model
-import ./requests { requests }
-import ./solver
+import ./helpers/model
+import ./helpers/requests { requests }
+import ./helpers/solver
 
 test "a script is well sorted, and each assertion is true just when its rule is" (seed: u64) {
   for request in requests(seed, 20) {

@@ -3,8 +3,8 @@
 
 import quantifiers { Binder, Domains, Formula, Quantifier, TooBig }
 import quantifiers { atom, expand, expand_listed, parse, prenex, skolemize, skolemize_all }
-import ./model
-import ./samples
+import ./helpers/model
+import ./helpers/samples
 
 test "two approvers for each of a thousand orders, out of a thousand people" {
   thousand = List.filled_by(1000, at => "v{at}")

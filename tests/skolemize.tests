@@ -1,7 +1,7 @@
 import quantifiers { Formula, Introduced, Parameter, Rewrite, Term }
 import quantifiers { all_of, miniscope, parse, skolemize, skolemize_all }
-import ./model { World }
-import ./samples
+import ./helpers/model { World }
+import ./helpers/samples
 
 fn replaced(text: Str) -> Text { "{skolemize(parse(text)).formula}" }
 

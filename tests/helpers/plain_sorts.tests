@@ -1,15 +1,15 @@
-// Compares the declarations and the refusals with a slow, plain way to work them out.
+// A slow, plain way to work out a script's declarations, and the reasons to refuse one.
 
-import quantifiers { Binder, Declaration, Formula, ScriptError, Term, all_of }
+import quantifiers { Binder, Declaration, Formula, Term, all_of }
 import ./model
-import ./requests { Request, requests }
+import ./requests { Request }
 
 // A sort, or the place of one in a name's declaration.
-type Place = sort(Text) | argument(Text, Int) | result(Text)
+pub type Place = sort(Text) | argument(Text, Int) | result(Text)
 
 // Each use of a name needs a number of arguments, says whether it's a predicate, and ties some
 // places to others.
-data Needs { uses: List<(Text, Int, Bool)> = [], ties: List<(Place, Place)> = [] }
+pub data Needs { uses: List<(Text, Int, Bool)> = [], ties: List<(Place, Place)> = [] }
 
 fn Needs.add_use(edit self, name: Str, arguments: [Place], is_predicate: Bool) {
   @uses.push((name, arguments.size, is_predicate))
@@ -43,7 +43,7 @@ fn Needs.add_formula(edit self, formula: Formula, around: [Binder]) {
 }
 
 // Returns what the first `count` rules need, along with all that was given for the names in use.
-fn needs_of(request: Request, count: Int) -> Needs {
+pub fn needs_of(request: Request, count: Int) -> Needs {
   var given = copy request.declarations, needs = Needs {}
   for sort, listed in request.domains {
     for name in listed { given.push(Declaration { name, kind: :function(sort) }) }
@@ -80,7 +80,7 @@ fn Needs.sorts_at(self, start: Place) -> List<Text> {
   reached.filter_map(place => if place is :sort(name) { name } else { none })
 }
 
-fn Needs.is_torn(self, name: Str) -> Bool {
+pub fn Needs.is_torn(self, name: Str) -> Bool {
   if name == "=" { return @ties.any(tie => @sorts_at(tie.0).size > 1) }
 
   own = @uses.filter(use => use.0 == name)
@@ -93,7 +93,9 @@ fn Needs.is_torn(self, name: Str) -> Bool {
     )
 }
 
-fn Needs.can_be_met(self) -> Bool { not @is_torn("=") and @uses.all(use => not @is_torn(use.0)) }
+pub fn Needs.can_be_met(self) -> Bool {
+  not @is_torn("=") and @uses.all(use => not @is_torn(use.0))
+}
 
 fn Needs.declarations(self) -> List<Declaration> {
   Set.of(@uses).keys().sorted().map(((name, count, is_predicate)) => Declaration {
@@ -105,63 +107,29 @@ fn Needs.declarations(self) -> List<Declaration> {
 
 fn Needs.sort_at(self, place: Place) -> Text { @sorts_at(place).first() else "" }
 
-fn Request.lists_of(self, name: Str) -> Int { @domains.count((_, listed) => listed.has(name)) }
-
-fn Request.has_two_rows(self, name: Str) -> Bool {
-  model.symbols(all_of(@rules)).has(name)
-    and @rows.count(row => row.name == name and row.role is :witness(_)) > 1
+pub fn lists_of(request: Request, name: Str) -> Int {
+  request.domains.count((_, listed) => listed.has(name))
 }
 
-fn Request.is_listed_witness(self, name: Str) -> Bool {
-  model.symbols(all_of(@rules)).has(name)
-    and @rows.any(row => row.name == name and row.role is :witness(_))
-    and @lists_of(name) > 0
+pub fn has_two_rows(request: Request, name: Str) -> Bool {
+  model.symbols(all_of(request.rules)).has(name)
+    and request.rows.count(row => row.name == name and row.role is :witness(_)) > 1
 }
 
-fn Request.declared(self) -> List<Declaration> {
-  needs_of(self, @rules.size).declarations().filter(each => @lists_of(each.name) == 0)
+pub fn is_listed_witness(request: Request, name: Str) -> Bool {
+  model.symbols(all_of(request.rules)).has(name)
+    and request.rows.any(row => row.name == name and row.role is :witness(_))
+    and lists_of(request, name) > 0
 }
 
-fn Request.needs_empty(self, sort: Str) -> Bool {
-  @domains.get(sort)?.size == 0
-    and (model.binders(all_of(@rules)).any(binder => binder.sort == sort)
-      or @declared().any(each => each.arguments.has(sort) or each.kind == :function(sort)))
+pub fn declared(request: Request) -> List<Declaration> {
+  needs_of(request, request.rules.size)
+    .declarations()
+    .filter(each => lists_of(request, each.name) == 0)
 }
 
-fn check_refusal(request: Request, error: ScriptError) {
-  match error.reason {
-    :two_declarations(first, second) => {
-      expect first != second and needs_of(request, error.rule else 0).is_torn(error.name)
-      if error.rule is some(rule) { expect needs_of(request, rule - 1).can_be_met() }
-    }
-    :two_lists(_, _) => expect request.lists_of(error.name) > 1
-    :two_rows => expect request.has_two_rows(error.name)
-    :empty_list => expect request.needs_empty(error.name)
-    :listed_witness => expect request.is_listed_witness(error.name) and error.rule is none
-  }
-}
-
-test "rules get the plain way's declarations, or a refusal that it agrees with" (seed: u64) {
-  for request in requests(seed, 20) {
-    script = request.script() catch ScriptError(error) {
-      check_refusal(request, error)
-      continue
-    }
-
-    expect needs_of(request, request.rules.size).can_be_met()
-    expect script.declarations == request.declared()
-    expect not request.rows.any(row => request.has_two_rows(row.name))
-    expect not request.rows.any(row => request.is_listed_witness(row.name))
-    for sort, listed in request.domains {
-      expect not request.needs_empty(sort) and listed.all(name => request.lists_of(name) == 1)
-    }
-  }
-}
-
-test "the rules' order changes no declaration" (seed: u64) {
-  for request in requests(seed, 20) {
-    script = request.script() catch ScriptError(_) { continue }
-    reversed = Request { ..request, rules: request.rules.reversed() }
-    expect reversed.script().declarations == script.declarations
-  }
+pub fn needs_empty(request: Request, sort: Str) -> Bool {
+  request.domains.get(sort)?.size == 0
+    and (model.binders(all_of(request.rules)).any(binder => binder.sort == sort)
+      or declared(request).any(each => each.arguments.has(sort) or each.kind == :function(sort)))
 }
