@@ -1,3 +1,5 @@
+// Reads random scripts back as a solver would, and compares them with their rules.
+
 import quantifiers { Declaration, ScriptError, all_of }
 import ./helpers/model
 import ./helpers/requests { requests }

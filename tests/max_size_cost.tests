@@ -1,4 +1,4 @@
-// A refusal is cheap, however large the result would have been. Each of these would run out of
+// `TooBig` is cheap, however large the result would have been. Each of these would run out of
 // time, memory or stack if the rewrite built what it was asked for.
 
 import quantifiers { Binder, Domains, Formula, Quantifier, TooBig }
