@@ -2,6 +2,7 @@ import quantifiers { Domains, all_of, expand, expand_listed, miniscope, parse, p
 import quantifiers { atom, for_all, skolemize, skolemize_all, term }
 import quantifiers { Binder, Connective, Formula, Quantifier }
 import random
+import ./helpers/fixtures { comma_list, numbered, thousand_orders_and_people }
 import ./helpers/model
 
 test "ten thousand rules that share their variables' names" {
@@ -18,24 +19,20 @@ test "ten thousand rules that share their variables' names" {
 }
 
 test "a hundred thousand values make a flat junction" {
-  domains: Domains = Map.of_pairs([("", List.filled_by(100_000, at => "v{at}"))])
+  domains: Domains = Map.of_pairs([("", numbered("v#", 100_000))])
   expanded = expand(parse("forall x. p(x) and q(x)"), domains).formula
   expect expanded is :junction(:all, parts) and parts.size == 200_000
 }
 
-fn variables(count: Int, declare: fn(Int) -> Text) -> Text {
-  List.filled_by(count, at => declare(at)).join(", ")
-}
-
 test "twenty thousand variables that have one value each" {
-  formula = parse("forall {variables(20_000, at => "x{at}")}. r(x0, x19999)")
+  formula = parse("forall {comma_list("x#", 20_000)}. r(x0, x19999)")
   expect "{expand(formula, Map.of_pairs([("", ["a"])])).formula}" == "r(a, a)"
 }
 
 test "the same, with a variable that's kept after each" {
-  formula = parse("forall {variables(20_000, at => "x{at}: One, y{at}: Many")}. r(x0, y19999)")
+  formula = parse("forall {comma_list("x#: One, y#: Many", 20_000)}. r(x0, y19999)")
   expect expand_listed(formula, Map.of_pairs([("One", ["a"])])).formula
-    == parse("forall {variables(20_000, at => "y{at}: Many")}. r(a, y19999)")
+    == parse("forall {comma_list("y#: Many", 20_000)}. r(a, y19999)")
 }
 
 test "a formula that's nested as deep as text can be goes through each rewrite" {
@@ -53,23 +50,21 @@ test "a chain of iffs with no quantifier inside isn't split" {
 }
 
 test "an empty list spares the work of the lists before it" {
-  thousand = List.filled_by(1000, at => "v{at}")
-  domains: Domains = Map.of_pairs([("Order", thousand), ("Person", thousand), ("Robot", [])])
+  var domains = thousand_orders_and_people()
+  domains["Robot"] = []
   formula = parse("forall o: Order, a, b: Person, r: Robot. helps(r, a, b, o)")
   expect "{expand(formula, domains).formula}" == "true"
 }
 
 test "it spares the work of what's inside it, in every copy" {
-  domains: Domains =
-    Map.of_pairs([("Order", List.filled_by(100_000, at => "v{at}")), ("Robot", [])])
-  inside =
-    "forall {variables(100_000, at => "x{at}")}: Order. p({variables(100_000, at => "c{at}")})"
+  domains: Domains = Map.of_pairs([("Order", numbered("v#", 100_000)), ("Robot", [])])
+  inside = "forall {comma_list("x#", 100_000)}: Order. p({comma_list("c#", 100_000)})"
   formula = parse("forall o: Order. q(o) and forall r: Robot. {inside}")
   expect expand(formula, domains).formula is :junction(:all, parts) and parts.size == 100_000
 }
 
 test "four thousand variables are pushed six hundred levels in" {
-  listed = variables(4000, at => "x{at}")
+  listed = comma_list("x#", 4000)
   (opening, closing) = ("a and (b or ".repeat(300), ")".repeat(300))
   expect miniscope(parse("forall {listed}. {opening}p({listed}){closing}")).formula
     == parse("{opening}(forall {listed}. p({listed})){closing}")
@@ -105,8 +100,8 @@ test "a variable costs one walk, whatever route it takes in" {
 }
 
 test "thirty thousand rules about as many things that exist" {
-  rules = List.filled_by(30_000, at => "(forall y. r(c{at}, y))").join(" and ")
-  rewrite = skolemize(parse("exists {variables(30_000, at => "c{at}")}. {rules}"))
+  rules = numbered("(forall y. r(c#, y))", 30_000).join(" and ")
+  rewrite = skolemize(parse("exists {comma_list("c#", 30_000)}. {rules}"))
   expect rewrite.formula is :junction(:all, parts)
     and "{parts[29_999]}" == "forall y_30000. r(sk_c29999, y_30000)"
 }
@@ -122,11 +117,11 @@ fn subjects(formula: Formula) -> List<Text> {
 // there-exists over one value. This runs out of time if each prefix then pays for all of them.
 test "a prefix costs no more for the variables that were replaced around it" {
   (count, inner) = (40_000, each("forall y: One", "exists y: One", "forall y: Two", "exists y"))
-  listed = variables(count, at => "x{at}")
-  rules = List.filled_by(count, at => "({inner}. r(x{at}, y))").join(" and ")
+  listed = comma_list("x#", count)
+  rules = numbered("({inner}. r(x#, y))", count).join(" and ")
   formula = parse("p({listed}) and exists {listed}: One. {rules}")
-  expect subjects(prenex(formula).formula) == List.filled_by(count, at => "x{at}_2")
-  expect subjects(skolemize(formula).formula) == List.filled_by(count, at => "sk_x{at}")
+  expect subjects(prenex(formula).formula) == numbered("x#_2", count)
+  expect subjects(skolemize(formula).formula) == numbered("sk_x#", count)
 
   domains: Domains = Map.of_pairs([("One", ["a"]), ("Two", ["b", "c"])])
   expect subjects(expand_listed(formula, domains).formula)
@@ -134,7 +129,7 @@ test "a prefix costs no more for the variables that were replaced around it" {
 }
 
 test "four hundred nested quantifiers around ten thousand constants" {
-  constants = variables(10_000, at => "c{at}")
+  constants = comma_list("c#", 10_000)
   formula = parse("exists y. p(y) and ".repeat(400) + "q({constants})")
   expect skolemize(formula).formula is :junction(:all, parts)
     and parts[399..] == [parse("p(sk_y_400)"), parse("q({constants})")]
@@ -142,7 +137,7 @@ test "four hundred nested quantifiers around ten thousand constants" {
 
 // This runs out of steps if any rewrite takes cubic time in the nesting and the number of names.
 test "each rewrite carries many names out through many quantifiers" {
-  core = parse("q({variables(10_000, at => "c{at}")})")
+  core = parse("q({comma_list("c#", 10_000)})")
   level = "{each("forall", "exists")} y. p(y) {each("and", "or")} r(y, y) -> "
   formula = parse(level.repeat(400) + "{core}")
   one: Domains = Map.of_pairs([("", ["a"])])

@@ -7,12 +7,11 @@ import ../logic/names { Supply }
 import ../logic/normal { forecast }
 import ../logic/sizes { Allowance }
 import ../logic/witnesses { replace_exists }
+import ./helpers/fixtures { approval, thousand_orders_and_people }
 import ./helpers/model
 import ./helpers/samples
 
-const approval = "forall o: Order. large(o) -> exists a: Person. approves(a, o)"
-
-fn office() -> Domains { Map.of_pairs([("Order", ["o1"]), ("Person", ["ann", "bo"])]) }
+fn three_values() -> Domains { Map.of_pairs([("Order", ["o1"]), ("Person", ["ann", "bo"])]) }
 
 test "a result of just the limit's size is returned" {
   rule = parse(approval)
@@ -20,7 +19,10 @@ test "a result of just the limit's size is returned" {
     == "forall o: Order. exists a: Person. not large(o) or approves(a, o)"
   expect "{skolemize(rule, max_size: 8).formula}"
     == "forall o: Order. not large(o) or approves(sk_a(o), o)"
-  for rewrite in [expand(rule, office(), max_size: 8), expand_listed(rule, office(), max_size: 8)] {
+  for rewrite in [
+    expand(rule, three_values(), max_size: 8),
+    expand_listed(rule, three_values(), max_size: 8),
+  ] {
     expect "{rewrite.formula}" == "large(o1) -> approves(ann, o1) or approves(bo, o1)"
   }
 }
@@ -29,8 +31,8 @@ test "one that's any larger is refused" {
   rule = parse(approval)
   expect prenex(rule, max_size: 7) fails TooBig { max_size: 7 }
   expect skolemize(rule, max_size: 7) fails TooBig { max_size: 7 }
-  expect expand(rule, office(), max_size: 7) fails TooBig { max_size: 7 }
-  expect expand_listed(rule, office(), max_size: 7) fails TooBig { max_size: 7 }
+  expect expand(rule, three_values(), max_size: 7) fails TooBig { max_size: 7 }
+  expect expand_listed(rule, three_values(), max_size: 7) fails TooBig { max_size: 7 }
 }
 
 test "the limit of skolemize_all is on its results together" {
@@ -49,34 +51,30 @@ test "a formula that's over the limit is rewritten if its result fits" {
 
 test "a truth value counts only if it's in the result" {
   others = parse("forall x: Person. x != ann and true")
-  expect "{expand(others, office(), max_size: 8).formula}" == "ann != ann and bo != ann"
-  expect expand(others, office(), max_size: 7) fails TooBig { max_size: 7 }
+  expect "{expand(others, three_values(), max_size: 8).formula}" == "ann != ann and bo != ann"
+  expect expand(others, three_values(), max_size: 7) fails TooBig { max_size: 7 }
 
   nobody = parse("forall x, y: Person. false")
-  expect "{expand(nobody, office(), max_size: 4).formula}" == "false and false and false and false"
-  expect expand(nobody, office(), max_size: 3) fails TooBig { max_size: 3 }
+  expect "{expand(nobody, three_values(), max_size: 4).formula}"
+    == "false and false and false and false"
+  expect expand(nobody, three_values(), max_size: 3) fails TooBig { max_size: 3 }
 }
 
 test "a formula with nothing to expand is measured as it stands" {
   formula = parse("true and true and forall t: Time. p")
-  expect expand_listed(formula, office(), max_size: 4).formula == formula
-  expect expand_listed(formula, office(), max_size: 3) fails TooBig { max_size: 3 }
-}
-
-fn thousands() -> Domains {
-  thousand = List.filled_by(1000, at => "v{at}")
-  Map.of_pairs([("Order", thousand), ("Person", thousand)])
+  expect expand_listed(formula, three_values(), max_size: 4).formula == formula
+  expect expand_listed(formula, three_values(), max_size: 3) fails TooBig { max_size: 3 }
 }
 
 test "the default limit allows a thousand orders and a thousand people" {
-  expect expand(parse(approval), thousands()).formula is :junction(:all, parts)
+  expect expand(parse(approval), thousand_orders_and_people()).formula is :junction(:all, parts)
     and parts.size == 1000
     and parts.all(part => part is :implies(_, :junction(:any, people)) and people.size == 1000)
 }
 
 test "an empty list leaves a result that fits, and a missing one comes before any limit" {
   formula = parse("forall o: Order, a, b: Person, r: Robot. p(o, a, b, r)")
-  var domains = thousands()
+  var domains = thousand_orders_and_people()
   expect expand(formula, domains, max_size: 0) fails UnlistedSort { sort: "Robot" }
 
   domains["Robot"] = []

@@ -3,15 +3,13 @@
 
 import quantifiers { Binder, Domains, Formula, Quantifier, TooBig }
 import quantifiers { atom, expand, expand_listed, parse, prenex, skolemize, skolemize_all }
+import ./helpers/fixtures { comma_list, numbered, thousand_orders_and_people }
 import ./helpers/model
 import ./helpers/samples
 
 test "two approvers for each of a thousand orders, out of a thousand people" {
-  thousand = List.filled_by(1000, at => "v{at}")
   rule = parse("forall o: Order. exists a, b: Person. a != b and approves(a, o) and approves(b, o)")
-  expect expand(rule, Map.of_pairs([("Order", thousand), ("Person", thousand)])) fails TooBig {
-    max_size: 10_000_000,
-  }
+  expect expand(rule, thousand_orders_and_people()) fails TooBig { max_size: 10_000_000 }
 }
 
 fn two_values() -> Domains { Map.of_pairs([("B", ["a", "b"])]) }
@@ -84,20 +82,16 @@ test "rules that would each fit are refused together" {
   expect skolemize_all(rules) fails TooBig { max_size: 10_000_000 }
 }
 
-fn numbered(count: Int, separator: Str, write: fn(Int) -> Text) -> Text {
-  List.filled_by(count, at => write(at)).join(separator)
-}
-
 test "fifty thousand pairs of a for-all and a there-exists" {
-  prefix = numbered(50_000, " ", at => "forall x{at}. exists y{at}.")
-  expect skolemize(
-    parse("{prefix} p({numbered(50_000, ", ", at => "x{at}, y{at}")})")
-  ) fails TooBig { max_size: 10_000_000 }
+  prefix = numbered("forall x#. exists y#.", 50_000).join(" ")
+  expect skolemize(parse("{prefix} p({comma_list("x#, y#", 50_000)})")) fails TooBig {
+    max_size: 10_000_000,
+  }
 }
 
 // Each formula is small, but its witnesses would have 400 million arguments or more.
 test "witnesses are refused before they're written, wherever their arguments come from" {
-  (xs, ys) = (numbered(20_000, ", ", at => "x{at}"), numbered(20_000, ", ", at => "y{at}"))
+  (xs, ys) = (comma_list("x#", 20_000), comma_list("y#", 20_000))
   body = each(
     "exists y. p({xs}) and q({"y, ".repeat(20_000)}y)",
     "exists y. p({xs}) and {"q(f(y)) and ".repeat(20_000)}q(y)",
@@ -110,14 +104,14 @@ test "witnesses are refused before they're written, wherever their arguments com
 }
 
 test "the witnesses of several rules count together" {
-  xs = numbered(700, ", ", at => "x{at}")
+  xs = comma_list("x#", 700)
   rule = parse("forall {xs}. exists y. p({xs}, {"y, ".repeat(700)}y)")
   expect skolemize_all(List.filled(1000, rule), max_size: 2_000_000) fails TooBig { .. }
 }
 
 test "variables that bind nothing aren't doubled along with an iff" {
   iffs = "q <-> ".repeat(14)
-  expect skolemize(parse("{iffs}forall {numbered(100_000, ", ", at => "u{at}")}. p"))
+  expect skolemize(parse("{iffs}forall {comma_list("u#", 100_000)}. p"))
     == skolemize(parse("{iffs}forall u. p"))
 }
 

@@ -3,6 +3,7 @@
 import quantifiers { Binder, Connective, Formula, Quantifier, all_of, any_of, atom, term }
 import quantifiers { miniscope, parse, prenex }
 import random { Rng }
+import ./helpers/fixtures { numbered }
 import ./helpers/plain_pushing { pushed_in }
 
 fn pulled_out_rules(count: Int, connective: Connective) -> Formula {
@@ -69,7 +70,7 @@ fn random_matrix(edit rng: Rng, atoms: Int, names: [Text], strays: [Text]) -> Fo
 
 test "a long prefix ends up where the plain way puts it, whatever its parts share" (seed: u64) {
   var rng = random.new(seed)
-  names = List.filled_by(1 + rng.below(400), at => "x{at}")
+  names = numbered("x#", 1 + rng.below(400))
   strays = names[..[1, min(3, names.size), names.size][rng.below(3)]]
   matrix = random_matrix(edit rng, 1 + rng.below(200), names, strays)
 

@@ -1,6 +1,7 @@
 import quantifiers { Formula, ParseError, Term, all_of, any_of, atom, exists, for_all, parse, term }
 import quantifiers { miniscope }
 import random
+import ./helpers/fixtures { comma_list }
 import ./helpers/samples
 
 fn reprinted(text: Str) -> Text { "{parse(text)}" }
@@ -82,7 +83,7 @@ test "the caller can choose the limit, for formulas and for terms" {
 
 // A flat text, whose quantifiers end up one inside another when they're pushed in.
 fn chain_of_links(count: Int) -> Text {
-  variables = List.filled_by(count, at => "x{at}").join(", ")
+  variables = comma_list("x#", count)
   "forall {variables}. " + List.filled_by(count - 1, at => "r(x{at}, x{at + 1})").join(" or ")
 }
 

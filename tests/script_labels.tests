@@ -1,13 +1,13 @@
 import quantifiers {
   Declaration, Domains, Formula, ScriptError, expand, parse, skolemize, smt_script,
 }
-
-const rule = "forall o: Order. large(o) -> exists a: Person. approves(a, o)"
+import ./helpers/endings { refusal_of }
+import ./helpers/fixtures { approval }
 
 fn unpaid() -> List<Formula> { [parse("open"), parse("open -> paid"), parse("not paid")] }
 
 test "labeled rules are named, and the script asks which of them conflict" {
-  rewrite = skolemize(parse(rule))
+  rewrite = skolemize(parse(approval))
   rules = [rewrite.formula, parse("large(o1)"), parse("forall p: Person. not approves(p, o1)")]
   script =
     smt_script(rules, rewrite.introduced, labels: ["needs_approval", "o1 is large", "unsigned"])
@@ -65,7 +65,7 @@ test "if no rule has a label, the script says nothing of labels" {
 
 test "a label can be any text, and those past the last rule are ignored" {
   domains: Domains = Map.of_pairs([("Order", ["1001"]), ("Person", ["ann", "bo"])])
-  rules = [expand(parse(rule), domains).formula, parse("true")]
+  rules = [expand(parse(approval), domains).formula, parse("true")]
   expect smt_script(rules, [], domains, labels: ["7", "assert", "spare"]).text == """
     (set-option :produce-unsat-cores true)
     (set-logic ALL)
@@ -123,9 +123,8 @@ test "a label gives way to each kind of name that the script declares, and to no
 
 fn refusal_of_swapped(labels: [Text]) -> ScriptError {
   swapped = "forall o: Order, p: Person. approves(o, p) -> not placed(p, o)"
-  rules = [parse(rule), parse("large(o1)"), parse(swapped)]
-  _ = smt_script(rules, labels: labels) catch ScriptError(error) { return error }
-  panic("the rules weren't refused")
+  rules = [parse(approval), parse("large(o1)"), parse(swapped)]
+  refusal_of(() => smt_script(rules, labels: labels))
 }
 
 test "a refusal has the label of the rule that it blames" {

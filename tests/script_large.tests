@@ -1,5 +1,6 @@
-import quantifiers { Binder, Domains, Formula, ScriptError }
+import quantifiers { Binder, Formula, ScriptError }
 import quantifiers { expand, parse, smt_script }
+import ./helpers/fixtures { approval, thousand_orders_and_people }
 
 fn chain(count: Int) -> List<Formula> {
   List.filled_by(count, at => parse("c{at + 1} = c{at + 2}"))
@@ -23,13 +24,10 @@ test "the last of them is blamed for a conflict between their ends" {
   expect smt_script(ends + chain(100_000)) fails ScriptError { name: "=", rule: 100_002, .. }
 }
 
-fn numbered(stem: Str, count: Int) -> List<Text> { List.filled_by(count, at => "{stem}{at}") }
-
 test "an expansion over a thousand orders and a thousand people is seven lines" {
   set_time_limit(120s)
-  domains: Domains = Map.of_pairs([("Order", numbered("o", 1000)), ("Person", numbered("p", 1000))])
-  rule = parse("forall o: Order. large(o) -> exists a: Person. approves(a, o)")
-  text = smt_script([expand(rule, domains).formula], [], domains).text
+  domains = thousand_orders_and_people()
+  text = smt_script([expand(parse(approval), domains).formula], [], domains).text
   expect text.count("\n") == 7 and text.count("($approves ") == 1_000_000
 }
 

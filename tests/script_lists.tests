@@ -2,13 +2,14 @@
 
 import quantifiers { Declaration, Domains, Introduced, ScriptError }
 import quantifiers { expand, parse, skolemize, smt_script }
+import ./helpers/fixtures { approval, numbered }
 
 fn lists(pairs: [(Text, List<Text>)]) -> Domains { Map.of_pairs(pairs) }
 
 test "a listed sort has just its values, each once" {
   domains = lists([("Order", ["1001"]), ("Person", ["bo", "ann", "bo"]), ("Robot", [])])
-  rule = parse("forall o: Order. large(o) -> exists a: Person. approves(a, o)")
-  script = smt_script([expand(rule, domains).formula, parse("boss != ann")], domains: domains)
+  expanded = expand(parse(approval), domains).formula
+  script = smt_script([expanded, parse("boss != ann")], domains: domains)
   expect script.text == """
     (set-logic ALL)
     (declare-datatype $Order (($1001)))
@@ -104,7 +105,7 @@ const only_bo = "forall x: Person. x = bo <-> p(x)"
 
 test "a witness that's also a listed value is refused, and no rule is blamed" {
   rewrite = skolemize(parse("exists a: Person. p(a)"))
-  labels = List.filled_by(each(0, 2), at => "r{at}")
+  labels = numbered("r#", each(0, 2))
   expect smt_script(
     [rewrite.formula, parse(only_bo)],
     rewrite.introduced,

@@ -1,16 +1,9 @@
 // Compares each random call with the same call without its labels.
 
-import quantifiers { Script, ScriptError }
+import quantifiers { ScriptError }
 import ./helpers/model
 import ./helpers/requests { Request, requests }
 import ./helpers/solver
-
-type Ending = script(Script) | refusal(ScriptError)
-
-fn Request.ending(self) -> Ending {
-  script = @script() catch ScriptError(error) { return :refusal(error) }
-  :script(script)
-}
 
 fn Request.unlabeled(self) -> Request { Request { ..self, labels: [] } }
 

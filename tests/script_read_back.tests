@@ -58,14 +58,10 @@ test "a script declares the lists that have values, and no sort that it doesn't 
 test "the random requests end in every way" {
   var counts = Map<Text, Int>()
   for request in requests(1, 1000) {
-    ending: Text = {
-      _ = request.script()
-      "script"
-    } catch ScriptError(error) {
-      "{error.reason}".cut('(').0
+    match request.ending() {
+      :script(_) => counts.increment("script")
+      :refusal(error) => counts.increment("{error.reason}".cut('(').0)
     }
-
-    counts.increment(ending)
   }
 
   expect counts.size == 6 and counts["script"] >= 250 and counts.all((_, count) => count >= 10)

@@ -2,11 +2,11 @@
 
 import quantifiers { Declaration, Introduced, ScriptError }
 import quantifiers { parse, prenex, skolemize, skolemize_all, smt_script }
-
-const rule = "forall o: Order. large(o) -> exists a: Person. approves(a, o)"
+import ./helpers/endings { refusal_of }
+import ./helpers/fixtures { approval }
 
 test "a witness has the sorts in its row" {
-  rewrite = skolemize(parse(rule))
+  rewrite = skolemize(parse(approval))
   script = smt_script([rewrite.formula, parse("large(o1)")], rewrite.introduced)
   expect script.text == """
     (set-logic ALL)
@@ -103,17 +103,12 @@ test "no rule is blamed if what I gave disagrees with itself" {
     Declaration { name: "c", kind: :function("A") },
   ]) succeeds
 
-  _ = smt_script(rules, [witness("c", "A")], declarations: [
-    Declaration { name: "c", kind: :function("B") },
-  ]) catch error {
-    expect error.rule is none
-      and "{error}"
-        == "c needs two different declarations: it's a constant that gives A, "
-          + "but it's also given as a constant that gives B"
-    return
-  }
-
-  panic("the rules weren't refused")
+  other = Declaration { name: "c", kind: :function("B") }
+  error = refusal_of(() => smt_script(rules, [witness("c", "A")], declarations: [other]))
+  expect error.rule is none
+    and "{error}"
+      == "c needs two different declarations: it's a constant that gives A, "
+        + "but it's also given as a constant that gives B"
 }
 
 test "= takes no declaration of mine" {

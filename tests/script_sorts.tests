@@ -1,15 +1,15 @@
 import quantifiers { Declaration, ScriptError, parse, prenex, smt_script }
+import ./helpers/endings { refusal_of }
+import ./helpers/fixtures { approval }
 
 fn declared(texts: [Str]) -> List<Declaration> {
   smt_script(texts.map(text => parse(text))).declarations
 }
 
 fn refusal(texts: [Str]) -> ScriptError {
-  _ = declared(texts) catch ScriptError(error) { return error }
-  panic("the rules weren't refused")
+  rules = texts.map(text => parse(text))
+  refusal_of(() => smt_script(rules))
 }
-
-const rule = "forall o: Order. large(o) -> exists a: Person. approves(a, o)"
 
 test "sorts follow from the uses, whatever the rules' order" {
   var rules: List<Str> = [
@@ -47,7 +47,7 @@ test "a variable has the sort of its nearest quantifier, and hides only a consta
 
 test "swapped arguments are refused, with what disagrees" {
   swapped = "forall o: Order, p: Person. approves(o, p) -> not placed(p, o)"
-  expect "{refusal([rule, "large(o1)", swapped])}"
+  expect "{refusal([approval, "large(o1)", swapped])}"
     == "approves needs two different declarations: it's a predicate of (Person, Order), "
       + "but rule 3 uses it as a predicate of (Order, Person)"
 }
@@ -58,7 +58,8 @@ fn fault(texts: [Str]) -> (Text, Int?) {
 }
 
 test "a refusal gives a name, and the first rule that can't fit the earlier ones" {
-  expect fault([rule, "large(o1)", "forall o: Order, p: Person. approves(o, p)"]) == ("approves", 3)
+  expect fault([approval, "large(o1)", "forall o: Order, p: Person. approves(o, p)"])
+    == ("approves", 3)
   expect fault(["p(a)", "p(a, b)"]) == ("p", 2)
   expect fault(["open", "paid(open)"]) == ("open", 2)
   expect fault(["forall o: Order, a: Person. o = a"]) == ("=", 1)

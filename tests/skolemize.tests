@@ -1,5 +1,6 @@
 import quantifiers { Formula, Introduced, Parameter, Rewrite, Term }
 import quantifiers { all_of, miniscope, parse, skolemize, skolemize_all }
+import ./helpers/fixtures { numbered }
 import ./helpers/model { World }
 import ./helpers/samples
 
@@ -32,7 +33,7 @@ test "a witness can depend on a fourth variable" {
 
 // The samples have too few names to give a witness more than a few arguments.
 test "a witness takes just the variables that it uses, however many" (mask: u64) {
-  all = List.filled_by(64, at => "x{at}")
+  all = numbered("x#", 64)
   var used = List<Text>()
   for at, name in all {
     if ((mask >> at) & 1) == 1 or at == 63 { used.push(name) }

@@ -4,6 +4,7 @@
 import quantifiers { Binder, Declaration, Domains, Formula, Introduced, Parameter, Script, Term }
 import quantifiers { smt_script }
 import random { Rng }
+import ./endings { Ending, ending_of }
 import ./samples
 
 pub data Request {
@@ -17,6 +18,8 @@ pub data Request {
 pub fn Request.script(self) -> Script {
   smt_script(@rules, @rows, @domains, @declarations, @labels)
 }
+
+pub fn Request.ending(self) -> Ending { ending_of(() => @script()) }
 
 const sorts: List<Text> = ["", "S", "S", "é ("]
 
