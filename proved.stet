@@ -2,8 +2,7 @@
 // no world met their conditions, any two formulas would count as equivalent, and the package's
 // claims would say nothing. It also shows that logic/sort_meaning.stet rules out a mix-up of sorts.
 
-import ./logic/meaning { Values, World, agree_over, are_complete, are_equivalent }
-import ./logic/meaning { holds }
+import ./logic/meaning { Values, World, agree_over, are_complete, are_equivalent, holds }
 import ./logic/names { Introduced }
 import ./logic/sort_meaning { Typing }
 import ./logic/syntax { Binder, Formula, Term }

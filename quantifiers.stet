@@ -8,12 +8,10 @@ import ./logic/declarations as declaring
 import ./logic/expansion
 import ./logic/inward
 import ./logic/labels { assertion_names, has_right_label, with_label }
-import ./logic/meaning { agree_over, are_equivalent, is_all_listed, is_none_listed, is_prenex }
 import ./logic/meaning {
-  adds_no_name, has_binder, has_symbol, is_narrow, is_quantifier_free, is_universal, is_value,
-  mentions,
+  adds_no_name, agree_over, are_equivalent, has_binder, has_symbol, is_all_listed, is_narrow,
+  is_none_listed, is_prenex, is_quantifier_free, is_universal, is_value, mentions, size_of,
 }
-import ./logic/meaning { size_of }
 import ./logic/names { Supply, has_no_repeats, lists }
 import ./logic/normal { forecast }
 import ./logic/occurrences
@@ -22,8 +20,9 @@ import ./logic/parser
 import ./logic/signature { signature_of }
 import ./logic/sizes { Allowance, check_size, measure }
 import ./logic/smt_lib
-import ./logic/sort_meaning { are_declarations_for, given_for, has_no_other_fault, is_justified }
-import ./logic/sort_meaning { keeps_witnesses_apart }
+import ./logic/sort_meaning {
+  are_declarations_for, given_for, has_no_other_fault, is_justified, keeps_witnesses_apart,
+}
 import ./logic/syntax
 import ./logic/witness_meaning { is_skolem_form, takes_only_enclosing }
 import ./logic/witnesses

@@ -1,14 +1,16 @@
 // Replaces quantifiers with junctions over listed values. The rest of a formula keeps its shape.
 
 import ../proofs/accounting { is_at_hand, is_in_scope, is_new }
-import ../proofs/expanding { completes, is_case, is_expansion, is_ready, is_settled }
-import ../proofs/expanding { expanded_extent, extent_under }
+import ../proofs/expanding {
+  completes, expanded_extent, extent_under, is_case, is_expansion, is_ready, is_settled,
+}
 import ../proofs/filling
 import ../proofs/instances { is_rebound }
 import ../proofs/sizing { has_extent, junction_extent }
 import ./extent { Extent }
-import ./meaning { agree_over, is_all_listed, is_none_listed, is_quantifier_free }
-import ./meaning { is_value, mentions }
+import ./meaning {
+  agree_over, is_all_listed, is_none_listed, is_quantifier_free, is_value, mentions,
+}
 import ./names { Supply }
 import ./scope { Scope }
 import ./sizes { measure }

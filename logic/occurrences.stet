@@ -1,8 +1,10 @@
 // Finds the names in a formula. A name is free where it stands alone as a term, and no quantifier
 // inside the formula binds it. So constants are free too.
 
-import ./meaning { binds, has_binder, is_declared, is_free_in, is_in_term, mentions, term_mentions }
-import ./meaning { applies, has_symbol, term_applies }
+import ./meaning {
+  applies, binds, has_binder, has_symbol, is_declared, is_free_in, is_in_term, mentions,
+  term_applies, term_mentions,
+}
 import ./sort_meaning { has_variable_of }
 import ./syntax { Binder, Formula, Term }
 

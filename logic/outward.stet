@@ -5,8 +5,7 @@ import ../proofs/forecasting { matrix_extent, signed_extent, variable_count }
 import ../proofs/instances { completes }
 import ../proofs/pulling { covers, has_gained, is_interleaving, is_pulled }
 import ../proofs/sizing { capped, has_extent, has_only_names }
-import ./meaning { size_of }
-import ./meaning { are_equivalent, has_plain_quantifiers, is_prenex, is_quantifier_free }
+import ./meaning { are_equivalent, has_plain_quantifiers, is_prenex, is_quantifier_free, size_of }
 import ./names { Supply }
 import ./normal { normalize }
 import ./occurrences { free_names }

@@ -8,9 +8,8 @@ import ./names { Introduced }
 import ./occurrences
 import ./sort_meaning {
   Typing, are_declarations_for, declaration_in, declarations_in, given_for, has_no_other_fault,
+  is_justified, is_listed, is_used, keeps_witnesses_apart, needs_sort, witness_count,
 }
-import ./sort_meaning { is_justified, is_listed, is_used, needs_sort, witness_count }
-import ./sort_meaning { keeps_witnesses_apart }
 import ./syntax { Formula }
 
 // Both lists are in the byte order of their names.

@@ -1,9 +1,9 @@
 // Formulas of first-order logic, over the user's own predicates, functions and sorts.
 
 import ./meaning {
-  always_agree, has_binder, has_plain_quantifiers, is_free_in, is_prenex, is_quantifier_free,
+  adds_no_name, always_agree, has_binder, has_plain_quantifiers, has_terms_of, is_free_in,
+  is_junction, is_narrow, is_normal, is_prenex, is_quantifier_free, size_of,
 }
-import ./meaning { adds_no_name, has_terms_of, is_junction, is_narrow, is_normal, size_of }
 import ./printer
 import ../proofs/forecasting { matrix_extent, variable_count }
 import ../proofs/prefixes

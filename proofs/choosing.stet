@@ -1,7 +1,8 @@
 // Any model can be given witnesses that make each there-exists true wherever it can be.
 
-import ../logic/meaning { Call, Result, Values, World, evaluate, has_no_empty_domain, holds }
-import ../logic/meaning { is_free_in, value_of }
+import ../logic/meaning {
+  Call, Result, Values, World, evaluate, has_no_empty_domain, holds, is_free_in, value_of,
+}
 import ../logic/names { Introduced, Parameter, has_parameter }
 import ../logic/scope { Scope }
 import ../logic/syntax { Binder, Formula }

@@ -2,8 +2,7 @@
 
 import ../logic/expansion { Domains, Listing }
 import ../logic/extent { Extent }
-import ../logic/meaning { Values, World, agree_over, are_complete, holds }
-import ../logic/meaning { mentions, value_of }
+import ../logic/meaning { Values, World, agree_over, are_complete, holds, mentions, value_of }
 import ../logic/names { Supply }
 import ../logic/scope { Scope }
 import ../logic/syntax { Binder, Connective, Formula }

@@ -1,7 +1,9 @@
 // A formula's truth depends only on the values of its free names.
 
-import ../logic/meaning { Values, World, binds, evaluate, holds, holds_under }
-import ../logic/meaning { is_free_in, is_in_term, mentions, term_mentions, value_of }
+import ../logic/meaning {
+  Values, World, binds, evaluate, holds, holds_under, is_free_in, is_in_term, mentions,
+  term_mentions, value_of,
+}
 import ../logic/syntax { Binder, Formula, Term }
 
 pub proof fn same_term(term: Term, world: World, a: Values, b: Values) {

@@ -1,7 +1,9 @@
 // A formula's truth depends only on the functions that it mentions.
 
-import ../logic/meaning { Call, Values, evaluate, has_no_empty_domain, holds, holds_under }
-import ../logic/meaning { is_free_in, mentions, term_mentions, value_of }
+import ../logic/meaning {
+  Call, Values, evaluate, has_no_empty_domain, holds, holds_under, is_free_in, mentions,
+  term_mentions, value_of,
+}
 import ../logic/names { Introduced }
 import ../logic/syntax { Binder, Formula, Term }
 import ../logic/witness_meaning { Model, is_witness }

@@ -1,7 +1,8 @@
 // The laws by which one quantifier moves inward.
 
-import ../logic/meaning { Values, World, are_equivalent, has_no_empty_domain }
-import ../logic/meaning { holds, holds_under, is_free_in }
+import ../logic/meaning {
+  Values, World, are_equivalent, has_no_empty_domain, holds, holds_under, is_free_in,
+}
 import ../logic/syntax { Binder, Connective, Formula }
 import ./free_names { ignores, same_truth_under }
 import ./prefixes { same_body_at }

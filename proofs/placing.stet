@@ -1,7 +1,8 @@
 // The laws by which a quantifier moves into a junction whose parts keep their places.
 
-import ../logic/meaning { Values, World, adds_no_name, are_equivalent, has_no_empty_domain }
-import ../logic/meaning { holds, is_free_in }
+import ../logic/meaning {
+  Values, World, adds_no_name, are_equivalent, has_no_empty_domain, holds, is_free_in,
+}
 import ../logic/syntax { Binder, Connective, Formula }
 import ./narrowing { distributing, dropping, equivalent_body, leaving_out }
 

@@ -1,13 +1,11 @@
 // The laws by which prefixes move outward.
 
 import ../logic/meaning {
-  Values, World, binds, has_no_empty_domain, holds, holds_under, is_free_in,
+  Values, World, are_equivalent, binds, has_no_empty_domain, holds, holds_under, is_free_in,
 }
-import ../logic/meaning { are_equivalent }
 import ../logic/scope { Scope }
 import ../logic/syntax { Binder, Connective, Formula }
 import ./filling { is_filled_in }
-import ./filling
 import ./instances { avoids, completes, is_instance }
 import ./narrowing { combine, leaving_out, splits }
 import ./prefixes { cutting, merging }

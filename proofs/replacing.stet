@@ -1,7 +1,9 @@
 // The laws by which a there-exists gives way to its witness.
 
-import ../logic/meaning { Call, Values, always_agree, are_equivalent, evaluate }
-import ../logic/meaning { has_no_empty_domain, holds, is_free_in, value_of }
+import ../logic/meaning {
+  Call, Values, always_agree, are_equivalent, evaluate, has_no_empty_domain, holds, is_free_in,
+  value_of,
+}
 import ../logic/names { Introduced, Parameter, Supply, has_parameter }
 import ../logic/scope { Scope }
 import ../logic/syntax { Binder, Connective, Formula }

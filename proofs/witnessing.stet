@@ -1,7 +1,8 @@
 // Follows the walk in logic/witnesses.stet, and applies the laws of replacing at each of its steps.
 
-import ../logic/meaning { Values, World, are_equivalent, has_no_empty_domain, holds }
-import ../logic/meaning { has_plain_quantifiers, is_universal }
+import ../logic/meaning {
+  Values, World, are_equivalent, has_no_empty_domain, has_plain_quantifiers, holds, is_universal,
+}
 import ../logic/names { Introduced, Supply, has_parameter }
 import ../logic/syntax { Binder, Formula }
 import ../logic/witness_meaning { Model, is_skolem_form }

@@ -1,5 +1,7 @@
-import quantifiers { Domains, Introduced, Rewrite, UnlistedSort, expand, expand_listed, parse }
-import quantifiers { Binder, Formula, Quantifier }
+import quantifiers {
+  Binder, Domains, Formula, Introduced, Quantifier, Rewrite, UnlistedSort, expand, expand_listed,
+  parse,
+}
 import ./helpers/model { World }
 import ./helpers/samples
 

@@ -1,6 +1,7 @@
-import quantifiers { Domains, all_of, expand, expand_listed, miniscope, parse, prenex }
-import quantifiers { atom, for_all, skolemize, skolemize_all, term }
-import quantifiers { Binder, Connective, Formula, Quantifier }
+import quantifiers {
+  Binder, Connective, Domains, Formula, Quantifier, all_of, atom, expand, expand_listed, for_all,
+  miniscope, parse, prenex, skolemize, skolemize_all, term,
+}
 import random
 import ./helpers/fixtures { comma_list, numbered, thousand_orders_and_people }
 import ./helpers/model

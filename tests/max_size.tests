@@ -1,7 +1,9 @@
 // A result is returned if its size is within max_size, and is refused if not.
 
-import quantifiers { Domains, Formula, Rewrite, TooBig, UnlistedSort }
-import quantifiers { expand, expand_listed, names_in, parse, prenex, skolemize, skolemize_all }
+import quantifiers {
+  Domains, Formula, Rewrite, TooBig, UnlistedSort, expand, expand_listed, names_in, parse, prenex,
+  skolemize, skolemize_all,
+}
 import ../logic/expansion { Listing }
 import ../logic/names { Supply }
 import ../logic/normal { forecast }

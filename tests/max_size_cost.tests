@@ -1,8 +1,10 @@
 // `TooBig` is cheap, however large the result would have been. Each of these would run out of
 // time, memory or stack if the rewrite built what it was asked for.
 
-import quantifiers { Binder, Domains, Formula, Quantifier, TooBig }
-import quantifiers { atom, expand, expand_listed, parse, prenex, skolemize, skolemize_all }
+import quantifiers {
+  Binder, Domains, Formula, Quantifier, TooBig, atom, expand, expand_listed, parse, prenex,
+  skolemize, skolemize_all,
+}
 import ./helpers/fixtures { comma_list, numbered, thousand_orders_and_people }
 import ./helpers/model
 import ./helpers/samples

@@ -1,7 +1,8 @@
 // Pushing in one long prefix that stands over many rules.
 
-import quantifiers { Binder, Connective, Formula, Quantifier, all_of, any_of, atom, term }
-import quantifiers { miniscope, parse, prenex }
+import quantifiers {
+  Binder, Connective, Formula, Quantifier, all_of, any_of, atom, miniscope, parse, prenex, term,
+}
 import random { Rng }
 import ./helpers/fixtures { numbered }
 import ./helpers/plain_pushing { pushed_in }

@@ -1,5 +1,6 @@
-import quantifiers { Formula, ParseError, Term, all_of, any_of, atom, exists, for_all, parse, term }
-import quantifiers { miniscope }
+import quantifiers {
+  Formula, ParseError, Term, all_of, any_of, atom, exists, for_all, miniscope, parse, term,
+}
 import random
 import ./helpers/fixtures { comma_list }
 import ./helpers/samples

@@ -1,8 +1,9 @@
 // Which variables are renamed apart from the caller's other names, and which aren't.
 
-import quantifiers { Introduced, Parameter, Rewrite }
-import quantifiers { expand_listed, miniscope, parse, prenex, skolemize, skolemize_all }
-import quantifiers { all_of }
+import quantifiers {
+  Introduced, Parameter, Rewrite, all_of, expand_listed, miniscope, parse, prenex, skolemize,
+  skolemize_all,
+}
 import ./helpers/model
 import ./helpers/samples
 

@@ -1,5 +1,4 @@
-import quantifiers { Binder, Formula, ScriptError }
-import quantifiers { expand, parse, smt_script }
+import quantifiers { Binder, Formula, ScriptError, expand, parse, smt_script }
 import ./helpers/fixtures { approval, thousand_orders_and_people }
 
 fn chain(count: Int) -> List<Formula> {

@@ -1,7 +1,8 @@
 // What a script makes of the lists of values that come with the rules.
 
-import quantifiers { Declaration, Domains, Introduced, ScriptError }
-import quantifiers { expand, parse, skolemize, smt_script }
+import quantifiers {
+  Declaration, Domains, Introduced, ScriptError, expand, parse, skolemize, smt_script,
+}
 import ./helpers/fixtures { approval, numbered }
 
 fn lists(pairs: [(Text, List<Text>)]) -> Domains { Map.of_pairs(pairs) }

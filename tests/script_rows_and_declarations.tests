@@ -1,7 +1,8 @@
 // What a script makes of the rows and declarations that come with the rules.
 
-import quantifiers { Declaration, Introduced, ScriptError }
-import quantifiers { parse, prenex, skolemize, skolemize_all, smt_script }
+import quantifiers {
+  Declaration, Introduced, ScriptError, parse, prenex, skolemize, skolemize_all, smt_script,
+}
 import ./helpers/endings { refusal_of }
 import ./helpers/fixtures { approval }
 

@@ -1,5 +1,6 @@
-import quantifiers { Formula, Introduced, Parameter, Rewrite, Term }
-import quantifiers { all_of, miniscope, parse, skolemize, skolemize_all }
+import quantifiers {
+  Formula, Introduced, Parameter, Rewrite, Term, all_of, miniscope, parse, skolemize, skolemize_all,
+}
 import ./helpers/fixtures { numbered }
 import ./helpers/model { World }
 import ./helpers/samples

@@ -1,8 +1,9 @@
 // Random calls of `smt_script`. About half have a script, and the rest are refused for each of
 // the reasons.
 
-import quantifiers { Binder, Declaration, Domains, Formula, Introduced, Parameter, Script, Term }
-import quantifiers { smt_script }
+import quantifiers {
+  Binder, Declaration, Domains, Formula, Introduced, Parameter, Script, Term, smt_script,
+}
 import random { Rng }
 import ./endings { Ending, ending_of }
 import ./samples
