@@ -5,7 +5,7 @@
 import ./logic/meaning { Values, World, agree_over, are_complete, are_equivalent, holds }
 import ./logic/names { Introduced }
 import ./logic/sort_meaning { Typing }
-import ./logic/syntax { Binder, Formula, Term }
+import ./logic/syntax { Binder, Domains, Formula, Term }
 import ./logic/witness_meaning { Model, can_be_witnessed, implies_with }
 
 // A world whose every domain is just the element 0.
@@ -19,10 +19,7 @@ pub proof fn nothing_is_equivalent_to_its_negation(formula: Formula) {
   prove holds(formula, one_point(), Values()) != holds(:negation(formula), one_point(), Values())
 }
 
-pub proof fn nor_does_it_agree_with_it_over_lists(
-  formula: Formula,
-  domains: Map<Text, List<Text>>,
-) {
+pub proof fn nor_does_it_agree_with_it_over_lists(formula: Formula, domains: Domains) {
   require every _, listed in domains { not listed.is_empty() }
   claim not agree_over(domains, formula, :negation(formula))
 

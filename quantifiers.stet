@@ -40,7 +40,7 @@ pub type ParseError = scan.ParseError
 pub type Introduced = names.Introduced
 pub type Role = names.Role
 pub type Parameter = names.Parameter
-pub type Domains = expansion.Domains
+pub type Domains = syntax.Domains
 pub type TooBig = sizes.TooBig
 pub type Declaration = declaring.Declaration
 pub type Kind = declaring.Kind

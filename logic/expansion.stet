@@ -15,10 +15,7 @@ import ./names { Supply }
 import ./scope { Scope }
 import ./sizes { measure }
 import ./substitution { rebind, substitute }
-import ./syntax { Binder, Connective, Formula, Term, join, quantify }
-
-// The names of the constants that make up each sort.
-pub type Domains = Map<Text, List<Text>>
+import ./syntax { Binder, Connective, Domains, Formula, Term, join, quantify }
 
 pub type Listing { pub readonly domains: read Domains, pub readonly values: Set<Text> }
   claim every _, listed in @domains {

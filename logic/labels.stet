@@ -4,9 +4,9 @@
 // a function, a constant, a value or another assertion, though sorts and variables are kept apart.
 
 import ./declarations { Declaration, ScriptError }
-import ./expansion { Domains }
 import ./meaning { is_value }
 import ./sort_meaning { declares }
+import ./syntax { Domains }
 
 // If the label alone is taken, the rule's `number` is added to it. That counts from 1.
 pub data AssertionName { label: Text, number: Int? = none }

@@ -1,6 +1,6 @@
 // What a formula means. The claims are stated in these terms, and none of this is ever run.
 
-import ./syntax { Binder, Connective, Formula, Term }
+import ./syntax { Binder, Connective, Domains, Formula, Term }
 
 // Any choice of domains, functions and predicates, over elements that are numbered by an Int. The
 // lists can be of any size. A sort that isn't in `domains` has `other_domain`.
@@ -317,7 +317,7 @@ pub spec fn is_narrow(formula: Formula) -> Bool {
 }
 
 // Says that the constants which are listed for a sort stand for all its members, and nothing else.
-pub spec fn are_complete(domains: Map<Text, List<Text>>, world: World, values: Values) -> Bool {
+pub spec fn are_complete(domains: Domains, world: World, values: Values) -> Bool {
   every sort, listed in domains {
     every element: Int {
       world.is_member(sort, element) == any name in listed { value_of(name, values) == element }
@@ -326,7 +326,7 @@ pub spec fn are_complete(domains: Map<Text, List<Text>>, world: World, values: V
 }
 
 // True in just the same cases, as long as the lists are complete.
-pub spec fn agree_over(domains: Map<Text, List<Text>>, a: Formula, b: Formula) -> Bool {
+pub spec fn agree_over(domains: Domains, a: Formula, b: Formula) -> Bool {
   every world: World {
     every values: Values {
       if are_complete(domains, world, values) { holds(a, world, values) == holds(b, world, values) }
@@ -334,19 +334,19 @@ pub spec fn agree_over(domains: Map<Text, List<Text>>, a: Formula, b: Formula) -
   }
 }
 
-pub spec fn is_value(name: Text, domains: Map<Text, List<Text>>) -> Bool {
+pub spec fn is_value(name: Text, domains: Domains) -> Bool {
   any _, listed in domains { listed.has(name) }
 }
 
 // Says whether each quantifier's sort has a list.
-pub spec fn is_all_listed(formula: Formula, domains: Map<Text, List<Text>>) -> Bool {
+pub spec fn is_all_listed(formula: Formula, domains: Domains) -> Bool {
   every binder: Binder {
     if has_binder(formula, binder) { domains.has(binder.sort) }
   }
 }
 
 // Says whether no quantifier's sort has a list.
-pub spec fn is_none_listed(formula: Formula, domains: Map<Text, List<Text>>) -> Bool {
+pub spec fn is_none_listed(formula: Formula, domains: Domains) -> Bool {
   every binder: Binder {
     if has_binder(formula, binder) { not domains.has(binder.sort) }
   }

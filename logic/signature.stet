@@ -1,7 +1,6 @@
 // Checks the sorts of some rules, and lists what their script has to declare.
 
 import ./declarations { Declaration, ScriptError }
-import ./expansion { Domains }
 import ./inference { infer }
 import ./meaning { is_value }
 import ./names { Introduced }
@@ -10,7 +9,7 @@ import ./sort_meaning {
   Typing, are_declarations_for, declaration_in, declarations_in, given_for, has_no_other_fault,
   is_justified, is_listed, is_used, keeps_witnesses_apart, needs_sort, witness_count,
 }
-import ./syntax { Formula }
+import ./syntax { Domains, Formula }
 
 // Both lists are in the byte order of their names.
 pub data Signature { sorts: List<Text>, declarations: List<Declaration> }

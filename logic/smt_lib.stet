@@ -2,11 +2,10 @@
 // none is one of the solver's own, and no variable hides a function.
 
 import ./declarations { Declaration }
-import ./expansion { Domains }
 import ./labels { AssertionName }
 import ./printer { name_bytes }
 import ./signature { Signature }
-import ./syntax { Binder, Formula, Term, equality }
+import ./syntax { Binder, Domains, Formula, Term, equality }
 import ./variables { Variables }
 
 // `names` has an entry for each rule.

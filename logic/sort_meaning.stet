@@ -2,10 +2,9 @@
 // terms, and none of this is ever run.
 
 import ./declarations { Declaration, ScriptError }
-import ./expansion { Domains }
 import ./meaning { has_symbol, is_value }
 import ./names { Introduced }
-import ./syntax { Binder, Formula, Term, equality }
+import ./syntax { Binder, Domains, Formula, Term, equality }
 import ./witness_meaning { is_witness, parameters_of }
 
 // Any choice of at most one declaration for each name. Of several in the list, the first counts.

@@ -35,6 +35,9 @@ pub type Formula =
   | iff(Formula, Formula)
   | quantified(List<Binder>, Formula)
 
+// The names of the constants that make up each sort.
+pub type Domains = Map<Text, List<Text>>
+
 pub Term is Shown {
   fn text(self) -> Text {
     var out = ""

@@ -1,11 +1,11 @@
 // The laws by which a quantifier becomes a junction over its values.
 
-import ../logic/expansion { Domains, Listing }
+import ../logic/expansion { Listing }
 import ../logic/extent { Extent }
 import ../logic/meaning { Values, World, agree_over, are_complete, holds, mentions, value_of }
 import ../logic/names { Supply }
 import ../logic/scope { Scope }
-import ../logic/syntax { Binder, Connective, Formula }
+import ../logic/syntax { Binder, Connective, Domains, Formula }
 import ./free_names { free_is_mentioned }
 import ./instances { avoids, correspond, entering, image, is_rebound, peeling }
 import ./prefixes { cutting }
