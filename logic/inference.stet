@@ -8,7 +8,7 @@ import ./meaning { applies, is_free_in, is_in_term, term_applies }
 import ./shapes { Shape, shape_of, unify_shapes }
 import ./sort_meaning { Typing, bound_sort, declares, declares_each_once, is_to_blame, is_used }
 import ./syntax { Binder, Formula, Term, equality }
-import ./unknowns { Choice, Sort, Unknowns }
+import ./unknowns { Naming, Sort, Unknowns }
 import ./variables { Variables, binding_inside }
 
 // Each name keeps the shape of its first use, and every later use has to fit that. The only
@@ -25,21 +25,21 @@ type Inference {
 data Conflict { name: Text, known: Text, needed: Text }
 
 // The declarations and the unknowns that might turn out to be the answer.
-spec data Guess { typing: Typing, choice: Choice }
+spec data Guess { typing: Typing, naming: Naming }
 
 spec fn Guess.gives(self, name: Text, shape: Shape) -> Bool {
-  @typing.get(name) is some(declaration) and shape.becomes(declaration, @choice)
+  @typing.get(name) is some(declaration) and shape.becomes(declaration, @naming)
 }
 
 // Says that each unknown is the result of the function that has its number.
 spec fn Guess.follows(self, numbers: Map<Text, Size>) -> Bool {
   every name, number in numbers {
-    if @typing.get(name)?.kind is :function(sort) { @choice.at(number) == sort }
+    if @typing.get(name)?.kind is :function(sort) { @naming.at(number) == sort }
   }
 }
 
 spec fn Inference.allows(self, guess: Guess) -> Bool {
-  @unknowns.allows(guess.choice) and every name, shape in @shapes { guess.gives(name, shape) }
+  @unknowns.allows(guess.naming) and every name, shape in @shapes { guess.gives(name, shape) }
 }
 
 spec fn Inference.stands_as(self, earlier: Inference) -> Bool {
@@ -50,7 +50,7 @@ spec fn Inference.stands_as(self, earlier: Inference) -> Bool {
 spec fn Inference.last_resort(self) -> Typing {
   opaque
 
-  claim @allows(Guess { typing: result, choice: @unknowns.last_choice() })
+  claim @allows(Guess { typing: result, naming: @unknowns.last_naming() })
   claim result.declarations.size == @shapes.size
   claim every at, entry in @shapes.entry_list() {
     result.declarations[at] == entry.value.last_resort(entry.key, @unknowns)
@@ -116,18 +116,18 @@ spec fn Inference.is_numbered_by(self, names: [Text]) -> Bool {
   every name, number in @numbers { number < names.size and names[number] == name }
 }
 
-// Chooses the unknowns as a typing has them.
+// Names the unknowns as a typing has them.
 spec fn guess_of(typing: Typing, names: [Text]) -> Guess {
   opaque
 
   claim identical(result.typing, typing)
   claim every number, name in names {
-    if typing.get(name)?.kind is :function(sort) { result.choice.at(number) == sort }
+    if typing.get(name)?.kind is :function(sort) { result.naming.at(number) == sort }
   }
 
   Guess {
     typing,
-    choice: Choice {
+    naming: Naming {
       names: names.map(name => if typing.get(name)?.kind is :function(sort) { sort } else { "" }),
     },
   }
@@ -244,7 +244,7 @@ fn Inference.add_formula(edit self, formula: Formula) fails Conflict {
 
 spec fn Guess.gives_sorts(self, terms: [Term], sorts: [Sort], around: [Binder]) -> Bool {
   terms.size == sorts.size
-    and every at, term in terms { @typing.sort_of(term, around) == @choice.name_of(sorts[at]) }
+    and every at, term in terms { @typing.sort_of(term, around) == @naming.name_of(sorts[at]) }
 }
 
 // Returns the sort of each term.
@@ -295,7 +295,7 @@ fn Inference.add_term(edit self, term: Term) -> Sort fails Conflict {
     every guess: Guess {
       if @allows(guess) {
         (old self).allows(guess)
-          and guess.typing.sort_of(term, around) == guess.choice.name_of(result)
+          and guess.typing.sort_of(term, around) == guess.naming.name_of(result)
       }
     }
   }

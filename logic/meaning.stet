@@ -114,6 +114,12 @@ pub spec fn term_mentions(term: Term, name: Text) -> Bool {
   term.name == name or any argument in term.arguments { term_mentions(argument, name) }
 }
 
+pub spec fn prefix_mentions(prefix: [Binder], name: Text) -> Bool {
+  any binder in prefix {
+    binder.name == name or (binder.sort == name and not name.is_empty())
+  }
+}
+
 // Says whether a formula has a predicate, a function, a constant, a variable or a sort of this
 // name.
 pub spec fn mentions(formula: Formula, name: Text) -> Bool {
@@ -123,7 +129,7 @@ pub spec fn mentions(formula: Formula, name: Text) -> Bool {
     :negation(inner) => mentions(inner, name)
     :junction(_, parts) => any part in parts { mentions(part, name) }
     :implies(left, right) | :iff(left, right) => mentions(left, name) or mentions(right, name)
-    :quantified(prefix, body) => is_declared(prefix, name) or mentions(body, name)
+    :quantified(prefix, body) => prefix_mentions(prefix, name) or mentions(body, name)
   }
 }
 
@@ -152,12 +158,6 @@ pub spec fn has_symbol(formula: Formula, name: Text) -> Bool {
 pub spec fn adds_no_name(rewritten: Formula, formula: Formula) -> Bool {
   every name: Text {
     if mentions(rewritten, name) { mentions(formula, name) }
-  }
-}
-
-pub spec fn is_declared(prefix: [Binder], name: Text) -> Bool {
-  any binder in prefix {
-    binder.name == name or (binder.sort == name and not name.is_empty())
   }
 }
 

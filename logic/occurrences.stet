@@ -2,7 +2,7 @@
 // inside the formula binds it. So constants are free too.
 
 import ./meaning {
-  applies, binds, has_binder, has_symbol, is_declared, is_free_in, is_in_term, mentions,
+  applies, binds, has_binder, has_symbol, is_free_in, is_in_term, mentions, prefix_mentions,
   term_applies, term_mentions,
 }
 import ./sort_meaning { has_variable_of }
@@ -30,7 +30,7 @@ pub fn add_names(edit names: Set<Text>, formula: Formula) {
     :quantified(prefix, body) => {
       for done, binder in prefix {
         invariant every name: Text {
-          names.has(name) == ((old names).has(name) or is_declared(prefix[..done], name))
+          names.has(name) == ((old names).has(name) or prefix_mentions(prefix[..done], name))
         }
 
         names.add(binder.name)

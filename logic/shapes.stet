@@ -1,29 +1,29 @@
 // Declarations whose sorts may not be known yet.
 
 import ./declarations { Declaration, Kind, sort_in_words }
-import ./unknowns { Choice, Sort, Unknowns }
+import ./unknowns { Naming, Sort, Unknowns }
 
 // A predicate has no result.
 pub data Shape { arguments: List<Sort>, result: Sort? = none }
 
-// Says that a shape has a declaration's sorts, once the unknowns are chosen.
-pub spec fn Shape.becomes(self, declaration: Declaration, choice: Choice) -> Bool {
-  choice.are_names_of(declaration.arguments, @arguments) and match declaration.kind {
+// Says that a shape has a declaration's sorts, once the unknowns are named.
+pub spec fn Shape.becomes(self, declaration: Declaration, naming: Naming) -> Bool {
+  naming.are_names_of(declaration.arguments, @arguments) and match declaration.kind {
     :predicate => @result is none
-    :function(name) => @result is some(sort) and choice.name_of(sort) == name
+    :function(name) => @result is some(sort) and naming.name_of(sort) == name
   }
 }
 
-pub spec fn Shape.is_like(self, other: Shape, choice: Choice) -> Bool {
+pub spec fn Shape.is_like(self, other: Shape, naming: Naming) -> Bool {
   @arguments.size == other.arguments.size
     and (@result is none) == (other.result is none)
-    and choice.name_of(@result else :named("")) == choice.name_of(other.result else :named(""))
-    and every at, sort in @arguments { choice.name_of(sort) == choice.name_of(other.arguments[at]) }
+    and naming.name_of(@result else :named("")) == naming.name_of(other.result else :named(""))
+    and every at, sort in @arguments { naming.name_of(sort) == naming.name_of(other.arguments[at]) }
 }
 
 // The declaration that a shape gets if nothing more is learned.
 pub spec fn Shape.last_resort(self, name: Text, unknowns: Unknowns) -> Declaration {
-  claim result.name == name and @becomes(result, unknowns.last_choice())
+  claim result.name == name and @becomes(result, unknowns.last_naming())
 
   Declaration {
     name,
@@ -33,9 +33,9 @@ pub spec fn Shape.last_resort(self, name: Text, unknowns: Unknowns) -> Declarati
 }
 
 pub fn shape_of(declaration: Declaration) -> Shape {
-  claim every choice: Choice {
+  claim every naming: Naming {
     every other: Declaration {
-      result.becomes(other, choice)
+      result.becomes(other, naming)
         == (other.arguments == declaration.arguments and other.kind == declaration.kind)
     }
   }
@@ -48,16 +48,16 @@ pub fn shape_of(declaration: Declaration) -> Shape {
 
 // Learns that two shapes are the same, or returns false if they can't be.
 pub fn unify_shapes(edit unknowns: Unknowns, a: Shape, b: Shape) -> Bool {
-  claim every choice: Choice {
-    (result and unknowns.allows(choice)) == ((old unknowns).allows(choice) and a.is_like(b, choice))
+  claim every naming: Naming {
+    (result and unknowns.allows(naming)) == ((old unknowns).allows(naming) and a.is_like(b, naming))
   }
 
   if a.arguments.size != b.arguments.size { return false }
   for at, argument in a.arguments {
-    invariant every choice: Choice {
-      unknowns.allows(choice)
-        == ((old unknowns).allows(choice) and every each in 0..at {
-          choice.name_of(a.arguments[each]) == choice.name_of(b.arguments[each])
+    invariant every naming: Naming {
+      unknowns.allows(naming)
+        == ((old unknowns).allows(naming) and every each in 0..at {
+          naming.name_of(a.arguments[each]) == naming.name_of(b.arguments[each])
         })
     }
 

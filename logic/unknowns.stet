@@ -9,28 +9,28 @@ pub type Sort = named(Text) | unknown(Size)
 pub type Unknowns { sets: UnionFind = UnionFind(), settled: Map<Size, Text> = Map() }
 
 // A name for each unknown, by its number.
-pub spec data Choice { names: List<Text> }
+pub spec data Naming { names: List<Text> }
 
-pub spec fn Choice.at(self, number: Int) -> Text {
+pub spec fn Naming.at(self, number: Int) -> Text {
   opaque
   @names.get(number) else ""
 }
 
-pub spec fn Choice.name_of(self, sort: Sort) -> Text {
+pub spec fn Naming.name_of(self, sort: Sort) -> Text {
   match sort {
     :named(name) => name
     :unknown(number) => @at(number)
   }
 }
 
-pub spec fn Choice.are_names_of(self, names: [Text], sorts: [Sort]) -> Bool {
+pub spec fn Naming.are_names_of(self, names: [Text], sorts: [Sort]) -> Bool {
   names.size == sorts.size and every at, sort in sorts { @name_of(sort) == names[at] }
 }
 
-// Says that a choice agrees with all that's been learned.
-pub spec fn Unknowns.allows(self, choice: Choice) -> Bool {
+// Says that a naming agrees with all that's been learned.
+pub spec fn Unknowns.allows(self, naming: Naming) -> Bool {
   every number: Size {
-    choice.at(number) == (@settled.get(@root(number)) else choice.at(@root(number)))
+    naming.at(number) == (@settled.get(@root(number)) else naming.at(@root(number)))
   }
 }
 
@@ -38,8 +38,8 @@ spec fn Unknowns.root(self, number: Size) -> Size { @sets.smallest_in_set(number
 
 // The name that a sort gets if nothing more is learned.
 pub spec fn Unknowns.last_resort(self, sort: Sort) -> Text {
-  claim every choice: Choice {
-    if @allows(choice) { result.is_empty() or result == choice.name_of(sort) }
+  claim every naming: Naming {
+    if @allows(naming) { result.is_empty() or result == naming.name_of(sort) }
   }
 
   match sort {
@@ -49,24 +49,24 @@ pub spec fn Unknowns.last_resort(self, sort: Sort) -> Text {
 }
 
 pub spec fn Unknowns.knows_as_much_as(self, other: Unknowns) -> Bool {
-  (every choice: Choice { @allows(choice) == other.allows(choice) })
+  (every naming: Naming { @allows(naming) == other.allows(naming) })
     and every sort: Sort { @last_resort(sort) == other.last_resort(sort) }
 }
 
-// What's been learned never rules out every choice.
-pub spec fn Unknowns.last_choice(self) -> Choice {
+// What's been learned never rules out every naming.
+pub spec fn Unknowns.last_naming(self) -> Naming {
   opaque
 
   claim @allows(result) and every sort: Sort { result.name_of(sort) == @last_resort(sort) }
 
-  Choice {
+  Naming {
     names: range_list(0, (1 << 56) + 1)
       .map(number => @settled.get(@sets.smallest_in_set(number)) else ""),
   }
 }
 
 pub fn Unknowns.new() -> Unknowns {
-  claim every choice: Choice { result.allows(choice) }
+  claim every naming: Naming { result.allows(naming) }
 
   Unknowns {}
 }
@@ -76,8 +76,8 @@ pub fn Unknowns.resolve(edit self, sort: Sort) -> Sort {
   claim identical(@settled, old @settled)
     and every number: Size { @root(number) == (old self).root(number) }
   claim @knows_as_much_as(old self)
-  claim every choice: Choice {
-    if @allows(choice) { choice.name_of(result) == choice.name_of(sort) }
+  claim every naming: Naming {
+    if @allows(naming) { naming.name_of(result) == naming.name_of(sort) }
   }
 
   claim if result is :unknown(root) { @root(root) == root and not @settled.has(root) }
@@ -90,9 +90,9 @@ pub fn Unknowns.resolve(edit self, sort: Sort) -> Sort {
 
 // Learns that two sorts are the same, or returns false if they can't be.
 pub fn Unknowns.unify(edit self, a: Sort, b: Sort) -> Bool {
-  claim every choice: Choice {
-    (result and @allows(choice))
-      == ((old self).allows(choice) and choice.name_of(a) == choice.name_of(b))
+  claim every naming: Naming {
+    (result and @allows(naming))
+      == ((old self).allows(naming) and naming.name_of(a) == naming.name_of(b))
   }
 
   match (@resolve(a), @resolve(b)) {
