@@ -2,7 +2,7 @@
 
 import ../logic/expansion { Listing }
 import ../logic/extent { Extent }
-import ../logic/meaning { Values, World, agree_over, are_complete, holds, mentions, value_of }
+import ../logic/meaning { Values, World, are_complete, holds, mentions, value_of }
 import ../logic/names { Supply }
 import ../logic/scope { Scope }
 import ../logic/syntax { Binder, Connective, Domains, Formula }
@@ -324,10 +324,4 @@ pub proof fn only_value(
     // That one case is all the cases.
     all_cases([expanded], listed, prefix, body, scope, domains)
   }
-}
-
-// With nothing to fill in, an expansion agrees with its formula wherever the lists are complete.
-pub proof fn at_the_top(expanded: Formula, formula: Formula, scope: Scope, domains: Domains) {
-  require scope.is_empty(), is_expansion(expanded, formula, scope, domains)
-  claim agree_over(domains, expanded, formula)
 }
