@@ -35,7 +35,8 @@ fn write_call(edit out: Text, name: Str, arguments: [Term]) {
 pub fn write_formula(edit out: Text, formula: Formula) {
   claim terminates
 
-  // allow(deep-input): It goes only as deep as the formula, and `parse` limits that.
+  // allow(deep-input): It goes as deep as the formula. Nothing limits the depth of one that's built
+  // or pushed in, so README.md warns of the stack.
   match formula {
     :atom(name, [left, right]) if name == equality => write_infix(edit out, left, " = ", right)
     :atom(name, arguments) => write_call(edit out, name, arguments)

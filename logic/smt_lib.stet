@@ -63,7 +63,8 @@ fn write_formula(edit out: Text, formula: Formula, edit variables: Variables) {
   claim terminates
   claim variables.around == old variables.around
 
-  // allow(deep-input): It goes only as deep as the formula, and `parse` limits that.
+  // allow(deep-input): It goes as deep as the formula. Nothing limits the depth of one that's built
+  // or pushed in, so README.md warns of the stack.
   match formula {
     :atom(name, arguments) if name == equality => write_call(edit out, "=", arguments, variables)
     :atom(name, arguments) => write_call(edit out, symbol(name), arguments, variables)
