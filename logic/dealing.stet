@@ -1,12 +1,53 @@
 // Deals a long prefix out among the parts of a junction, so that a variable costs nothing for the
-// parts that don't use it. Each quantifier ends up just where `inward.push` would put it.
+// parts that don't use it. Each quantifier ends up just where walking.stet would put it.
 
 import ../proofs/narrowing
 import ../proofs/placing { can_replace, is_taken_out }
-import ./inward { push_prefix }
 import ./meaning { is_free_in, is_narrow }
 import ./syntax { Binder, Connective, Formula, join }
 import ./users { Users, are_rising }
+import ./walking { walk_in }
+
+// Dealing a prefix out costs about as much as this many walks of its scope.
+const walks_per_deal = 64
+
+// Pushes in a prefix over a formula whose own quantifiers are already as far in as they go. `depth`
+// is the number of times that its variables have been dealt out. They're only dealt again if
+// walking would cost more than all those deals, so that a deep formula isn't read at each of its
+// levels.
+pub fn push_prefix(prefix: [Binder], take formula: Formula, depth: Size = 0) -> Formula {
+  proved require is_narrow(formula)
+  claim is_narrow(result) and can_replace(result, :quantified(prefix, old formula))
+
+  match take formula {
+    :junction(connective, parts) if prefix.size / walks_per_deal > depth =>
+      deal(prefix, connective, parts, depth)
+    other => walk_in(prefix, other)
+  }
+}
+
+// allow(may-not-terminate): Each deal adds to `depth`, and `push_prefix` limits that.
+fn deal(
+  prefix: [Binder],
+  connective: Connective,
+  take parts: List<Formula>,
+  depth: Size,
+) -> Formula {
+  spec body = Formula.junction(connective, old parts)
+  proved require is_narrow(body)
+  claim is_narrow(result) and can_replace(result, :quantified(prefix, body))
+
+  var layout = Layout(connective, parts, depth)
+  for at, binder in reverse prefix {
+    invariant layout.is_in_order() and can_replace(layout.whole(), :quantified(prefix[at..], body))
+
+    spec inner = layout.whole()
+    layout.deal(binder)
+    proof placing.one_more(prefix[at..], body, inner, layout.whole())
+  }
+
+  layout.finish()
+}
 
 // A part, and the quantifiers that it's been dealt, innermost first. They wait to go in together,
 // since the part may hold many rules of its own.
@@ -28,29 +69,6 @@ spec fn Layout.is_in_order(self) -> Bool {
       if is_free_in(name, slot.whole()) { @users.has(name, at) }
     }
   }
-}
-
-// allow(may-not-terminate): Each deal adds to `depth`, and `push_prefix` limits that.
-pub fn deal(
-  prefix: [Binder],
-  connective: Connective,
-  take parts: List<Formula>,
-  depth: Size,
-) -> Formula {
-  spec body = Formula.junction(connective, old parts)
-  proved require is_narrow(body)
-  claim is_narrow(result) and can_replace(result, :quantified(prefix, body))
-
-  var layout = Layout(connective, parts, depth)
-  for at, binder in reverse prefix {
-    invariant layout.is_in_order() and can_replace(layout.whole(), :quantified(prefix[at..], body))
-
-    spec inner = layout.whole()
-    layout.deal(binder)
-    proof placing.one_more(prefix[at..], body, inner, layout.whole())
-  }
-
-  layout.finish()
 }
 
 fn Layout.new(connective: Connective, take parts: List<Formula>, depth: Size) -> Layout {
@@ -86,7 +104,7 @@ fn Layout.deal(edit self, binder: Binder) {
   spec (members, rest) = (group, wholes(@slots))
   joined = join(@connective, group)
   proof narrowing.equivalent_body([binder], joined, :junction(@connective, members))
-  @slots[places[0]] = Slot { part: push_prefix([binder], joined, @depth) }
+  @slots[places[0]] = Slot { part: walk_in([binder], joined) }
   @users.gather(places)
   spec gathered = @slots[places[0]].whole()
   prove can_replace(gathered, :quantified([binder], :junction(@connective, members)))

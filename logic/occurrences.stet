@@ -205,78 +205,6 @@ fn count_leaves(edit counts: Map<Text, Int>, term: Term) {
   for argument in term.arguments { count_leaves(edit counts, argument) }
 }
 
-// Where a name is free in a formula, part by part. A prefix has the uses of its body. The list
-// stops at the last part that has any, so most formulas need none.
-pub type Uses = unused | used(List<Uses>)
-
-// This gives `in_part` something to lend for a part that the list leaves out.
-const unused: Uses = :unused
-
-pub fn Uses.in_part(self, at: Int) -> read Uses {
-  if self is :used(parts) and parts.get(at) is some(uses) { uses } else { unused }
-}
-
-pub spec fn has_uses(formula: Formula, name: Text, uses: Uses) -> Bool {
-  :used(found) = uses else return not is_free_in(name, formula)
-  is_free_in(name, formula) and match formula {
-    :junction(_, parts) => every at, part in parts {
-      has_uses(part, name, found.get(at) else :unused)
-    }
-    :quantified(_, body) => has_uses(body, name, uses)
-    :atom(_, _) | :negation(_) | :implies(_, _) | :iff(_, _) => true
-  }
-}
-
-pub fn uses_of(name: Str, formula: Formula) -> Uses {
-  claim has_uses(formula, name, result)
-
-  match formula {
-    :junction(_, parts) => {
-      var found = List<Uses>()
-      for at, part in parts {
-        invariant found.size <= at
-        invariant found.is_empty() == every each in 0..at { not is_free_in(name, parts[each]) }
-
-        // What's been found is right for each part so far.
-        invariant every each in 0..at { has_uses(parts[each], name, found.get(each) else :unused) }
-
-        uses = uses_of(name, part)
-        if uses is :unused { continue }
-
-        found.grow_to(at, :unused)
-        found.push(uses)
-      }
-
-      if found.is_empty() { :unused } else { :used(found) }
-    }
-    :quantified(prefix, body) => {
-      if prefix.any(binder => binder.name == name) { :unused } else { uses_of(name, body) }
-    }
-    :atom(_, _) | :negation(_) | :implies(_, _) | :iff(_, _) => {
-      if is_free(name, formula) { :used([]) } else { :unused }
-    }
-  }
-}
-
-fn is_free(name: Str, formula: Formula) -> Bool {
-  claim result == is_free_in(name, formula)
-
-  match formula {
-    :atom(_, arguments) => arguments.any(argument => is_leaf(name, argument))
-    :negation(inner) => is_free(name, inner)
-    :junction(_, parts) => parts.any(part => is_free(name, part))
-    :implies(left, right) | :iff(left, right) => is_free(name, left) or is_free(name, right)
-    :quantified(prefix, body) => prefix.all(binder => binder.name != name) and is_free(name, body)
-  }
-}
-
-fn is_leaf(name: Str, term: Term) -> Bool {
-  claim result == is_in_term(name, term)
-
-  if term.arguments.is_empty() { return term.name == name }
-  term.arguments.any(argument => is_leaf(name, argument))
-}
-
 // Returns the first quantifier that passes a test.
 pub fn first_binder(formula: Formula, matches: pure fn(Binder) -> Bool) -> Binder? {
   claim if result is some(found) { has_binder(formula, found) and matches(found) }
