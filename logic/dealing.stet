@@ -4,40 +4,39 @@
 import ../proofs/narrowing
 import ../proofs/placing { can_replace, is_taken_out }
 import ./meaning { is_free_in, is_narrow }
+import ./part_index { PartIndex, are_rising }
 import ./syntax { Binder, Connective, Formula, join }
-import ./users { Users, are_rising }
 import ./walking { walk_in }
 
 // Dealing a prefix out costs about as much as this many walks of its scope.
 const walks_per_deal = 64
 
-// Pushes in a prefix over a formula whose own quantifiers are already as far in as they go. `depth`
-// is the number of times that its variables have been dealt out. They're only dealt again if
-// walking would cost more than all those deals, so that a deep formula isn't read at each of its
-// levels.
-pub fn push_prefix(prefix: [Binder], take formula: Formula, depth: Size = 0) -> Formula {
+// Pushes in a prefix over a formula whose own quantifiers are already as far in as they go. Its
+// variables have been dealt out `deals` times so far. They're only dealt again if walking would
+// cost more than all those deals, so that a deep formula isn't read at each of its levels.
+pub fn push_prefix(prefix: [Binder], take formula: Formula, deals: Size = 0) -> Formula {
   proved require is_narrow(formula)
   claim is_narrow(result) and can_replace(result, :quantified(prefix, old formula))
 
   match take formula {
-    :junction(connective, parts) if prefix.size / walks_per_deal > depth =>
-      deal(prefix, connective, parts, depth)
+    :junction(connective, parts) if prefix.size / walks_per_deal > deals =>
+      deal(prefix, connective, parts, deals)
     other => walk_in(prefix, other)
   }
 }
 
-// allow(may-not-terminate): Each deal adds to `depth`, and `push_prefix` limits that.
+// allow(may-not-terminate): Each deal adds to `deals`, and `push_prefix` limits that.
 fn deal(
   prefix: [Binder],
   connective: Connective,
   take parts: List<Formula>,
-  depth: Size,
+  deals: Size,
 ) -> Formula {
   spec body = Formula.junction(connective, old parts)
   proved require is_narrow(body)
   claim is_narrow(result) and can_replace(result, :quantified(prefix, body))
 
-  var layout = Layout(connective, parts, depth)
+  var layout = Layout(connective, parts, deals)
   for at, binder in reverse prefix {
     invariant layout.is_in_order() and can_replace(layout.whole(), :quantified(prefix[at..], body))
 
@@ -53,8 +52,8 @@ fn deal(
 // since the part may hold many rules of its own.
 data Slot { part: Formula, waiting: List<Binder> = [] }
 
-// A part that moves leaves an empty junction behind, so the others keep their places in `users`.
-data Layout { connective: Connective, slots: List<Slot>, users: Users, depth: Size }
+// A part that moves leaves an empty junction behind, so the others keep their places in `index`.
+data Layout { connective: Connective, slots: List<Slot>, index: PartIndex, deals: Size }
 
 spec fn Slot.whole(self) -> Formula { :quantified(@waiting.reversed(), @part) }
 
@@ -66,16 +65,16 @@ spec fn Layout.whole(self) -> Formula { :junction(@connective, wholes(@slots)) }
 spec fn Layout.is_in_order(self) -> Bool {
   every at, slot in @slots {
     is_narrow(slot.part) and every name: Text {
-      if is_free_in(name, slot.whole()) { @users.has(name, at) }
+      if is_free_in(name, slot.whole()) { @index.has(name, at) }
     }
   }
 }
 
-fn Layout.new(connective: Connective, take parts: List<Formula>, depth: Size) -> Layout {
+fn Layout.new(connective: Connective, take parts: List<Formula>, deals: Size) -> Layout {
   proved require every part in parts { is_narrow(part) }
   claim result.is_in_order() and can_replace(result.whole(), :junction(connective, old parts))
 
-  users = Users(parts)
+  index = PartIndex(parts)
   var slots = List<Slot>()
   for done, part in take parts {
     invariant slots.size == done
@@ -85,14 +84,14 @@ fn Layout.new(connective: Connective, take parts: List<Formula>, depth: Size) ->
   }
 
   proof placing.part_by_part(connective, wholes(slots), old parts)
-  Layout { connective, slots, users, depth }
+  Layout { connective, slots, index, deals }
 }
 
 fn Layout.deal(edit self, binder: Binder) {
   proved require @is_in_order()
   claim @is_in_order() and can_replace(@whole(), :quantified([binder], (old self).whole()))
 
-  places = @users.remove(binder.name)
+  places = @index.remove(binder.name)
   if @connective == binder.quantifier.connective or places.size <= 1 {
     hand_out(edit @slots, binder, places)
     proof placing.handing_out(binder, @connective, places, wholes(@slots), wholes(old @slots))
@@ -100,12 +99,12 @@ fn Layout.deal(edit self, binder: Binder) {
   }
 
   // It can't split over several users, so they're gathered under it, where the first of them stood.
-  group = take_out(edit @slots, places, @connective, @depth)
+  group = take_out(edit @slots, places, @connective, @deals)
   spec (members, rest) = (group, wholes(@slots))
   joined = join(@connective, group)
   proof narrowing.equivalent_body([binder], joined, :junction(@connective, members))
   @slots[places[0]] = Slot { part: walk_in([binder], joined) }
-  @users.gather(places)
+  @index.gather(places)
   spec gathered = @slots[places[0]].whole()
   prove can_replace(gathered, :quantified([binder], :junction(@connective, members)))
   prove every name: Text {
@@ -163,7 +162,7 @@ fn take_out(
   edit slots: List<Slot>,
   places: [Size],
   connective: Connective,
-  depth: Size,
+  deals: Size,
 ) -> List<Formula> {
   proved require are_rising(places), every slot in slots { is_narrow(slot.part) }
   claim is_taken_out(connective, places, result, wholes(slots), wholes(old slots))
@@ -184,7 +183,7 @@ fn take_out(
         == if places[..done].has(each) { Slot { part: :junction(connective, []) } } else { slot }
     }
 
-    group.push(replace(edit slots[at], Slot { part: :junction(connective, []) }).finish(depth))
+    group.push(replace(edit slots[at], Slot { part: :junction(connective, []) }).finish(deals))
   }
 
   group
@@ -201,16 +200,16 @@ fn Layout.finish(take self) -> Formula {
       is_narrow(pushed[at]) and can_replace(pushed[at], slots[at].whole())
     }
 
-    pushed.push(slot.finish(@depth))
+    pushed.push(slot.finish(@deals))
   }
 
   proof placing.part_by_part(connective, pushed, wholes(slots))
   join(@connective, pushed)
 }
 
-fn Slot.finish(take self, depth: Size) -> Formula {
+fn Slot.finish(take self, deals: Size) -> Formula {
   proved require is_narrow(@part)
   claim is_narrow(result) and can_replace(result, (old self).whole())
 
-  push_prefix(@waiting.reversed(), take @part, depth + 1)
+  push_prefix(@waiting.reversed(), take @part, deals + 1)
 }

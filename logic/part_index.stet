@@ -1,4 +1,5 @@
-// Finds the parts of a junction that use a name, without walking the others.
+// Finds the parts of a junction that use a name, without walking the others. dealing.stet keeps one
+// index for all the names, and updates it as parts are gathered.
 
 import graph { UnionFind }
 import ./meaning { is_free_in }
@@ -7,11 +8,11 @@ import ./syntax { Formula }
 
 // `places` says where each name's users stood at first. Parts that have been gathered since are in
 // one set, and stand in the first of their places.
-pub type Users { places: Map<Text, List<Size>>, gathered: UnionFind = UnionFind() }
+pub type PartIndex { places: Map<Text, List<Size>>, gathered: UnionFind = UnionFind() }
 
-pub spec fn Users.place_of(self, at: Int) -> Int { @gathered.smallest_in_set(at) }
+pub spec fn PartIndex.place_of(self, at: Int) -> Int { @gathered.smallest_in_set(at) }
 
-pub spec fn Users.has(self, name: Text, place: Int) -> Bool {
+pub spec fn PartIndex.has(self, name: Text, place: Int) -> Bool {
   @places.get(name) is some(places) and any at in places { @place_of(at) == place }
 }
 
@@ -21,7 +22,7 @@ pub spec fn are_rising(places: [Size]) -> Bool {
   }
 }
 
-pub fn Users.new(parts: [Formula]) -> Users {
+pub fn PartIndex.new(parts: [Formula]) -> PartIndex {
   claim every at, part in parts {
     every name: Text {
       if is_free_in(name, part) { result.has(name, at) }
@@ -54,11 +55,11 @@ pub fn Users.new(parts: [Formula]) -> Users {
     }
   }
 
-  Users { places }
+  PartIndex { places }
 }
 
 // Forgets a name, which a quantifier is about to bind, and returns its users' places in order.
-pub fn Users.remove(edit self, name: Str) -> List<Size> {
+pub fn PartIndex.remove(edit self, name: Str) -> List<Size> {
   claim every place: Size {
     if (old self).has(name, place) { result.has(place) }
   }
@@ -84,7 +85,7 @@ pub fn Users.remove(edit self, name: Str) -> List<Size> {
 }
 
 // Notes that the parts in these places now stand together, in the first of them.
-pub fn Users.gather(edit self, places: [Size]) {
+pub fn PartIndex.gather(edit self, places: [Size]) {
   proved require are_rising(places), every place in places { @place_of(place) == place }
   claim every name: Text {
     every place: Size {
