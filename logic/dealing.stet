@@ -113,16 +113,19 @@ fn Layout.deal(edit self, binder: Binder) {
     }
   }
 
-  proof placing.gathering(
-    binder,
-    @connective,
-    places,
-    members,
-    rest,
-    gathered,
-    wholes(@slots),
-    wholes(old @slots),
-  )
+  proof {
+    (before, after) = (wholes(old @slots), wholes(@slots))
+    placing.regrouping(@connective, places, members, rest, gathered, after, before)
+    narrowing.gathering(
+      binder,
+      @connective,
+      (old self).whole(),
+      :junction(@connective, members),
+      :junction(@connective, rest),
+      gathered,
+      @whole(),
+    )
+  }
 }
 
 fn hand_out(edit slots: List<Slot>, binder: Binder, places: [Size]) {

@@ -124,6 +124,9 @@ fn push_past_bystanders(
     }
 
     invariant every user in users { all.has(user) and is_free_in(binder.name, user) }
+    invariant every each in before { all.has(each) and not is_free_in(binder.name, each) }
+    invariant every each in after { all.has(each) and not is_free_in(binder.name, each) }
+    invariant every each in all[..at] { users.has(each) or before.has(each) or after.has(each) }
 
     if trail.in_part(at) is :used(_) {
       users.push(part)
@@ -135,8 +138,7 @@ fn push_past_bystanders(
   }
 
   spec grouped = users
-  spec leading = before
-  spec trailing = after
+  spec bystanders = Formula.junction(connective, before + after)
   proof if grouped is [only] {
     prefixes.same_body([binder], only, :junction(connective, grouped))
   }
@@ -156,7 +158,15 @@ fn push_past_bystanders(
   }
 
   spec middle = gathered
-  rebuilt = before + [gathered] + after
-  proof narrowing.gathering(binder, connective, all, leading, grouped, trailing, middle, rebuilt)
-  :junction(connective, rebuilt)
+  rebuilt = Formula.junction(connective, before + [gathered] + after)
+  proof narrowing.gathering(
+    binder,
+    connective,
+    whole,
+    :junction(connective, grouped),
+    bystanders,
+    middle,
+    rebuilt,
+  )
+  rebuilt
 }

@@ -119,50 +119,38 @@ pub proof fn leaving_out(
   ignores(bystander, binder.name, world, values)
 }
 
+// Says that `whole` splits into `a` and `b` wherever no domain is empty.
+pub spec fn is_made_of(whole: Formula, connective: Connective, a: Formula, b: Formula) -> Bool {
+  every world: World {
+    if has_no_empty_domain(world) { splits(whole, connective, a, b, world) }
+  }
+}
+
+// A quantifier's users can be gathered under it, and the bystanders left outside. It doesn't matter
+// where each stands in `whole` or in `outcome`, so this serves both of the routes inward.
 pub proof fn gathering(
   binder: Binder,
   connective: Connective,
-  parts: List<Formula>,
-  before: List<Formula>,
-  users: List<Formula>,
-  after: List<Formula>,
+  whole: Formula,
+  users: Formula,
+  bystanders: Formula,
   gathered: Formula,
-  outcome: List<Formula>,
+  outcome: Formula,
 ) {
-  require parts.size <= Size.max_items(),
-    users.size <= Size.max_items(),
-    outcome.size <= Size.max_items()
-  require every part in parts { users.has(part) or before.has(part) or after.has(part) }
-  require every part in users { parts.has(part) }
-  require every part in before { parts.has(part) and not is_free_in(binder.name, part) }
-  require every part in after { parts.has(part) and not is_free_in(binder.name, part) }
-  require are_equivalent(gathered, :quantified([binder], :junction(connective, users)))
-  require outcome == before + [gathered] + after
-  claim are_equivalent(
-    :junction(connective, outcome),
-    :quantified([binder], :junction(connective, parts)),
-  )
-
-  bystander: Formula = :junction(connective, before + after)
+  require is_made_of(whole, connective, users, bystanders), not is_free_in(binder.name, bystanders)
+  require are_equivalent(gathered, :quantified([binder], users))
+  require is_made_of(outcome, connective, gathered, bystanders)
+  claim are_equivalent(outcome, :quantified([binder], whole))
 
   prove every world: World {
     every values: Values {
       if has_no_empty_domain(world) {
-        holds(:junction(connective, outcome), world, values)
-          == holds(:quantified([binder], :junction(connective, parts)), world, values)
+        holds(outcome, world, values) == holds(:quantified([binder], whole), world, values)
       }
     }
   } by {
     if has_no_empty_domain(world) {
-      leaving_out(
-        binder,
-        :junction(connective, parts),
-        connective,
-        :junction(connective, users),
-        bystander,
-        world,
-        values,
-      )
+      leaving_out(binder, whole, connective, users, bystanders, world, values)
     }
   }
 }

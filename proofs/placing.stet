@@ -1,10 +1,8 @@
 // The laws by which a quantifier moves into a junction whose parts keep their places.
 
-import ../logic/meaning {
-  Values, World, adds_no_name, are_equivalent, has_no_empty_domain, holds, is_free_in,
-}
+import ../logic/meaning { adds_no_name, are_equivalent, is_free_in }
 import ../logic/syntax { Binder, Connective, Formula }
-import ./narrowing { distributing, dropping, equivalent_body, leaving_out }
+import ./narrowing { distributing, dropping, equivalent_body, gathering, is_made_of }
 
 // Says that `new` means the same as `formula`, and has no new name, nor any that's newly free.
 pub spec fn can_replace(new: Formula, formula: Formula) -> Bool {
@@ -61,7 +59,16 @@ pub proof fn handing_out(
     distributing(binder, parts, new)
   } else {
     (only, rest) = (parts[places[0]], parts.with_item_at(places[0], :junction(connective, [])))
-    gathering(binder, connective, places, [only], rest, new[places[0]], new, parts)
+    regrouping(connective, places, [only], rest, new[places[0]], new, parts)
+    gathering(
+      binder,
+      connective,
+      :junction(connective, parts),
+      :junction(connective, [only]),
+      :junction(connective, rest),
+      new[places[0]],
+      :junction(connective, new),
+    )
   }
 }
 
@@ -85,28 +92,9 @@ pub spec fn is_taken_out(
     }
 }
 
-proof fn taking_out(
-  connective: Connective,
-  places: [Size],
-  group: List<Formula>,
-  rest: List<Formula>,
-  parts: List<Formula>,
-  world: World,
-) {
-  require group.size <= Size.max_items(), parts.size <= Size.max_items()
-  require is_taken_out(connective, places, group, rest, parts), has_no_empty_domain(world)
-  claim narrowing.splits(
-    :junction(connective, parts),
-    connective,
-    :junction(connective, group),
-    :junction(connective, rest),
-    world,
-  )
-}
-
-// A quantifier's users can be gathered under it, in the first of their places.
-pub proof fn gathering(
-  binder: Binder,
+// A junction is made of what's taken out of it and what's left. If `gathered` then goes in the
+// first of the empty places, the new junction is made of that and what's left.
+pub proof fn regrouping(
   connective: Connective,
   places: [Size],
   group: List<Formula>,
@@ -117,31 +105,9 @@ pub proof fn gathering(
 ) {
   require 1 <= group.size <= Size.max_items(), parts.size <= Size.max_items()
   require is_taken_out(connective, places, group, rest, parts)
-  require every at, part in parts { places.has(at) or not is_free_in(binder.name, part) }
-  require can_replace(gathered, :quantified([binder], :junction(connective, group)))
   require new == rest.with_item_at(places[0], gathered)
-  claim can_replace(:junction(connective, new), :quantified([binder], :junction(connective, parts)))
 
-  (whole, bystanders) = (Formula.junction(connective, parts), Formula.junction(connective, rest))
-  prove every world: World {
-    every values: Values {
-      if has_no_empty_domain(world) {
-        holds(:junction(connective, new), world, values)
-          == holds(:quantified([binder], whole), world, values)
-      }
-    }
-  } by {
-    if has_no_empty_domain(world) {
-      taking_out(connective, places, group, rest, parts, world)
-      leaving_out(
-        binder,
-        whole,
-        connective,
-        :junction(connective, group),
-        bystanders,
-        world,
-        values,
-      )
-    }
-  }
+  spec left = Formula.junction(connective, rest)
+  claim is_made_of(:junction(connective, parts), connective, :junction(connective, group), left)
+  claim is_made_of(:junction(connective, new), connective, gathered, left)
 }
