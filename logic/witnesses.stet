@@ -8,13 +8,12 @@ import ../proofs/arguments {
 }
 import ../proofs/choosing { Choice }
 import ../proofs/instances { avoids }
-import ../proofs/narrowing
 import ../proofs/replacing { is_witness_for, place_of, stands_for_part }
 import ../proofs/witnessing { Ledger, can_begin, completes, is_covered, is_outcome }
-import ./meaning { adds_no_name, are_equivalent, is_free_in, is_universal, mentions }
+import ./idle { split_without_doubling_idle, used_binders }
+import ./meaning { are_equivalent, is_free_in, is_universal, mentions }
 import ./names { Parameter, Supply, has_parameter }
-import ./normal { normalize }
-import ./occurrences { add_leaves, count_uses, first_binder, free_names }
+import ./occurrences { add_leaves, count_uses, free_names }
 import ./scope { Scope }
 import ./sizes { Allowance }
 import ./substitution { rename_apart, substitute, substitute_term }
@@ -44,13 +43,7 @@ pub fn replace_exists(formula: Formula, edit supply: Supply, edit allowance: All
     }
   }
 
-  // What the result leaves out hasn't been paid for, so it has to go before an iff doubles it.
-  normal = if formula.has_quantifier_in_iff() {
-    normalize(without_idle(normalize(formula, :keep)), :split)
-  } else {
-    normalize(formula, :split)
-  }
-
+  normal = split_without_doubling_idle(formula)
   scope = Scope()
   var seen = free_names(normal)
   var ledger: ProofOnly<Ledger> = proof_only(Ledger { opening: supply })
@@ -60,38 +53,6 @@ pub fn replace_exists(formula: Formula, edit supply: Supply, edit allowance: All
   proof arguments.at_the_top(replaced, table, old supply, supply)
   proof witnessing.at_the_top(replaced, table, place_of(normal, [], scope, old supply), ledger)
   replaced
-}
-
-// Drops the quantifiers of a normal form that bind nothing. An iff that would have none left keeps
-// one, around a truth value, since a Skolem form splits each iff that held a quantifier.
-fn without_idle(formula: Formula) -> Formula {
-  claim are_equivalent(result, formula) and adds_no_name(result, formula)
-
-  match formula {
-    :junction(connective, parts) => {
-      trimmed = parts.map(without_idle)
-
-      // These steps keep the search for this proof short.
-      prove every at in 0..parts.size { are_equivalent(trimmed[at], parts[at]) }
-      prove are_equivalent(:junction(connective, trimmed), formula)
-      join(connective, trimmed)
-    }
-    :quantified(prefix, body) => {
-      inner = without_idle(body)
-      proof narrowing.equivalent_body(prefix, inner, body)
-      var free = free_names(inner)
-      quantify(used_binders(prefix, inner, edit free), inner)
-    }
-    :iff(left, right) => {
-      binder = first_binder(formula, _ => true) else return formula
-      (a, b) = (without_idle(left), without_idle(right))
-      if a.has_quantifier() or b.has_quantifier() { return :iff(a, b) }
-
-      idle = Formula.quantified([binder], :junction(:all, []))
-      :iff(:junction(:all, [idle, a]), b)
-    }
-    :atom(_, _) | :negation(_) | :implies(_, _) => formula
-  }
 }
 
 // `enclosing` has the for-all variables that a witness here may take, outermost first. They're
@@ -314,38 +275,6 @@ fn depended_on(
   var used = Set<Text>()
   for name in free { add_leaves(edit used, substitute_term(Term { name }, scope)) }
   enclosing.filter(parameter => used.has(parameter.name))
-}
-
-// Leaves out the binders whose variable the body doesn't use, or that a later one shadows.
-// `unbound` has the body's free names, and loses those that the prefix binds.
-fn used_binders(prefix: [Binder], body: Formula, edit unbound: Set<Text>) -> List<Binder> {
-  proved require every name: Text { unbound.has(name) == is_free_in(name, body) }
-  claim every name: Text {
-    unbound.has(name) == is_free_in(name, :quantified(prefix, body))
-  }
-
-  claim every binder in result { prefix.has(binder) }
-  claim are_equivalent(:quantified(result, body), :quantified(prefix, body))
-  claim every name: Text {
-    is_free_in(name, :quantified(result, body)) == is_free_in(name, :quantified(prefix, body))
-  }
-
-  var used = List<Binder>()
-  for at, binder in reverse prefix {
-    // The binders that are kept mean what those that have been looked at do.
-    invariant are_equivalent(:quantified(used.reversed(), body), :quantified(prefix[at..], body))
-    invariant every name: Text {
-      unbound.has(name) == is_free_in(name, :quantified(prefix[at..], body))
-        and unbound.has(name) == is_free_in(name, :quantified(used.reversed(), body))
-    }
-
-    spec inner = used.reversed()
-    if unbound.swap_remove(binder.name) { used.push(binder) }
-    proof narrowing.keeping_if_used(used.reversed(), inner, prefix[at..], body)
-  }
-
-  used.reverse()
-  used
 }
 
 // Counts what a prefix adds to the matrix: its for-alls, and its witnesses' arguments at each use.
