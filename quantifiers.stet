@@ -4,6 +4,7 @@
 pub module
 
 import scan
+import ./logic/allowance { Allowance }
 import ./logic/declarations as declaring
 import ./logic/expansion
 import ./logic/inward
@@ -18,7 +19,7 @@ import ./logic/occurrences
 import ./logic/outward
 import ./logic/parser
 import ./logic/signature { signature_of }
-import ./logic/sizes { Allowance, check_size, measure }
+import ./logic/sizes { check_size, measure }
 import ./logic/smt_lib
 import ./logic/sort_meaning {
   are_declarations_for, given_for, has_no_other_fault, is_justified, keeps_witnesses_apart,
@@ -207,11 +208,9 @@ pub fn skolemize(
   claim if succeeds { are_variables_apart(result.formula, [formula], reserved) }
   claim if succeeds { size_of(result.formula) <= max_size }
 
-  var allowance = allowance_for([formula], max_size)
+  var allowance = Allowance([formula], max_size)
   var supply = supply_for([formula], reserved, barred_by([formula], reserved))
-  rewrite = skolemize_with(formula, edit supply, edit allowance)
-  check_size(measure(rewrite.formula), max_size)
-  rewrite
+  skolemize_with(formula, edit supply, edit allowance)
 }
 
 // Returns a result for each formula. No two share a witness, and no witness has a name that any of
@@ -256,7 +255,7 @@ pub fn skolemize_all(
 
   claim if succeeds { result.sum(rewrite => size_of(rewrite.formula)) <= max_size }
 
-  var allowance = allowance_for(formulas, max_size)
+  var allowance = Allowance(formulas, max_size)
   var supply = supply_for(formulas, reserved, barred_by(formulas, reserved))
   var rewrites = List<Rewrite>()
   proof together.none_yet([], [], [])
@@ -291,15 +290,7 @@ pub fn skolemize_all(
     prove formulas[..done + 1] == formulas[..done] + [formula]
   }
 
-  check_size(rewrites.sum(rewrite => measure(rewrite.formula)), max_size)
   rewrites
-}
-
-// A Skolem form is its formula's matrix, with the for-alls and the witnesses' arguments added.
-fn allowance_for(formulas: [Formula], max_size: Size) -> Allowance fails TooBig {
-  var allowance = Allowance(max_size)
-  for formula in formulas { allowance.spend(forecast(formula).matrix.size()) }
-  allowance
 }
 
 fn skolemize_with(formula: Formula, edit supply: Supply, edit allowance: Allowance) -> Rewrite {
@@ -320,6 +311,11 @@ fn skolemize_with(formula: Formula, edit supply: Supply, edit allowance: Allowan
 
   claim if succeeds {
     supply.follows(old supply) and supply.introduced == old supply.introduced + result.introduced
+  }
+
+  claim if succeeds {
+    allowance.max_size == old allowance.max_size
+      and allowance.measured == old allowance.measured + size_of(result.formula)
   }
 
   start = supply.introduced.size

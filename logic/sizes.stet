@@ -18,16 +18,6 @@ pub fn check_size(size: Int, max_size: Size) fails TooBig {
   if size > max_size { fail TooBig { max_size } }
 }
 
-// Adds up the parts of a call's results, so that each can be refused before it's built.
-pub type Allowance { max_size: Size, pub readonly spent: Int = 0 }
-
-pub fn Allowance.new(max_size: Size) -> Allowance { Allowance { max_size } }
-
-pub fn Allowance.spend(edit self, size: Int) fails TooBig {
-  @spent = @spent.saturating_add(size)
-  check_size(@spent, @max_size)
-}
-
 pub fn measure(formula: Formula) -> Int {
   claim result == size_of(formula)
 

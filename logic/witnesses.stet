@@ -10,17 +10,16 @@ import ../proofs/choosing { Choice }
 import ../proofs/instances { avoids }
 import ../proofs/replacing { is_witness_for, place_of, stands_for_part }
 import ../proofs/witnessing { Ledger, can_begin, completes, is_covered, is_outcome }
+import ./allowance { Allowance }
 import ./idle { split_without_doubling_idle, used_binders }
-import ./meaning { are_equivalent, is_free_in, is_universal, mentions }
+import ./meaning { are_equivalent, is_free_in, is_universal, mentions, size_of }
 import ./names { Parameter, Supply, has_parameter }
-import ./occurrences { add_leaves, count_uses, free_names }
+import ./occurrences { add_leaves, free_names }
 import ./scope { Scope }
-import ./sizes { Allowance }
 import ./substitution { rename_apart, substitute, substitute_term }
 import ./syntax { Binder, Connective, Formula, Term, join, quantify }
 import ./witness_meaning { for_all_of, is_skolem_form, parameters_of, takes_only_enclosing }
 
-// The caller has paid for the formula's matrix, and the rest of the result is paid for here.
 pub fn replace_exists(formula: Formula, edit supply: Supply, edit allowance: Allowance) -> Formula {
   proved require every name: Text {
     if mentions(formula, name) { supply.avoided.has(name) }
@@ -43,11 +42,17 @@ pub fn replace_exists(formula: Formula, edit supply: Supply, edit allowance: All
     }
   }
 
+  claim if succeeds {
+    allowance.max_size == old allowance.max_size
+      and allowance.measured == old allowance.measured + size_of(result)
+  }
+
   normal = split_without_doubling_idle(formula)
   scope = Scope()
   var seen = free_names(normal)
   var ledger: ProofOnly<Ledger> = proof_only(Ledger { opening: supply })
   replaced = replace_within(normal, [], scope, edit seen, edit supply, edit allowance, edit ledger)
+  allowance.confirm(replaced)
 
   spec table = supply.rows_since(old supply)
   proof arguments.at_the_top(replaced, table, old supply, supply)
@@ -94,7 +99,7 @@ fn replace_within(
         accounting.used_is_at_hand(each.name, formula, scope)
       }
 
-      allowance.spend(added_size(used, body, parameters.size))
+      allowance.pay_for_prefix(used, body, parameters.size)
       replaced = replace_prefix(
         used,
         body,
@@ -275,27 +280,6 @@ fn depended_on(
   var used = Set<Text>()
   for name in free { add_leaves(edit used, substitute_term(Term { name }, scope)) }
   enclosing.filter(parameter => used.has(parameter.name))
-}
-
-// Counts what a prefix adds to the matrix: its for-alls, and its witnesses' arguments at each use.
-// Each of its variables is used, so no two have one name.
-fn added_size(prefix: [Binder], body: Formula, enclosing: Size) -> Int {
-  var uses = Map<Text, Int>()
-  for binder in prefix {
-    if binder.quantifier == :exists { uses[binder.name] = 0 }
-  }
-
-  if not uses.is_empty() { count_uses(edit uses, body) }
-
-  var for_alls = 0, arguments = 0
-  for binder in prefix {
-    match binder.quantifier {
-      :for_all => for_alls += 1
-      :exists => arguments += uses[binder.name] * (enclosing + for_alls)
-    }
-  }
-
-  for_alls + arguments
 }
 
 fn give_witness(binder: Binder, parameters: [Parameter], edit scope: Scope, edit supply: Supply) {

@@ -4,10 +4,10 @@ import quantifiers {
   Domains, Formula, Rewrite, TooBig, UnlistedSort, expand, expand_listed, names_in, parse, prenex,
   skolemize, skolemize_all,
 }
+import ../logic/allowance { Allowance }
 import ../logic/expansion { Listing }
 import ../logic/names { Supply }
 import ../logic/normal { forecast }
-import ../logic/sizes { Allowance }
 import ../logic/witnesses { replace_exists }
 import ./helpers/fixtures { approval, thousand_orders_and_people }
 import ./helpers/model
@@ -143,9 +143,10 @@ test "the sizes that are worked out beforehand are exact" (seed: u64, counts: [C
     expect expected.variables == model.binders(pulled).size
     expect expected.matrix.size() == model.size(pulled) - expected.variables
 
-    var supply = Supply(Set.of(names_in(rule)), Set()), allowance = Allowance(Size.largest())
+    var supply = Supply(Set.of(names_in(rule)), Set())
+    var allowance = Allowance([rule], Size.largest())
     replaced = replace_exists(rule, edit supply, edit allowance)
-    expect expected.matrix.size() + allowance.spent == model.size(replaced)
+    expect allowance.spent == model.size(replaced)
 
     expanded = expand_listed(rule, domains)
     if expanded.guarantee == :equivalent_over_listed_values {
