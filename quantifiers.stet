@@ -4,7 +4,6 @@
 pub module
 
 import scan
-import ./logic/allowance { Allowance }
 import ./logic/declarations as declaring
 import ./logic/expansion
 import ./logic/inward
@@ -13,7 +12,7 @@ import ./logic/meaning {
   adds_no_name, agree_over, are_equivalent, has_binder, has_symbol, is_all_listed, is_narrow,
   is_none_listed, is_prenex, is_quantifier_free, is_universal, is_value, mentions, size_of,
 }
-import ./logic/names { Supply, has_no_repeats, lists }
+import ./logic/names { has_no_repeats, lists }
 import ./logic/normal { forecast }
 import ./logic/occurrences
 import ./logic/outward
@@ -24,9 +23,10 @@ import ./logic/smt_lib
 import ./logic/sort_meaning {
   are_declarations_for, given_for, has_no_other_fault, is_justified, keeps_witnesses_apart,
 }
+import ./logic/supplies { barred_by, supply_for }
 import ./logic/syntax
 import ./logic/witness_meaning { is_skolem_form, takes_only_enclosing }
-import ./logic/witnesses
+import ./logic/witnesses { Skolemizer }
 import ./proofs/accounting { binds_nothing_barred }
 import ./proofs/expanding { expanded_extent }
 import ./proofs/forecasting { signed_extent, variable_count }
@@ -208,9 +208,8 @@ pub fn skolemize(
   claim if succeeds { are_variables_apart(result.formula, [formula], reserved) }
   claim if succeeds { size_of(result.formula) <= max_size }
 
-  var allowance = Allowance([formula], max_size)
-  var supply = supply_for([formula], reserved, barred_by([formula], reserved))
-  skolemize_with(formula, edit supply, edit allowance)
+  var skolemizer = Skolemizer([formula], reserved, max_size)
+  skolemize_with(formula, edit skolemizer)
 }
 
 // Returns a result for each formula. No two share a witness, and no witness has a name that any of
@@ -255,28 +254,27 @@ pub fn skolemize_all(
 
   claim if succeeds { result.sum(rewrite => size_of(rewrite.formula)) <= max_size }
 
-  var allowance = Allowance(formulas, max_size)
-  var supply = supply_for(formulas, reserved, barred_by(formulas, reserved))
+  var skolemizer = Skolemizer(formulas, reserved, max_size)
   var rewrites = List<Rewrite>()
   proof together.none_yet([], [], [])
   for done, formula in formulas {
     spec forms = rewrites.map(rewrite => rewrite.formula)
 
     invariant rewrites.size == done
-    invariant rewrites.flat_map(rewrite => rewrite.introduced) == supply.introduced
+    invariant rewrites.flat_map(rewrite => rewrite.introduced) == skolemizer.supply.introduced
     invariant is_skolem_form(
       :junction(:all, forms),
-      supply.introduced,
+      skolemizer.supply.introduced,
       :junction(:all, formulas[..done]),
     )
     invariant every name: Text {
       if mentions(:junction(:all, forms), name) {
-        supply.avoided.has(name) or supply.issued.has(name)
+        skolemizer.supply.avoided.has(name) or skolemizer.supply.issued.has(name)
       }
     }
 
-    spec (earlier, table) = (forms, supply.introduced)
-    rewrite = skolemize_with(formula, edit supply, edit allowance)
+    spec (earlier, table) = (forms, skolemizer.supply.introduced)
+    rewrite = skolemize_with(formula, edit skolemizer)
     proof together.one_more(
       earlier,
       table,
@@ -293,16 +291,16 @@ pub fn skolemize_all(
   rewrites
 }
 
-fn skolemize_with(formula: Formula, edit supply: Supply, edit allowance: Allowance) -> Rewrite {
+fn skolemize_with(formula: Formula, edit skolemizer: Skolemizer) -> Rewrite {
   proved require every name: Text {
-    if mentions(formula, name) { supply.avoided.has(name) }
+    if mentions(formula, name) { skolemizer.supply.avoided.has(name) }
   }
 
   claim if succeeds {
     is_universal(result.formula) and is_table_complete(result, formula)
   }
 
-  claim if succeeds { binds_nothing_barred(result.formula, supply) }
+  claim if succeeds { binds_nothing_barred(result.formula, skolemizer.supply) }
   claim if succeeds { takes_only_enclosing(result.formula, result.introduced) }
   claim if succeeds {
     is_skolem_form(result.formula, result.introduced, formula)
@@ -310,17 +308,19 @@ fn skolemize_with(formula: Formula, edit supply: Supply, edit allowance: Allowan
   }
 
   claim if succeeds {
-    supply.follows(old supply) and supply.introduced == old supply.introduced + result.introduced
+    skolemizer.supply.follows(old skolemizer.supply)
+      and skolemizer.supply.introduced == old skolemizer.supply.introduced + result.introduced
   }
 
   claim if succeeds {
-    allowance.max_size == old allowance.max_size
-      and allowance.measured == old allowance.measured + size_of(result.formula)
+    skolemizer.allowance.max_size == old skolemizer.allowance.max_size
+      and skolemizer.allowance.measured
+        == old skolemizer.allowance.measured + size_of(result.formula)
   }
 
-  start = supply.introduced.size
-  replaced = witnesses.replace_exists(formula, edit supply, edit allowance)
-  introduced = copy supply.introduced[start..]
+  start = skolemizer.supply.introduced.size
+  replaced = skolemizer.replace_exists(formula)
+  introduced = copy skolemizer.supply.introduced[start..]
   has_witness = introduced.any(row => row.role is :witness(_))
   Rewrite {
     formula: replaced,
@@ -478,32 +478,6 @@ pub fn names_in(formula: Formula) -> List<Text> {
   var found = Set<Text>()
   occurrences.add_names(edit found, formula)
   found.keys()
-}
-
-fn supply_for(formulas: [Formula], reserved: [Text], take barred: Set<Text> = Set()) -> Supply {
-  claim result.introduced.is_empty() and identical(result.barred, old barred)
-  claim every name in reserved { result.avoided.has(name) }
-  claim every name: Text {
-    every formula in formulas {
-      if mentions(formula, name) { result.avoided.has(name) }
-    }
-  }
-
-  var taken = Set.of(reserved)
-  for formula in formulas { occurrences.add_names(edit taken, formula) }
-  Supply(taken, barred)
-}
-
-// Collects the names that a solver with one set of names would confuse a variable with.
-fn barred_by(formulas: [Formula], reserved: [Text]) -> Set<Text> {
-  claim every name: Text {
-    result.has(name)
-      == (reserved.has(name) or any formula in formulas { has_symbol(formula, name) })
-  }
-
-  var barred = Set.of(reserved)
-  for formula in formulas { occurrences.add_symbols(edit barred, formula) }
-  barred
 }
 
 // Reads a formula such as "forall o: Order. exists a: Person. approves(a, o)". A name that no

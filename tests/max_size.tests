@@ -1,14 +1,12 @@
 // A result is returned if its size is within max_size, and is refused if not.
 
 import quantifiers {
-  Domains, Formula, Rewrite, TooBig, UnlistedSort, expand, expand_listed, names_in, parse, prenex,
-  skolemize, skolemize_all,
+  Domains, Formula, Rewrite, TooBig, UnlistedSort, expand, expand_listed, parse, prenex, skolemize,
+  skolemize_all,
 }
-import ../logic/allowance { Allowance }
 import ../logic/expansion { Listing }
-import ../logic/names { Supply }
 import ../logic/normal { forecast }
-import ../logic/witnesses { replace_exists }
+import ../logic/witnesses { Skolemizer }
 import ./helpers/fixtures { approval, thousand_orders_and_people }
 import ./helpers/model
 import ./helpers/samples
@@ -143,10 +141,9 @@ test "the sizes that are worked out beforehand are exact" (seed: u64, counts: [C
     expect expected.variables == model.binders(pulled).size
     expect expected.matrix.size() == model.size(pulled) - expected.variables
 
-    var supply = Supply(Set.of(names_in(rule)), Set())
-    var allowance = Allowance([rule], Size.largest())
-    replaced = replace_exists(rule, edit supply, edit allowance)
-    expect allowance.spent == model.size(replaced)
+    var skolemizer = Skolemizer([rule], [], Size.largest())
+    replaced = skolemizer.replace_exists(rule)
+    expect skolemizer.allowance.spent == model.size(replaced)
 
     expanded = expand_listed(rule, domains)
     if expanded.guarantee == :equivalent_over_listed_values {
