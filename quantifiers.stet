@@ -20,9 +20,7 @@ import ./logic/parser
 import ./logic/signature { signature_of }
 import ./logic/sizes { check_size, measure }
 import ./logic/smt_lib
-import ./logic/sort_meaning {
-  are_declarations_for, given_for, has_no_other_fault, is_justified, keeps_witnesses_apart,
-}
+import ./logic/sort_meaning { are_declarations_for, given_for, has_no_other_fault, is_justified }
 import ./logic/supplies { barred_by, supply_for }
 import ./logic/syntax
 import ./logic/witness_meaning { is_skolem_form, takes_only_enclosing }
@@ -451,9 +449,6 @@ pub fn smt_script(
   claim if succeeds {
     has_no_other_fault(result.declarations, rules, introduced, domains)
   }
-
-  // A witness may stand for any member of its sort, so it mustn't be pinned to a listed one.
-  claim if succeeds { keeps_witnesses_apart(rules, introduced, domains) }
 
   claim if fails error {
     is_justified(error, rules, introduced, domains, declarations)

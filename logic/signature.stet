@@ -7,7 +7,7 @@ import ./names { Introduced }
 import ./occurrences
 import ./sort_meaning {
   Typing, are_declarations_for, declaration_in, declarations_in, given_for, has_no_other_fault,
-  is_justified, is_listed, is_used, keeps_witnesses_apart, needs_sort, witness_count,
+  is_justified, is_listed, is_used, needs_sort, witness_count,
 }
 import ./syntax { Domains, Formula }
 
@@ -28,7 +28,6 @@ pub fn signature_of(
     has_no_other_fault(result.declarations, rules, rows, domains)
   }
 
-  claim if succeeds { keeps_witnesses_apart(rules, rows, domains) }
   claim if fails error { is_justified(error, rules, rows, domains, own) }
 
   used = names_used(rules)

@@ -185,13 +185,6 @@ pub spec fn witness_count(name: Text, rows: [Introduced]) -> Int {
   rows.count(row => row.name == name and row.role is :witness(_))
 }
 
-// Says that no witness that the rules use is a listed value.
-pub spec fn keeps_witnesses_apart(rules: [Formula], rows: [Introduced], domains: Domains) -> Bool {
-  every row in rows {
-    if row.role is :witness(_) and is_used(row.name, rules) { not is_value(row.name, domains) }
-  }
-}
-
 // Says that the reason in a refusal is true.
 pub spec fn is_justified(
   error: ScriptError,
@@ -214,23 +207,47 @@ pub spec fn is_justified(
   }
 }
 
-// Says that no value is in two lists, no witness that's used has two rows, and no sort that's
-// needed has an empty list.
+// Says that there's no reason to refuse rules that have these declarations. That they have any
+// rules out `:two_declarations`, and each of the other four reasons has a line here.
 pub spec fn has_no_other_fault(
   declarations: [Declaration],
   rules: [Formula],
   rows: [Introduced],
   domains: Domains,
 ) -> Bool {
-  (every first, listed in domains {
+  has_no_value_in_two_lists(domains)
+    and has_no_witness_in_two_rows(rules, rows)
+    and needs_no_empty_list(declarations, rules, domains)
+    and has_no_listed_witness(rules, rows, domains)
+}
+
+pub spec fn has_no_value_in_two_lists(domains: Domains) -> Bool {
+  every first, listed in domains {
     every second, others in domains {
       first == second or every name in listed { not others.has(name) }
     }
-  })
-    and (every name: Text {
-      if is_used(name, rules) { witness_count(name, rows) <= 1 }
-    })
-    and every sort, listed in domains {
-      if needs_sort(sort, rules, declarations) { not listed.is_empty() }
-    }
+  }
+}
+
+pub spec fn has_no_witness_in_two_rows(rules: [Formula], rows: [Introduced]) -> Bool {
+  every name: Text {
+    if is_used(name, rules) { witness_count(name, rows) <= 1 }
+  }
+}
+
+pub spec fn needs_no_empty_list(
+  declarations: [Declaration],
+  rules: [Formula],
+  domains: Domains,
+) -> Bool {
+  every sort, listed in domains {
+    if needs_sort(sort, rules, declarations) { not listed.is_empty() }
+  }
+}
+
+// A witness may stand for any member of its sort, so it mustn't be pinned to a listed one.
+pub spec fn has_no_listed_witness(rules: [Formula], rows: [Introduced], domains: Domains) -> Bool {
+  every row in rows {
+    if row.role is :witness(_) and is_used(row.name, rules) { not is_value(row.name, domains) }
+  }
 }
