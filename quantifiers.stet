@@ -1,7 +1,11 @@
 // Moves the quantifiers of a logical formula outward or inward, replaces them with witness
 // functions, or expands them over listed values. It also writes formulas as a script for a solver.
+//
+// `parse` comes first, and then the rewrites, `smt_script` and the calls that build a formula.
 
 pub module
+
+part logic/promises
 
 import scan
 import ./logic/declarations as declaring
@@ -46,6 +50,15 @@ pub type Kind = declaring.Kind
 pub type ScriptError = declaring.ScriptError
 pub type Reason = declaring.Reason
 
+// Reads a formula such as "forall o: Order. exists a: Person. approves(a, o)". A name that no
+// quantifier binds is a constant.
+//
+// `max_nesting` keeps hostile text from overflowing the stack. A rewrite's result may be nested
+// deeper than its input was, so to read back text that you printed, pass that text's size.
+pub fn parse(text: Str, max_nesting: Size = 1000) -> Formula fails ParseError {
+  parser.parse(text, max_nesting)
+}
+
 // A rewrite fails with `TooBig` if its result would be larger than `max_size`. A formula's size
 // counts each use of a predicate, a function, a constant or a variable, each variable of a
 // quantifier, and each `not`, `true` and `false`.
@@ -63,85 +76,6 @@ pub type Guarantee =
   | equivalent_over_listed_values
 
 pub data Rewrite { formula: Formula, guarantee: Guarantee, introduced: List<Introduced> }
-
-// Says that the names in a table are all different, and none is reserved or in any of the formulas.
-pub spec fn are_fresh(table: [Introduced], formulas: [Formula], reserved: [Text]) -> Bool {
-  has_no_repeats(table) and every row in table {
-    not reserved.has(row.name) and every formula in formulas { not mentions(formula, row.name) }
-  }
-}
-
-// Says that no variable of a result is reserved, or has the name of a predicate, a function or a
-// constant of any of the formulas.
-pub spec fn are_variables_apart(rewritten: Formula, formulas: [Formula], reserved: [Text]) -> Bool {
-  every binder: Binder {
-    if has_binder(rewritten, binder) {
-      not reserved.has(binder.name)
-        and every formula in formulas { not has_symbol(formula, binder.name) }
-    }
-  }
-}
-
-// Says that each name in a result is either in the formula that it came from, or in its table.
-pub spec fn is_table_complete(rewrite: Rewrite, formula: Formula) -> Bool {
-  every name: Text {
-    if mentions(rewrite.formula, name) {
-      mentions(formula, name) or lists(rewrite.introduced, name)
-    }
-  }
-}
-
-// The same for an expansion, whose names may also be listed values.
-pub spec fn is_table_complete_but_for_values(
-  rewrite: Rewrite,
-  formula: Formula,
-  domains: Domains,
-) -> Bool {
-  every name: Text {
-    if mentions(rewrite.formula, name) {
-      mentions(formula, name) or lists(rewrite.introduced, name) or is_value(name, domains)
-    }
-  }
-}
-
-// Says that a Skolem form is called equisatisfiable if it has a witness, and that otherwise it's
-// called equivalent, and is.
-pub spec fn is_labeled_rightly(rewrite: Rewrite, formula: Formula) -> Bool {
-  if any row in rewrite.introduced { row.role is :witness(_) } {
-    rewrite.guarantee == :equisatisfiable
-  } else {
-    rewrite.guarantee == :equivalent and are_equivalent(rewrite.formula, formula)
-  }
-}
-
-// Says that a formula with nothing to expand comes back as it was, and is called equivalent, and
-// that any other expansion says that it depends on the lists.
-pub spec fn is_expansion_labeled_rightly(
-  rewrite: Rewrite,
-  formula: Formula,
-  domains: Domains,
-) -> Bool {
-  if is_none_listed(formula, domains) {
-    rewrite.guarantee == :equivalent and rewrite.formula == formula
-  } else {
-    rewrite.guarantee == :equivalent_over_listed_values
-  }
-}
-
-// The size of a prenex form, if that fits in an Int. `pull_out` takes no limit, and is proved to
-// build a formula of this size, so a call that's refused for it wouldn't have fit.
-pub spec fn prenex_size(formula: Formula) -> Int {
-  signed_extent(formula, true).size() + variable_count(formula)
-}
-
-// The same for an expansion, which `Listing.expand` builds.
-pub spec fn expansion_size(formula: Formula, domains: Domains) -> Int {
-  if is_none_listed(formula, domains) {
-    size_of(formula)
-  } else {
-    expanded_extent(formula, domains).size()
-  }
-}
 
 // Pulls every quantifier to the front, and renames variables until no two are alike, and none has
 // the name of a predicate, a function or a constant, or one in `reserved`. The prefix begins with
@@ -192,7 +126,7 @@ pub fn skolemize(
 ) -> Rewrite fails TooBig {
   claim if succeeds {
     is_skolem_form(result.formula, result.introduced, formula)
-      and is_labeled_rightly(result, formula)
+      and has_skolem_guarantee(result, formula)
   }
 
   claim if succeeds {
@@ -239,7 +173,7 @@ pub fn skolemize_all(
   }
 
   claim if succeeds {
-    every at, rewrite in result { is_labeled_rightly(rewrite, formulas[at]) }
+    every at, rewrite in result { has_skolem_guarantee(rewrite, formulas[at]) }
   }
 
   claim if succeeds {
@@ -289,44 +223,6 @@ pub fn skolemize_all(
   rewrites
 }
 
-fn skolemize_with(formula: Formula, edit skolemizer: Skolemizer) -> Rewrite {
-  proved require every name: Text {
-    if mentions(formula, name) { skolemizer.supply.avoided.has(name) }
-  }
-
-  claim if succeeds {
-    is_universal(result.formula) and is_table_complete(result, formula)
-  }
-
-  claim if succeeds { binds_nothing_barred(result.formula, skolemizer.supply) }
-  claim if succeeds { takes_only_enclosing(result.formula, result.introduced) }
-  claim if succeeds {
-    is_skolem_form(result.formula, result.introduced, formula)
-      and is_labeled_rightly(result, formula)
-  }
-
-  claim if succeeds {
-    skolemizer.supply.follows(old skolemizer.supply)
-      and skolemizer.supply.introduced == old skolemizer.supply.introduced + result.introduced
-  }
-
-  claim if succeeds {
-    skolemizer.allowance.max_size == old skolemizer.allowance.max_size
-      and skolemizer.allowance.measured
-        == old skolemizer.allowance.measured + size_of(result.formula)
-  }
-
-  start = skolemizer.supply.introduced.size
-  replaced = skolemizer.replace_exists(formula)
-  introduced = copy skolemizer.supply.introduced[start..]
-  has_witness = introduced.any(row => row.role is :witness(_))
-  Rewrite {
-    formula: replaced,
-    guarantee: if has_witness { :equisatisfiable } else { :equivalent },
-    introduced,
-  }
-}
-
 // `expand` was given no values for a sort that the formula quantifies over.
 pub data UnlistedSort { sort: Text }
 
@@ -353,7 +249,7 @@ pub fn expand(formula: Formula, domains: Domains, max_size: Size = default_max_s
     result.introduced.is_empty() and is_table_complete_but_for_values(result, formula, domains)
   }
 
-  claim if succeeds { is_expansion_labeled_rightly(result, formula, domains) }
+  claim if succeeds { has_expansion_guarantee(result, formula, domains) }
   claim if succeeds {
     size_of(result.formula) == expansion_size(formula, domains) <= max_size
   }
@@ -385,7 +281,7 @@ pub fn expand_listed(
     }
   }
 
-  claim if succeeds { is_expansion_labeled_rightly(result, formula, domains) }
+  claim if succeeds { has_expansion_guarantee(result, formula, domains) }
   claim if succeeds {
     size_of(result.formula) == expansion_size(formula, domains) <= max_size
   }
@@ -475,15 +371,6 @@ pub fn names_in(formula: Formula) -> List<Text> {
   found.keys()
 }
 
-// Reads a formula such as "forall o: Order. exists a: Person. approves(a, o)". A name that no
-// quantifier binds is a constant.
-//
-// `max_nesting` keeps hostile text from overflowing the stack. A rewrite's result may be nested
-// deeper than its input was, so to read back text that you printed, pass that text's size.
-pub fn parse(text: Str, max_nesting: Size = 1000) -> Formula fails ParseError {
-  parser.parse(text, max_nesting)
-}
-
 // Builds a variable, a constant, or with arguments the application of a function.
 pub fn term(name: Str, take arguments: List<Term> = []) -> Term { Term { name, arguments } }
 
@@ -505,4 +392,42 @@ pub fn for_all(name: Str, sort: Str, take body: Formula) -> Formula {
 // Pass "" as the sort of a variable that has none.
 pub fn exists(name: Str, sort: Str, take body: Formula) -> Formula {
   syntax.quantify([Binder { quantifier: :exists, name, sort }], body)
+}
+
+fn skolemize_with(formula: Formula, edit skolemizer: Skolemizer) -> Rewrite {
+  proved require every name: Text {
+    if mentions(formula, name) { skolemizer.supply.avoided.has(name) }
+  }
+
+  claim if succeeds {
+    is_universal(result.formula) and is_table_complete(result, formula)
+  }
+
+  claim if succeeds { binds_nothing_barred(result.formula, skolemizer.supply) }
+  claim if succeeds { takes_only_enclosing(result.formula, result.introduced) }
+  claim if succeeds {
+    is_skolem_form(result.formula, result.introduced, formula)
+      and has_skolem_guarantee(result, formula)
+  }
+
+  claim if succeeds {
+    skolemizer.supply.follows(old skolemizer.supply)
+      and skolemizer.supply.introduced == old skolemizer.supply.introduced + result.introduced
+  }
+
+  claim if succeeds {
+    skolemizer.allowance.max_size == old skolemizer.allowance.max_size
+      and skolemizer.allowance.measured
+        == old skolemizer.allowance.measured + size_of(result.formula)
+  }
+
+  start = skolemizer.supply.introduced.size
+  replaced = skolemizer.replace_exists(formula)
+  introduced = copy skolemizer.supply.introduced[start..]
+  has_witness = introduced.any(row => row.role is :witness(_))
+  Rewrite {
+    formula: replaced,
+    guarantee: if has_witness { :equisatisfiable } else { :equivalent },
+    introduced,
+  }
 }
