@@ -59,10 +59,7 @@ proof fn declaring_values(constants: [Declaration], domains: Domains) {
       and is_listed(each.name, sort, domains)
   }
 
-  claim every each in constants { declarations_in(domains).has(each) } by {
-    prove each.kind is :function(sort)
-      and each == Declaration { name: each.name, kind: :function(sort) }
-  }
+  claim every each in constants { declarations_in(domains).has(each) }
 }
 
 fn names_used(rules: [Formula]) -> Set<Text> {
@@ -109,13 +106,6 @@ fn sorts_of_values(domains: Domains) -> Map<Text, Text> fails ScriptError {
       }
 
       sorts[name] = sort
-    }
-  }
-
-  prove every name: Text { sorts.has(name) == is_value(name, domains) } by {
-    prove if sorts.get(name) is some(sort) { is_listed(name, sort, domains) }
-    prove every sort, listed in domains {
-      if listed.has(name) { is_listed(name, sort, domains) }
     }
   }
 

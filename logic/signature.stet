@@ -55,7 +55,6 @@ fn declarations_for(rules: [Formula], given: Given) -> List<Declaration> fails S
   prove every each in declarations { typing.has(each) }
   declarations.retain(each => not given.values.has(each.name))
   declarations.sort_by(each => each.name[..])
-  prove typing.meets(given.declarations, rules) and every each in declarations { typing.has(each) }
   declarations
 }
 

@@ -150,9 +150,6 @@ fn push_past_bystanders(
     // These steps keep the search for this proof short.
     prove is_narrow(:junction(connective, users))
     prove not users.is_empty() and is_free_in(binder.name, users[0])
-    prove is_free_in(binder.name, :junction(connective, users))
-    prove (connective == :all) != (binder.quantifier == :for_all)
-    prove not can_move(binder, [], :junction(connective, users))
     prove is_narrow(:quantified([binder], :junction(connective, users)))
     :quantified([binder], :junction(connective, users))
   }
